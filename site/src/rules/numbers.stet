@@ -1,0 +1,85 @@
+// Reads the numbers on one line of an export, however the instrument punctuates them.
+
+pub table DecimalMark | symbol: Str | thousands: Str {
+  point               | "."         | ","
+  comma               | ","         | "."
+}
+
+// Splits a line at its semicolons or tabs, or else at its spaces, or else at its commas. Commas
+// come last because a French export uses them as decimal marks.
+pub fn split_fields(line: Str) -> List<Text> {
+  plain = if line.has('"') { unquoted(line) } else { Text(line) }
+  if plain.has(';') { return fields_between(plain, ';') }
+  if plain.trim().has('\t') { return fields_between(plain, '\t') }
+
+  words = fields_between(plain, ' ')
+  if words is [first, second, ..] and is_one_number(first) and starts_like_number(second) {
+    return words
+  }
+
+  fields_between(plain, ',').map(field => Text(field.cut(' ').0))
+}
+
+fn unquoted(line: Str) -> Text { line.replace(`",`, ";").replace(`,"`, ";").replace(`"`, "") }
+
+// An empty cell keeps its place, so that the cells after it stay in their own columns.
+fn fields_between(line: Str, separator: u8) -> List<Text> {
+  var fields = List<Text>()
+  for field in line.trim().split(separator) {
+    if separator != ' ' or not field.is_empty() { fields.push(field.trim()) }
+  }
+
+  fields
+}
+
+fn starts_like_number(field: Str) -> Bool {
+  not field.is_empty() and field[0] is '0'..='9' | '+' | '-' | '.'
+}
+
+fn is_one_number(word: Str) -> Bool {
+  not word.ends_with(",") and word.bytes.count(byte => byte is '.' | ',') <= 1
+}
+
+// Each line votes with its first mark. The whole file has to decide, since "1,234" alone could be
+// either a thousand counts or one.
+pub fn decimal_mark(lines: [List<Text>]) -> DecimalMark {
+  votes = lines.filter_map(fields => first_mark(fields))
+  if votes.count(vote => vote == :comma) * 2 > votes.size { :comma } else { :point }
+}
+
+fn first_mark(fields: [Text]) -> DecimalMark? {
+  for field in fields {
+    if not starts_like_number(field) { return none }
+    if field.has('.') { return :point }
+    if field.has(',') { return :comma }
+  }
+
+  none
+}
+
+// Returns the numbers that come before the line's first word.
+pub fn leading_numbers(fields: [Text], mark: DecimalMark) -> List<F64> {
+  var numbers = List<F64>()
+  for field in fields {
+    number = read_number(field, mark) else break
+    numbers.push(number)
+  }
+
+  numbers
+}
+
+fn read_number(field: Str, mark: DecimalMark) -> F64? {
+  if mark == :point and field.to_float() is some(number) { return number }
+
+  (whole, fraction) = field.cut_text(mark.symbol)
+  digits = try ungrouped(whole, mark)
+  if fraction is some(rest) { "{digits}.{rest}".to_float() } else { digits.to_float() }
+}
+
+// Turns "12 345" into "12345". Returns none if the groups aren't thousands.
+fn ungrouped(whole: Str, mark: DecimalMark) -> Text? {
+  spaced = whole.replace(mark.thousands, " ").replace("\u{a0}", " ").replace("\u{202f}", " ")
+  groups = spaced.split(' ').list()
+  if groups.size > 1 and groups[1..].any(group => group.size != 3) { return none }
+  groups.join("")
+}
