@@ -1,0 +1,70 @@
+// Twelve readings from 20.00° to 20.22°, whose counts run from 100 to 111.
+fn sweep() -> List<Text> {
+  List.filled_by(12, i => "20.{(2 * i).zero_pad(2)} {100 + i}")
+}
+
+fn sweep_counts() -> List<F64> { List.filled_by(12, i => F64(100 + i)) }
+
+fn reasons(read: Export) -> List<(Int, Reason)> { read.skipped.map(it => (it.number, it.reason)) }
+
+test "chatter is set aside, with its line number and a reason" {
+  rows = sweep()
+  lines = ["# Sample 4", "", "40 30", "20.00 0.02 20.22"]
+    + rows[..6]
+    + ["TEMP 24.1", "20.10 999", "200.0 5", "20.11 1e300", "35 12"]
+    + rows[6..]
+  read = read_export(lines.join(each("\n", "\r\n", "\r")))
+  expect read.scan?.counts == sweep_counts()
+  expect reasons(read) == [
+    (1, :chatter), (3, :stray), (4, :other_shape), (11, :chatter), (12, :repeat),
+    (13, :out_of_range), (14, :out_of_range), (15, :stray),
+  ]
+}
+
+test "a byte-order mark doesn't cost the first reading" {
+  expect read_export("\u{feff}" + sweep().join("\n")).scan?.counts == sweep_counts()
+}
+
+test "a scan that runs downward is put in order" {
+  expect read_export(sweep().reversed().join("\n")).scan?.counts == sweep_counts()
+}
+
+test "both ranges of a scan with a gap are kept" {
+  read = read_export((sweep() + ["50.00 7", "50.02 8"]).join("\n"))
+  expect read.reading_count == 14 and read.skipped.is_empty()
+  expect (try read.scan).step().is_near(0.02, 1e-9)
+}
+
+test "a column of row numbers isn't taken for the angle" {
+  rows = sweep()
+  text = List.filled_by(12, i => "{i + 1} {rows[i]} 9").join("\n")
+  expect read_export(text).scan?.counts == sweep_counts()
+  expect read_export(text, chosen: Columns { angle: 1, counts: 3 }).scan?.counts
+    == List.filled(12, 9.0)
+  expect read_export(text, chosen: Columns { angle: 1, counts: 4 }).scan?.counts == sweep_counts()
+}
+
+test "it takes ten readings to make a scan" {
+  expect read_export("").scan is none
+  expect read_export(sweep()[..9].join("\n")).scan is none
+  expect read_export(sweep()[..10].join("\n")).scan is not none
+}
+
+test "every line that isn't blank is a reading or is listed" (rows: List<(u8, i32)>, noise: Text) {
+  text = rows.map(row => "{row.0} {row.1}").join("\n")
+    + "\n"
+    + noise.replace("\r", "").replace("\u{feff}", "")
+  read = read_export(text)
+  expect read.reading_count + read.skipped.size == text.lines().count(line => not line.is_blank())
+}
+
+test "counts come through chatter unaltered" (extra: List<(i32, Bool)>) {
+  var lines = sweep(), expected = sweep_counts()
+  for i, (eighths, has_chatter) in extra {
+    if has_chatter { lines.push("! detector reset {i}") }
+    lines.push("{(20.24 + 0.02 * F64(i)).to_fixed(2)} {F64(eighths) / 8.0}")
+    expected.push(F64(eighths) / 8.0)
+  }
+
+  expect read_export(lines.join("\n")).scan?.counts == expected
+}

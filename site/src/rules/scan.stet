@@ -1,0 +1,48 @@
+// A scan as the instrument measured it.
+import sorted
+
+// With fewer readings there's no telling a peak from noise.
+pub const fewest_readings = 10
+
+// `angle` is 2θ, in degrees.
+pub data Reading { angle: F64, counts: F64 }
+
+// Other files can read these fields but can't write them, and nothing here edits a Scan. That's
+// what keeps the raw counts raw.
+pub type Scan { pub readonly angles: List<F64>, pub readonly counts: List<F64> }
+  claim @angles.size == @counts.size and @angles.size >= fewest_readings
+  claim every i in 1..@angles.size { @angles[i - 1] < @angles[i] }
+
+// Returns none unless there are enough readings, and their angles rise.
+pub fn Scan.from_readings(readings: [Reading]) -> Scan? {
+  claim (result is not none) == (readings.size >= fewest_readings and is_rising(readings))
+  claim if result is some(scan) {
+    scan.counts.size == readings.size and every i, reading in readings {
+      identical(scan.angles[i], reading.angle) and identical(scan.counts[i], reading.counts)
+    }
+  }
+
+  if readings.size < fewest_readings or not is_rising(readings) { return none }
+  Scan { angles: readings.map(it => it.angle), counts: readings.map(it => it.counts) }
+}
+
+fn is_rising(readings: [Reading]) -> Bool {
+  every i in 1..readings.size { readings[i - 1].angle < readings[i].angle }
+}
+
+pub fn Scan.first_angle(self) -> F64 { @angles[0] }
+
+pub fn Scan.last_angle(self) -> F64 { @angles[@angles.size - 1] }
+
+// The usual angle from one reading to the next. A gap in the scan doesn't change it.
+pub fn Scan.step(self) -> F64 { median(steps_between(@angles)) }
+
+// How far each value is from the next.
+pub fn steps_between(values: [F64]) -> List<F64> {
+  List.filled_by(max(values.size - 1, 0), i => (values[i + 1] - values[i]).abs())
+}
+
+// The median of no values is taken to be zero.
+pub fn median(values: [F64]) -> F64 {
+  if sorted.quantiles(values, [0.5]) is some([middle]) { middle } else { 0.0 }
+}
