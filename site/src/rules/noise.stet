@@ -1,0 +1,24 @@
+// Measures how much a scan's counts scatter by chance.
+import ./scan { median, steps_between }
+
+// For normal noise, the standard deviation is this many times the median absolute deviation.
+pub const sigma_per_deviation = 1.4826
+
+// Returns σ, in counts. It compares each reading with the mean of its two neighbours and takes the
+// median, so slopes, peaks and spikes barely move it.
+pub fn noise_level(counts: [F64]) -> F64 {
+  bumps = List.filled_by(
+    max(counts.size - 2, 0),
+    i => (counts[i + 1] - (counts[i] + counts[i + 2]) / 2.0).abs(),
+  )
+
+  // A bump has the variance of one reading, plus a quarter for each neighbour.
+  sigma = sigma_per_deviation * median(bumps) / (1.5).sqrt()
+  max(sigma, resolution(counts))
+}
+
+// A weak scan is mostly zeros, and its median bump is zero too. But a single count isn't a peak, so
+// the noise is never put below the smallest change that the scan records, up to one count.
+fn resolution(counts: [F64]) -> F64 {
+  min(steps_between(counts).filter(step => step > 0.0).min() else 1.0, 1.0)
+}

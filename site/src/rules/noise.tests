@@ -1,0 +1,14 @@
+import ./shapes { bell, with_noise }
+
+test "the noise is measured through a slope, a peak and a spike" {
+  clean = List.filled_by(4000, i => 900.0 - 0.2 * F64(i) + bell(F64(i), 500.0, 9.0, 8000.0))
+  var counts = with_noise(clean, 20.0)
+  counts[77] += 50_000.0
+  expect 19.0 < noise_level(counts) < 21.0
+}
+
+test "a scan with hardly any counts still has some noise" {
+  expect noise_level([0.0, 0.0, 0.0, 0.0, 2.0, 0.0, 0.0, 0.0, 0.0, 0.0]) == 1.0
+  expect noise_level([0.0, 0.0, 0.0, 0.0, 0.25, 0.0, 0.0, 0.0, 0.0, 0.0]) == 0.25
+  expect noise_level(List.filled(10, 7.0)) == 1.0
+}

@@ -1,0 +1,18 @@
+// Signals for the other tests to work on.
+import random
+
+// A Gaussian, whose `width` is its full width at half its height.
+pub fn bell(x: F64, centre: F64, width: F64, height: F64) -> F64 {
+  height * (0.5).pow((2.0 * (x - centre) / width).powi(2))
+}
+
+pub fn with_noise(counts: [F64], sigma: F64, seed: Int = 1) -> List<F64> {
+  var rng = random.new(seed), noisy = List<F64>()
+  for count in counts { noisy.push(count + sigma * rng.normal()) }
+  noisy
+}
+
+pub fn are_near(found: [F64], expected: [F64], tolerance: F64 = 1e-9) -> Bool {
+  found.size == expected.size
+    and every i, value in found { (value - expected[i]).abs() <= tolerance }
+}

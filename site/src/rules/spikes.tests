@@ -1,0 +1,25 @@
+import ./shapes { bell }
+
+test "a spike or a dropout is replaced, wherever it falls" {
+  flat = List.filled(12, 100.0)
+  var counts = copy flat
+  counts[each(0..12)] = each(900.0, 0.0)
+  expect remove_spikes(counts, each(1, 3, 7), 5.0, 10.0) == flat
+}
+
+test "a reading has to pass the cutoff to be a spike" {
+  expect remove_spikes([0.0, 0.0, 50.0, 0.0, 0.0], 2, 5.0, 10.0)[2] == 50.0
+  expect remove_spikes([0.0, 0.0, 51.0, 0.0, 0.0], 2, 5.0, 10.0)[2] == 0.0
+}
+
+test "a double spike needs a wider window" {
+  counts = [0.0, 0.0, 0.0, 500.0, 500.0, 0.0, 0.0, 0.0]
+  expect remove_spikes(counts, 1, 5.0, 10.0) == counts
+  expect remove_spikes(counts, 2, 5.0, 10.0) == List.filled(8, 0.0)
+}
+
+test "a tall, sharp peak is left alone" {
+  (centre, width) = (each(20.0, 20.25, 20.5), each(3.0, 5.0, 12.0))
+  counts = List.filled_by(41, i => bell(F64(i), centre, width, 50_000.0))
+  expect remove_spikes(counts, 3, 6.0, 10.0) == counts
+}
