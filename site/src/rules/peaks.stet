@@ -1,0 +1,64 @@
+// Decides which peaks are reported. summits.stet only proposes them.
+
+// A peak's 2θ is kept to the thousandth of a degree, just as it's printed. So two angles that
+// differ here also differ in the table.
+pub type Degrees = Decimal(3)
+
+pub data Peak {
+  angle: Degrees,
+  height: F64,
+  // How far the signal has to fall from this peak before it can climb to a taller one.
+  prominence: F64,
+  // The full width at half the height, in degrees, if the signal falls that far on both sides.
+  width: F64? = none,
+  // The readings that belong to the peak are those from `first` to `last`.
+  first: Int = 0,
+  last: Int = 0,
+}
+
+pub fn degrees(angle: F64) -> Degrees {
+  Degrees.from_float(angle, :half_even) else panic("an angle is a small, finite number")
+}
+
+pub fn to_float(angle: Degrees) -> F64 { F64(angle.units) / 1000.0 }
+
+// Keeps the candidates that clear the threshold. Of any that are within `gap` of each other, the
+// tallest stands for the rest.
+pub fn select_peaks(candidates: [Peak], threshold: F64, gap: Degrees) -> List<Peak> {
+  require gap >= 0
+
+  // Every reported peak clears the threshold, and none is made up.
+  claim every peak in result { peak.height > threshold and peak.prominence > threshold }
+  claim every peak in result {
+    any candidate in candidates { identical(candidate, peak) }
+  }
+
+  // The rows are in order of angle, and no two are close enough to be the same peak.
+  claim every later in 0..result.size {
+    every earlier in 0..later { result[later].angle - result[earlier].angle > gap }
+  }
+
+  // A candidate that clears the threshold is never lost, except to a reported peak beside it.
+  claim every candidate in candidates {
+    if candidate.height > threshold and candidate.prominence > threshold {
+      any peak in result { are_close(peak, candidate, gap) }
+    }
+  }
+
+  clearing = candidates.filter(it => it.height > threshold and it.prominence > threshold)
+  tallest_first = clearing.sorted_by(it => -it.height)
+  var kept = List<Peak>()
+  for at, candidate in tallest_first {
+    invariant every i, a in kept { every j, b in kept { i == j or not are_close(a, b, gap) } }
+    invariant every seen in tallest_first[..at] { any peak in kept { are_close(peak, seen, gap) } }
+
+    if not kept.any(peak => are_close(peak, candidate, gap)) { kept.push(candidate) }
+  }
+
+  kept.sort_by(peak => peak.angle)
+  kept
+}
+
+fn are_close(a: Peak, b: Peak, gap: Degrees) -> Bool {
+  a.angle - b.angle <= gap and b.angle - a.angle <= gap
+}

@@ -1,0 +1,55 @@
+import ./shapes { bell }
+
+fn angles(size: Int) -> List<F64> { List.filled_by(size, i => 20.0 + 0.02 * F64(i)) }
+
+fn found_in(counts: [F64], threshold: F64) -> List<Peak> {
+  find_candidates(angles(counts.size), counts, threshold)
+}
+
+test "a peak between two readings is placed and measured" {
+  found = found_in(angles(101).map(it => bell(it, 21.007, 0.2, 1000.0)), 50.0)
+  expect found.size == 1 and found[0].angle == 21.007
+  expect 996.0 < found[0].height < 997.0
+  expect 0.199 < (try found[0].width) < 0.202
+}
+
+test "two peaks that overlap are both found, but have no width" {
+  counts = angles(101).map(it => bell(it, 20.88, 0.2, 1000.0) + bell(it, 21.12, 0.2, 1000.0))
+  found = found_in(counts, 50.0)
+  expect found.size == 2 and found.all(it => it.width is none)
+  expect 20.87 < found[0].angle < 20.89 and 21.11 < found[1].angle < 21.13
+}
+
+test "a flat or a notched top is one peak" {
+  expect found_in([0.0, 90.0, each(90.0, 85.0), 90.0, 0.0], 10.0).map(it => it.angle) == [20.04]
+}
+
+test "a ripple on a strong peak isn't a second one, even if it's over the threshold" {
+  counts = [0.0, 0.0, 0.0, 9000.0, 8800.0, 8950.0, 0.0, 0.0, 0.0]
+  expect found_in(counts, 50.0).size == 1
+}
+
+test "a slope that runs off the end of the scan isn't a peak" {
+  expect found_in([900.0, 500.0, 0.0, 0.0, 400.0, 800.0], 10.0).is_empty()
+}
+
+test "prominence matches a walk to either side" (digits: List<u8>) {
+  counts = digits.map(it => F64(it % 8))
+  for i, found in prominences(counts) {
+    start = (counts[..i].find_last_where(it => it >= counts[i]) else -1) + 1
+    end = i + (counts[i..].find_where(it => it > counts[i]) else (counts.size - i))
+    expect found == counts[i] - max(try counts[start..i + 1].min(), try counts[i..end].min())
+  }
+}
+
+test "a candidate's height is a reading that belongs to it" (
+  first: i8,
+  rest: List<i8>,
+  threshold: u8,
+) {
+  counts = [F64(first)] + rest.map(it => F64(it))
+  for peak in found_in(counts, F64(threshold % 20)) {
+    expect counts[peak.first..peak.last + 1].has(peak.height)
+    expect if peak.width is some(width) { width > 0.0 }
+  }
+}
