@@ -49,8 +49,13 @@ pub fn select_peaks(candidates: [Peak], threshold: F64, gap: Degrees) -> List<Pe
   tallest_first = clearing.sorted_by(it => -it.height)
   var kept = List<Peak>()
   for at, candidate in tallest_first {
-    invariant every i, a in kept { every j, b in kept { i == j or not are_close(a, b, gap) } }
-    invariant every seen in tallest_first[..at] { any peak in kept { are_close(peak, seen, gap) } }
+    invariant every i, a in kept {
+      every j, b in kept { i == j or not are_close(a, b, gap) }
+    }
+
+    invariant every seen in tallest_first[..at] {
+      any peak in kept { are_close(peak, seen, gap) }
+    }
 
     if not kept.any(peak => are_close(peak, candidate, gap)) { kept.push(candidate) }
   }
