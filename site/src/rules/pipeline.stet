@@ -1,0 +1,160 @@
+// Runs the steps in order. Each run starts again from the raw counts, so the result depends on the
+// settings as they are now, and on nothing that was tried before.
+import ./background { estimate_background }
+import ./bragg
+import ./noise { noise_level }
+import ./peaks { Degrees, Peak, select_peaks, to_float }
+import ./reference { Match, match_reference }
+import ./scan { Scan }
+import ./settings {
+  BackgroundSettings, Hundredths, PeakSettings, Settings, SmoothingSettings, SpikeSettings,
+}
+import ./smoothing { smooth }
+import ./spikes { remove_spikes }
+import ./summits { find_candidates }
+
+// `angle` is the peak's corrected 2θ, and `spacing` is in ångströms.
+pub data Row { peak: Peak, angle: Degrees, spacing: F64? }
+
+// The signal after each step, and what was found in it. `noise` and `threshold` are in counts.
+pub data Analysis {
+  raw: List<F64>,
+  despiked: List<F64>,
+  levelled: List<F64>,
+  smoothed: List<F64>,
+  noise: F64,
+  // This is none while peak finding is off.
+  threshold: F64?,
+  reference: Match?,
+  offset: Degrees,
+  rows: List<Row>,
+}
+
+pub fn analyse(scan: Scan, settings: Settings) -> Analysis {
+  // Raw counts are never altered.
+  claim identical(result.raw, scan.counts)
+
+  // A step that's off passes on exactly what it was given.
+  claim if not settings.spikes.is_on { identical(result.despiked, result.raw) }
+  claim if not settings.background.is_on { identical(result.levelled, result.despiked) }
+  claim if not settings.smoothing.is_on { identical(result.smoothed, result.levelled) }
+  claim if not settings.peaks.is_on { result.rows.is_empty() }
+  claim if not settings.correction.is_on {
+    every row in result.rows { row.angle == row.peak.angle }
+  }
+
+  // Each step sees only its own settings, and what the step before it passed on. So one that's off
+  // leaves no trace in those that follow.
+  claim identical(
+    result.despiked,
+    spike_step(result.raw, settings.spikes, noise_level(scan.counts)),
+  )
+  claim identical(
+    result.levelled,
+    background_step(result.despiked, settings.background, scan.step()),
+  )
+  claim identical(result.smoothed, smoothing_step(result.levelled, settings.smoothing))
+  claim identical(
+    result.rows.map(row => row.peak),
+    peak_step(scan.angles, result.smoothed, settings.peaks, result.threshold else 0.0),
+  )
+
+  // Every reported peak clears the chosen multiple of the raw scan's noise.
+  spec chosen = to_float(settings.peaks.threshold) * noise_level(scan.counts)
+  claim if settings.peaks.is_on { identical(result.threshold, some(chosen)) }
+  claim every row in result.rows { row.peak.height > chosen and row.peak.prominence > chosen }
+
+  // Rows are in order of angle, and further apart than the chosen gap, so none is listed twice.
+  claim every later in 0..result.rows.size {
+    every earlier in 0..later {
+      result.rows[later].angle.units - result.rows[earlier].angle.units
+        > 10 * settings.peaks.gap.units
+    }
+  }
+
+  // The correction puts the reference peak at its known angle. It moves every peak by the same
+  // amount, and never by more than the student allowed.
+  claim if result.reference is not none {
+    any row in result.rows { row.angle == settings.known_angle() }
+  }
+
+  claim every row in result.rows { row.angle == row.peak.angle - result.offset }
+  claim result.offset.units.abs() <= 10 * settings.correction.tolerance.units
+
+  noise = noise_level(scan.counts)
+  despiked = spike_step(scan.counts, settings.spikes, noise)
+  levelled = background_step(despiked, settings.background, scan.step())
+  smoothed = smoothing_step(levelled, settings.smoothing)
+
+  threshold = to_float(settings.peaks.threshold) * noise
+  peaks = peak_step(scan.angles, smoothed, settings.peaks, threshold)
+  reference = correction_step(peaks, settings)
+  offset = reference?.offset() else 0
+  rows = peaks.map(peak => row_for(peak, offset, settings.wavelength()))
+  Analysis {
+    raw: scan.counts,
+    despiked,
+    levelled,
+    smoothed,
+    noise,
+    threshold: if settings.peaks.is_on { threshold } else { none },
+    reference,
+    offset,
+    rows,
+  }
+}
+
+fn spike_step(counts: [F64], settings: SpikeSettings, noise: F64) -> List<F64> {
+  if not settings.is_on { return counts }
+  remove_spikes(counts, settings.window / 2, to_float(settings.cutoff), noise)
+}
+
+fn background_step(counts: [F64], settings: BackgroundSettings, angle_step: F64) -> List<F64> {
+  if not settings.is_on { return counts }
+  reach = (to_float(settings.window) / 2.0 / angle_step).round().to_int_clamped(1, counts.size)
+  difference(counts, estimate_background(counts, reach))
+}
+
+fn smoothing_step(counts: [F64], settings: SmoothingSettings) -> List<F64> {
+  if not settings.is_on { return counts }
+  smooth(counts, settings.smoother, settings.window / 2)
+}
+
+fn peak_step(angles: [F64], counts: [F64], settings: PeakSettings, threshold: F64) -> List<Peak> {
+  if not settings.is_on { return [] }
+  select_peaks(find_candidates(angles, counts, threshold), threshold, in_degrees(settings.gap))
+}
+
+fn correction_step(peaks: [Peak], settings: Settings) -> Match? {
+  if not settings.correction.is_on { return none }
+  match_reference(peaks, settings.known_angle(), in_degrees(settings.correction.tolerance))
+}
+
+fn row_for(peak: Peak, offset: Degrees, wavelength: F64) -> Row {
+  angle = peak.angle - offset
+  Row { peak, angle, spacing: bragg.spacing_at(to_float(angle), wavelength) }
+}
+
+fn in_degrees(angle: Hundredths) -> Degrees { Degrees.units(10 * angle.units) }
+
+// What a step took away, given the signal before it and after it.
+pub fn difference(before: [F64], after: [F64]) -> List<F64> {
+  List.filled_by(before.size, i => before[i] - after[i])
+}
+
+// The smoothed signal where it belongs to a reported peak, and zero everywhere else.
+pub fn Analysis.peaks_alone(self) -> List<F64> {
+  var kept = List.filled(@smoothed.size, 0.0)
+  for row in @rows {
+    for i in row.peak.first..=row.peak.last { kept[i] = @smoothed[i] }
+  }
+
+  kept
+}
+
+pub fn Analysis.tallest(self) -> Row? { @rows.max_by(row => row.peak.height) }
+
+// A row's height, as a percentage of the tallest.
+pub fn Analysis.relative_height(self, row: Row) -> F64 {
+  100.0 * row.peak.height / (@tallest() else row).peak.height
+}

@@ -1,0 +1,66 @@
+import ./scan { Reading }
+import ./settings { Step }
+import ./shapes { bell, with_noise }
+
+fn scan_of(counts: [F64], step: F64 = 0.02, start: F64 = 25.0) -> Scan {
+  readings =
+    List.filled_by(counts.size, i => Reading { angle: start + step * F64(i), counts: counts[i] })
+  Scan.from_readings(readings) else panic("there are enough readings")
+}
+
+// Silicon's line and one at 40°, both measured 0.1° too high, with a spike at 35°.
+fn two_peaks() -> Scan {
+  var counts = List.filled_by(1000, i => {
+    angle = 25.0 + 0.02 * F64(i)
+    500.0 - 5.0 * angle + bell(angle, 28.542, 0.3, 2000.0) + bell(angle, 40.1, 0.3, 1000.0)
+  })
+
+  counts[500] += 3000.0
+  scan_of(with_noise(counts, 1.0))
+}
+
+test "the steps together recover the true angles and spacings" {
+  rows = analyse(two_peaks(), Settings {}).rows
+  expect rows.map(row => row.angle) == [28.442, 40.0]
+  expect rows.map(row => row.spacing?.to_fixed(4) else "") == ["3.1356", "2.2522"]
+  expect 1950.0 < rows[0].peak.height < 2005.0 and 975.0 < rows[1].peak.height < 1005.0
+}
+
+test "without spike removal, the spike is reported as a peak" {
+  rows = analyse(two_peaks(), Settings {}.switched(:spikes, false)).rows
+  expect rows.map(row => row.peak.angle) == [28.542, 35.0, 40.1]
+}
+
+test "without background subtraction, the peaks stand on it" {
+  rows = analyse(two_peaks(), Settings {}.switched(:background, false)).rows
+  expect rows.size == 2 and 1275.0 < rows[1].peak.height < 1305.0
+}
+
+test "a flat scan has no peaks" {
+  scan = scan_of(List.filled(50, each(0.0, 0.1, 7.0, -3.0, 1e15)))
+  expect analyse(scan, Settings {}.switched(each(Step.all), false)).rows.is_empty()
+}
+
+test "any scan can be analysed with any settings" (extra: List<i16>, settings: Settings) {
+  counts = List.filled(10, 0.0) + extra.map(it => F64(it)) + [0.0]
+  scan = scan_of(counts, step: each(1e-6, 0.02, 180.0 / F64(counts.size)), start: 0.0)
+  analysis = analyse(scan, settings)
+  for row in analysis.rows {
+    expect analysis.peaks_alone().has(row.peak.height) and (try analysis.threshold) > 0.0
+  }
+}
+
+test "a step that's off leaves no trace, however its controls were left" (other: Settings) {
+  scan = scan_of(two_peaks().counts[140..220], start: 27.8)
+  step = each(Step.all)
+  fiddled = match step {
+    :spikes => Settings { spikes: other.spikes }
+    :background => Settings { background: other.background }
+    :smoothing => Settings { smoothing: other.smoothing }
+    :peaks => Settings { peaks: other.peaks }
+    :correction => Settings { correction: other.correction }
+  }
+
+  expect analyse(scan, fiddled.switched(step, false))
+    == analyse(scan, Settings {}.switched(step, false))
+}

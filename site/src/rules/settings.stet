@@ -1,0 +1,127 @@
+// Everything that a student can adjust. A step that's switched off keeps its other settings.
+import json { Json }
+import ./bragg
+import ./peaks { Degrees, degrees, to_float }
+import ./smoothing { Smoother }
+
+pub table Step | title: Str {
+  spikes       | "Spike removal"
+  background   | "Background subtraction"
+  smoothing    | "Smoothing"
+  peaks        | "Peak finding"
+  correction   | "Angle correction"
+}
+
+// A window is an odd number of readings, so that it has a middle.
+pub type SpikeWindow = Int where 3 <= it <= 21 and it % 2 == 1
+pub type SmoothingWindow = Int where 5 <= it <= 61 and it % 2 == 1
+
+pub type Tenths = Decimal(1)
+pub type Hundredths = Decimal(2)
+pub type Angstroms = Decimal(6)
+
+pub type Sigmas = Tenths where 0.5 <= it <= 20
+pub type BackgroundWindow = Tenths where 0.2 <= it <= 12
+pub type Closeness = Hundredths where 0.02 <= it <= 1.5
+pub type Wavelength = Angstroms where 0.1 <= it <= 3, "Enter a wavelength from 0.1 to 3 Å."
+pub type KnownAngle = Degrees where 1 <= it <= 179, "Enter an angle from 1° to 179°."
+
+pub table Tube | label: Str          | wavelength: Wavelength? {
+  copper       | "Cu Kα₁"            | 1.5406
+  copper_mean  | "Cu Kα mean"        | 1.5418
+  cobalt       | "Co Kα₁"            | 1.789
+  iron         | "Fe Kα₁"            | 1.936
+  chromium     | "Cr Kα₁"            | 2.2897
+  molybdenum   | "Mo Kα₁"            | 0.7093
+  other        | "Custom wavelength" | none
+}
+
+// Strong lines of the usual standards, with their spacings in ångströms.
+pub table Standard     | label: Str       | spacing: F64? {
+  silicon              | "Silicon (111)"  | 3.1356
+  quartz               | "Quartz (101)"   | 3.3435
+  corundum             | "Corundum (104)" | 2.5509
+  lanthanum_hexaboride | "LaB₆ (110)"     | 2.9393
+  halite               | "Halite (200)"   | 2.8201
+  other                | "Custom peak"    | none
+}
+
+pub data SpikeSettings { is_on: Bool = true, window: SpikeWindow = 7, cutoff: Sigmas = 6 }
+pub data BackgroundSettings { is_on: Bool = true, window: BackgroundWindow = 3 }
+
+pub data SmoothingSettings {
+  is_on: Bool = true,
+  smoother: Smoother = :savitzky_golay,
+  window: SmoothingWindow = 11,
+}
+
+pub data PeakSettings { is_on: Bool = true, threshold: Sigmas = 3, gap: Closeness = 0.16 }
+
+pub data CorrectionSettings {
+  is_on: Bool = true,
+  standard: Standard = :silicon,
+  other_angle: KnownAngle = 28.442,
+  tolerance: Closeness = 0.4,
+}
+
+pub data Settings {
+  spikes: SpikeSettings = SpikeSettings {},
+  background: BackgroundSettings = BackgroundSettings {},
+  smoothing: SmoothingSettings = SmoothingSettings {},
+  peaks: PeakSettings = PeakSettings {},
+  correction: CorrectionSettings = CorrectionSettings {},
+  tube: Tube = :copper,
+  other_wavelength: Wavelength = 1.5406,
+}
+
+pub Settings is Json
+
+pub fn Settings.is_on(self, step: Step) -> Bool {
+  match step {
+    :spikes => @spikes.is_on
+    :background => @background.is_on
+    :smoothing => @smoothing.is_on
+    :peaks => @peaks.is_on
+    :correction => @correction.is_on
+  }
+}
+
+pub fn Settings.switched(take self, step: Step, is_on: Bool) -> Settings {
+  claim every other: Step {
+    result.is_on(other) == if other == step { is_on } else { (old self).is_on(other) }
+  }
+
+  match step {
+    :spikes => @spikes.is_on = is_on
+    :background => @background.is_on = is_on
+    :smoothing => @smoothing.is_on = is_on
+    :peaks => @peaks.is_on = is_on
+    :correction => @correction.is_on = is_on
+  }
+
+  self
+}
+
+pub proof fn switching_back_restores(settings: Settings, step: Step, is_on: Bool) {
+  claim settings.switched(step, is_on).switched(step, settings.is_on(step)) == settings
+}
+
+// In ångströms.
+pub fn Settings.wavelength(self) -> F64 { to_float(@tube.wavelength else @other_wavelength) }
+
+// Where the reference peak ought to be, at this wavelength.
+pub fn Settings.known_angle(self) -> Degrees {
+  spacing = @correction.standard.spacing else return @correction.other_angle
+  degrees(bragg.angle_for(spacing, @wavelength()) else panic("every standard diffracts up to 3 Å"))
+}
+
+test "every standard has an angle at every wavelength" {
+  correction = CorrectionSettings { standard: each(Standard.all) }
+  settings = Settings { correction, tube: :other, other_wavelength: each<Wavelength>(0.1, 3) }
+  expect 1 <= settings.known_angle() <= 179
+}
+
+test "the known angle follows the tube" {
+  expect Settings { tube: :copper }.known_angle() == 28.442
+  expect Settings { tube: :cobalt }.known_angle() == 33.150
+}
