@@ -1,9 +1,6 @@
 // Estimates the slow curve that air, the holder and fluorescence put under the peaks.
 import ./smoothing { centred_reach, smooth }
 
-// More passes change little, and the limit keeps a finely stepped scan quick.
-const most_passes = 12
-
 // This is the SNIP method. Each pass lowers every reading to the mean of the two that are some
 // distance to either side, and that distance shrinks from `reach`. So a feature that's narrower
 // than the reach is clipped away, while a slope is left as it is.
@@ -12,8 +9,13 @@ pub fn estimate_background(counts: [F64], reach: Size) -> List<F64> {
 
   // Unsmoothed, the curve would sink to the bottom of the noise and not run through its middle.
   var curve = smooth(counts, :moving_average, reach / 5)
-  passes = min(reach, most_passes)
-  for pass in 0..passes { curve = clipped(curve, reach * (passes - pass) / passes) }
+
+  // Every wide pass also shaves a broad hump, so the distance shrinks quickly.
+  var distance: Int = reach
+  while distance > 0 {
+    curve = clipped(curve, distance)
+    distance = distance * 3 / 5
+  }
 
   curve
 }

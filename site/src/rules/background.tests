@@ -19,3 +19,8 @@ test "the background runs near the middle of the noise" {
   found = estimate_background(with_noise(slope(), 20.0), 100)
   expect (found.sum() - slope().sum()).abs() / 1000.0 < 8.0
 }
+
+test "the background follows a broad hump to within a tenth of its height" {
+  hump = List.filled_by(2000, i => bell(F64(i), 1000.0, 580.0, 400.0))
+  expect are_near(estimate_background(hump, 75), hump, tolerance: 40.0)
+}

@@ -2,9 +2,12 @@
 import ./noise { sigma_per_deviation }
 import ./scan { median }
 
+// The top of a real peak stands up to about three times its neighbours' scatter above their median.
+const least_scatters = 4.0
+
 // This is a Hampel filter. A reading is replaced by the median of those within `reach` of it if
-// it's more than `cutoff` times their scatter away from that. A real peak survives because its
-// flanks scatter widely. The scatter is never taken to be less than `noise`.
+// it's more than `cutoff` times the noise away from that, and is also far outside their own
+// scatter. A real peak survives because its flanks scatter widely.
 pub fn remove_spikes(counts: [F64], reach: Size, cutoff: F64, noise: F64) -> List<F64> {
   claim result.size == counts.size
 
@@ -24,5 +27,6 @@ fn cleaned(count: F64, window: [F64], cutoff: F64, noise: F64) -> F64 {
 
   middle = median(window)
   scatter = sigma_per_deviation * median(window.map(other => (other - middle).abs()))
-  if (count - middle).abs() > cutoff * max(scatter, noise) { middle } else { count }
+  is_spike = (count - middle).abs() > max(cutoff * noise, least_scatters * scatter)
+  if is_spike { middle } else { count }
 }

@@ -23,3 +23,8 @@ test "a tall, sharp peak is left alone" {
   counts = List.filled_by(41, i => bell(F64(i), centre, width, 50_000.0))
   expect remove_spikes(counts, 3, 6.0, 10.0) == counts
 }
+
+test "a spike on a peak's flank is caught" {
+  counts = [146.0, 182.0, 196.0, 194.0, 245.0, 683.0, 292.0, 314.0, 319.0, 323.0, 328.0]
+  expect remove_spikes(counts, 3, 6.0, 9.0)[5] == 292.0
+}
