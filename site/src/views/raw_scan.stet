@@ -1,0 +1,27 @@
+// The scan as it was measured.
+import ../lab
+import ./chart { Chart, Trace }
+
+pub view RawScan() {
+  <section class="stage raw" id="raw" aria-label="Raw scan">
+    <div class="controls">
+      <header><span class="numeral">"0"</span><h2>"Raw scan"</h2></header>
+      <p class="lesson">
+        "The counts as the instrument wrote them. Every step works on a copy, so nothing below can change these."
+      </p>
+      <dl class="facts">
+        <dt>"Readings"</dt><dd>{lab.scan.counts.size.with_commas()}</dd>
+        <dt>"2θ range"</dt>
+        <dd>"{lab.scan.first_angle().to_fixed(2)}° to {lab.scan.last_angle().to_fixed(2)}°"</dd>
+        <dt>"Step"</dt><dd>"{lab.scan.step().round_to(4)}°"</dd>
+        <dt>"Typical noise, σ"</dt><dd>"{lab.analysis.noise.to_fixed(1)} counts"</dd>
+      </dl>
+    </div>
+    <div class="plots">
+      <Chart
+        label="The raw scan"
+        traces={[Trace { name: "Raw counts", ink: :after, counts: lab.analysis.raw }]}
+      />
+    </div>
+  </section>
+}
