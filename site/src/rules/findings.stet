@@ -1,0 +1,109 @@
+// Says what each step did to this scan, and warns when it seems to have done harm.
+import ./peaks { to_float }
+import ./pipeline { Analysis, difference }
+import ./settings { Settings, Step }
+import ./wording { counts_text, percent_text, signed }
+
+pub data Finding { summary: Text, warning: Text? = none }
+
+pub fn finding(step: Step, analysis: Analysis, chosen: Settings) -> Finding {
+  if not chosen.is_on(step) { return Finding { summary: when_off(step) } }
+
+  match step {
+    :spikes => of_spikes(difference(analysis.raw, analysis.despiked))
+    :background => of_background(analysis, chosen)
+    :smoothing => of_smoothing(analysis)
+    :peaks => of_peaks(analysis, chosen)
+    :correction => of_correction(analysis, chosen)
+  }
+}
+
+table when_off(step: Step) -> Str {
+  :spikes or :background or :smoothing => "Switched off, so the signal passes through unchanged."
+  :peaks                               => "Switched off, so no peaks are reported."
+  :correction                          => "Switched off, so the angles are as measured."
+}
+
+fn warn_if(is_due: Bool, warning: Str) -> Text? {
+  if is_due { Text(warning) } else { none }
+}
+
+fn of_spikes(removed: [F64]) -> Finding {
+  sizes = removed.filter(it => it != 0.0).map(it => it.abs())
+  largest = sizes.max() else return Finding { summary: "Found no spikes." }
+  summary = "Replaced {sizes.size.with_commas()} of {removed.size.with_commas()} readings. "
+    + "The largest change was {counts_text(largest)} counts."
+
+  has_run = any i in 2..removed.size { removed[i - 2..i + 1].all(it => it > 0.0) }
+  warning = if has_run {
+    some(
+      Text(
+        "Three or more neighbouring readings were cut down, which may be the top of a real peak."
+      )
+    )
+  } else {
+    warn_if(
+      sizes.size > max(removed.size / 100, 5),
+      "Real spikes are rarer than this, so ordinary noise is being replaced too.",
+    )
+  }
+
+  Finding { summary, warning }
+}
+
+fn of_background(analysis: Analysis, chosen: Settings) -> Finding {
+  removed = difference(analysis.despiked, analysis.levelled)
+  widest = analysis.rows.filter_map(row => row.peak.width).max() else 0.0
+  Finding {
+    summary: "Subtracted between {counts_text(removed.min() else 0.0)} "
+      + "and {counts_text(removed.max() else 0.0)} counts from each reading.",
+    warning: warn_if(
+      to_float(chosen.background.window) < 2.0 * widest,
+      "The window is under twice the widest peak’s width, so part of that peak is taken for background.",
+    ),
+  }
+}
+
+fn of_smoothing(analysis: Analysis) -> Finding {
+  removed = difference(analysis.levelled, analysis.smoothed)
+  typical = (removed.sum(it => it * it) / F64(removed.size)).sqrt()
+  summary = "Moved the readings by {counts_text(typical)} counts (root mean square)."
+  peak = analysis.tallest()?.peak else return Finding { summary }
+
+  before = analysis.levelled[peak.first..peak.last + 1].max() else peak.height
+  lost = before - peak.height
+  warning = warn_if(
+    lost > max(0.1 * before, 3.0 * analysis.noise),
+    "The tallest peak lost {percent_text(lost, before)} of its height, so signal is going with the noise.",
+  )
+  Finding { summary, warning }
+}
+
+fn of_peaks(analysis: Analysis, chosen: Settings) -> Finding {
+  threshold = analysis.threshold else panic("peak finding is on")
+  Finding {
+    summary: "Found {analysis.rows.size.with_noun("peak", "peaks")} "
+      + "above the threshold of {counts_text(threshold)} counts.",
+    warning: warn_if(
+      chosen.peaks.threshold < 2,
+      "The threshold is under 2σ, so some of these may be noise.",
+    ),
+  }
+}
+
+fn of_correction(analysis: Analysis, chosen: Settings) -> Finding {
+  found = analysis.reference else return Finding {
+    summary: "The angles are as measured.",
+    warning: "No peak lies within {chosen.correction.tolerance}° of {chosen.known_angle()}°, "
+      + "so no correction was made.",
+  }
+
+  Finding {
+    summary: "The reference belongs at {found.known}° and was measured at {found.measured}°, "
+      + "so every angle was moved by {signed(-found.offset())}.",
+    warning: warn_if(
+      found.rivals > 0,
+      "{found.rivals + 1} peaks could be the reference, and the tallest was used.",
+    ),
+  }
+}

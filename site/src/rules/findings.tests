@@ -1,0 +1,37 @@
+import ./export { read_export }
+import ./pipeline { analyse }
+import ./samples { Sample }
+import ./settings {
+  BackgroundSettings, CorrectionSettings, PeakSettings, SmoothingSettings, SpikeSettings,
+}
+
+fn warnings(sample: Sample, chosen: Settings) -> Text {
+  scan = read_export(sample.export_text()).scan else panic("every sample is a scan")
+  analysis = analyse(scan, chosen)
+  Step.all.filter_map(step => finding(step, analysis, chosen).warning).join(" ")
+}
+
+test "the usual settings raise no warning" { expect warnings(each(Sample.all), Settings {}) == "" }
+
+test "a dropout counts as a spike" {
+  expect of_spikes([0.0, 120.0, 0.0, -340.0]).summary
+    == "Replaced 2 of 4 readings. The largest change was 340 counts."
+}
+
+test "each step warns when it's pushed too far" {
+  expect warnings(:salt, Settings { spikes: SpikeSettings { cutoff: 1 } })
+    .contains("ordinary noise")
+  expect of_spikes([0.0, 50.0, 90.0, 40.0]).warning?.contains("top of a real peak") == true
+  expect warnings(:gold, Settings { background: BackgroundSettings { window: 1 } })
+    .contains("taken for background")
+  expect warnings(:salt, Settings { smoothing: SmoothingSettings { window: 31 } })
+    .contains("going with the noise")
+  expect warnings(:sand, Settings { peaks: PeakSettings { threshold: 1 } }).contains("may be noise")
+}
+
+test "a reference that's missing or in doubt is pointed out" {
+  expect warnings(:salt, Settings { correction: CorrectionSettings { standard: :corundum } })
+    == "No peak lies within 0.40° of 35.152°, so no correction was made."
+  expect warnings(:salt, Settings { correction: CorrectionSettings { tolerance: 1.2 } })
+    == "2 peaks could be the reference, and the tallest was used."
+}

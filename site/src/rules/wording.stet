@@ -1,0 +1,27 @@
+// How figures are written, so that the page and the account agree.
+import ./peaks { Degrees }
+
+// At least three significant figures, since some instruments scale their counts to a maximum of 1.
+pub fn counts_text(counts: F64) -> Text {
+  if counts.abs() < 1e-9 { return "0" }
+  if counts.abs() >= 100.0 { return counts.round().to_int_clamped().with_commas() }
+  counts.to_fixed((2.0 - counts.abs().log10().floor()).to_int_clamped(1, 11))
+}
+
+pub fn signed(angle: Degrees) -> Text {
+  if angle < 0 { "−{angle.abs()}°" } else { "+{angle}°" }
+}
+
+pub fn percent_text(part: F64, whole: F64) -> Text { "{(100.0 * part / whole).to_fixed(0)}%" }
+
+test counts_text {
+  1532.4    => "1,532"
+  14.526    => "14.5"
+  -0.004567 => "-0.00457"
+  -1e-13    => "0"
+}
+
+test signed {
+  0.12   => "+0.120°"
+  -0.184 => "−0.184°"
+}
