@@ -1,5 +1,6 @@
 import ./lab
 import ./rules/samples { Sample }
+import ./views/cleaning { BackgroundStage, SmoothingStage, SpikeStage }
 import ./views/raw_scan { RawScan }
 
 view Page() {
@@ -13,5 +14,8 @@ view Page() {
       }
     </div>
     <RawScan/>
+    <SpikeStage/>
+    <BackgroundStage/>
+    <SmoothingStage/>
   </main>
 }

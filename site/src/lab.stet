@@ -2,7 +2,7 @@
 import ./rules/export { read_export }
 import ./rules/pipeline { analyse }
 import ./rules/samples { Sample }
-import ./rules/settings { Settings }
+import ./rules/settings { Settings, Step }
 
 pub var sample = Sample.salt
 pub var chosen = Settings {}
@@ -12,3 +12,11 @@ pub live scan = @imported.scan else panic("every sample is a scan")
 pub live analysis = analyse(@scan, @chosen)
 
 pub fn choose(sample: Sample) { @sample = sample }
+
+pub fn adjust(change: fn(edit Settings)) {
+  var changed = @chosen
+  change(edit changed)
+  @chosen = changed
+}
+
+pub fn switch(step: Step, is_on: Bool) { @chosen = @chosen.switched(step, is_on) }

@@ -24,6 +24,13 @@ pub view Chart(label: Str, traces: List<Trace>, is_strip: Bool = false, marks: v
   </figure>
 }
 
+// The strip under a step's chart. It has its own scale, since what's removed is often small.
+pub view TakenAway(what: Str, counts: List<F64>) {
+  live name = "Taken away: {what}"
+
+  <Chart label={@name} is_strip={true} traces={[Trace { name: @name, ink: :removed, counts }]}/>
+}
+
 view Line(trace: Trace, up: Span) {
   live path = plot.line_path(lab.scan.angles, trace.counts, viewport.across, up)
 

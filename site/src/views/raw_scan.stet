@@ -1,5 +1,6 @@
 // The scan as it was measured.
 import ../lab
+import ../rules/wording { counts_text }
 import ./chart { Chart, Trace }
 
 pub view RawScan() {
@@ -14,7 +15,7 @@ pub view RawScan() {
         <dt>"2θ range"</dt>
         <dd>"{lab.scan.first_angle().to_fixed(2)}° to {lab.scan.last_angle().to_fixed(2)}°"</dd>
         <dt>"Step"</dt><dd>"{lab.scan.step().round_to(4)}°"</dd>
-        <dt>"Typical noise, σ"</dt><dd>"{lab.analysis.noise.to_fixed(1)} counts"</dd>
+        <dt>"Typical noise, σ"</dt><dd>"{counts_text(lab.analysis.noise)} counts"</dd>
       </dl>
     </div>
     <div class="plots">
