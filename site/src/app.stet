@@ -1,6 +1,8 @@
 import ./lab
 import ./rules/samples { Sample }
 import ./views/cleaning { BackgroundStage, SmoothingStage, SpikeStage }
+import ./views/correction { CorrectionStage }
+import ./views/peak_finding { PeakStage }
 import ./views/raw_scan { RawScan }
 
 view Page() {
@@ -17,5 +19,7 @@ view Page() {
     <SpikeStage/>
     <BackgroundStage/>
     <SmoothingStage/>
+    <PeakStage/>
+    <CorrectionStage/>
   </main>
 }

@@ -44,3 +44,30 @@ test "heavy smoothing merges the salt's close pair, and the page warns of it" {
   tab.type("Smoothing window", "45")
   expect tab.texts(css("#smoothing .what-if"))[0].starts_with("8 peaks with this step")
 }
+
+test "each peak is flagged where it was measured, and a higher threshold leaves fewer" {
+  tab = open_tab("/")
+  expect tab.is_visible("Found 10 peaks above the threshold of 43.6 counts.")
+  expect tab.texts(css("#spikes .what-if")) == ["10 peaks with this step, 17 without"]
+
+  // Silicon's first line is measured at 28.564°, on an axis from 20° to 80°.
+  expect (try tab.attribute(css(".flag", text: "2"), "style")).contains("14.27%")
+  tab.type("Noise threshold", "20")
+  expect tab.is_visible("Found 4 peaks above the threshold of 291 counts.")
+  expect tab.texts(css(".flag")) == ["1", "2", "3", "4"] and tab.count(css(".threshold")) == 1
+  tab.click("Use peak finding")
+  expect tab.count(css(".flag")) == 0 and tab.count(css(".threshold")) == 0
+}
+
+test "any known angle can be the reference" {
+  tab = open_tab("/")
+  finding = css("#correction .finding")
+  expect tab.has_text(finding, "measured at 28.564°, so every angle was moved by −0.122°.")
+  tab.type("Reference peak", "Custom peak")
+  tab.type("Its true 2θ, in degrees", "32")
+  tab.press("enter")
+  expect tab.has_text(finding, "measured at 31.823°, so every angle was moved by +0.177°.")
+  tab.type("Look for it within", "0.1")
+  expect tab.has_text(css("#correction .alert"), "No peak lies within 0.10° of 32.000°")
+  expect drawn(tab, "#correction path.after") == drawn(tab, "#correction path.before")
+}

@@ -13,6 +13,16 @@ pub fn angle_for(spacing: F64, wavelength: F64) -> F64? {
   2.0 * sine.asin().to_degrees()
 }
 
+// By what percentage an angle that reads `offset` too high misjudges a spacing. The wavelength
+// cancels out.
+pub fn spacing_error(measured: F64, offset: F64) -> F64? {
+  100.0 * ((try spacing_at(measured, 1.0)) / (try spacing_at(measured - offset, 1.0)) - 1.0)
+}
+
+test "an angle that reads high gives a spacing that's too small" {
+  expect (try spacing_error(20.1, 0.1)).to_fixed(2) == "-0.49"
+}
+
 test "at θ = 30° the spacing equals the wavelength" {
   expect (try spacing_at(60.0, 1.5406)).is_near(1.5406, 1e-12)
 }

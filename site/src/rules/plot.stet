@@ -16,6 +16,12 @@ pub fn Span.percent(self, value: F64) -> F64 { (100.0 * @share(value)).round_to(
 
 pub fn Span.at(self, share: F64) -> F64 { @low + share * @width() }
 
+pub fn Span.moved(self, by: F64) -> Span { Span { low: @low + by, high: @high + by } }
+
+pub fn Span.around(middle: F64, reach: F64) -> Span {
+  Span { low: middle - reach, high: middle + reach }
+}
+
 pub data Tick { key label: Text, percent: F64 }
 
 // Round numbers along the axis, with at most `most` steps between them.

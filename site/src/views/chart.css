@@ -14,7 +14,7 @@ svg { position: absolute; inset: 0; width: 100%; height: 100% }
 
 .before { --ink: light-dark(#b9bec9, #596071) }
 .after { --ink: var(--foreground) }
-.removed, .estimate { --ink: var(--stage) }
+.removed, .estimate, .kept { --ink: var(--stage) }
 
 .grid { color: var(--muted-foreground); --rule: 1px solid color-mix(in oklab, var(--border) 60%, transparent) }
 .level { position: absolute; inset-inline: 0; border-top: var(--rule) }

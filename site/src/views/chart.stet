@@ -4,20 +4,30 @@ import ../lab
 import ../rules/plot { Span }
 import ../viewport
 
-pub type Ink = before | after | removed | estimate
+pub type Ink = before | after | removed | estimate | kept
 
-pub data Trace { key name: Text, ink: Ink, counts: List<F64> }
+// `shift` moves the whole trace along the angle axis, in degrees.
+pub data Trace { key name: Text, ink: Ink, counts: List<F64>, shift: F64 = 0.0 }
 
-// `marks` is drawn over the lines, and is given the vertical axis.
-pub view Chart(label: Str, traces: List<Trace>, is_strip: Bool = false, marks: view(Span)) {
-  live up = plot.fitting_span(lab.scan.angles, traces.map(it => it.counts), viewport.across)
+// A chart follows the shared viewport, unless it's a `close_up` of some angles of its own. `marks`
+// is drawn over the lines, and is given the vertical axis.
+pub view Chart(
+  label: Str,
+  traces: List<Trace>,
+  units: Str = "counts",
+  is_strip: Bool = false,
+  close_up: Span? = none,
+  marks: view(Span),
+) {
+  live across = close_up else viewport.across
+  live up = plot.fitting_span(lab.scan.angles, traces.map(it => it.counts), @across)
 
   <figure class="chart" class.strip={is_strip} aria-label={label}>
-    <Legend traces={traces}/>
+    <Legend traces={traces} units={units}/>
     <div class="plot">
-      <Grid up={@up} most_rows={if is_strip { 3 } else { 6 }}/>
+      <Grid across={@across} up={@up} most_rows={if is_strip { 4 } else { 6 }}/>
       <svg viewBox="0 0 {plot.size} {plot.size}" preserveAspectRatio="none" aria-hidden="true">
-        for trace in traces { <Line trace={trace} up={@up}/> }
+        for trace in traces { <Line trace={trace} across={@across} up={@up}/> }
       </svg>
       marks(@up)
     </div>
@@ -25,34 +35,39 @@ pub view Chart(label: Str, traces: List<Trace>, is_strip: Bool = false, marks: v
 }
 
 // The strip under a step's chart. It has its own scale, since what's removed is often small.
-pub view TakenAway(what: Str, counts: List<F64>) {
+pub view TakenAway(what: Str, counts: List<F64>, units: Str = "counts") {
   live name = "Taken away: {what}"
 
-  <Chart label={@name} is_strip={true} traces={[Trace { name: @name, ink: :removed, counts }]}/>
+  <Chart
+    label={@name}
+    is_strip={true}
+    units={units}
+    traces={[Trace { name: @name, ink: :removed, counts }]}
+  />
 }
 
-view Line(trace: Trace, up: Span) {
-  live path = plot.line_path(lab.scan.angles, trace.counts, viewport.across, up)
+view Line(trace: Trace, across: Span, up: Span) {
+  live path = plot.line_path(lab.scan.angles, trace.counts, across.moved(-trace.shift), up)
 
-  if trace.ink is :removed { <path class="area" d={plot.area_path(@path, up)}/> }
+  if trace.ink is :removed | :kept { <path class="area" d={plot.area_path(@path, up)}/> }
   <path class="line {trace.ink.name}" d={@path}/>
 }
 
-view Legend(traces: [Trace]) {
+view Legend(traces: [Trace], units: Str) {
   <figcaption>
     for trace in traces {
       <span class="key {trace.ink.name}">{trace.name}</span>
     }
-    <span class="units">"counts against 2θ"</span>
+    <span class="units">"{units} against 2θ"</span>
   </figcaption>
 }
 
-view Grid(up: Span, most_rows: Int) {
+view Grid(across: Span, up: Span, most_rows: Int) {
   <div class="grid" aria-hidden="true">
     for tick in up.ticks(most_rows) {
       <div class="level" style.bottom="{tick.percent}%"><span>{tick.label}</span></div>
     }
-    for tick in viewport.across.ticks(7) {
+    for tick in across.ticks(7) {
       <div class="angle" style.left="{tick.percent}%"><span>"{tick.label}°"</span></div>
     }
   </div>
