@@ -22,6 +22,11 @@ pub fn Span.around(middle: F64, reach: F64) -> Span {
   Span { low: middle - reach, high: middle + reach }
 }
 
+// Zero stays where it is, and the tall peaks run off the top.
+pub fn Span.magnified(self, times: Int) -> Span {
+  Span { low: @low / F64(times), high: @high / F64(times) }
+}
+
 pub data Tick { key label: Text, percent: F64 }
 
 // Round numbers along the axis, with at most `most` steps between them.

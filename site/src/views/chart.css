@@ -2,6 +2,7 @@
 
 figcaption { display: flex; flex-wrap: wrap; gap: 0 1rem; margin: 0 0 0.4rem; color: var(--muted-foreground); font-size: inherit }
 .key::before { content: ""; display: inline-block; width: 0.9rem; height: 3px; margin-right: 0.4rem; border-radius: 2px; vertical-align: middle; background: var(--ink) }
+.key b { color: var(--foreground) }
 .units { margin-left: auto }
 
 .plot { position: relative; height: 14rem; border-bottom: 1px solid var(--input); user-select: none }
@@ -21,6 +22,11 @@ svg { position: absolute; inset: 0; width: 100%; height: 100% }
 .level span { position: absolute; right: calc(100% + 0.4rem); translate: 0 -50% }
 .angle { position: absolute; inset-block: 0; border-left: var(--rule) }
 .angle span { position: absolute; top: calc(100% + 0.2rem); translate: -50% 0 }
+
+.pointer-layer { position: absolute; inset: 0; cursor: crosshair; touch-action: pan-y }
+.crosshair, .selection { position: absolute; inset-block: 0; pointer-events: none }
+.crosshair { border-left: 1px solid var(--muted-foreground); opacity: 0.6 }
+.selection { border-inline: 1px solid var(--stage); background: color-mix(in oklab, var(--stage) 16%, transparent) }
 
 @media (max-width: 40rem) {
   .chart { padding-left: 2.3rem; font-size: 0.7rem }

@@ -2,6 +2,7 @@
 // stays the same size on any screen.
 import ../lab
 import ../rules/plot { Span }
+import ../rules/wording { counts_text }
 import ../viewport
 
 pub type Ink = before | after | removed | estimate | kept
@@ -20,16 +21,26 @@ pub view Chart(
   marks: view(Span),
 ) {
   live across = close_up else viewport.across
-  live up = plot.fitting_span(lab.scan.angles, traces.map(it => it.counts), @across)
+  live fitting = plot.fitting_span(lab.scan.angles, traces.map(it => it.counts), @across)
+  live up = if is_strip or close_up is not none {
+    @fitting
+  } else {
+    @fitting.magnified(viewport.magnification)
+  }
 
   <figure class="chart" class.strip={is_strip} aria-label={label}>
-    <Legend traces={traces} units={units}/>
+    <Legend
+      traces={traces}
+      units={units}
+      pointer={if close_up is none { viewport.pointer } else { none }}
+    />
     <div class="plot">
       <Grid across={@across} up={@up} most_rows={if is_strip { 4 } else { 6 }}/>
       <svg viewBox="0 0 {plot.size} {plot.size}" preserveAspectRatio="none" aria-hidden="true">
         for trace in traces { <Line trace={trace} across={@across} up={@up}/> }
       </svg>
       marks(@up)
+      if close_up is none { <PointerLayer/> }
     </div>
   </figure>
 }
@@ -53,13 +64,44 @@ view Line(trace: Trace, across: Span, up: Span) {
   <path class="line {trace.ink.name}" d={@path}/>
 }
 
-view Legend(traces: [Trace], units: Str) {
+// While the pointer is on any chart, each legend gives its values at that angle.
+view Legend(traces: [Trace], units: Str, pointer: F64?) {
+  live reading = pointer.map(angle => plot.nearest(lab.scan.angles, angle))
+
   <figcaption>
     for trace in traces {
-      <span class="key {trace.ink.name}">{trace.name}</span>
+      <span class="key {trace.ink.name}">
+        {trace.name}
+        if @reading is some(at) { <b>" {counts_text(trace.counts[at])}"</b> }
+      </span>
     }
-    <span class="units">"{units} against 2θ"</span>
+    <span class="units">
+      if @reading is some(at) { "{units} at {lab.scan.angles[at]}°" } else { "{units} against 2θ" }
+    </span>
   </figcaption>
+}
+
+view PointerLayer() {
+  live across = viewport.across
+
+  <div
+    class="pointer-layer"
+    on.pointerdown={viewport.press(event)}
+    on.pointermove={viewport.point(event)}
+    on.pointerup={viewport.release()}
+    on.pointercancel={viewport.cancel()}
+    on.pointerleave={if not event.touch { viewport.cancel() }}
+  >
+    if viewport.selection is some(span) {
+      <div
+        class="selection"
+        style.left="{@across.percent(span.low)}%"
+        style.right="{100.0 - @across.percent(span.high)}%"
+      ></div>
+    } else if viewport.pointer is some(angle) and @across.has(angle) {
+      <div class="crosshair" style.left="{@across.percent(angle)}%"></div>
+    }
+  </div>
 }
 
 view Grid(across: Span, up: Span, most_rows: Int) {

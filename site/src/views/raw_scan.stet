@@ -23,6 +23,9 @@ pub view RawScan() {
         label="The raw scan"
         traces={[Trace { name: "Raw counts", ink: :after, counts: lab.analysis.raw }]}
       />
+      <p class="lesson">
+        "Drag across a chart to zoom them all. Point at one to follow a reading through every step."
+      </p>
     </div>
   </section>
 }
