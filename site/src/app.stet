@@ -5,6 +5,7 @@ import ./views/cleaning { BackgroundStage, SmoothingStage, SpikeStage }
 import ./views/correction { CorrectionStage }
 import ./views/peak_finding { PeakStage }
 import ./views/raw_scan { RawScan }
+import ./views/results { Results }
 import ./views/toolbar { Toolbar }
 import ./viewport
 
@@ -26,6 +27,7 @@ view Page() {
       <SmoothingStage/>
       <PeakStage/>
       <CorrectionStage/>
+      <Results/>
     </main>
     <tooltips.Tooltips/>
   </div>

@@ -45,8 +45,8 @@ test "under the pointer, what's left and what was taken away add up to the raw c
       "#spikes .strip b, #background .strip b, #smoothing .strip b, #peaks .strip b, #peaks .kept b"
     )
   )
-  total = parts.sum(part => part.trim().replace(",", "").to_float() else panic("it's a number"))
-  raw = try tab.texts(css("#raw .key b"))[0].trim().replace(",", "").to_float()
+  total = parts.sum(part => part.trim().to_float() else panic("it's a number"))
+  raw = try tab.texts(css("#raw .key b"))[0].trim().to_float()
 
   // The two largest parts are each rounded to a whole count.
   expect parts.size == 5 and raw > 1000.0 and (total - raw).abs() <= 1.1

@@ -31,7 +31,7 @@ fn warn_if(is_due: Bool, warning: Str) -> Text? {
 fn of_spikes(removed: [F64]) -> Finding {
   sizes = removed.filter(it => it != 0.0).map(it => it.abs())
   largest = sizes.max() else return Finding { summary: "Found no spikes." }
-  summary = "Replaced {sizes.size.with_commas()} of {removed.size.with_commas()} readings. "
+  summary = "Replaced {sizes.size} of {removed.size} readings. "
     + "The largest change was {counts_text(largest)} counts."
 
   has_run = any i in 2..removed.size { removed[i - 2..i + 1].all(it => it > 0.0) }

@@ -153,8 +153,3 @@ pub fn Analysis.peaks_alone(self) -> List<F64> {
 }
 
 pub fn Analysis.tallest(self) -> Row? { @rows.max_by(row => row.peak.height) }
-
-// A row's height, as a percentage of the tallest.
-pub fn Analysis.relative_height(self, row: Row) -> F64 {
-  100.0 * row.peak.height / (@tallest() else row).peak.height
-}

@@ -2,10 +2,10 @@
 import ./peaks { Degrees }
 
 // At least three significant figures, since some instruments scale their counts to a maximum of 1.
+// There's no comma between thousands, which a French reader would take for a decimal mark.
 pub fn counts_text(counts: F64) -> Text {
   if counts.abs() < 1e-9 { return "0" }
-  if counts.abs() >= 100.0 { return counts.round().to_int_clamped().with_commas() }
-  counts.to_fixed((2.0 - counts.abs().log10().floor()).to_int_clamped(1, 11))
+  counts.to_fixed((2.0 - counts.abs().log10().floor()).to_int_clamped(0, 11))
 }
 
 pub fn signed(angle: Degrees) -> Text {
@@ -15,7 +15,7 @@ pub fn signed(angle: Degrees) -> Text {
 pub fn percent_text(part: F64, whole: F64) -> Text { "{(100.0 * part / whole).to_fixed(0)}%" }
 
 test counts_text {
-  1532.4    => "1,532"
+  1532.4    => "1532"
   14.526    => "14.5"
   -0.004567 => "-0.00457"
   -1e-13    => "0"

@@ -11,7 +11,7 @@ pub view RawScan() {
         "The counts as the instrument wrote them. Every step works on a copy, so nothing below can change these."
       </p>
       <dl class="facts">
-        <dt>"Readings"</dt><dd>{lab.scan.counts.size.with_commas()}</dd>
+        <dt>"Readings"</dt><dd>{lab.scan.counts.size}</dd>
         <dt>"2θ range"</dt>
         <dd>"{lab.scan.first_angle().to_fixed(2)}° to {lab.scan.last_angle().to_fixed(2)}°"</dd>
         <dt>"Step"</dt><dd>"{lab.scan.step().round_to(4)}°"</dd>

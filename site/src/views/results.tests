@@ -1,0 +1,42 @@
+import test_tabs { BrowserTab, css, open_tab }
+
+with test_tabs
+
+fn column(tab: BrowserTab, position: Int) -> List<Text> {
+  tab.texts(css("#results tbody tr > :nth-child({position})"))
+}
+
+test "the salt's table names each true peak in order of angle" {
+  tab = open_tab("/")
+  expect column(tab, 2)[..3] == ["27.361", "28.442", "31.701"]
+  expect column(tab, 8)[..3] == ["Halite (111)", "Silicon (111)", "Halite (200)"]
+  expect tab.texts(css(".score")) == [
+    "You found 10 of the 12 true peaks, and 0 false ones. Still missing: Silicon (400), Halite (311).",
+  ]
+}
+
+test "spikes that are left in are marked as false peaks" {
+  tab = open_tab("/")
+  tab.click("Use spike removal")
+  expect column(tab, 8).count(name => name == "No true peak") == 7
+}
+
+test "spacings follow the wavelength, and one that's impossible is turned down" {
+  tab = open_tab("/")
+  tab.click("Use angle correction")
+  tab.type("X-ray tube", "Custom wavelength")
+  tab.type("Wavelength, in Å", "1")
+  tab.press("enter")
+
+  // 1 / (2 sin 14.282°) is 2.0268.
+  expect column(tab, 2)[1] == "28.564" and column(tab, 3)[1] == "2.0268"
+  tab.type("Wavelength, in Å", each("0", "154", "", "copper"))
+  tab.press("enter")
+  expect column(tab, 3)[1] == "2.0268"
+}
+
+test "an empty table says why" {
+  tab = open_tab("/")
+  tab.click("Use peak finding")
+  expect tab.is_visible("Peak finding is switched off.")
+}
