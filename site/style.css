@@ -4,6 +4,7 @@
 
 :root {
   --font-heading: "Iowan Old Style", "Palatino Linotype", Palatino, Georgia, "Liberation Serif", serif;
+  --night: #12162a;
   --page-width: 80rem;
   --gutter: max(1rem, (100% - var(--page-width)) / 2);
 }

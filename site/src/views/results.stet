@@ -5,7 +5,7 @@ import ../rules/marking { Marking, mark }
 import ../rules/peak_table { Cells, Column, cells_of }
 import ../rules/peaks { Degrees, to_float }
 import ../rules/settings { Tube }
-import ../viewport
+import ./bragg_figure { BraggFigure }
 
 // The measured angle of the peak that was picked. Rows come and go as the settings change, so it's
 // the nearest one that's shown.
@@ -27,6 +27,9 @@ pub view Results() {
         "one wavelength further. That’s Bragg’s law, λ = 2d sin θ."
       </p>
       <WavelengthControls/>
+      if @picked_row is some(row) and row.spacing is some(spacing) {
+        <BraggFigure angle={row.angle} spacing={spacing} wavelength={lab.chosen.wavelength()}/>
+      }
     </div>
     <div class="plots">
       <PeakTable/>

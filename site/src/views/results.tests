@@ -40,3 +40,16 @@ test "an empty table says why" {
   tab.click("Use peak finding")
   expect tab.is_visible("Peak finding is switched off.")
 }
+
+test "Bragg's law is worked out for the tallest peak, or the one that's picked" {
+  tab = open_tab("/")
+  expect tab.texts(css(".sum")) == ["d = 1.5406 Å ÷ (2 sin 15.8505°) = 2.8203 Å"]
+  tab.click("Work out peak 2")
+
+  // The first row goes, and silicon's peak stays picked although its number changes.
+  tab.type("Noise threshold", "20")
+  expect tab.texts(css(".sum")) == ["d = 1.5406 Å ÷ (2 sin 14.221°) = 3.1356 Å"]
+  expect tab.attribute("Work out peak 1", "aria-current") == "true"
+  tab.click("Use peak finding")
+  expect tab.count(css(".sum")) == 0
+}
