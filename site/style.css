@@ -21,6 +21,7 @@ main { display: grid; grid-template-columns: minmax(0, 1fr); gap: 1.25rem; paddi
 .correction { --stage: light-dark(#8c3fb8, #d197f5) }
 
 .stage {
+  --background: var(--card);
   display: grid;
   grid-template-columns: 19rem minmax(0, 1fr);
   gap: 1.25rem 2rem;
@@ -31,7 +32,7 @@ main { display: grid; grid-template-columns: minmax(0, 1fr); gap: 1.25rem; paddi
 }
 
 .stage header { display: flex; align-items: center; gap: 0.6rem }
-.stage h2 { margin: 0; font-size: 1.25rem }
+.stage h2 { margin: 0; font-family: var(--font-heading); font-size: 1.3rem }
 .controls, .plots { display: flex; flex-direction: column; min-width: 0 }
 .controls { gap: 0.9rem }
 .plots { gap: 0.6rem }

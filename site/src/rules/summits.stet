@@ -21,7 +21,7 @@ pub fn find_candidates(angles: [F64], counts: [F64], threshold: F64) -> List<Pea
   List.filled_by(tops.size, i => {
     (start, end) = (valleys[i], valleys[i + 1] + 1)
     hill = Hill { angles: angles[start..end], counts: counts[start..end], top: tops[i] - start }
-    hill.measure(prominence[tops[i]], start)
+    hill.measure(prominence[tops[i]], usual, start)
   })
 }
 
@@ -62,10 +62,10 @@ fn lowest_between(counts: [F64], first: Int, last: Int) -> Int {
 // The readings from one valley to the next.
 type Hill { angles: [F64], counts: [F64], top: Int }
 
-// `start` is the hill's position in the whole scan.
-fn Hill.measure(self, prominence: F64, start: Int) -> Peak {
+// `usual` is the signal's usual level, and `start` is the hill's position in the whole scan.
+fn Hill.measure(self, prominence: F64, usual: F64, start: Int) -> Peak {
   height = @counts[@top]
-  (first, last) = @span_above(max(height - prominence, 0.0))
+  (first, last) = @span_above(max(min(usual, height - prominence), 0.0))
   Peak {
     angle: degrees(@centre()),
     height,

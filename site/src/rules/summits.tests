@@ -18,6 +18,9 @@ test "two peaks that overlap are both found, but have no width" {
   found = found_in(counts, 50.0)
   expect found.size == 2 and found.all(it => it.width is none)
   expect 20.87 < found[0].angle < 20.89 and 21.11 < found[1].angle < 21.13
+
+  // No reading between them is left over, to look like a peak that was missed.
+  expect found[0].last == found[1].first
 }
 
 test "a flat or a notched top is one peak" {

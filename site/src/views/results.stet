@@ -24,7 +24,7 @@ pub view Results() {
       <header><span class="numeral">"6"</span><h2>"Peaks and spacings"</h2></header>
       <p class="lesson">
         "Atomic planes reflect strongly when the ray from the next plane down travels exactly "
-        "one wavelength further. That’s Bragg’s law, λ = 2d sin θ."
+        "one wavelength further. That’s Bragg’s law, " <b class="law">"λ = 2d sin θ"</b> "."
       </p>
       <WavelengthControls/>
       if @picked_row is some(row) and row.spacing is some(spacing) {
