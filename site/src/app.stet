@@ -1,34 +1,33 @@
+import uploads
+import widgets/toasts
 import widgets/tooltips
-import ./lab
-import ./rules/samples { Sample }
+import ./viewport
 import ./views/cleaning { BackgroundStage, SmoothingStage, SpikeStage }
 import ./views/correction { CorrectionStage }
+import ./views/importer { Importer }
+import ./views/masthead { Masthead }
 import ./views/peak_finding { PeakStage }
 import ./views/raw_scan { RawScan }
 import ./views/results { Results }
 import ./views/toolbar { Toolbar }
-import ./viewport
 
 view Page() {
-  <div on.keydown.escape={viewport.cancel()}>
-    <Toolbar/>
-    <main>
-      <h1>"Powder Scan to Peaks"</h1>
-      <div class="row">
-        for sample in Sample.all {
-          <button aria-pressed={lab.sample == sample} on.click={lab.choose(sample)}>
-            {sample.title}
-          </button>
-        }
-      </div>
-      <RawScan/>
-      <SpikeStage/>
-      <BackgroundStage/>
-      <SmoothingStage/>
-      <PeakStage/>
-      <CorrectionStage/>
-      <Results/>
-    </main>
+  <div on.keydown.escape={viewport.cancel()} on.paste={importer.take_paste(event)}>
+    <uploads.DropZone on.files={importer.open_file(value)}>
+      <Masthead/>
+      <Toolbar/>
+      <main>
+        <RawScan/>
+        <SpikeStage/>
+        <BackgroundStage/>
+        <SmoothingStage/>
+        <PeakStage/>
+        <CorrectionStage/>
+        <Results/>
+      </main>
+      <Importer/>
+    </uploads.DropZone>
+    <toasts.ToastList/>
     <tooltips.Tooltips/>
   </div>
 }

@@ -2,6 +2,8 @@
 import ../lab
 import ../rules/wording { counts_text }
 import ./chart { Chart, Trace }
+import ./importer
+import ./skipped_lines { SkippedLines }
 
 pub view RawScan() {
   <section class="stage raw" id="raw" aria-label="Raw scan">
@@ -17,6 +19,11 @@ pub view RawScan() {
         <dt>"Step"</dt><dd>"{lab.scan.step().round_to(4)}°"</dd>
         <dt>"Typical noise, σ"</dt><dd>"{counts_text(lab.analysis.noise)} counts"</dd>
       </dl>
+      <div class="row">
+        <button class="small" on.click={importer.open(source: lab.source)}>
+          "View the export"
+        </button>
+      </div>
     </div>
     <div class="plots">
       <Chart
@@ -26,6 +33,7 @@ pub view RawScan() {
       <p class="lesson">
         "Drag across a chart to zoom them all. Point at one to follow a reading through every step."
       </p>
+      <SkippedLines lines={lab.imported.skipped}/>
     </div>
   </section>
 }

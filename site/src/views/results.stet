@@ -16,7 +16,7 @@ live picked_row = match @picked {
   none => lab.analysis.tallest()
 }
 
-live marks = mark(lab.sample, lab.analysis.rows.map(row => row.peak.angle))
+live marks = lab.sample.map(sample => mark(sample, lab.analysis.rows.map(row => row.peak.angle)))
 
 pub view Results() {
   <section class="stage results" id="results">
@@ -33,7 +33,7 @@ pub view Results() {
     </div>
     <div class="plots">
       <PeakTable/>
-      <Score marks={@marks}/>
+      if @marks is some(marks) { <Score marks={marks}/> }
     </div>
   </section>
 }
@@ -67,7 +67,8 @@ view PeakTable() {
   live figures = Column.all.map(
     it => data_table.column(it.name, it.heading, sortable: false, numeric: it != :number)
   )
-  live answer = data_table.column("answer", "True identity", has_data: false)
+  live answer =
+    data_table.column("answer", "True identity", hidden: @marks is none, has_data: false)
   live table =
     data_table.table(cells_of(lab.analysis), cells => cells.measured, @figures + [@answer])
 
@@ -88,7 +89,7 @@ view PeakTable() {
       match field {
         "number" => <PickButton cells={cells}/>
         "spacing" => <b>{cells.spacing}</b>
-        "answer" => <Answer name={@marks.names.get(cells.number - 1) else none}/>
+        "answer" => <Answer name={@marks?.names.get(cells.number - 1) else none}/>
         else => "{@table.cell_text(cells, field)}"
       }
     }

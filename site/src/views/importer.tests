@@ -1,0 +1,84 @@
+import test_tabs { css, open_tab }
+import ../worked_scan { table_row, use_worked_scan, worked_export }
+
+with test_tabs
+
+test "a pasted scan gives the figures that were worked out by hand" {
+  tab = open_tab("/")
+  use_worked_scan(tab)
+  expect tab.texts(css("#raw dd")) == ["401", "25.00° to 65.00°", "0.1°", "1.00 counts"]
+  tab.click("2 lines set aside")
+  expect tab.texts(css("#raw tbody tr > *"))[..3] == ["1", "Not a reading", "Échantillon 7"]
+  expect tab.texts(css(".finding")) == [
+    "Replaced 1 of 401 readings. The largest change was 700 counts.",
+    "Subtracted between 100 and 100 counts from each reading.",
+    "Switched off, so the signal passes through unchanged.",
+    "Found 2 peaks above the threshold of 3.00 counts.",
+    "Switched off, so the angles are as measured.",
+  ]
+  expect table_row(tab, 1) == ["1", "28.600", "3.1186", "1000", "100.0", "0.50", "28.600"]
+  expect tab.count(css(".score")) == 0
+
+  tab.click("Use angle correction")
+  expect table_row(tab, 1) == ["1", "28.442", "3.1356", "1000", "100.0", "0.50", "28.600"]
+  expect table_row(tab, 2) == ["2", "60.042", "1.5396", "400", "40.0", "0.50", "60.200"]
+}
+
+test "text that isn't a scan is turned down, and cancelling changes nothing" {
+  tab = open_tab("/")
+  before = tab.screen()
+  tab.click("Paste your scan")
+  expect tab.is_disabled("Use this scan")
+  tab.paste("Export", "Dear Awa,\n20.0 5")
+  expect tab.has_text(css("dialog"), "Found 1 reading, and a scan needs 10.")
+  tab.press_in("Name", "enter")
+  tab.click("Cancel")
+  expect tab.screen() == before
+}
+
+test "a scan can be pasted anywhere, even straight after moving a slider" {
+  tab = open_tab("/")
+  tab.paste(each("Lompoul sand", "Noise threshold"), worked_export())
+  expect tab.is_visible("Found 401 readings, from 25° to 65°.")
+  expect tab.value("Export") == worked_export()
+}
+
+test "a file with mixed encodings can be dropped on the page" {
+  tab = open_tab("/")
+  degree_sign: List<u8> = [0xb0]
+  tab.add_file("run7.xy", "text/plain", concat([degree_sign, worked_export()]))
+  tab.drop_files(css("#raw"), ["run7.xy"])
+  tab.click("Use this scan")
+  expect tab.attribute("run7.xy", "aria-pressed") == "true"
+}
+
+test "a huge file is turned down" {
+  tab = open_tab("/")
+  tab.add_file("film.mp4", "video/mp4", List.filled(4_000_001, u8(1)))
+  tab.drop_files(css("#raw"), ["film.mp4"])
+  expect tab.has_text(css(".toasts"), "over 4 MB") and tab.count(css("dialog")) == 0
+}
+
+test "the counts can be taken from another column" {
+  tab = open_tab("/")
+  tab.click("Paste your scan")
+  tab.paste("Export", worked_export().replace(";", ";2;"))
+  tab.type("Counts are in", "Column 3")
+  tab.click("Use this scan")
+  expect tab.has_text(css("#spikes .finding"), "700 counts")
+}
+
+test "practising leaves one's own settings alone, and a new scan starts uncorrected" {
+  tab = open_tab("/")
+  use_worked_scan(tab)
+  tab.click("Use angle correction")
+  tab.click("Kédougou gold")
+  expect tab.is_checked("Use smoothing")
+  tab.click("Use peak finding")
+  tab.click("My scan")
+  expect table_row(tab, 1)[1] == "28.442"
+
+  tab.paste("My scan", worked_export() + "\nsecond run")
+  tab.click("Use this scan")
+  expect table_row(tab, 1)[1] == "28.600"
+}
