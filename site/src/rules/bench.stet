@@ -1,10 +1,12 @@
 // Which scan is being worked on, and with what settings.
+import json { Json }
 import ./export { Columns }
 import ./samples { Sample }
 import ./settings { Settings }
 
 // An export, exactly as it was given.
 pub data Source { name: Text, text: Text, columns: Columns? = none }
+pub Source is Json
 
 // `sample` is none while the student's own scan is in use. That scan has settings of its own, so
 // that playing with a practice scan can't spoil them.
@@ -13,6 +15,8 @@ pub data Bench {
   for_practice: Settings = Settings {},
   for_own: Settings = Settings {},
 }
+
+pub Bench is Json
 
 pub fn source_of(sample: Sample) -> Source {
   Source { name: "{sample.title} (simulated)", text: sample.export_text() }
