@@ -9,6 +9,7 @@ import ./views/masthead { Masthead }
 import ./views/peak_finding { PeakStage }
 import ./views/raw_scan { RawScan }
 import ./views/results { Results }
+import ./views/takeaway { Takeaway }
 import ./views/toolbar { Toolbar }
 
 view Page() {
@@ -24,6 +25,7 @@ view Page() {
         <PeakStage/>
         <CorrectionStage/>
         <Results/>
+        <Takeaway/>
       </main>
       <Importer/>
     </uploads.DropZone>

@@ -1,5 +1,7 @@
 // The peak table as text. The page, the CSV file and the account all print these same cells.
+import csv
 import fields
+import ./numbers { DecimalMark }
 import ./pipeline { Analysis }
 import ./wording { counts_text }
 
@@ -47,4 +49,29 @@ pub fn cells_of(analysis: Analysis) -> List<Cells> {
       measured: "{row.peak.angle}",
     }
   })
+}
+
+// The headings, and then each row.
+fn grid(rows: [Cells]) -> List<List<Text>> {
+  [Column.all.map(it => Text(it.heading))] + rows.map(row => fields.values(row).map(it => it.text))
+}
+
+// The table as plain text, with its columns lined up.
+pub fn aligned(rows: [Cells]) -> Text {
+  lines = grid(rows)
+  widths = Column.all.map(column => lines.map(line => line[Int(column)].char_count()).max() else 0)
+  lines
+    .map(line => List.filled_by(line.size, i => line[i].pad_start(widths[i])).join("  "))
+    .join("\n")
+}
+
+// A spreadsheet that uses decimal commas expects semicolons between its cells.
+pub fn to_csv(rows: [Cells], mark: DecimalMark) -> Text {
+  var writer = csv.Writer.for_people(if mark == :comma { ';' } else { ',' })
+  for line in grid(rows) {
+    writer.write_row(line.map(cell => cell.replace(".", mark.symbol)))
+  }
+
+  // Excel needs the byte-order mark to read θ and Å.
+  "\u{feff}{writer.take_text()}"
 }

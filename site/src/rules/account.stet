@@ -1,0 +1,66 @@
+// The written account of an analysis, with enough in it for someone else to repeat the work.
+import ./bench { Source }
+import ./export { Export }
+import ./findings { finding }
+import ./peak_table
+import ./pipeline { Analysis }
+import ./settings { Settings, Step }
+import ./wording { counts_text }
+
+pub data Paragraph { key heading: Text, text: Text }
+
+pub fn describe(
+  name: Str,
+  imported: Export,
+  chosen: Settings,
+  analysis: Analysis,
+) -> List<Paragraph> {
+  var paragraphs: List<Paragraph> = [
+    Paragraph { heading: "Scan", text: of_scan(name, imported, analysis) },
+  ]
+  for step in Step.all {
+    paragraphs.push(Paragraph { heading: step.title, text: of_step(step, chosen, analysis) })
+  }
+
+  spacings = "Each spacing is from Bragg’s law, d = λ / (2 sin θ), "
+    + "with λ = {chosen.wavelength()} Å ({chosen.tube.label})."
+  paragraphs.push(Paragraph { heading: "Spacings", text: spacings })
+  paragraphs
+}
+
+// The account and then the peak table, as plain text.
+pub fn report(paragraphs: [Paragraph], analysis: Analysis) -> Text {
+  prose = paragraphs.map(it => "{it.heading}. {it.text}").join("\n\n")
+  "Powder Scan to Peaks\n\n{prose}\n\n{peak_table.aligned(peak_table.cells_of(analysis))}\n"
+}
+
+fn of_scan(name: Str, imported: Export, analysis: Analysis) -> Text {
+  found = imported.scan else panic("only a scan is analysed")
+  "“{name}” has {found.counts.size} readings from {found.first_angle()}° to {found.last_angle()}° 2θ, "
+    + "typically {found.step().round_to(6)}° apart. "
+    + "Angles came from column {imported.columns.angle + 1} "
+    + "and counts from column {imported.columns.counts + 1}, "
+    + "with {imported.skipped.size.with_noun("other line", "other lines")} set aside. "
+    + "The raw counts’ noise was σ = {counts_text(analysis.noise)} counts."
+}
+
+fn of_step(step: Step, chosen: Settings, analysis: Analysis) -> Text {
+  found = finding(step, analysis, chosen)
+  if not chosen.is_on(step) { return found.summary }
+  caution = if found.warning is some(warning) { " Caution: {warning}" } else { "" }
+  "{method(step, chosen)} {found.summary}{caution}"
+}
+
+fn method(step: Step, chosen: Settings) -> Text {
+  match step {
+    :spikes => "Used a Hampel filter over {chosen.spikes.window} readings, "
+      + "with a cutoff of {chosen.spikes.cutoff}σ."
+    :background => "Used SNIP clipping, with a window of {chosen.background.window}°."
+    :smoothing => "Used a window of {chosen.smoothing.window} readings "
+      + "({chosen.smoothing.smoother.label})."
+    :peaks => "Required a height and a prominence over {chosen.peaks.threshold}σ, "
+      + "and counted peaks within {chosen.peaks.gap}° as one."
+    :correction => "Looked for the reference, {chosen.correction.standard.label}, "
+      + "within ±{chosen.correction.tolerance}° of its known angle."
+  }
+}
