@@ -1,4 +1,5 @@
 import test_tabs { BrowserTab, css, open_tab }
+import ./worked_scan { use_worked_scan }
 
 with test_tabs
 
@@ -70,4 +71,10 @@ test "any known angle can be the reference" {
   tab.type("Look for it within", "0.1")
   expect tab.has_text(css("#correction .alert"), "No peak lies within 0.10° of 32.000°")
   expect drawn(tab, "#correction path.after") == drawn(tab, "#correction path.before")
+}
+
+test "each reported peak has a ring, whose radius is its share of the scan's last angle" {
+  tab = open_tab("/")
+  use_worked_scan(tab)
+  expect tab.count(css(".ring")) == 2 and tab.attribute(css(".ring:last-child"), "r") == "92.62"
 }

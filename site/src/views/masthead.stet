@@ -3,9 +3,11 @@ import icons { Icon }
 import ../lab
 import ../rules/samples { Sample, challenge }
 import ./importer
+import ./rings { Rings }
 
 pub view Masthead() {
   <header class="masthead dark">
+    <Rings/>
     <div class="words">
       <h1>"Powder Scan to Peaks"</h1>
       <p class="lead">
