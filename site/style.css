@@ -3,6 +3,7 @@
 @palette { color: #3d55c8; gray: cool }
 
 :root {
+  --background: var(--card);
   --font-heading: "Iowan Old Style", "Palatino Linotype", Palatino, Georgia, "Liberation Serif", serif;
   --night: #12162a;
   --page-width: 80rem;
@@ -21,7 +22,7 @@ main { display: grid; grid-template-columns: minmax(0, 1fr); gap: 1.25rem; paddi
 .correction { --stage: light-dark(#8c3fb8, #d197f5) }
 
 .stage {
-  --background: var(--card);
+  scroll-margin-top: 3.75rem;
   display: grid;
   grid-template-columns: 19rem minmax(0, 1fr);
   gap: 1.25rem 2rem;
@@ -31,6 +32,7 @@ main { display: grid; grid-template-columns: minmax(0, 1fr); gap: 1.25rem; paddi
   background: var(--card);
 }
 
+.stage p, .stage details { margin: 0 }
 .stage header { display: flex; align-items: center; gap: 0.6rem }
 .stage h2 { margin: 0; font-family: var(--font-heading); font-size: 1.3rem }
 .controls, .plots { display: flex; flex-direction: column; min-width: 0 }
@@ -57,5 +59,5 @@ main { display: grid; grid-template-columns: minmax(0, 1fr); gap: 1.25rem; paddi
 
 @media (max-width: 56rem) {
   :root { --gutter: 0.6rem }
-  .stage { grid-template-columns: minmax(0, 1fr); padding: 1rem 0.8rem }
+  .stage { grid-template-columns: minmax(0, 1fr); padding: 1rem 0.8rem; scroll-margin-top: 5.5rem }
 }

@@ -1,4 +1,4 @@
-import test_tabs { BrowserTab, css, open_tab }
+import test_tabs { BrowserTab, css, open_tab, wait }
 import ./worked_scan { use_worked_scan }
 
 with test_tabs
@@ -77,4 +77,14 @@ test "each reported peak has a ring, whose radius is its share of the scan's las
   tab = open_tab("/")
   use_worked_scan(tab)
   expect tab.count(css(".ring")) == 2 and tab.attribute(css(".ring:last-child"), "r") == "92.62"
+}
+
+test "the page fits a phone, and a step's link doesn't leave it under the toolbar" {
+  tab = open_tab("/")
+  tab.resize(each(340, 800, 1280), 800)
+  expect not tab.overflows_horizontally(css("html"))
+  tab.click("Go to smoothing")
+  wait(1s)
+  toolbar = tab.bounding_box(css(".toolbar"))
+  expect toolbar.y + toolbar.height <= tab.bounding_box(css("#smoothing h2")).y < 200.0
 }

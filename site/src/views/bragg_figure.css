@@ -7,4 +7,5 @@ path { fill: none; stroke-linecap: round; stroke-linejoin: round }
 .extra { stroke: #ffb648; stroke-width: 9; stroke-linecap: butt; opacity: 0.85 }
 .measure { stroke: white }
 text { fill: white; stroke: var(--night); stroke-width: 6; paint-order: stroke; font: italic 16px var(--font-heading) }
-.sum { margin: 0.6rem 0 0.3rem; color: var(--foreground); font-size: 0.85rem; font-variant-numeric: tabular-nums }
+figcaption { display: grid; gap: 0.3rem; margin-top: 0.6rem }
+.sum { color: var(--foreground); font-size: 0.85rem; font-variant-numeric: tabular-nums }

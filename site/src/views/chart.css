@@ -30,6 +30,8 @@ svg { position: absolute; inset: 0; width: 100%; height: 100% }
 
 @media (max-width: 40rem) {
   .chart { padding-left: 2.3rem; font-size: 0.7rem }
+  /* On a line of their own, the units can't wrap and move the chart under a finger. */
+  .units { flex-basis: 100% }
   .plot { height: 10rem }
   .strip .plot { height: 4.5rem }
 }

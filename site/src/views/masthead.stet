@@ -19,7 +19,7 @@ pub view Masthead() {
           <Icon name={icons.clipboard_paste}/>"Paste your scan"
         </button>
         if lab.own is some(own) { <Choice sample={none} title={own.name}/> }
-        <span class="muted">"or practise on"</span>
+        <span class="muted">"or try a simulated one"</span>
         <div class="row">
           for sample in Sample.all { <Choice sample={sample} title={sample.title}/> }
         </div>

@@ -75,7 +75,6 @@ view PeakTable() {
   <data_table.Table
     table={@table}
     label="Peaks"
-    class="peak-table"
     cards={false}
     empty={
       if lab.chosen.peaks.is_on {

@@ -21,9 +21,9 @@ pub view SkippedLines(lines: List<SkippedLine>) {
   live table = data_table.table(@rows, row => row.number, @columns)
 
   if not lines.is_empty() {
-    <details class="skipped">
+    <details>
       <summary>"{lines.size.with_noun("line", "lines")} set aside"</summary>
-      <data_table.Table table={@table} label="Lines set aside" cards={false}/>
+      <data_table.Table table={@table} label="Lines set aside" cards={false} style.max-height="13rem"/>
       if @table.page_count > 1 { <data_table.Footer table={@table}/> }
     </details>
   }

@@ -35,10 +35,10 @@ fn download(ending: Str, content_type: Str, text: Str) {
 pub view Takeaway() {
   <section class="stage results" id="account">
     <div class="controls">
-      <header><span class="numeral">"7"</span><h2>"Your account"</h2></header>
+      <header><span class="numeral">"7"</span><h2>"Written account"</h2></header>
       <p class="lesson">
         "Other settings would have given other peaks, so a table should never travel alone. "
-        "This is rewritten as you work, and the report is this with the table under it."
+        "The report has this account of your settings, and then the table."
       </p>
       <button class="primary" on.click={download("report.txt", "text/plain", @report)}>
         <Icon name={icons.download}/>"Download the report"
