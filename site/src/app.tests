@@ -88,3 +88,12 @@ test "the page fits a phone, and a step's link doesn't leave it under the toolba
   toolbar = tab.bounding_box(css(".toolbar"))
   expect toolbar.y + toolbar.height <= tab.bounding_box(css("#smoothing h2")).y < 200.0
 }
+
+test "Reset puts back one step's controls, and no other's" {
+  tab = open_tab("/")
+  tab.type("Smoothing window", "35")
+  tab.type("Spike window", "9")
+  tab.click("Reset smoothing")
+  expect tab.value("Smoothing window") == "11" and tab.value("Spike window") == "9"
+  expect tab.is_visible("Reset spike removal") and not tab.is_visible("Reset smoothing")
+}

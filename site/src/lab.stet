@@ -48,3 +48,5 @@ pub fn adjust(change: fn(edit Settings)) {
 }
 
 pub fn switch(step: Step, is_on: Bool) { adjust(it => it = it.switched(step, is_on)) }
+
+pub fn reset(step: Step) { adjust(it => it = it.reset(step)) }

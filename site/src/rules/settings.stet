@@ -106,6 +106,21 @@ pub proof fn switching_back_restores(settings: Settings, step: Step, is_on: Bool
   claim settings.switched(step, is_on).switched(step, settings.is_on(step)) == settings
 }
 
+// Puts one step's controls back as they started, and leaves its switch alone.
+pub fn Settings.reset(take self, step: Step) -> Settings {
+  claim every other: Step { result.is_on(other) == (old self).is_on(other) }
+
+  match step {
+    :spikes => @spikes = SpikeSettings { is_on: @spikes.is_on }
+    :background => @background = BackgroundSettings { is_on: @background.is_on }
+    :smoothing => @smoothing = SmoothingSettings { is_on: @smoothing.is_on }
+    :peaks => @peaks = PeakSettings { is_on: @peaks.is_on }
+    :correction => @correction = CorrectionSettings { is_on: @correction.is_on }
+  }
+
+  self
+}
+
 // In ångströms.
 pub fn Settings.wavelength(self) -> F64 { to_float(@tube.wavelength else @other_wavelength) }
 

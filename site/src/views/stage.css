@@ -4,6 +4,7 @@
 header input { margin-left: auto; flex: none }
 
 fieldset { display: grid; gap: 0.8rem; min-width: 0; margin: 0; padding: 0; border: 0 }
+.reset { align-self: start }
 .setting { gap: 0.15rem }
 .setting :global(input) { width: 100% }
 .caption { display: flex; justify-content: space-between; gap: 1rem }

@@ -8,7 +8,7 @@ import ../rules/settings { Step }
 pub view Stage(step: Step, lesson: Str, controls: view(), children: view()) {
   live is_on = lab.chosen.is_on(step)
 
-  <section class="stage {step.name}" class.off={not @is_on} id={step.name}>
+  <section class="stage {step.name}" class.off={not @is_on} id={step.name} tabindex="-1">
     <div class="controls">
       <header>
         <span class="numeral">"{Int(step) + 1}"</span>
@@ -23,6 +23,9 @@ pub view Stage(step: Step, lesson: Str, controls: view(), children: view()) {
       </header>
       <p class="lesson">{lesson}</p>
       <fieldset disabled={not @is_on}>controls()</fieldset>
+      if lab.chosen.reset(step) != lab.chosen {
+        <button class="reset small ghost" aria-label="Reset {step.title.lower_ascii()}" on.click={lab.reset(step)}><Icon name={icons.rotate_ccw}/>"Reset"</button>
+      }
     </div>
     <div class="plots">
       children()
