@@ -17,7 +17,7 @@ pub fn split_fields(line: Str) -> List<Text> {
     return words
   }
 
-  fields_between(plain, ',').map(field => Text(field.cut(' ').0))
+  fields_between(plain, ',')
 }
 
 fn unquoted(line: Str) -> Text { line.replace(`",`, ";").replace(`,"`, ";").replace(`"`, "") }
@@ -26,10 +26,16 @@ fn unquoted(line: Str) -> Text { line.replace(`",`, ";").replace(`,"`, ";").repl
 fn fields_between(line: Str, separator: u8) -> List<Text> {
   var fields = List<Text>()
   for field in line.trim().split(separator) {
-    if separator != ' ' or not field.is_empty() { fields.push(field.trim()) }
+    if separator != ' ' or not field.is_empty() { fields.push(without_remark(field.trim())) }
   }
 
   fields
+}
+
+// Turns "1532 OVERFLOW" into "1532", but leaves "1 532" whole.
+fn without_remark(field: Str) -> Str {
+  (first, rest) = field.cut(' ')
+  if rest is some(more) and starts_like_number(more.trim()) { field } else { first }
 }
 
 fn starts_like_number(field: Str) -> Bool {
@@ -80,6 +86,11 @@ fn read_number(field: Str, mark: DecimalMark) -> F64? {
 fn ungrouped(whole: Str, mark: DecimalMark) -> Text? {
   spaced = whole.replace(mark.thousands, " ").replace("\u{a0}", " ").replace("\u{202f}", " ")
   groups = spaced.split(' ').list()
-  if groups.size > 1 and groups[1..].any(group => group.size != 3) { return none }
+  if groups.size > 1 {
+    leading = try groups[0].to_int()
+    if leading == 0 or not (-999 <= leading <= 999) { return none }
+    if groups[1..].any(group => group.size != 3) { return none }
+  }
+
   groups.join("")
 }

@@ -23,13 +23,18 @@ test "every usual punctuation gives the same reading" {
     "28.44 1532 # shutter",
     "28.44,1532 OVERFLOW",
     "28.44,1532,",
+    "28.44\t1532 # shutter",
   )
   expect numbers_in(line) == [[28.44, 1532.0]]
 }
 
 test "a thousands separator doesn't shrink a count" {
-  line = each("28.44\t1,532", "28,44;1.532", "28,44;1 532", "28,44\t1\u{202f}532,0")
+  line = each("28.44\t1,532", "28,44;1.532", "28,44;1 532", "28.44,1 532", "28,44\t1\u{202f}532,0")
   expect numbers_in(line) == [[28.44, 1532.0]]
+}
+
+test "a fraction with the wrong mark isn't blown up into thousands" {
+  expect numbers_in(each("28,44;0.532", "28,44;1532.000", "28,44;15.32")) == [[28.44]]
 }
 
 test "a whole angle takes its decimal mark from the other lines" {
