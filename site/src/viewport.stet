@@ -31,7 +31,7 @@ pub live is_zoomed = @shown != @whole
 pub live selection = span_between(@pressed, @pointer)
 
 task show_all_of_a_new_scan {
-  restart on @whole
+  restart on lab.source
 
   show_all()
 }

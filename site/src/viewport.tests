@@ -56,6 +56,8 @@ test "the slider zooms too, and another scan starts unzoomed" {
   tab = open_tab("/")
   tab.type("From, in tenths of a degree", "800")
   expect angles_shown(tab) == "80.0–80.2°"
+  tab.click("Kédougou gold")
+  expect angles_shown(tab) == "20.0–80.0°"
   tab.click("Lompoul sand")
   expect angles_shown(tab) == "15.0–65.0°"
 }
@@ -64,6 +66,6 @@ test "magnifying stretches the heights, but not the strips" {
   tab = open_tab("/")
   strip = tab.texts(css("#spikes .strip .level"))
   tab.click("Magnify heights ×4")
-  expect tab.texts(css("#raw .level")) == ["0", "100", "200", "300", "400", "500"]
+  expect tab.texts(css("#raw .level")) == ["0", "200", "400", "600"]
   expect tab.texts(css("#spikes .strip .level")) == strip
 }

@@ -1,4 +1,5 @@
 // The geometry of a chart. A drawing is `size` units each way, and the page stretches it to fit.
+import ./scan { median }
 
 pub const size = 1000.0
 
@@ -20,11 +21,6 @@ pub fn Span.moved(self, by: F64) -> Span { Span { low: @low + by, high: @high + 
 
 pub fn Span.around(middle: F64, reach: F64) -> Span {
   Span { low: middle - reach, high: middle + reach }
-}
-
-// Zero stays where it is, and the tall peaks run off the top.
-pub fn Span.magnified(self, times: Int) -> Span {
-  Span { low: @low / F64(times), high: @high / F64(times) }
 }
 
 pub data Tick { key label: Text, percent: F64 }
@@ -53,12 +49,23 @@ fn in_view(angles: [F64], across: Span) -> (Int, Int) {
   (max(start - 1, 0), min(end + 1, angles.size))
 }
 
-// A vertical axis that holds zero and all that's in view, with room above for labels.
-pub fn fitting_span(angles: [F64], signals: [List<F64>], across: Span) -> Span {
+// A vertical axis that holds zero and all that's in view, with room above for labels. Magnifying
+// cuts off the tops of the peaks, and never the baseline that they stand on.
+pub fn fitting_span(
+  angles: [F64],
+  signals: [List<F64>],
+  across: Span,
+  magnification: Int = 1,
+) -> Span {
   (start, end) = in_view(angles, across)
   var low = 0.0, high = 0.0
   for signal in signals {
     for count in signal[start..end] { (low, high) = (min(low, count), max(high, count)) }
+  }
+
+  if magnification > 1 {
+    baseline = max(signals.map(signal => median(signal[start..end])).max() else 0.0, 0.0)
+    high = baseline + (high - baseline) / F64(magnification)
   }
 
   // Anything smaller is rounding, which shouldn't be blown up to look like a signal.

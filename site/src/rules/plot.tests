@@ -33,3 +33,9 @@ test "the vertical axis fits only what's in view" {
 test "the pointer snaps to the nearest reading" {
   expect [0.0, 1.4, 1.6, 9.0].map(angle => nearest([1.0, 2.0, 3.0], angle)) == [0, 0, 1, 2]
 }
+
+test "magnifying keeps the baseline in view" {
+  counts: List<F64> = [90.0, 90.0, 250.0]
+  expect fitting_span([1.0, 2.0, 3.0], [counts], span(1.0, 3.0), magnification: 16)
+    == span(-4.0, 112.0)
+}

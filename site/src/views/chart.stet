@@ -21,12 +21,13 @@ pub view Chart(
   marks: view(Span),
 ) {
   live across = close_up else viewport.across
-  live fitting = plot.fitting_span(lab.scan.angles, traces.map(it => it.counts), @across)
-  live up = if is_strip or close_up is not none {
-    @fitting
-  } else {
-    @fitting.magnified(viewport.magnification)
-  }
+  live magnification = if is_strip or close_up is not none { 1 } else { viewport.magnification }
+  live up = plot.fitting_span(
+    lab.scan.angles,
+    traces.map(it => it.counts),
+    @across,
+    magnification: @magnification,
+  )
 
   <figure class="chart" class.strip={is_strip} aria-label={label}>
     <Legend

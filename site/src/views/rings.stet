@@ -5,7 +5,13 @@ import ../rules/peaks { to_float }
 pub view Rings() {
   tallest = lab.analysis.tallest()?.peak.height else 1.0
   per_degree = 100.0 / lab.scan.last_angle()
-  <svg class="rings" viewBox="-100 -100 200 200" role="img" aria-label="The peaks as diffraction rings">
+
+  <svg
+    class="rings"
+    viewBox="-100 -100 200 200"
+    role="img"
+    aria-label="The peaks as diffraction rings"
+  >
     <circle class="beam" r="1.6"/>
     for i, row in lab.analysis.rows key i {
       radius = (to_float(row.peak.angle) * per_degree).round_to(2)

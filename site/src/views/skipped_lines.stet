@@ -23,7 +23,12 @@ pub view SkippedLines(lines: List<SkippedLine>) {
   if not lines.is_empty() {
     <details>
       <summary>"{lines.size.with_noun("line", "lines")} set aside"</summary>
-      <data_table.Table table={@table} label="Lines set aside" cards={false} style.max-height="13rem"/>
+      <data_table.Table
+        table={@table}
+        label="Lines set aside"
+        cards={false}
+        style.max-height="13rem"
+      />
       if @table.page_count > 1 { <data_table.Footer table={@table}/> }
     </details>
   }

@@ -24,7 +24,13 @@ pub view Stage(step: Step, lesson: Str, controls: view(), children: view()) {
       <p class="lesson">{lesson}</p>
       <fieldset disabled={not @is_on}>controls()</fieldset>
       if lab.chosen.reset(step) != lab.chosen {
-        <button class="reset small ghost" aria-label="Reset {step.title.lower_ascii()}" on.click={lab.reset(step)}><Icon name={icons.rotate_ccw}/>"Reset"</button>
+        <button
+          class="reset small ghost"
+          aria-label="Reset {step.title.lower_ascii()}"
+          on.click={lab.reset(step)}
+        >
+          <Icon name={icons.rotate_ccw}/>"Reset"
+        </button>
       }
     </div>
     <div class="plots">
