@@ -82,3 +82,11 @@ test "practising leaves one's own settings alone, and a new scan starts uncorrec
   tab.click("Use this scan")
   expect table_row(tab, 1)[1] == "28.600"
 }
+
+test "a file can be dropped on the open dialog too" {
+  tab = open_tab("/")
+  tab.click("Paste your scan")
+  tab.add_file("run8.xy", "text/plain", worked_export())
+  tab.drop_files("Export", ["run8.xy"])
+  expect tab.value("Name") == "run8.xy" and tab.is_enabled("Use this scan")
+}
