@@ -39,6 +39,16 @@ type Line { number: Int, text: Text, values: List<F64>, reason: Reason? = none }
 // A line that's still taken for a reading, with its position among the lines.
 type Row { position: Int, reading: Reading }
 
+// Instruments' software writes UTF-8, Latin-1 or Windows' UTF-16. A wrong guess between the first
+// two can only garble the chatter, since the numbers are plain ASCII.
+pub fn file_text(bytes: [u8]) -> Text {
+  if bytes is [0xff, 0xfe, ..] {
+    return Text.from_utf16(List.filled_by(bytes.size / 2, i => bytes.load_le16(2 * i)))
+  }
+
+  if bytes.utf8() is some(text) { text } else { Text.from_latin1(bytes) }
+}
+
 // Guesses the columns, unless `chosen` names two that the export has.
 pub fn read_export(text: Str, chosen: Columns? = none) -> Export {
   var lines = numbered_lines(text)

@@ -68,3 +68,8 @@ test "counts come through chatter unaltered" (extra: List<(i32, Bool)>) {
 
   expect read_export(lines.join("\n")).scan?.counts == expected
 }
+
+test "a file may be in UTF-8, Latin-1 or UTF-16" {
+  expect file_text("2°") == "2°" and file_text([0x32, 0xb0]) == "2°"
+  expect file_text([0xff, 0xfe, 0x32, 0, 0xb0, 0]) == "\u{feff}2°"
+}

@@ -1,5 +1,4 @@
 // The dialog that takes in a student's own scan. Nothing changes until they've seen what was read.
-import charset
 import uploads
 import widgets/dialog
 import widgets/toasts
@@ -40,10 +39,7 @@ pub action open_file(files: List<File>) {
   file = files.first() else return
   if Files.size(file) > most_bytes { return refuse(too_large) }
   bytes = await Files.read_bytes(file) else return refuse("That file couldn’t be read.")
-
-  // Only the chatter can be garbled by a wrong guess, since the numbers are plain ASCII.
-  contents = charset.decode_text_file(bytes).map(decoded => decoded.0) else bytes.utf8_lossy()
-  open(source: Source { name: Files.name(file), text: contents })
+  open(source: Source { name: Files.name(file), text: export.file_text(bytes) })
 }
 
 fn refuse(why: Str) { toasts.show(why, kind: :error) }
