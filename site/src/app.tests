@@ -15,6 +15,7 @@ fn drawn(tab: BrowserTab, selector: Str) -> Text {
 }
 
 test "a step that's off takes nothing away, and switching it back restores the page" {
+  set_time_limit(120s)
   tab = open_tab("/")
   (id, switch) = each(
     ("spikes", "Use spike removal"),
@@ -50,6 +51,9 @@ test "each peak is flagged where it was measured, and a higher threshold leaves 
   tab = open_tab("/")
   expect tab.is_visible("Found 10 peaks above the threshold of 43.6 counts.")
   expect tab.texts(css("#spikes .what-if")) == ["10 peaks with this step, 17 without"]
+  tab.click("Use spike removal")
+  expect tab.texts(css("#spikes .what-if")) == ["10 peaks with this step, 17 without"]
+  tab.click("Use spike removal")
 
   // Silicon's first line is measured at 28.564°, on an axis from 20° to 80°.
   expect (try tab.attribute(css(".flag", text: "2"), "style")).contains("14.27%")

@@ -44,6 +44,9 @@ test "each chart draws the signal that its legend names" {
   expect points(tab, "#smoothing path.removed").min_by(point => point.1)?.0 == 90.0
   expect points(tab, "#peaks path.removed").all(point => point.1 == 500.0)
   expect tab.has_text(css("#smoothing .alert"), "lost 24% of its height")
+
+  // The squares of the changes add up to 2.64 × (200² + 80²), over 401 readings.
+  expect tab.is_visible("Moved the readings by 17.5 counts (root mean square).")
 }
 
 test "the corrected peak is drawn on its known angle, in the middle of the close-up" {
@@ -54,4 +57,16 @@ test "the corrected peak is drawn on its known angle, in the middle of the close
 
   // It was measured 0.158° higher, in a chart that's 3.2° wide.
   expect points(tab, "#correction path.before").min_by(point => point.1)?.0 == 549.4
+
+  // That made the spacings too small, by 0.62% at 25°.
+  expect tab.texts(css("#correction .strip .level")) == ["-0.6", "-0.4", "-0.2", "0.0"]
+}
+
+test "the threshold is drawn at its height" {
+  tab = open_tab("/")
+  use_worked_scan(tab)
+  tab.type("Noise threshold", "20")
+
+  // That's 20 counts, on an axis from -40 to 1120.
+  expect (try tab.attribute(css(".threshold"), "style")).contains("5.17%")
 }

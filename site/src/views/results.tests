@@ -44,6 +44,9 @@ test "an empty table says why" {
 test "Bragg's law is worked out for the tallest peak, or the one that's picked" {
   tab = open_tab("/")
   expect tab.texts(css(".sum")) == ["d = 1.5406 Å ÷ (2 sin 15.8505°) = 2.8203 Å"]
+
+  // Half a wavelength is 16.95 units of the drawing, so the extra path starts at 150 - 16.95 cos θ.
+  expect (try tab.attribute(css(".extra"), "d")).starts_with("M133.69")
   tab.click("Work out peak 2")
 
   // The first row goes, and silicon's peak stays picked although its number changes.
