@@ -27,7 +27,7 @@ Nothing that the page draws is proved. Page tests read back the charts, the tabl
 
 - **Angles are 2θ, in degrees.** The page is in English, though it reads and can write French numbers.
 - **σ is one figure for the whole scan,** measured on the raw counts, so no step can move the threshold. Real noise grows with the counts, so at a low threshold false peaks come first where the background is high.
-- **A peak needs a dip** between it and any taller one, of more than the threshold and a tenth of its own rise. Peaks aren't fitted, so a shoulder isn't found, and Kα₂ isn't stripped. With little smoothing, noise can still split a broad peak into rows that are further apart than the gap.
+- **A peak needs a dip** between it and any taller one, of more than the threshold. On another peak's flank, the dip also has to be seven times the noise at that spot, so that a ripple isn't listed as a second peak. That's a statistical test, and a rare ripple can pass it. Peaks aren't fitted, so a shoulder isn't found, and Kα₂ isn't stripped.
 - **The first reading at an angle is kept.** Later ones are set aside and not averaged. So is a row that's far from both of its neighbours, such as `40 30` for the tube's kV and mA.
 - **A new or edited scan starts with the correction off,** since it may not contain the last scan's standard. Its other settings carry over.
 - **One scan of your own is saved** in the browser, with its settings, and all tabs share it. The practice scans have separate settings. An export needs ten readings, and can be up to 4 MB.

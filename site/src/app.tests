@@ -50,9 +50,9 @@ test "heavy smoothing merges the salt's close pair, and the page warns of it" {
 test "each peak is flagged where it was measured, and a higher threshold leaves fewer" {
   tab = open_tab("/")
   expect tab.is_visible("Found 10 peaks above the threshold of 43.6 counts.")
-  expect tab.texts(css("#spikes .what-if")) == ["10 peaks with this step, 17 without"]
+  expect tab.texts(css("#spikes .what-if")) == ["10 peaks with this step, 16 without"]
   tab.click("Use spike removal")
-  expect tab.texts(css("#spikes .what-if")) == ["10 peaks with this step, 17 without"]
+  expect tab.texts(css("#spikes .what-if")) == ["10 peaks with this step, 16 without"]
   tab.click("Use spike removal")
 
   // Silicon's first line is measured at 28.564°, on an axis from 20° to 80°.

@@ -4,6 +4,9 @@ import ./scan { median, steps_between }
 // For normal noise, the standard deviation is this many times the median absolute deviation.
 pub const sigma_per_deviation = 1.4826
 
+// Fewer readings than this on each side give too unsteady a median.
+const local_reach = 30
+
 // Returns σ, in counts. It compares each reading with the mean of its two neighbours and takes the
 // median, so slopes, peaks and spikes barely move it.
 pub fn noise_level(counts: [F64]) -> F64 {
@@ -15,6 +18,11 @@ pub fn noise_level(counts: [F64]) -> F64 {
   // A bump has the variance of one reading, plus a quarter for each neighbour.
   sigma = sigma_per_deviation * median(bumps) / (1.5).sqrt()
   max(sigma, resolution(counts))
+}
+
+// The same, from only the readings around one position.
+pub fn noise_near(counts: [F64], position: Int) -> F64 {
+  noise_level(counts[max(position - local_reach, 0)..min(position + local_reach + 1, counts.size)])
 }
 
 // A weak scan is mostly zeros, and its median bump is zero too. But a single count isn't a peak, so

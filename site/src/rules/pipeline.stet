@@ -2,14 +2,14 @@
 // settings as they are now, and on nothing that was tried before.
 import ./background { estimate_background }
 import ./bragg
-import ./noise { noise_level }
+import ./noise { noise_level, noise_near }
 import ./peaks { Degrees, Peak, select_peaks, to_float }
 import ./reference { Match, match_reference }
 import ./scan { Scan }
 import ./settings {
   BackgroundSettings, Hundredths, PeakSettings, Settings, SmoothingSettings, SpikeSettings,
 }
-import ./smoothing { smooth }
+import ./smoothing { noise_left, smooth }
 import ./spikes { remove_spikes }
 import ./summits { find_candidates }
 
@@ -56,7 +56,13 @@ pub fn analyse(scan: Scan, settings: Settings) -> Analysis {
   claim identical(result.smoothed, smoothing_step(result.levelled, settings.smoothing))
   claim identical(
     result.rows.map(row => row.peak),
-    peak_step(scan.angles, result.smoothed, settings.peaks, result.threshold else 0.0),
+    peak_step(
+      scan,
+      result.smoothed,
+      settings.peaks,
+      result.threshold else 0.0,
+      noise_share(settings.smoothing),
+    ),
   )
 
   // Every reported peak clears the chosen multiple of the raw scan's noise.
@@ -87,7 +93,7 @@ pub fn analyse(scan: Scan, settings: Settings) -> Analysis {
   smoothed = smoothing_step(levelled, settings.smoothing)
 
   threshold = to_float(settings.peaks.threshold) * noise
-  peaks = peak_step(scan.angles, smoothed, settings.peaks, threshold)
+  peaks = peak_step(scan, smoothed, settings.peaks, threshold, noise_share(settings.smoothing))
   reference = correction_step(peaks, settings)
   offset = reference?.offset() else 0
   rows = peaks.map(peak => row_for(peak, offset, settings.wavelength()))
@@ -120,9 +126,24 @@ fn smoothing_step(counts: [F64], settings: SmoothingSettings) -> List<F64> {
   smooth(counts, settings.smoother, settings.window / 2)
 }
 
-fn peak_step(angles: [F64], counts: [F64], settings: PeakSettings, threshold: F64) -> List<Peak> {
+// How much of the raw noise smoothing passes on with the signal.
+fn noise_share(settings: SmoothingSettings) -> F64 {
+  claim if not settings.is_on { result == 1.0 }
+
+  if settings.is_on { noise_left(settings.smoother, settings.window / 2) } else { 1.0 }
+}
+
+fn peak_step(
+  scan: Scan,
+  counts: [F64],
+  settings: PeakSettings,
+  threshold: F64,
+  share: F64,
+) -> List<Peak> {
   if not settings.is_on { return [] }
-  select_peaks(find_candidates(angles, counts, threshold), threshold, in_degrees(settings.gap))
+  candidates =
+    find_candidates(scan.angles, counts, threshold, i => share * noise_near(scan.counts, i))
+  select_peaks(candidates, threshold, in_degrees(settings.gap))
 }
 
 fn correction_step(peaks: [Peak], settings: Settings) -> Match? {

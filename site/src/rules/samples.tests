@@ -2,7 +2,7 @@ import ./export { read_export }
 import ./marking { mark }
 import ./peaks { to_float }
 import ./pipeline { analyse }
-import ./settings { Settings }
+import ./settings { BackgroundWindow, Settings }
 
 test "the usual settings find each sample's offset, and no false peak" {
   sample = each(Sample.all)
@@ -23,5 +23,17 @@ test "the salt's spacings are right to two parts in a thousand" {
   for i, name in mark(:salt, rows.map(row => row.peak.angle)).names {
     truth = try reflections.first_where(it => it.name == name)
     expect ((try rows[i].spacing) / truth.spacing - 1.0).abs() < 0.002
+  }
+}
+
+test "a broad peak is listed once, however little it's smoothed" {
+  var chosen =
+    Settings {}.switched(:smoothing, each(true, false)).switched(:background, each(true, false))
+  chosen.smoothing.window = 5
+  chosen.background.window = each<BackgroundWindow>(1.4, 3, 8)
+  rows = analyse(try read_export(Sample.gold.export_text()).scan, chosen).rows
+  for truth in Sample.gold.reflections().filter(it => it.name.starts_with("Gold")) {
+    centre = Sample.gold.measured_angle(truth)
+    expect rows.count(row => (to_float(row.peak.angle) - centre).abs() < truth.width / 2.0) == 1
   }
 }

@@ -15,6 +15,12 @@ pub fn smooth(counts: [F64], smoother: Smoother, reach: Size) -> List<F64> {
   }
 }
 
+// The share of random noise that's left after smoothing, found from what becomes of a single count.
+pub fn noise_left(smoother: Smoother, reach: Size) -> F64 {
+  impulse = List.filled_by(4 * reach + 1, i => if i == 2 * reach { 1.0 } else { 0.0 })
+  smooth(impulse, smoother, reach).sum(weight => weight * weight).sqrt()
+}
+
 // The reach that fits on both sides of `middle`.
 pub fn centred_reach(middle: Int, reach: Int, size: Int) -> Int {
   min(reach, min(middle, size - 1 - middle))

@@ -18,3 +18,7 @@ test "a straight line is unchanged" (size: u8, reach: u8, slope: i8) {
   line = List.filled_by(size, i => 50.0 + F64(slope) * F64(i))
   expect are_near(smooth(line, each(Smoother.all), reach), line, tolerance: 1e-6)
 }
+
+test "an average of nine readings leaves a third of the noise" {
+  expect noise_left(:moving_average, 4).is_near(1.0 / 3.0, 1e-12)
+}

@@ -2,17 +2,27 @@
 import ./peaks { Peak, degrees }
 import ./scan { median }
 
-// Counts scatter most on top of a strong peak, where a ripple can outgrow the threshold. So the dip
-// that sets a summit apart also has to be this share of its rise above the signal's usual level.
-const shallowest_dip = 0.1
+// From a crest to a trough, noise spans about this many times its σ.
+const ripple_sigmas = 7.0
 
-pub fn find_candidates(angles: [F64], counts: [F64], threshold: F64) -> List<Peak> {
+// `noise_near` gives the signal's σ around a reading.
+pub fn find_candidates(
+  angles: [F64],
+  counts: [F64],
+  threshold: F64,
+  noise_near: fn(Int) -> F64,
+) -> List<Peak> {
   prominence = prominences(counts)
   usual = median(counts)
   var tops = List<Int>()
   for i, count in counts {
-    least_dip = max(threshold, shallowest_dip * (count - usual))
-    if count > threshold and prominence[i] > least_dip { tops.push(i) }
+    if count <= threshold or prominence[i] <= threshold { continue }
+
+    // Counts scatter most on a strong peak, where a ripple can outgrow the threshold. Reporting it
+    // would list that peak twice.
+    is_on_a_hill = count - prominence[i] > usual
+    is_ripple = is_on_a_hill and prominence[i] < ripple_sigmas * noise_near(i)
+    if not is_ripple { tops.push(i) }
   }
 
   // Each summit is measured only as far as the lowest points between it and its neighbours.

@@ -2,8 +2,8 @@ import ./shapes { bell }
 
 fn angles(size: Int) -> List<F64> { List.filled_by(size, i => 20.0 + 0.02 * F64(i)) }
 
-fn found_in(counts: [F64], threshold: F64) -> List<Peak> {
-  find_candidates(angles(counts.size), counts, threshold)
+fn found_in(counts: [F64], threshold: F64, noise: F64 = 1.0) -> List<Peak> {
+  find_candidates(angles(counts.size), counts, threshold, _ => noise)
 }
 
 test "a peak between two readings is placed and measured" {
@@ -29,7 +29,10 @@ test "a flat or a notched top is one peak" {
 
 test "a ripple on a strong peak isn't a second one, even if it's over the threshold" {
   counts = [0.0, 0.0, 0.0, 9000.0, 8800.0, 8950.0, 0.0, 0.0, 0.0]
-  expect found_in(counts, 50.0).size == 1
+  expect found_in(counts, 50.0, noise: 95.0).size == 1
+
+  // Where the scan is quiet, the same dip is real.
+  expect found_in(counts, 50.0, noise: 10.0).size == 2
 }
 
 test "a slope that runs off the end of the scan isn't a peak" {
