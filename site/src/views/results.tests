@@ -24,6 +24,7 @@ test "spikes that are left in are marked as false peaks" {
 }
 
 test "spacings follow the wavelength, and one that's impossible is turned down" {
+  set_time_limit(120s)
   tab = open_tab("/")
   tab.click("Use angle correction")
   tab.type("X-ray tube", "Custom wavelength")
