@@ -34,7 +34,7 @@ pub data Export {
 }
 
 // A line, with the reason for leaving it out once there is one.
-type Line { number: Int, text: Text, values: List<F64>, reason: Reason? = none }
+type Line { number: Int, text: Text, fields: List<Text>, values: List<F64>, reason: Reason? = none }
 
 // A line that's still taken for a reading, with its position among the lines.
 type Row { position: Int, reading: Reading }
@@ -59,7 +59,8 @@ pub fn read_export(text: Str, chosen: Columns? = none) -> Export {
     guess_columns(lines, column_count)
   }
 
-  for edit line in lines { line.reason = fault(line.values, column_count, columns) }
+  unit = usual_unit(lines, column_count, columns.angle)
+  for edit line in lines { line.reason = fault(line, column_count, columns, unit) }
   for position in strays(rows_of(lines, columns)) { lines[position].reason = :stray }
 
   // The sort is stable, so it's the first reading at each angle that's kept.
@@ -94,7 +95,8 @@ fn numbered_lines(text: Str) -> List<Line> {
   var lines = List<Line>()
   for i, line in texts {
     if line.is_blank() { continue }
-    lines.push(Line { number: i + 1, text: line, values: numbers.leading_numbers(fields[i], mark) })
+    values = numbers.leading_numbers(fields[i], mark)
+    lines.push(Line { number: i + 1, text: line, fields: fields[i], values })
   }
 
   lines
@@ -117,9 +119,26 @@ fn guess_columns(lines: [Line], column_count: Int) -> Columns {
   if is_numbered { Columns { angle: 1, counts: 2 } } else { Columns { angle: 0, counts: 1 } }
 }
 
-fn fault(values: [F64], column_count: Int, columns: Columns) -> Reason? {
+// What most lines have after their angle, which is nothing unless it's a word such as "deg".
+fn usual_unit(lines: [Line], column_count: Int, column: Size) -> Text {
+  var tally = Map<Text, Int>()
+  for line in lines {
+    if line.values.size != column_count { continue }
+    tally.get_or_insert(numbers.remark(line.fields[column]), 0) += 1
+  }
+
+  tally.keys().max_by(unit => tally.get(unit) else 0) else ""
+}
+
+fn fault(line: Line, column_count: Int, columns: Columns, unit: Str) -> Reason? {
+  values = line.values
   if values.size < 2 { return :chatter }
   if values.size != column_count { return :other_shape }
+
+  // A number with some other unit, such as "40 kV", isn't an angle.
+  remark = numbers.remark(line.fields[columns.angle])
+  if remark != "" and remark != unit { return :chatter }
+
   is_possible =
     0.0 <= values[columns.angle] <= 180.0 and values[columns.counts].abs() <= most_counts
   if is_possible { none } else { :out_of_range }

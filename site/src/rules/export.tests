@@ -21,6 +21,33 @@ test "chatter is set aside, with its line number and a reason" {
   ]
 }
 
+// The 21 readings from 39.80° to 40.20°, each of 500 counts.
+fn around_forty() -> List<Text> {
+  List.filled_by(21, i => "{(39.8 + 0.02 * F64(i)).to_fixed(2)},500")
+}
+
+test "a status line with units is chatter, wherever it falls" {
+  var lines = around_forty()
+  position = each(0..=21)
+  lines.insert(position, each("40 kV, 30 mA", "25 C, 45 %", "40.01 °C;45", "39.9 kV\t30"))
+  read = read_export(lines.join("\n"))
+  expect read.scan?.counts == List.filled(21, 500.0)
+  expect reasons(read) == [(position + 1, :chatter)]
+}
+
+test "readings may have units of their own" {
+  var lines = around_forty().map(line => line.replace(",", " deg, ") + " cps")
+  lines.insert(5, "40 kV, 30 mA")
+  read = read_export(lines.join("\n"))
+  expect read.scan?.counts == List.filled(21, 500.0) and reasons(read) == [(6, :chatter)]
+}
+
+test "a remark after a count doesn't cost the reading" {
+  var lines = around_forty().map(line => line + ",22")
+  lines[10] = "40.00,500 OVERFLOW,22"
+  expect read_export(lines.join("\n")).scan?.counts == List.filled(21, 500.0)
+}
+
 test "a byte-order mark doesn't cost the first reading" {
   expect read_export("\u{feff}" + sweep().join("\n")).scan?.counts == sweep_counts()
 }

@@ -26,7 +26,7 @@ fn unquoted(line: Str) -> Text { line.replace(`",`, ";").replace(`,"`, ";").repl
 fn fields_between(line: Str, separator: u8) -> List<Text> {
   var fields = List<Text>()
   for field in line.trim().split(separator) {
-    if separator != ' ' or not field.is_empty() { fields.push(without_remark(field.trim())) }
+    if separator != ' ' or not field.is_empty() { fields.push(field.trim()) }
   }
 
   fields
@@ -37,6 +37,9 @@ fn without_remark(field: Str) -> Str {
   (first, rest) = field.cut(' ')
   if rest is some(more) and starts_like_number(more.trim()) { field } else { first }
 }
+
+// The words after a field's number, such as the "kV" of "40 kV".
+pub fn remark(field: Str) -> Str { field[without_remark(field).size..].trim() }
 
 fn starts_like_number(field: Str) -> Bool {
   not field.is_empty() and field[0] is '0'..='9' | '+' | '-' | '.'
@@ -55,19 +58,20 @@ pub fn decimal_mark(lines: [List<Text>]) -> DecimalMark {
 
 fn first_mark(fields: [Text]) -> DecimalMark? {
   for field in fields {
-    if not starts_like_number(field) { return none }
-    if field.has('.') { return :point }
-    if field.has(',') { return :comma }
+    number = without_remark(field)
+    if not starts_like_number(number) { return none }
+    if number.has('.') { return :point }
+    if number.has(',') { return :comma }
   }
 
   none
 }
 
-// Returns the numbers that come before the line's first word.
+// Returns each field's number, as far as the first field that has none.
 pub fn leading_numbers(fields: [Text], mark: DecimalMark) -> List<F64> {
   var numbers = List<F64>()
   for field in fields {
-    number = read_number(field, mark) else break
+    number = read_number(without_remark(field), mark) else break
     numbers.push(number)
   }
 
