@@ -1,21 +1,16 @@
 // Picks the readings out of an instrument's export, and accounts for every other line.
 import ./numbers
 import ./scan { Reading, Scan, median, steps_between }
+import ./sweeps { Row, commonest, finest_step, strays }
 
 // No detector counts this high, and sums of larger numbers could overflow.
 const most_counts = 1e15
-
-// No goniometer tells apart two angles that are closer than this many degrees.
-const finest_step = 1e-6
-
-// A row that's this many usual steps from both of its neighbours isn't part of the sweep.
-const stray_steps = 20.0
 
 pub table Reason | label: Str {
   chatter        | "Not a reading"
   other_shape    | "Wrong number of columns"
   out_of_range   | "Impossible angle or count"
-  stray          | "Far from the angles around it"
+  stray          | "Doesn’t fit the readings around it"
   repeat         | "Angle already measured"
 }
 
@@ -35,9 +30,6 @@ pub data Export {
 
 // A line, with the reason for leaving it out once there is one.
 type Line { number: Int, text: Text, fields: List<Text>, values: List<F64>, reason: Reason? = none }
-
-// A line that's still taken for a reading, with its position among the lines.
-type Row { position: Int, reading: Reading }
 
 // Instruments' software writes UTF-8, Latin-1 or Windows' UTF-16. A wrong guess between the first
 // two can only garble the chatter, since the numbers are plain ASCII.
@@ -103,12 +95,7 @@ fn numbered_lines(text: Str) -> List<Line> {
 }
 
 fn usual_column_count(lines: [Line]) -> Int {
-  var tally = Map<Int, Int>()
-  for line in lines {
-    if line.values.size >= 2 { tally.get_or_insert(line.values.size, 0) += 1 }
-  }
-
-  tally.keys().max_by(count => tally.get(count) else 0) else 2
+  commonest(lines.map(line => line.values.size).filter(count => count >= 2)) else 2
 }
 
 // The angle comes first, unless the first column only numbers the rows from 0 or 1.
@@ -121,13 +108,11 @@ fn guess_columns(lines: [Line], column_count: Int) -> Columns {
 
 // What most lines have after their angle, which is nothing unless it's a word such as "deg".
 fn usual_unit(lines: [Line], column_count: Int, column: Size) -> Text {
-  var tally = Map<Text, Int>()
-  for line in lines {
-    if line.values.size != column_count { continue }
-    tally.get_or_insert(numbers.remark(line.fields[column]), 0) += 1
-  }
+  units = lines.filter_map(line => {
+    if line.values.size == column_count { Text(numbers.remark(line.fields[column])) } else { none }
+  })
 
-  tally.keys().max_by(unit => tally.get(unit) else 0) else ""
+  commonest(units) else ""
 }
 
 fn fault(line: Line, column_count: Int, columns: Columns, unit: Str) -> Reason? {
@@ -149,22 +134,8 @@ fn rows_of(lines: [Line], columns: Columns) -> List<Row> {
   for position, line in lines {
     if line.reason is not none { continue }
     reading = Reading { angle: line.values[columns.angle], counts: line.values[columns.counts] }
-    rows.push(Row { position, reading })
+    rows.push(Row { position, text: line.text, reading })
   }
 
   rows
-}
-
-// Finds chatter that looks like a reading, such as "40 30" for the tube's kV and mA.
-fn strays(rows: [Row]) -> List<Int> {
-  steps = steps_between(rows.map(row => row.reading.angle))
-  far = stray_steps * median(steps.filter(step => step >= finest_step))
-
-  var positions = List<Int>()
-  for i, row in rows {
-    nearest = steps[max(i - 1, 0)..min(i + 1, steps.size)].min() else continue
-    if nearest > far { positions.push(row.position) }
-  }
-
-  positions
 }

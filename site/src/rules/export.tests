@@ -1,3 +1,5 @@
+import random
+
 // Twelve readings from 20.00° to 20.22°, whose counts run from 100 to 111.
 fn sweep() -> List<Text> {
   List.filled_by(12, i => "20.{(2 * i).zero_pad(2)} {100 + i}")
@@ -48,6 +50,94 @@ test "a remark after a count doesn't cost the reading" {
   expect read_export(lines.join("\n")).scan?.counts == List.filled(21, 500.0)
 }
 
+test "bare numbers neither replace a reading nor cut one off, wherever they fall" {
+  rows = if each(false, true) { around_forty().reversed() } else { around_forty() }
+  position = each(0..=21)
+  chatter = List.filled(each(1, 2), Text(each("40 30", "40,30", "25 45", "40.00,30 mA")))
+  read = read_export((rows[..position] + chatter + rows[position..]).join("\n"))
+  expect read.scan?.counts == List.filled(21, 500.0)
+  expect read.skipped.map(it => it.text) == chatter
+}
+
+test "a header that gives the range or the step isn't the first reading" {
+  header = each("20.00 20.22", "20.00 0.02")
+  expect read_export("{header}\n" + sweep().join("\n")).scan?.counts == sweep_counts()
+}
+
+test "a reading whose zeros a spreadsheet trimmed isn't replaced" {
+  text = around_forty().join("\n").replace("40.00,500", "40 30\n40,500")
+  expect read_export(text).scan?.counts == List.filled(21, 500.0)
+}
+
+test "a line that's written like a reading is a stray if it's out of turn" {
+  var lines = around_forty()
+  position = each(0, 5, 15, 21)
+  lines.insert(position, each("40.00,30", "40.01,30"))
+  read = read_export(lines.join("\n"))
+  expect read.scan?.counts == List.filled(21, 500.0) and reasons(read) == [(position + 1, :stray)]
+}
+
+test "a log of temperatures isn't a second sweep" {
+  rows = List.filled_by(400, i => "{(20.0 + 0.02 * F64(i)).to_fixed(2)} 500")
+  log: List<Text> = ["24.98 45", "25.00 45", "25.03 46"]
+  expect read_export((log + rows).join("\n")).scan?.counts == List.filled(400, 500.0)
+
+  // This log is outside the scan's range, and has a line after every third reading.
+  mixed =
+    List.filled_by(400, i => rows[i] + if i % 3 == 1 { "\n{F64(3500 + i) / 100.0} 45" } else { "" })
+  expect read_export(mixed.join("\n")).scan?.counts == List.filled(400, 500.0)
+}
+
+test "a status line may follow every reading" {
+  status = each("25 45", "40 30", "25 C, 45 %", "25 C, 45 %\n40 kV, 30 mA")
+  text = around_forty().map(line => "{line}\n{status}").join("\n")
+  expect read_export(text).scan?.counts == List.filled(21, 500.0)
+}
+
+test "of two sweeps the first is kept, and the second fills in beyond it" {
+  longer = List.filled_by(each(15, 40), i => "20.{(2 * i).zero_pad(2)} 7")
+  second = if each(false, true) { longer.reversed() } else { longer }
+  read = read_export((sweep() + second).join("\n"))
+  expect read.scan?.counts == sweep_counts() + List.filled(second.size - 12, 7.0)
+  expect read.skipped.all(it => it.reason == :repeat)
+}
+
+test "an export without chatter keeps the first reading at each of its angles" {
+  // Each range has its first angle and its step, in hundredths, and its number of readings.
+  ranges = each<List<(Int, Int, Int)>>(
+    [(2000, 2, 50), (2098, 2, 80)],
+    [(2000, 2, 50), (2086, 2, 80)],
+    [(2000, 2, 50), (2084, 2, 80)],
+    [(2000, 1, 50), (2050, 10, 20)],
+    [(5000, 2, 50), (2000, 2, 20)],
+    [(2000, 2, 50), (3000, 2, 4), (4000, 2, 20)],
+    [(2000, 5, 50), (2100, 1, 30)],
+    [(2000, 2, 50), (2099, -2, 50)],
+  )
+  times = each(1, 2, 12)
+  angles = ranges.flat_map(((first, step, size)) => {
+    List.filled_by(size * times, i => first + step * (i / times))
+  })
+
+  text = List.filled_by(angles.size, i => "{(F64(angles[i]) / 100.0).to_fixed(2)} {i}").join("\n")
+  firsts = List.filled_by(6000, angle => angles.find(angle)).filter_map(it => F64(try it))
+  expect read_export(text).scan?.counts == firsts
+}
+
+test "two ranges that are written in alternate lines are both kept" {
+  lines = List.filled_by(12, i => "{sweep()[i]}\n50.{(2 * i).zero_pad(2)} 7") + ["20.24 112"]
+  expect read_export(lines.join("\n")).scan?.counts
+    == sweep_counts() + [112.0] + List.filled(12, 7.0)
+}
+
+test "rows that are in no order are all kept" (seed: u32) {
+  size = each(12, 40, 300)
+  var rows = List.filled_by(size, i => "{(20.0 + 0.02 * F64(i)).to_fixed(2)} {i}")
+  var rng = random.new(seed)
+  rng.shuffle(edit rows)
+  expect read_export("40 30\n" + rows.join("\n")).scan?.counts == List.filled_by(size, i => F64(i))
+}
+
 test "a byte-order mark doesn't cost the first reading" {
   expect read_export("\u{feff}" + sweep().join("\n")).scan?.counts == sweep_counts()
 }
@@ -94,6 +184,50 @@ test "counts come through chatter unaltered" (extra: List<(i32, Bool)>) {
   }
 
   expect read_export(lines.join("\n")).scan?.counts == expected
+}
+
+table Dialect | separator: Str | mark: Str {
+  spaces      | "   "          | "."
+  tabs        | "\t"           | "."
+  commas      | ","            | "."
+  french      | ";"            | ","
+}
+
+type Status = words | units | bare_on_a_reading | bare_and_far
+
+// Each status line goes before the reading with its number, or else at the end.
+type Statuses = List<(u8, Status)> where it.size <= 7
+
+test "no mix of status lines changes, adds or loses a reading" (
+  statuses: Statuses,
+  dialect: Dialect,
+  start: u8,
+  is_downward: Bool,
+) {
+  // Every sweep has 30 readings, and one of them is at 40°.
+  hundredths = List.filled_by(30, i => 4000 + 2 * (i - Int(start % 30)))
+  var lines = List<Text>(), listed = List<Int>()
+  for i in 0..=30 {
+    for (place, status) in statuses {
+      if place % 31 != i { continue }
+      lines.push(match status {
+        :words => "TUBE 40 30"
+        :units => "39.99 kV, 30 mA"
+        :bare_on_a_reading => "40 30"
+        :bare_and_far => "25 45"
+      })
+
+      listed.push(lines.size)
+    }
+
+    angle = hundredths.get(if is_downward { 29 - i } else { i }) else continue
+    lines.push("{angle / 100}{dialect.mark}{(angle % 100).zero_pad(2)}{dialect.separator}{angle}")
+  }
+
+  read = read_export(lines.join("\n"))
+  expect read.scan?.angles == hundredths.map(it => F64(it) / 100.0)
+  expect read.scan?.counts == hundredths.map(it => F64(it))
+  expect read.skipped.map(it => it.number) == listed
 }
 
 test "a file may be in UTF-8, Latin-1 or UTF-16" {

@@ -34,12 +34,15 @@ fn fields_between(line: Str, separator: u8) -> List<Text> {
 
 // Turns "1532 OVERFLOW" into "1532", but leaves "1 532" whole.
 fn without_remark(field: Str) -> Str {
+  if not field.has(' ') { return field }
   (first, rest) = field.cut(' ')
   if rest is some(more) and starts_like_number(more.trim()) { field } else { first }
 }
 
 // The words after a field's number, such as the "kV" of "40 kV".
-pub fn remark(field: Str) -> Str { field[without_remark(field).size..].trim() }
+pub fn remark(field: Str) -> Str {
+  if field.has(' ') { field[without_remark(field).size..].trim() } else { "" }
+}
 
 fn starts_like_number(field: Str) -> Bool {
   not field.is_empty() and field[0] is '0'..='9' | '+' | '-' | '.'

@@ -1,0 +1,201 @@
+// Tells the readings from chatter that looks like one, such as "40 30" for the tube's kV and mA.
+// An instrument sweeps steadily through its angles, and writes each reading in the same way.
+import ./scan { Reading, fewest_readings, median, steps_between }
+
+// No goniometer tells apart two angles that are closer than this many degrees.
+pub const finest_step = 1e-6
+
+// Angles that are more than this many usual steps apart aren't neighbours in a sweep.
+const stray_steps = 20.0
+
+// A sweep's next reading is looked for within this many stops.
+const lookahead = 8
+
+// The weight of a stop that's punctuated just as most are.
+const full_weight = 3
+
+// A run of this weight is a scan by itself.
+const sweep_weight = full_weight * fewest_readings
+
+// A line that could be a reading, with its position among the lines.
+pub data Row { position: Int, text: Text, reading: Reading }
+
+// Rows that come together, with the same angle and punctuation, stand or fall as one stop.
+type Stop { angle: F64, punctuation: Punctuation, positions: List<Int> }
+
+// Returns the positions of the rows that aren't part of a sweep.
+pub fn strays(rows: [Row]) -> List<Int> {
+  stops = stops_of(rows)
+  by_angle = stops.sorted_by(stop => stop.angle)
+  distinct = by_angle.chunks_by(stop => stop.angle)
+  steps = steps_between(distinct.map(same => same[0].angle))
+  step = median(steps.filter(it => it >= finest_step))
+  far = stray_steps * step
+  styles = distinct.map(same => same[0].punctuation)
+  usual = commonest(styles) else return []
+
+  // The rows' order tells nothing unless sweeps take in most of them, a step at a time. A
+  // spreadsheet may have sorted them by their counts.
+  as_written = Layout(stops, usual, far)
+  swept = as_written.swept_angles()
+  is_in_order = 3 * swept.size >= 2 * styles.count(style => style == usual)
+    and median(steps_between(swept)) < 1.5 * step
+  if is_in_order { as_written.strays() } else { Layout(by_angle, usual, far).strays() }
+}
+
+fn stops_of(rows: [Row]) -> List<Stop> {
+  var stops = List<Stop>()
+  for row in rows {
+    (angle, marks) = (row.reading.angle, punctuation(row.text))
+    if edit stops.last() is some(last) and last.angle == angle and last.punctuation == marks {
+      last.positions.push(row.position)
+    } else {
+      stops.push(Stop { angle, punctuation: marks, positions: [row.position] })
+    }
+  }
+
+  stops
+}
+
+// Of several that are equally common, it's the first.
+pub fn commonest<T: Key + Copy>(items: [T]) -> T? {
+  var tally = Map<T, Int>()
+  for same in items.chunks_by(item => item) { tally.get_or_insert(same[0], 0) += same.size }
+  tally.keys().max_by(item => tally.get(item) else 0)
+}
+
+// What a line has besides its digits. A stretch of blanks is one gap.
+type Punctuation { gaps: Int = 0, points: Int = 0, commas: Int = 0, others: Int = 0 }
+
+fn punctuation(line: Str) -> Punctuation {
+  var marks = Punctuation {}, is_in_gap = false
+  for byte in line.trim().bytes {
+    match byte {
+      '0'..='9' => {}
+      '.' => marks.points += 1
+      ',' => marks.commas += 1
+      ' ' | '\t' => if not is_in_gap { marks.gaps += 1 }
+      else => marks.others += 1
+    }
+
+    is_in_gap = byte is ' ' | '\t'
+  }
+
+  marks
+}
+
+// A line that only lacks some usual marks may be a reading whose "40.00" was trimmed to "40".
+fn Punctuation.weight(self, usual: Punctuation) -> Int {
+  if self == usual { return full_weight }
+  has_extra =
+    @gaps > usual.gaps or @points > usual.points or @commas > usual.commas or @others > usual.others
+  if has_extra { full_weight - 2 } else { full_weight - 1 }
+}
+
+// A series of stops whose angles move one way in small steps. It weighs as much as its stops
+// together.
+type Run { first: Int, last: Int, weight: Int }
+
+// The heaviest rising run through each stop.
+fn rising_runs(angles: [F64], weights: [Int], far: F64) -> List<Run> {
+  ending = runs_ending(angles, weights, far)
+  mirrored = runs_ending(angles.reversed().map(angle => -angle), weights.reversed(), far)
+  end = angles.size - 1
+  List.filled_by(angles.size, i => Run {
+    first: ending[i].first,
+    last: end - mirrored[end - i].first,
+    weight: ending[i].weight + mirrored[end - i].weight - weights[i],
+  })
+}
+
+// The heaviest rising run that ends at each stop.
+fn runs_ending(angles: [F64], weights: [Int], far: F64) -> List<Run> {
+  var runs = List<Run>()
+  for i, angle in angles {
+    var first = i, weight = 0
+    for earlier in max(i - lookahead, 0)..i {
+      run = runs[earlier]
+      is_one_step = finest_step <= angle - angles[earlier] <= far
+      if is_one_step and run.weight > weight { (first, weight) = (run.first, run.weight) }
+    }
+
+    runs.push(Run { first, last: i, weight: weight + weights[i] })
+  }
+
+  runs
+}
+
+// `runs` has the heaviest run through each stop.
+type Layout { stops: [Stop], far: F64, runs: List<Run> }
+
+fn Layout.new(stops: [Stop], usual: Punctuation, far: F64) -> Layout {
+  weights = stops.map(stop => stop.punctuation.weight(usual))
+  rising = rising_runs(stops.map(stop => stop.angle), weights, far)
+  falling = rising_runs(stops.map(stop => -stop.angle), weights, far)
+  runs = List.filled_by(stops.size, i => {
+    if rising[i].weight >= falling[i].weight { rising[i] } else { falling[i] }
+  })
+
+  Layout { stops, far, runs }
+}
+
+fn Layout.strays(self) -> List<Int> {
+  swept = @swept_angles().sorted()
+  var positions = List<Int>()
+  for i, stop in @stops {
+    is_alone = @runs[i].first == @runs[i].last
+
+    // A short run, such as a log of temperatures, mustn't compete with a sweep for its angles.
+    intrudes = not @is_in_a_sweep(i) and @is_covered(stop.angle, swept)
+    if is_alone or intrudes or @is_passed_over(i) { positions.extend(stop.positions) }
+  }
+
+  positions
+}
+
+fn Layout.swept_angles(self) -> List<F64> {
+  var angles = List<F64>()
+  for i, stop in @stops {
+    if @is_in_a_sweep(i) and not @is_passed_over(i) { angles.push(stop.angle) }
+  }
+
+  angles
+}
+
+fn Layout.is_in_a_sweep(self, i: Int) -> Bool { @runs[i].weight >= sweep_weight }
+
+// `swept` has to be sorted.
+fn Layout.is_covered(self, angle: F64, swept: [F64]) -> Bool {
+  below = swept.get(swept.partition_point(it => it <= angle) - 1) else return false
+  above = swept.get(swept.partition_point(it => it < angle)) else return false
+  above - below <= @far
+}
+
+// Whether a heavier run leaves a stop out, though it steps across that stop or comes near its
+// angle.
+fn Layout.is_passed_over(self, i: Int) -> Bool {
+  (before, after) = (@heavier_neighbour(i, -1), @heavier_neighbour(i, 1))
+  if before is some(a) and after is some(b) and @are_near(a, b) { return true }
+  @gives_way(i, before) or @gives_way(i, after)
+}
+
+// The closest stop on one side that's in a heavier run.
+fn Layout.heavier_neighbour(self, i: Int, side: Int) -> Int? {
+  for distance in 1..=lookahead {
+    other = i + side * distance
+    if (try @runs.get(other)).weight > @runs[i].weight { return other }
+  }
+
+  none
+}
+
+// One sweep doesn't give way to the next, unless they share an end, which makes it a detour.
+fn Layout.gives_way(self, i: Int, heavier: Int?) -> Bool {
+  other = heavier else return false
+  is_detour = @runs[i].first == @runs[other].first or @runs[i].last == @runs[other].last
+  @are_near(i, other) and (is_detour or not @is_in_a_sweep(i))
+}
+
+fn Layout.are_near(self, a: Int, b: Int) -> Bool {
+  (@stops[a].angle - @stops[b].angle).abs() <= @far
+}
