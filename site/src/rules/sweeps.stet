@@ -25,6 +25,18 @@ type Stop { angle: F64, punctuation: Punctuation, positions: List<Int> }
 
 // Returns the positions of the rows that aren't part of a sweep.
 pub fn strays(rows: [Row]) -> List<Int> {
+  // Most exports are one unbroken sweep, and this saves weighing their runs.
+  if is_one_sweep(rows.map(row => row.reading.angle)) { [] } else { strays_by_weight(rows) }
+}
+
+fn is_one_sweep(angles: [F64]) -> Bool {
+  if angles.size < 2 or not angles.is_sorted() { return false }
+  steps = steps_between(angles)
+  far = stray_steps * median(steps)
+  steps.all(step => finest_step <= step <= far)
+}
+
+fn strays_by_weight(rows: [Row]) -> List<Int> {
   stops = stops_of(rows)
   by_angle = stops.sorted_by(stop => stop.angle)
   distinct = by_angle.chunks_by(stop => stop.angle)
