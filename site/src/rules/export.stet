@@ -1,6 +1,6 @@
 // Picks the readings out of an instrument's export, and accounts for every other line.
-import ./numbers
-import ./scan { Reading, Scan, median, steps_between }
+import ./numbers { DecimalMark }
+import ./scan { Reading, Scan, fewest_readings, median, steps_between }
 import ./sweeps { Row, commonest, finest_step, strays }
 
 // No detector counts this high, and sums of larger numbers could overflow.
@@ -14,22 +14,25 @@ pub table Reason | label: Str {
   repeat         | "Angle already measured"
 }
 
+// Lines are numbered from one, and blank ones count, so that the numbers match an editor's.
+pub data KeptLine { number: Int, reading: Reading }
 pub data SkippedLine { number: Int, text: Text, reason: Reason }
 
 // Which columns to read, counting from zero.
 pub data Columns { angle: Size, counts: Size }
 
-// `scan` is none if there are too few readings.
+// `scan` is none if there are too few readings. `kept` says where each came from, in order of
+// angle.
 pub data Export {
   scan: Scan?,
-  reading_count: Int,
+  kept: List<KeptLine>,
   skipped: List<SkippedLine>,
   column_count: Int,
   columns: Columns,
+  mark: DecimalMark,
 }
 
-// A line, with the reason for leaving it out once there is one.
-type Line { number: Int, text: Text, fields: List<Text>, values: List<F64>, reason: Reason? = none }
+type Line { text: Str, fields: [Text], values: List<F64> }
 
 // Instruments' software writes UTF-8, Latin-1 or Windows' UTF-16. A wrong guess between the first
 // two can only garble the chatter, since the numbers are plain ASCII.
@@ -43,7 +46,49 @@ pub fn file_text(bytes: [u8]) -> Text {
 
 // Guesses the columns, unless `chosen` names two that the export has.
 pub fn read_export(text: Str, chosen: Columns? = none) -> Export {
-  var lines = numbered_lines(text)
+  spec written = lines_of(text)
+
+  // Each line that isn't blank is a reading or is set aside: never both, and never twice.
+  claim every i, line in written {
+    result.kept.count(it => it.number == i + 1) + result.skipped.count(it => it.number == i + 1)
+      == if line.is_blank() { 0 } else { 1 }
+  }
+
+  // A line that's set aside is quoted as it was written.
+  claim every line in result.skipped { written.get(line.number - 1) == line.text }
+
+  // A reading's angle and count are the numbers in the two columns of its own line.
+  claim every line in result.kept {
+    1 <= line.number <= written.size
+      and is_read_from(
+        line.reading,
+        numbers_on(written[line.number - 1], result.mark),
+        result.columns,
+      )
+  }
+
+  // The scan has exactly those readings, and there's a scan whenever there are enough of them.
+  claim (result.scan is not none) == (result.kept.size >= fewest_readings)
+  claim if result.scan is some(found) {
+    found.counts.size == result.kept.size and every i, line in result.kept {
+      identical(found.angles[i], line.reading.angle)
+        and identical(found.counts[i], line.reading.counts)
+    }
+  }
+
+  claim if chosen is some(wanted) and max(wanted.angle, wanted.counts) < result.column_count {
+    result.columns == wanted
+  }
+
+  texts = lines_of(text)
+  fields = texts.map(line => numbers.split_fields(line))
+  mark = numbers.decimal_mark(fields)
+  lines = List.filled_by(texts.size, i => Line {
+    text: texts[i],
+    fields: fields[i],
+    values: numbers.leading_numbers(fields[i], mark),
+  })
+
   column_count = usual_column_count(lines)
   columns = if chosen is some(wanted) and max(wanted.angle, wanted.counts) < column_count {
     wanted
@@ -52,46 +97,44 @@ pub fn read_export(text: Str, chosen: Columns? = none) -> Export {
   }
 
   unit = usual_unit(lines, column_count, columns.angle)
-  for edit line in lines { line.reason = fault(line, column_count, columns, unit) }
-  for position in strays(rows_of(lines, columns)) { lines[position].reason = :stray }
-
-  // The sort is stable, so it's the first reading at each angle that's kept.
-  var readings = List<Reading>()
-  for row in rows_of(lines, columns).sorted_by(it => it.reading.angle) {
-    if readings.last() is some(last) and row.reading.angle - last.angle < finest_step {
-      lines[row.position].reason = :repeat
-    } else {
-      readings.push(row.reading)
+  var reasons = lines.map(line => fault(line, column_count, columns, unit))
+  for position in strays(rows_of(lines, reasons, columns)) {
+    invariant every i, line in texts {
+      if line.is_blank() { reasons[i] is not none }
     }
+
+    reasons[position] = :stray
   }
 
+  kept = first_at_each_angle(rows_of(lines, reasons, columns), edit reasons)
+
   Export {
-    scan: Scan.from_readings(readings),
-    reading_count: readings.size,
-    skipped: lines.filter_map(it => SkippedLine {
-      number: it.number,
-      text: it.text,
-      reason: try it.reason,
-    }),
+    scan: Scan.from_readings(kept.map(line => line.reading)),
+    kept,
+    skipped: skipped_lines(texts, reasons),
     column_count,
     columns,
+    mark,
   }
 }
 
-// Blank lines are counted, so that the numbers match an editor's, but they aren't listed.
-fn numbered_lines(text: Str) -> List<Line> {
-  texts = text.replace("\u{feff}", "").replace("\r\n", "\n").replace("\r", "\n").lines()
-  fields = texts.map(line => numbers.split_fields(line))
-  mark = numbers.decimal_mark(fields)
+spec fn numbers_on(line: Str, mark: DecimalMark) -> [F64] {
+  numbers.leading_numbers(numbers.split_fields(line), mark)
+}
 
-  var lines = List<Line>()
-  for i, line in texts {
-    if line.is_blank() { continue }
-    values = numbers.leading_numbers(fields[i], mark)
-    lines.push(Line { number: i + 1, text: line, fields: fields[i], values })
-  }
+spec fn is_read_from(reading: Reading, values: [F64], columns: Columns) -> Bool {
+  max(columns.angle, columns.counts) < values.size
+    and identical(reading.angle, values[columns.angle])
+    and identical(reading.counts, values[columns.counts])
+}
 
-  lines
+fn lines_of(text: Str) -> List<Text> {
+  text
+    .replace("\u{feff}", "")
+    .replace("\r\n", "\n")
+    .replace("\r", "\n")
+    .lines()
+    .map(line => Text(line))
 }
 
 fn usual_column_count(lines: [Line]) -> Int {
@@ -116,8 +159,10 @@ fn usual_unit(lines: [Line], column_count: Int, column: Size) -> Text {
 }
 
 fn fault(line: Line, column_count: Int, columns: Columns, unit: Str) -> Reason? {
+  claim if line.text.is_blank() { result is not none }
+
   values = line.values
-  if values.size < 2 { return :chatter }
+  if values.size < 2 or line.text.is_blank() { return :chatter }
   if values.size != column_count { return :other_shape }
 
   // A number with some other unit, such as "40 kV", isn't an angle.
@@ -129,13 +174,94 @@ fn fault(line: Line, column_count: Int, columns: Columns, unit: Str) -> Reason? 
   if is_possible { none } else { :out_of_range }
 }
 
-fn rows_of(lines: [Line], columns: Columns) -> List<Row> {
+// The lines that there's no reason yet to set aside.
+fn rows_of(lines: [Line], reasons: [Reason?], columns: Columns) -> List<Row> {
+  require reasons.size == lines.size
+
+  claim every i, reason in reasons {
+    result.count(row => row.position == i) == if reason is none { 1 } else { 0 }
+  }
+
+  claim every row in result {
+    0 <= row.position < lines.size
+      and is_read_from(row.reading, lines[row.position].values, columns)
+  }
+
   var rows = List<Row>()
   for position, line in lines {
-    if line.reason is not none { continue }
+    if reasons[position] is not none { continue }
     reading = Reading { angle: line.values[columns.angle], counts: line.values[columns.counts] }
     rows.push(Row { position, text: line.text, reading })
   }
 
   rows
+}
+
+// Marks the other rows as repeats.
+fn first_at_each_angle(rows: [Row], edit reasons: List<Reason?>) -> List<KeptLine> {
+  proved require every i, reason in reasons {
+    rows.count(row => row.position == i) == if reason is none { 1 } else { 0 }
+  }
+
+  claim reasons.size == (old reasons).size
+  claim every i, reason in reasons {
+    result.count(line => line.number == i + 1) == if reason is none { 1 } else { 0 }
+  }
+
+  claim every i, reason in old reasons {
+    if reason is not none { reasons[i] is not none }
+  }
+
+  claim every line in result {
+    any row in rows {
+      line.number == row.position + 1 and identical(line.reading, row.reading)
+    }
+  }
+
+  claim every i in 1..result.size { result[i - 1].reading.angle < result[i].reading.angle }
+
+  // The sort is stable, so it's the first reading at each angle that's kept.
+  by_angle = rows.sorted_by(row => row.reading.angle)
+  var kept = List<KeptLine>()
+  for at, row in by_angle {
+    invariant every i, reason in reasons {
+      kept.count(line => line.number == i + 1) + by_angle[at..].count(it => it.position == i)
+        == if reason is none { 1 } else { 0 }
+    }
+
+    invariant every i in 1..kept.size { kept[i - 1].reading.angle < kept[i].reading.angle }
+
+    if kept.last() is some(last) and not (row.reading.angle - last.reading.angle >= finest_step) {
+      reasons[row.position] = :repeat
+    } else {
+      proof if kept.last() is some(last) { a_step_rises(last.reading.angle, row.reading.angle) }
+      kept.push(KeptLine { number: row.position + 1, reading: row.reading })
+    }
+  }
+
+  kept
+}
+
+proof fn a_step_rises(from: F64, to: F64) {
+  claim if to - from >= finest_step { from < to }
+}
+
+fn skipped_lines(texts: [Text], reasons: [Reason?]) -> List<SkippedLine> {
+  require reasons.size == texts.size
+
+  claim every i, text in texts {
+    result.count(line => line.number == i + 1)
+      == if reasons[i] is none or text.is_blank() { 0 } else { 1 }
+  }
+
+  claim every line in result { texts.get(line.number - 1) == line.text }
+
+  var skipped = List<SkippedLine>()
+  for position, text in texts {
+    if reasons[position] is some(reason) and not text.is_blank() {
+      skipped.push(SkippedLine { number: position + 1, text, reason })
+    }
+  }
+
+  skipped
 }

@@ -148,7 +148,7 @@ test "a scan that runs downward is put in order" {
 
 test "both ranges of a scan with a gap are kept" {
   read = read_export((sweep() + ["50.00 7", "50.02 8"]).join("\n"))
-  expect read.reading_count == 14 and read.skipped.is_empty()
+  expect read.kept.size == 14 and read.skipped.is_empty()
   expect (try read.scan).step().is_near(0.02, 1e-9)
 }
 
@@ -172,7 +172,7 @@ test "every line that isn't blank is a reading or is listed" (rows: List<(u8, i3
     + "\n"
     + noise.replace("\r", "").replace("\u{feff}", "")
   read = read_export(text)
-  expect read.reading_count + read.skipped.size == text.lines().count(line => not line.is_blank())
+  expect read.kept.size + read.skipped.size == text.lines().count(line => not line.is_blank())
 }
 
 test "counts come through chatter unaltered" (extra: List<(i32, Bool)>) {

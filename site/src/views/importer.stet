@@ -127,7 +127,7 @@ view Preview() {
     <p class="alert warning" role="status">{too_large}</p>
   } else {
     <p class="alert warning" role="status">
-      "Found {@preview.reading_count.with_noun("reading", "readings")}, and a scan needs {fewest_readings}. "
+      "Found {@preview.kept.size.with_noun("reading", "readings")}, and a scan needs {fewest_readings}. "
       "Each is a line with the angle 2θ, from 0 to 180, and then the counts."
     </p>
   }
