@@ -161,6 +161,10 @@ test "a column of row numbers isn't taken for the angle" {
   expect read_export(text, chosen: Columns { angle: 1, counts: 4 }).scan?.counts == sweep_counts()
 }
 
+test "a lone reading isn't a stray" {
+  expect read_export("20.0 5\n".repeat(each(1, 2))).kept.map(it => it.number) == [1]
+}
+
 test "it takes ten readings to make a scan" {
   expect read_export("").scan is none
   expect read_export(sweep()[..9].join("\n")).scan is none

@@ -42,9 +42,11 @@ fn strays_by_weight(rows: [Row]) -> List<Int> {
   distinct = by_angle.chunks_by(stop => stop.angle)
   steps = steps_between(distinct.map(same => same[0].angle))
   step = median(steps.filter(it => it >= finest_step))
+  if step == 0.0 { return [] }  // With only one angle, there's no sweep to stray from.
+
   far = stray_steps * step
   styles = distinct.map(same => same[0].punctuation)
-  usual = commonest(styles) else return []
+  usual = commonest(styles) else panic("a step needs two stops")
 
   // The rows' order tells nothing unless sweeps take in most of them, a step at a time. A
   // spreadsheet may have sorted them by their counts.
