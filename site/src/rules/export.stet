@@ -57,6 +57,17 @@ pub fn read_export(text: Str, chosen: Columns? = none) -> Export {
   // A line that's set aside is quoted as it was written.
   claim every line in result.skipped { written.get(line.number - 1) == line.text }
 
+  // The reason that's given is true of that line.
+  claim every line in result.skipped {
+    applies(
+      line.reason,
+      numbers.split_fields(line.text),
+      numbers_on(line.text, result.mark),
+      result.column_count,
+      result.columns,
+    )
+  }
+
   // A reading's angle and count are the numbers in the two columns of its own line.
   claim every line in result.kept {
     1 <= line.number <= written.size
@@ -98,10 +109,10 @@ pub fn read_export(text: Str, chosen: Columns? = none) -> Export {
 
   unit = usual_unit(lines, column_count, columns.angle)
   var reasons = lines.map(line => fault(line, column_count, columns, unit))
+  spec faults = reasons
   for position in strays(rows_of(lines, reasons, columns)) {
-    invariant every i, line in texts {
-      if line.is_blank() { reasons[i] is not none }
-    }
+    invariant reasons.size == faults.size
+    invariant every i, reason in reasons { reason == faults[i] or reason == some(:stray) }
 
     reasons[position] = :stray
   }
@@ -126,6 +137,24 @@ spec fn is_read_from(reading: Reading, values: [F64], columns: Columns) -> Bool 
   max(columns.angle, columns.counts) < values.size
     and identical(reading.angle, values[columns.angle])
     and identical(reading.counts, values[columns.counts])
+}
+
+// Whether a line is a stray or a repeat depends on the other lines, and is only tested.
+spec fn applies(
+  reason: Reason,
+  fields: [Text],
+  values: [F64],
+  column_count: Int,
+  columns: Columns,
+) -> Bool {
+  match reason {
+    :chatter =>
+      values.size < 2 or (fields.get(columns.angle) is some(field) and numbers.remark(field) != "")
+    :other_shape => values.size != column_count
+    :out_of_range => (values.get(columns.angle) is some(angle) and not (0.0 <= angle <= 180.0))
+      or (values.get(columns.counts) is some(counts) and not (counts.abs() <= most_counts))
+    :stray | :repeat => true
+  }
 }
 
 fn lines_of(text: Str) -> List<Text> {
@@ -160,6 +189,9 @@ fn usual_unit(lines: [Line], column_count: Int, column: Size) -> Text {
 
 fn fault(line: Line, column_count: Int, columns: Columns, unit: Str) -> Reason? {
   claim if line.text.is_blank() { result is not none }
+  claim if result is some(reason) and not line.text.is_blank() {
+    applies(reason, line.fields, line.values, column_count, columns)
+  }
 
   values = line.values
   if values.size < 2 or line.text.is_blank() { return :chatter }
@@ -208,9 +240,7 @@ fn first_at_each_angle(rows: [Row], edit reasons: List<Reason?>) -> List<KeptLin
     result.count(line => line.number == i + 1) == if reason is none { 1 } else { 0 }
   }
 
-  claim every i, reason in old reasons {
-    if reason is not none { reasons[i] is not none }
-  }
+  claim every i, reason in old reasons { reasons[i] == reason or reasons[i] == some(:repeat) }
 
   claim every line in result {
     any row in rows {
@@ -254,7 +284,11 @@ fn skipped_lines(texts: [Text], reasons: [Reason?]) -> List<SkippedLine> {
       == if reasons[i] is none or text.is_blank() { 0 } else { 1 }
   }
 
-  claim every line in result { texts.get(line.number - 1) == line.text }
+  claim every line in result {
+    texts.get(line.number - 1) == line.text
+      and not line.text.is_blank()
+      and reasons[line.number - 1] == some(line.reason)
+  }
 
   var skipped = List<SkippedLine>()
   for position, text in texts {
