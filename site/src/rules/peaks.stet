@@ -11,7 +11,8 @@ pub data Peak {
   prominence: F64,
   // The full width at half the height, in degrees, if the signal falls that far on both sides.
   width: F64? = none,
-  // The readings that belong to the peak are those from `first` to `last`.
+  // The peak's readings are those from `first` to `last`, and its height is taken at `top`.
+  top: Int = 0,
   first: Int = 0,
   last: Int = 0,
 }

@@ -11,7 +11,7 @@ import ./settings {
 }
 import ./smoothing { noise_left, smooth }
 import ./spikes { remove_spikes }
-import ./summits { find_candidates }
+import ./summits { find_candidates, is_measured_from }
 
 // `angle` is the peak's corrected 2θ, and `spacing` is in ångströms.
 pub data Row { peak: Peak, angle: Degrees, spacing: F64? }
@@ -69,6 +69,17 @@ pub fn analyse(scan: Scan, settings: Settings) -> Analysis {
   spec chosen = to_float(settings.peaks.threshold) * noise_level(scan.counts)
   claim if settings.peaks.is_on { identical(result.threshold, some(chosen)) }
   claim every row in result.rows { row.peak.height > chosen and row.peak.prominence > chosen }
+
+  // That height and prominence, and the measured angle, are those of the cleaned signal.
+  claim every row in result.rows { is_measured_from(row.peak, scan.angles, result.smoothed) }
+  claim every row in result.rows {
+    result.smoothed.get(row.peak.top) is some(count) and count > chosen
+  }
+
+  // No reading is the top of two rows.
+  claim every later in 0..result.rows.size {
+    every earlier in 0..later { result.rows[earlier].peak.top != result.rows[later].peak.top }
+  }
 
   // Rows are in order of angle, and further apart than the chosen gap, so none is listed twice.
   claim every later in 0..result.rows.size {
@@ -140,6 +151,13 @@ fn peak_step(
   threshold: F64,
   share: F64,
 ) -> List<Peak> {
+  proved require counts.size == scan.counts.size
+
+  claim every peak in result { is_measured_from(peak, scan.angles, counts) }
+  claim every later in 0..result.size {
+    every earlier in 0..later { result[earlier].top != result[later].top }
+  }
+
   if not settings.is_on { return [] }
   candidates =
     find_candidates(scan.angles, counts, threshold, i => share * noise_near(scan.counts, i))

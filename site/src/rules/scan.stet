@@ -12,6 +12,7 @@ pub data Reading { angle: F64, counts: F64 }
 pub type Scan { pub readonly angles: List<F64>, pub readonly counts: List<F64> }
   claim @angles.size == @counts.size and @angles.size >= fewest_readings
   claim every i in 1..@angles.size { @angles[i - 1] < @angles[i] }
+  claim every angle in @angles { not angle.is_nan() }
 
 // Returns none unless there are enough readings, and their angles rise.
 pub fn Scan.from_readings(readings: [Reading]) -> Scan? {

@@ -1,9 +1,80 @@
 // Finds the summits of a signal, and measures each one as a candidate for the peak table.
-import ./peaks { Peak, degrees }
+import ./peaks { Degrees, Peak, degrees }
 import ./scan { median }
 
 // From a crest to a trough, noise spans about this many times its σ.
 const ripple_sigmas = 7.0
+
+// A peak's figures are those of this signal, at the reading that it calls its top.
+pub spec fn is_measured_from(peak: Peak, angles: [F64], counts: [F64]) -> Bool {
+  opaque
+  0 <= peak.first <= peak.top <= peak.last < counts.size
+    and identical(peak.height, counts[peak.top])
+    and is_prominence(peak.prominence, counts, peak.top)
+    and any centre: F64 {
+      is_in_upper_half(centre, angles, counts, peak.top) and is_rounded(peak.angle, centre)
+    }
+}
+
+spec fn is_rounded(angle: Degrees, exact: F64) -> Bool {
+  Degrees.from_float(exact, :half_even) == some(angle)
+}
+
+// The angle is within an unbroken stretch of readings around the top, all over half its height.
+spec fn is_in_upper_half(angle: F64, angles: [F64], counts: [F64], top: Int) -> Bool {
+  opaque
+  angles.size == counts.size and 0 <= top < counts.size and any first in 0..=top {
+    any last in top..counts.size {
+      angles[first] <= angle <= angles[last]
+        and stays_above(counts[top] / 2.0, counts, first, top, last)
+    }
+  }
+}
+
+spec fn stays_above(level: F64, counts: [F64], first: Int, top: Int, last: Int) -> Bool {
+  every i, count in counts {
+    if first <= i <= last and i != top { count > level }
+  }
+}
+
+// Prominence is the drop from the top to the bottom of the shallower of its two flanks.
+spec fn is_prominence(prominence: F64, counts: [F64], top: Int) -> Bool {
+  opaque
+  any left: Flank {
+    any right: Flank {
+      is_flank(left, counts, top, :left)
+        and is_flank(right, counts, top, :right)
+        and identical(prominence, counts[top] - max(counts[left.bottom], counts[right.bottom]))
+    }
+  }
+}
+
+type Side = left | right
+
+// A flank runs from a reading to `end`, just short of the first taller one on that side.
+type Flank { end: Int, bottom: Int }
+
+spec fn is_flank(flank: Flank, counts: [F64], top: Int, side: Side) -> Bool {
+  beyond = if side == :left { flank.end - 1 } else { flank.end + 1 }
+  is_flank_so_far(flank, counts, top, side)
+    and not (0 <= beyond < counts.size and is_lower(counts[beyond], counts[top], side))
+}
+
+spec fn is_flank_so_far(flank: Flank, counts: [F64], top: Int, side: Side) -> Bool {
+  (first, last) = if side == :left { (flank.end, top) } else { (top, flank.end) }
+  0 <= first <= flank.bottom <= last < counts.size and every i in first..=last {
+    (i == top or is_lower(counts[i], counts[top], side)) and not (counts[i] < counts[flank.bottom])
+  }
+}
+
+// Of two equal summits the earlier counts as the taller, or else a peak with a notch in its top
+// would be found twice.
+fn is_lower(count: F64, top: F64, side: Side) -> Bool {
+  claim if count < top { result }
+  claim if result { count <= top }
+
+  if side == :left { count < top } else { count <= top }
+}
 
 // `noise_near` gives the signal's σ around a reading.
 pub fn find_candidates(
@@ -12,10 +83,39 @@ pub fn find_candidates(
   threshold: F64,
   noise_near: fn(Int) -> F64,
 ) -> List<Peak> {
+  proved require angles.size == counts.size and every angle in angles { not angle.is_nan() }
+
+  claim every peak in result { is_measured_from(peak, angles, counts) }
+
+  // No summit is proposed twice.
+  claim every later in 0..result.size {
+    every earlier in 0..later { result[earlier].top < result[later].top }
+  }
+
+  // None is missed that clears the threshold, and is too prominent to be a ripple.
+  claim every i, drop in prominences(counts) {
+    if counts[i] > threshold and drop > threshold and drop >= 7.0 * noise_near(i) {
+      any peak in result { peak.top == i }
+    }
+  }
+
   prominence = prominences(counts)
   usual = median(counts)
   var tops = List<Int>()
   for i, count in counts {
+    invariant every top in tops { top < i }
+    invariant every later in 0..tops.size {
+      every earlier in 0..later { tops[earlier] < tops[later] }
+    }
+
+    invariant every seen in 0..i {
+      if counts[seen] > threshold
+          and prominence[seen] > threshold
+          and prominence[seen] >= 7.0 * noise_near(seen) {
+        tops.has(seen)
+      }
+    }
+
     if count <= threshold or prominence[i] <= threshold { continue }
 
     // Counts scatter most on a strong peak, where a ripple can outgrow the threshold. Reporting it
@@ -28,36 +128,54 @@ pub fn find_candidates(
   // Each summit is measured only as far as the lowest points between it and its neighbours.
   stops = [0] + tops + [counts.size - 1]
   valleys = List.filled_by(tops.size + 1, i => lowest_between(counts, stops[i], stops[i + 1]))
-  List.filled_by(tops.size, i => {
-    (start, end) = (valleys[i], valleys[i + 1] + 1)
-    hill = Hill { angles: angles[start..end], counts: counts[start..end], top: tops[i] - start }
-    hill.measure(prominence[tops[i]], usual, start)
+  candidates = List.filled_by(tops.size, i => {
+    hill = Hill { angles, counts, start: valleys[i], top: tops[i], end: valleys[i + 1] }
+    hill.measure(prominence[tops[i]], usual)
   })
+
+  prove every i, top in tops { candidates[i].top == top }
+  candidates
 }
 
-// Each reading's prominence, which is zero unless it's a summit. Of two equal summits the earlier
-// counts as the taller, or else a peak with a notch in its top would be found twice.
+// Each reading's prominence, which is zero unless it's a summit.
 fn prominences(counts: [F64]) -> List<F64> {
-  left = lows_since_taller(counts, (earlier, count) => earlier >= count)
-  right = lows_since_taller(counts.reversed(), (later, count) => later > count).reversed()
-  List.filled_by(counts.size, i => counts[i] - max(left[i], right[i]))
+  claim result.size == counts.size
+  claim every i, prominence in result { is_prominence(prominence, counts, i) }
+
+  (left, right) = (flanks(counts, :left), flanks(counts, :right))
+  List.filled_by(counts.size, i => counts[i] - max(counts[left[i].bottom], counts[right[i].bottom]))
 }
 
-// For each reading, the lowest count since the last one that was taller.
-fn lows_since_taller(counts: [F64], is_taller: fn(F64, F64) -> Bool) -> List<F64> {
-  var lows = List<F64>(), unbeaten = List<Int>()
-  for i, count in counts {
-    var low = count
-    while unbeaten.last() is some(rival) and not is_taller(counts[rival], count) {
-      low = min(low, lows[rival])
-      _ = unbeaten.pop()
+// Each reading's flank on one side. It takes in a lower reading's flank whole, which saves walking
+// it.
+fn flanks(counts: [F64], side: Side) -> List<Flank> {
+  claim result.size == counts.size
+  claim every i, flank in result { is_flank(flank, counts, i, side) }
+
+  var found = List.filled(counts.size, Flank { end: 0, bottom: 0 })
+  for done in 0..counts.size {
+    invariant found.size == counts.size
+    invariant every i, known in found {
+      if (if side == :left { i < done } else { i >= counts.size - done }) {
+        is_flank(known, counts, i, side)
+      }
     }
 
-    lows.push(low)
-    unbeaten.push(i)
+    (top, outward) = if side == :left { (done, -1) } else { (counts.size - 1 - done, 1) }
+    var flank = Flank { end: top, bottom: top }
+    while counts.get(flank.end + outward) is some(count) and is_lower(count, counts[top], side) {
+      invariant is_flank_so_far(flank, counts, top, side)
+
+      lower = found[flank.end + outward]
+      prove is_flank(lower, counts, flank.end + outward, side)
+      if counts[lower.bottom] < counts[flank.bottom] { flank.bottom = lower.bottom }
+      flank.end = lower.end
+    }
+
+    found[top] = flank
   }
 
-  lows
+  found
 }
 
 fn lowest_between(counts: [F64], first: Int, last: Int) -> Int {
@@ -69,11 +187,16 @@ fn lowest_between(counts: [F64], first: Int, last: Int) -> Int {
   lowest
 }
 
-// The readings from one valley to the next.
-type Hill { angles: [F64], counts: [F64], top: Int }
+// A summit, with the valleys at which it starts and ends.
+type Hill { angles: [F64], counts: [F64], start: Int, top: Int, end: Int }
 
-// `usual` is the signal's usual level, and `start` is the hill's position in the whole scan.
-fn Hill.measure(self, prominence: F64, usual: F64, start: Int) -> Peak {
+// `usual` is the signal's usual level.
+fn Hill.measure(self, prominence: F64, usual: F64) -> Peak {
+  proved require @angles.size == @counts.size and every angle in @angles { not angle.is_nan() }
+  proved require is_prominence(prominence, @counts, @top)
+
+  claim result.top == @top and is_measured_from(result, @angles, @counts)
+
   height = @counts[@top]
   (first, last) = @span_above(max(min(usual, height - prominence), 0.0))
   Peak {
@@ -81,36 +204,57 @@ fn Hill.measure(self, prominence: F64, usual: F64, start: Int) -> Peak {
     height,
     prominence,
     width: @width_at(height / 2.0),
-    first: start + first,
-    last: start + last,
+    top: @top,
+    first,
+    last,
   }
 }
 
 // The first and last of the readings around the top that stay above `level`.
 fn Hill.span_above(self, level: F64) -> (Int, Int) {
+  proved require 0 <= @top < @counts.size
+
+  claim 0 <= result.0 <= @top <= result.1 < @counts.size
+  claim stays_above(level, @counts, result.0, @top, result.1)
+
   var first = @top, last = @top
-  while first > 0 and @counts[first - 1] > level { first -= 1 }
-  while last < @counts.size - 1 and @counts[last + 1] > level { last += 1 }
+  while first > @start and @counts[first - 1] > level { first -= 1 }
+  while last < @end and @counts[last + 1] > level { last += 1 }
   (first, last)
 }
 
 // The centre of mass of the hill's upper half, which is steadier than its single highest reading.
 fn Hill.centre(self) -> F64 {
-  foot = max(0.0, max(@counts[0], @counts[@counts.size - 1]))
+  proved require @angles.size == @counts.size and every angle in @angles { not angle.is_nan() }
+
+  claim is_in_upper_half(result, @angles, @counts, @top)
+
+  foot = max(0.0, max(@counts[@start], @counts[@end]))
   level = (foot + @counts[@top]) / 2.0
   (first, last) = @span_above(level)
+  proof halfway_is_over_half(foot, @counts[@top])
+  prove stays_above(@counts[@top] / 2.0, @counts, first, @top, last)
+
   var mass = 0.0, moment = 0.0
   for i in first..=last {
     mass += @counts[i] - level
     moment += (@counts[i] - level) * @angles[i]
   }
 
-  if mass > 0.0 { moment / mass } else { @angles[@top] }
+  // Rounding can put the centre just outside its readings, and a hill with no mass has none.
+  centre = moment / mass
+  if @angles[first] <= centre <= @angles[last] { centre } else { @angles[@top] }
+}
+
+proof fn halfway_is_over_half(foot: F64, height: F64) {
+  claim if not (foot < 0.0) { not ((foot + height) / 2.0 < height / 2.0) }
 }
 
 fn Hill.width_at(self, level: F64) -> F64? {
+  proved require 0 <= @top < @counts.size
+
   (first, last) = @span_above(level)
-  if first == 0 or last == @counts.size - 1 { return none }
+  if first == @start or last == @end { return none }
   @crossing(last, last + 1, level) - @crossing(first, first - 1, level)
 }
 

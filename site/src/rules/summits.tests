@@ -13,6 +13,12 @@ test "a peak between two readings is placed and measured" {
   expect 0.199 < (try found[0].width) < 0.202
 }
 
+test "a lopsided peak's angle is the centre of mass of its upper half" {
+  // Halfway up from its higher foot is 60, so 20.04°, 20.06° and 20.08° weigh 40, 30 and 30.
+  [peak] = found_in([0.0, 55.0, 100.0, 90.0, 90.0, 55.0, 20.0], 10.0) else panic("there's one peak")
+  expect (peak.angle, peak.top, peak.height, peak.prominence) == (20.058, 2, 100.0, 80.0)
+}
+
 test "two peaks that overlap are both found, but have no width" {
   counts = angles(101).map(it => bell(it, 20.88, 0.2, 1000.0) + bell(it, 21.12, 0.2, 1000.0))
   found = found_in(counts, 50.0)
