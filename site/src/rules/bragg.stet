@@ -2,6 +2,11 @@
 
 // Returns none for an angle at which nothing can diffract.
 pub fn spacing_at(angle: F64, wavelength: F64) -> F64? {
+  claim (result is not none) == (0.0 < angle <= 180.0)
+  claim if result is some(spacing) {
+    identical(spacing, wavelength / (2.0 * (angle / 2.0).to_radians().sin()))
+  }
+
   if not (0.0 < angle <= 180.0) { return none }
   wavelength / (2.0 * (angle / 2.0).to_radians().sin())
 }
@@ -34,6 +39,17 @@ test "silicon's first line is where the tables put it" {
 test "each direction undoes the other" (choice: u8) {
   angle = F64(choice % 170 + 1)
   expect (try angle_for(try spacing_at(angle, 0.7093), 0.7093)).is_near(angle, 1e-9)
+}
+
+test "a wider angle never gives a wider spacing, and none is under half the wavelength" (
+  a: u16,
+  b: u16,
+) {
+  (narrow, wide) = (F64(min(a, b)) + 1.0, F64(max(a, b)) + 1.0)
+  scale = 180.0 / 65536.0
+  expect (try spacing_at(narrow * scale, 1.789))
+    >= (try spacing_at(wide * scale, 1.789))
+    >= 1.789 / 2.0
 }
 
 expect spacing_at(0.0, 1.5406) is none

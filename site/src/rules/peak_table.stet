@@ -36,6 +36,20 @@ pub fn cells_of(analysis: Analysis) -> List<Cells> {
     result[i].number == i + 1 and result[i].angle == "{row.angle}"
   }
 
+  // Each of its other cells is that same row's figure.
+  claim every i, row in analysis.rows {
+    result[i].spacing == (row.spacing?.to_fixed(4) else "")
+      and result[i].height == counts_text(row.peak.height)
+      and result[i].width == (row.peak.width?.to_fixed(2) else "")
+      and result[i].measured == "{row.peak.angle}"
+  }
+
+  claim if analysis.tallest() is some(top) {
+    every i, row in analysis.rows {
+      result[i].relative == (100.0 * row.peak.height / top.peak.height).to_fixed(1)
+    }
+  }
+
   tallest = analysis.tallest()?.peak.height else return []
   List.filled_by(analysis.rows.size, i => {
     row = analysis.rows[i]

@@ -98,6 +98,12 @@ pub fn analyse(scan: Scan, settings: Settings) -> Analysis {
   claim every row in result.rows { row.angle == row.peak.angle - result.offset }
   claim result.offset.units.abs() <= 10 * settings.correction.tolerance.units
 
+  // Each spacing is Bragg's law at the row's corrected angle, for the chosen tube or wavelength.
+  spec wavelength = to_float(settings.tube.wavelength else settings.other_wavelength)
+  claim every row in result.rows {
+    identical(row.spacing, bragg.spacing_at(to_float(row.angle), wavelength))
+  }
+
   noise = noise_level(scan.counts)
   despiked = spike_step(scan.counts, settings.spikes, noise)
   levelled = background_step(despiked, settings.background, scan.step())
