@@ -39,10 +39,10 @@ pub fn select_peaks(candidates: [Peak], threshold: F64, gap: Degrees) -> List<Pe
     every earlier in 0..later { result[later].angle - result[earlier].angle > gap }
   }
 
-  // A candidate that clears the threshold is never lost, except to a reported peak beside it.
+  // A candidate that clears the threshold is never lost, except to a peak beside it that's as tall.
   claim every candidate in candidates {
     if candidate.height > threshold and candidate.prominence > threshold {
-      any peak in result { are_close(peak, candidate, gap) }
+      any peak in result { stands_for(peak, candidate, gap) }
     }
   }
 
@@ -55,7 +55,11 @@ pub fn select_peaks(candidates: [Peak], threshold: F64, gap: Degrees) -> List<Pe
     }
 
     invariant every seen in tallest_first[..at] {
-      any peak in kept { are_close(peak, seen, gap) }
+      any peak in kept { stands_for(peak, seen, gap) }
+    }
+
+    invariant every peak in kept {
+      every later in tallest_first[at..] { peak.height >= later.height }
     }
 
     if not kept.any(peak => are_close(peak, candidate, gap)) { kept.push(candidate) }
@@ -63,6 +67,10 @@ pub fn select_peaks(candidates: [Peak], threshold: F64, gap: Degrees) -> List<Pe
 
   kept.sort_by(peak => peak.angle)
   kept
+}
+
+pub spec fn stands_for(peak: Peak, candidate: Peak, gap: Degrees) -> Bool {
+  (peak.angle.units - candidate.angle.units).abs() <= gap.units and peak.height >= candidate.height
 }
 
 fn are_close(a: Peak, b: Peak, gap: Degrees) -> Bool {

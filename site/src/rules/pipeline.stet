@@ -3,7 +3,7 @@
 import ./background { estimate_background }
 import ./bragg
 import ./noise { noise_level, noise_near }
-import ./peaks { Degrees, Peak, select_peaks, to_float }
+import ./peaks { Degrees, Peak, select_peaks, stands_for, to_float }
 import ./reference { Match, match_reference }
 import ./scan { Scan }
 import ./settings {
@@ -11,7 +11,7 @@ import ./settings {
 }
 import ./smoothing { noise_left, smooth }
 import ./spikes { remove_spikes }
-import ./summits { find_candidates, is_measured_from }
+import ./summits { find_candidates, is_measured_from, prominences }
 
 // `angle` is the peak's corrected 2θ, and `spacing` is in ångströms.
 pub data Row { peak: Peak, angle: Degrees, spacing: F64? }
@@ -67,6 +67,7 @@ pub fn analyse(scan: Scan, settings: Settings) -> Analysis {
 
   // Every reported peak clears the chosen multiple of the raw scan's noise.
   spec chosen = to_float(settings.peaks.threshold) * noise_level(scan.counts)
+  claim identical(result.noise, noise_level(scan.counts))
   claim if settings.peaks.is_on { identical(result.threshold, some(chosen)) }
   claim every row in result.rows { row.peak.height > chosen and row.peak.prominence > chosen }
 
@@ -97,6 +98,15 @@ pub fn analyse(scan: Scan, settings: Settings) -> Analysis {
 
   claim every row in result.rows { row.angle == row.peak.angle - result.offset }
   claim result.offset.units.abs() <= 10 * settings.correction.tolerance.units
+
+  // It's made whenever it's on and a peak is in reach, and otherwise no angle moves.
+  claim (result.reference is not none)
+    == (settings.correction.is_on and any row in result.rows {
+      (row.peak.angle.units - settings.known_angle().units).abs()
+        <= 10 * settings.correction.tolerance.units
+    })
+
+  claim result.offset == (result.reference?.offset() else 0)
 
   // Each spacing is Bragg's law at the row's corrected angle, for the chosen tube or wavelength.
   spec wavelength = to_float(settings.tube.wavelength else settings.other_wavelength)
@@ -164,6 +174,21 @@ fn peak_step(
     every earlier in 0..later { result[earlier].top != result[later].top }
   }
 
+  // A summit that clears the threshold, and is too prominent to be a ripple, is never lost, except
+  // to a peak beside it that's as tall.
+  claim every i, drop in prominences(counts) {
+    if settings.is_on
+        and counts[i] > threshold
+        and drop > threshold
+        and drop >= 7.0 * (share * noise_near(scan.counts, i)) {
+      any summit: Peak {
+        summit.top == i
+          and is_measured_from(summit, scan.angles, counts)
+          and any peak in result { stands_for(peak, summit, in_degrees(settings.gap)) }
+      }
+    }
+  }
+
   if not settings.is_on { return [] }
   candidates =
     find_candidates(scan.angles, counts, threshold, i => share * noise_near(scan.counts, i))
@@ -180,7 +205,11 @@ fn row_for(peak: Peak, offset: Degrees, wavelength: F64) -> Row {
   Row { peak, angle, spacing: bragg.spacing_at(to_float(angle), wavelength) }
 }
 
-fn in_degrees(angle: Hundredths) -> Degrees { Degrees.units(10 * angle.units) }
+fn in_degrees(angle: Hundredths) -> Degrees {
+  claim result.units == 10 * angle.units
+
+  Degrees.units(10 * angle.units)
+}
 
 // What a step took away, given the signal before it and after it.
 pub fn difference(before: [F64], after: [F64]) -> List<F64> {

@@ -12,9 +12,11 @@ pub fn Match.offset(self) -> Degrees { @measured - @known }
 pub fn match_reference(peaks: [Peak], known: Degrees, tolerance: Degrees) -> Match? {
   claim (result is none) == every peak in peaks { (peak.angle - known).abs() > tolerance }
   claim if result is some(found) {
-    found.known == known
-      and (found.measured - known).abs() <= tolerance
-      and any peak in peaks { peak.angle == found.measured }
+    found.known == known and (found.measured - known).abs() <= tolerance and any peak in peaks {
+      peak.angle == found.measured and every other in peaks {
+        if (other.angle - known).abs() <= tolerance { not (other.height > peak.height) }
+      }
+    }
   }
 
   nearby = peaks.filter(peak => (peak.angle - known).abs() <= tolerance)

@@ -95,7 +95,7 @@ pub fn find_candidates(
   // None is missed that clears the threshold, and is too prominent to be a ripple.
   claim every i, drop in prominences(counts) {
     if counts[i] > threshold and drop > threshold and drop >= 7.0 * noise_near(i) {
-      any peak in result { peak.top == i }
+      any peak in result { peak.top == i and identical(peak.prominence, drop) }
     }
   }
 
@@ -133,12 +133,15 @@ pub fn find_candidates(
     hill.measure(prominence[tops[i]], usual)
   })
 
-  prove every i, top in tops { candidates[i].top == top }
+  prove every i, top in tops {
+    candidates[i].top == top and identical(candidates[i].prominence, prominence[top])
+  }
+
   candidates
 }
 
 // Each reading's prominence, which is zero unless it's a summit.
-fn prominences(counts: [F64]) -> List<F64> {
+pub fn prominences(counts: [F64]) -> List<F64> {
   claim result.size == counts.size
   claim every i, prominence in result { is_prominence(prominence, counts, i) }
 
@@ -195,7 +198,8 @@ fn Hill.measure(self, prominence: F64, usual: F64) -> Peak {
   proved require @angles.size == @counts.size and every angle in @angles { not angle.is_nan() }
   proved require is_prominence(prominence, @counts, @top)
 
-  claim result.top == @top and is_measured_from(result, @angles, @counts)
+  claim result.top == @top and identical(result.prominence, prominence)
+  claim is_measured_from(result, @angles, @counts)
 
   height = @counts[@top]
   (first, last) = @span_above(max(min(usual, height - prominence), 0.0))
