@@ -7,7 +7,7 @@ import ./peaks { Degrees, Peak, select_peaks, stands_for, to_float }
 import ./reference { Match, match_reference }
 import ./scan { Scan }
 import ./settings {
-  BackgroundSettings, Hundredths, PeakSettings, Settings, SmoothingSettings, SpikeSettings,
+  BackgroundSettings, Hundredths, PeakSettings, Settings, SmoothingSettings, SpikeSettings, Step,
 }
 import ./smoothing { noise_left, smooth }
 import ./spikes { remove_spikes }
@@ -134,6 +134,20 @@ pub fn analyse(scan: Scan, settings: Settings) -> Analysis {
     reference,
     offset,
     rows,
+  }
+}
+
+// Settings that differ only in the controls of steps that are off give the very same analysis.
+pub proof fn off_leaves_no_trace(scan: Scan, a: Settings, b: Settings) {
+  require a.spikes == b.spikes or not (a.spikes.is_on or b.spikes.is_on)
+  require a.background == b.background or not (a.background.is_on or b.background.is_on)
+  require a.smoothing == b.smoothing or not (a.smoothing.is_on or b.smoothing.is_on)
+  require a.peaks == b.peaks or not (a.peaks.is_on or b.peaks.is_on)
+  require a.correction == b.correction or not (a.correction.is_on or b.correction.is_on)
+  require a.tube == b.tube and a.other_wavelength == b.other_wavelength
+
+  claim if analyse(scan, a) returns first {
+    if analyse(scan, b) returns second { identical(first, second) }
   }
 }
 
