@@ -39,6 +39,7 @@ test "a status line with units is chatter, wherever it falls" {
 
 test "readings may have units of their own" {
   var lines = around_forty().map(line => line.replace(",", " deg, ") + " cps")
+  lines[0] = "39.80, 500"
   lines.insert(5, "40 kV, 30 mA")
   read = read_export(lines.join("\n"))
   expect read.scan?.counts == List.filled(21, 500.0) and reasons(read) == [(6, :chatter)]
@@ -65,7 +66,8 @@ test "a header that gives the range or the step isn't the first reading" {
 }
 
 test "a reading whose zeros a spreadsheet trimmed isn't replaced" {
-  text = around_forty().join("\n").replace("40.00,500", "40 30\n40,500")
+  chatter = each("40 30", "40;30")
+  text = around_forty().join("\n").replace("40.00,500", "{chatter}\n40,500")
   expect read_export(text).scan?.counts == List.filled(21, 500.0)
 }
 
@@ -159,6 +161,39 @@ test "a column of row numbers isn't taken for the angle" {
   expect read_export(text, chosen: Columns { angle: 1, counts: 3 }).scan?.counts
     == List.filled(12, 9.0)
   expect read_export(text, chosen: Columns { angle: 1, counts: 4 }).scan?.counts == sweep_counts()
+}
+
+test "whole or low angles aren't taken for row numbers" {
+  (start, step) = each((20.0, 1.0), (0.5, 0.25))
+  angles = List.filled_by(12, i => start + step * F64(i))
+  expect read_export(angles.map(angle => "{angle} 100 10").join("\n")).scan?.angles == angles
+}
+
+test "a header that's longer than the scan doesn't decide its columns or its decimal mark" {
+  text = "Anode=Cu,1.5406\n".repeat(30) + sweep().join("\n").replace(".", ",")
+  expect read_export(text).scan?.counts == sweep_counts()
+}
+
+test "a last reading may be up to twenty steps beyond the one before it" {
+  expect reasons(read_export((sweep() + ["20.60 7"]).join("\n"))).is_empty()
+  expect reasons(read_export((sweep() + ["20.64 7"]).join("\n"))) == [(13, :stray)]
+}
+
+test "seven lines of bare numbers don't cut off the last reading" {
+  rows = sweep()
+  chatter = List.filled_by(7, i => "{30 + 10 * i} 45")
+  expect read_export((rows[..11] + chatter + rows[11..]).join("\n")).scan?.counts == sweep_counts()
+}
+
+test "padding doesn't make a line less like a reading" {
+  var lines = sweep()
+  lines.insert(5, "20.10   7")
+  expect (try read_export(lines.join("\n")).scan).counts[5] == 7.0
+}
+
+test "very fine steps aren't repeats" {
+  text = List.filled_by(12, i => "20.{i.zero_pad(5)} {100 + i}").join("\n")
+  expect read_export(text).scan?.counts == sweep_counts()
 }
 
 test "a lone reading isn't a stray" {
