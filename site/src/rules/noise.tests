@@ -12,3 +12,9 @@ test "a scan with hardly any counts still has some noise" {
   expect noise_level([0.0, 0.0, 0.0, 0.0, 0.25, 0.0, 0.0, 0.0, 0.0, 0.0]) == 0.25
   expect noise_level(List.filled(10, 7.0)) == 1.0
 }
+
+test "the noise near a reading comes from both sides of it, and not from far away" {
+  counts = List.filled_by(400, i => if 180 <= i <= 220 { F64(i % 2) * 100.0 } else { 0.0 })
+  expect noise_near(counts, each(190, 210)) > 100.0
+  expect noise_near(counts, each(0, 160, 240, 399)) == 1.0
+}

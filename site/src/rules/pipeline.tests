@@ -36,6 +36,41 @@ test "without background subtraction, the peaks stand on it" {
   expect rows.size == 2 and 1275.0 < rows[1].peak.height < 1305.0
 }
 
+// A block of readings in the middle of 201 zeros, so that σ is one count.
+fn block(width: Int, height: F64) -> Scan {
+  scan_of(List.filled_by(201, i => if 2 * (i - 100).abs() < width { height } else { 0.0 }))
+}
+
+test "the spike cutoff is the chosen multiple of the noise" {
+  chosen = Settings { spikes: SpikeSettings { cutoff: 10 } }
+  expect analyse(block(1, 10.0), chosen).despiked[100] == 10.0
+  expect analyse(block(1, 10.5), chosen).despiked[100] == 0.0
+}
+
+test "smoothing uses the chosen method, over exactly the chosen window" {
+  smoothing = SmoothingSettings { smoother: :moving_average, window: 9 }
+  chosen = Settings { smoothing }.switched(:spikes, false).switched(:background, false)
+  expect analyse(block(1, 90.0), chosen).smoothed == block(9, 10.0).counts
+  expect noise_share(smoothing).is_near(1.0 / 3.0, 1e-12)
+}
+
+test "what's narrower than the background window stays, and what's much broader goes" {
+  // The window is 20 readings, and the blocks are 7 and 51.
+  chosen = Settings { background: BackgroundSettings { window: 0.4 } }.switched(:spikes, false)
+  expect analyse(block(7, 100.0), chosen).levelled[100] == 100.0
+  expect analyse(block(51, 100.0), chosen).levelled[100] == 0.0
+}
+
+test "the tallest peak needn't be the most prominent" {
+  var counts = List.filled_by(200, i => if i < 100 { 500.0 } else { 0.0 })
+  (counts[50], counts[150]) = (600.0, 400.0)
+  chosen =
+    Settings {}.switched(:spikes, false).switched(:background, false).switched(:smoothing, false)
+  analysis = analyse(scan_of(counts), chosen)
+  expect analysis.rows.map(row => row.peak.prominence) == [100.0, 400.0]
+  expect analysis.tallest()?.peak.height == 600.0
+}
+
 test "a flat scan has no peaks" {
   scan = scan_of(List.filled(50, each(0.0, 0.1, 7.0, -3.0, 1e15)))
   expect analyse(scan, Settings {}.switched(each(Step.all), false)).rows.is_empty()

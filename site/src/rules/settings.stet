@@ -140,3 +140,15 @@ test "the known angle follows the tube" {
   expect Settings { tube: :copper }.known_angle() == 28.442
   expect Settings { tube: :cobalt }.known_angle() == 33.150
 }
+
+test "each standard's spacing follows from its unit cell" {
+  // Each has 1 / d², from the Miller indices and the cell's edges in ångströms.
+  (standard, inverse_square) = each<(Standard, F64)>(
+    (:silicon, 3.0 / (5.4310).powi(2)),
+    (:lanthanum_hexaboride, 2.0 / (4.1568).powi(2)),
+    (:halite, 4.0 / (5.6402).powi(2)),
+    (:quartz, 4.0 / 3.0 / (4.9134).powi(2) + 1.0 / (5.4052).powi(2)),
+    (:corundum, 4.0 / 3.0 / (4.7591).powi(2) + 16.0 / (12.9918).powi(2)),
+  )
+  expect ((try standard.spacing) - 1.0 / inverse_square.sqrt()).abs() < 0.0002
+}

@@ -28,3 +28,9 @@ test "a spike on a peak's flank is caught" {
   counts = [146.0, 182.0, 196.0, 194.0, 245.0, 683.0, 292.0, 314.0, 319.0, 323.0, 328.0]
   expect remove_spikes(counts, 3, 6.0, 9.0)[5] == 292.0
 }
+
+test "a spike has to be over four times its neighbours' scatter" {
+  // The median is 0 and the median deviation is 10, so four scatters are 59.3.
+  expect remove_spikes([-10.0, 0.0, 59.0, 10.0, -10.0], 2, 1.0, 1.0)[2] == 59.0
+  expect remove_spikes([-10.0, 0.0, 60.0, 10.0, -10.0], 2, 1.0, 1.0)[2] == 0.0
+}

@@ -41,6 +41,18 @@ test "a ripple on a strong peak isn't a second one, even if it's over the thresh
   expect found_in(counts, 50.0, noise: 10.0).size == 2
 }
 
+test "a dip on a flank has to be seven times the noise, but one to the baseline needn't be" {
+  on_a_flank = [0.0, 0.0, 0.0, 9000.0, 8800.0, 8940.0, 0.0, 0.0, 0.0]
+  expect found_in(on_a_flank, 50.0, noise: 20.0).size == 2
+  expect found_in(on_a_flank, 50.0, noise: 20.1).size == 1
+  expect found_in([0.0, 0.0, 60.0, 0.0, 0.0], 50.0, noise: 20.0).size == 1
+}
+
+test "a peak's readings run down to the baseline" {
+  found = found_in([0.0, 0.0, 0.0, 5.0, 30.0, 100.0, 20.0, 0.0, 0.0], 10.0)
+  expect found.map(it => (it.first, it.last)) == [(3, 6)]
+}
+
 test "a slope that runs off the end of the scan isn't a peak" {
   expect found_in([900.0, 500.0, 0.0, 0.0, 400.0, 800.0], 10.0).is_empty()
 }
