@@ -24,6 +24,23 @@ test "a pasted scan gives the figures that were worked out by hand" {
   expect table_row(tab, 2) == ["2", "60.042", "1.5396", "400", "40.0", "0.50", "60.200"]
 }
 
+test "status lines that look like readings are listed, and change no figure" {
+  tab = open_tab("/")
+  pasted = worked_export()
+    .replace("\n28,4;", "\n28,6 C;45 %\n28,6;45\n28,4;")
+    .replace("\n65,0;", "\n40 30\n65,0;")
+  tab.paste("Lompoul sand", pasted)
+  expect tab.is_visible("Found 401 readings, from 25° to 65°.")
+  tab.click("Use this scan")
+  tab.click("Use smoothing")
+  expect table_row(tab, 1) == ["1", "28.600", "3.1186", "1000", "100.0", "0.50", "28.600"]
+
+  tab.click("5 lines set aside")
+  expect tab.texts(css("#raw tbody tr > :first-child")) == ["1", "2", "37", "38", "405"]
+  expect tab.texts(css("#raw tbody tr:last-child > *"))[1..]
+    == ["Doesn’t fit the readings around it", "40 30"]
+}
+
 test "text that isn't a scan is turned down, and cancelling changes nothing" {
   tab = open_tab("/")
   before = tab.screen()
