@@ -146,36 +146,49 @@ pub fn prominences(counts: [F64]) -> List<F64> {
   claim every i, prominence in result { is_prominence(prominence, counts, i) }
 
   (left, right) = (flanks(counts, :left), flanks(counts, :right))
-  List.filled_by(counts.size, i => counts[i] - max(counts[left[i].bottom], counts[right[i].bottom]))
+  List.filled_by(counts.size, i => {
+    prove is_flank(left.at(i), counts, i, :left) and is_flank(right.at(i), counts, i, :right)
+    counts[i] - max(counts[left.bottoms[i]], counts[right.bottoms[i]])
+  })
 }
 
-// Each reading's flank on one side. It takes in a lower reading's flank whole, which saves walking
-// it.
-fn flanks(counts: [F64], side: Side) -> List<Flank> {
-  claim result.size == counts.size
-  claim every i, flank in result { is_flank(flank, counts, i, side) }
+// A flank for each reading. In a browser, two lists of numbers are quicker than one of records.
+type Flanks { ends: List<Int>, bottoms: List<Int> }
 
-  var found = List.filled(counts.size, Flank { end: 0, bottom: 0 })
+spec fn Flanks.at(self, i: Int) -> Flank {
+  require 0 <= i < min(@ends.size, @bottoms.size)
+
+  Flank { end: @ends[i], bottom: @bottoms[i] }
+}
+
+// A flank takes in a lower reading's flank whole, which saves walking that again.
+fn flanks(counts: [F64], side: Side) -> Flanks {
+  claim result.ends.size == counts.size and result.bottoms.size == counts.size
+  claim every i in 0..counts.size { is_flank(result.at(i), counts, i, side) }
+
+  var found = Flanks { ends: List.filled(counts.size, 0), bottoms: List.filled(counts.size, 0) }
+  outward = if side == :left { -1 } else { 1 }
   for done in 0..counts.size {
-    invariant found.size == counts.size
-    invariant every i, known in found {
+    invariant found.ends.size == counts.size and found.bottoms.size == counts.size
+    invariant every i in 0..counts.size {
       if (if side == :left { i < done } else { i >= counts.size - done }) {
-        is_flank(known, counts, i, side)
+        is_flank(found.at(i), counts, i, side)
       }
     }
 
-    (top, outward) = if side == :left { (done, -1) } else { (counts.size - 1 - done, 1) }
-    var flank = Flank { end: top, bottom: top }
-    while counts.get(flank.end + outward) is some(count) and is_lower(count, counts[top], side) {
-      invariant is_flank_so_far(flank, counts, top, side)
+    top = if side == :left { done } else { counts.size - 1 - done }
+    var end = top, bottom = top
+    while 0 <= end + outward < counts.size and is_lower(counts[end + outward], counts[top], side) {
+      invariant is_flank_so_far(Flank { end, bottom }, counts, top, side)
 
-      lower = found[flank.end + outward]
-      prove is_flank(lower, counts, flank.end + outward, side)
-      if counts[lower.bottom] < counts[flank.bottom] { flank.bottom = lower.bottom }
-      flank.end = lower.end
+      lower = end + outward
+      prove is_flank(found.at(lower), counts, lower, side)
+      if counts[found.bottoms[lower]] < counts[bottom] { bottom = found.bottoms[lower] }
+      end = found.ends[lower]
     }
 
-    found[top] = flank
+    found.ends[top] = end
+    found.bottoms[top] = bottom
   }
 
   found
