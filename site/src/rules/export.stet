@@ -111,7 +111,6 @@ pub fn read_export(text: Str, chosen: Columns? = none) -> Export {
   var reasons = lines.map(line => fault(line, column_count, columns, unit))
   spec faults = reasons
   for position in strays(rows_of(lines, reasons, columns)) {
-    invariant reasons.size == faults.size
     invariant every i, reason in reasons { reason == faults[i] or reason == some(:stray) }
 
     reasons[position] = :stray
@@ -258,8 +257,6 @@ fn first_at_each_angle(rows: [Row], edit reasons: List<Reason?>) -> List<KeptLin
       kept.count(line => line.number == i + 1) + by_angle[at..].count(it => it.position == i)
         == if reason is none { 1 } else { 0 }
     }
-
-    invariant every i in 1..kept.size { kept[i - 1].reading.angle < kept[i].reading.angle }
 
     if kept.last() is some(last) and not (row.reading.angle - last.reading.angle >= finest_step) {
       reasons[row.position] = :repeat

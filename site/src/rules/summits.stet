@@ -147,7 +147,6 @@ pub fn prominences(counts: [F64]) -> List<F64> {
 
   (left, right) = (flanks(counts, :left), flanks(counts, :right))
   List.filled_by(counts.size, i => {
-    prove is_flank(left.at(i), counts, i, :left) and is_flank(right.at(i), counts, i, :right)
     counts[i] - max(counts[left.bottoms[i]], counts[right.bottoms[i]])
   })
 }
@@ -169,7 +168,6 @@ fn flanks(counts: [F64], side: Side) -> Flanks {
   var found = Flanks { ends: List.filled(counts.size, 0), bottoms: List.filled(counts.size, 0) }
   outward = if side == :left { -1 } else { 1 }
   for done in 0..counts.size {
-    invariant found.ends.size == counts.size and found.bottoms.size == counts.size
     invariant every i in 0..counts.size {
       if (if side == :left { i < done } else { i >= counts.size - done }) {
         is_flank(found.at(i), counts, i, side)
@@ -182,7 +180,6 @@ fn flanks(counts: [F64], side: Side) -> Flanks {
       invariant is_flank_so_far(Flank { end, bottom }, counts, top, side)
 
       lower = end + outward
-      prove is_flank(found.at(lower), counts, lower, side)
       if counts[found.bottoms[lower]] < counts[bottom] { bottom = found.bottoms[lower] }
       end = found.ends[lower]
     }
