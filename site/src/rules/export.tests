@@ -115,6 +115,8 @@ test "an export without chatter keeps the first reading at each of its angles" {
     [(2000, 2, 50), (3000, 2, 4), (4000, 2, 20)],
     [(2000, 5, 50), (2100, 1, 30)],
     [(2000, 2, 50), (2099, -2, 50)],
+    [(2000, 2, 50), (2099, -2, 20)],
+    [(2000, 2, 20), (2039, -2, 50)],
   )
   times = each(1, 2, 12)
   angles = ranges.flat_map(((first, step, size)) => {
@@ -124,6 +126,17 @@ test "an export without chatter keeps the first reading at each of its angles" {
   text = List.filled_by(angles.size, i => "{(F64(angles[i]) / 100.0).to_fixed(2)} {i}").join("\n")
   firsts = List.filled_by(6000, angle => angles.find(angle)).filter_map(it => F64(try it))
   expect read_export(text).scan?.counts == firsts
+}
+
+test "sweeps whose angles differ by a hair don't make the rest of the scan look far apart" {
+  again = List.filled_by(60, i => "20.{(2 * (i % 12)).zero_pad(2)}0{1 + i / 12} 7")
+  read = read_export((List.filled_by(40, i => "20.{(2 * i).zero_pad(2)}00 5") + again).join("\n"))
+  expect read.kept.size == 100
+}
+
+test "a sweep that's half fine and half coarse is kept whole" {
+  angles = [40.02, 40.52, 40.54, 40.56, 40.58, 40.6, 40.62, 41.12, 41.62, 42.12, 42.62]
+  expect read_export(angles.map(angle => "{angle} 5").join("\n")).scan?.angles == angles.list()
 }
 
 test "two ranges that are written in alternate lines are both kept" {

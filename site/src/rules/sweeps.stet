@@ -40,8 +40,10 @@ fn strays_by_weight(rows: [Row]) -> List<Int> {
   stops = stops_of(rows)
   by_angle = stops.sorted_by(stop => stop.angle)
   distinct = by_angle.chunks_by(stop => stop.angle)
-  steps = steps_between(distinct.map(same => same[0].angle))
-  step = median(steps.filter(it => it >= finest_step))
+  gaps = steps_between(distinct.map(same => same[0].angle)).filter(it => it >= finest_step)
+
+  // Sweeps that almost coincide leave gaps that are much smaller than their step.
+  step = max(median(gaps), steady_step(stops) else 0.0)
   if step == 0.0 { return [] }  // With only one angle, there's no sweep to stray from.
 
   far = stray_steps * step
@@ -55,6 +57,17 @@ fn strays_by_weight(rows: [Row]) -> List<Int> {
   is_in_order = 3 * swept.size >= 2 * styles.count(style => style == usual)
     and median(steps_between(swept)) < 1.5 * step
   if is_in_order { as_written.strays() } else { Layout(by_angle, usual, far).strays() }
+}
+
+// The usual step from one stop to the next, unless chatter or a shuffle has upset most of them.
+fn steady_step(stops: [Stop]) -> F64? {
+  var steady = List<F64>()
+  for i in 2..stops.size {
+    (last, next) = (stops[i - 1].angle - stops[i - 2].angle, stops[i].angle - stops[i - 1].angle)
+    if (next - last).abs() < last.abs() / 10.0 { steady.push(next.abs()) }
+  }
+
+  if 2 * steady.size > stops.size { median(steady) } else { none }
 }
 
 fn stops_of(rows: [Row]) -> List<Stop> {
@@ -139,7 +152,7 @@ fn runs_ending(angles: [F64], weights: [Int], far: F64) -> List<Run> {
   runs
 }
 
-// `runs` has the heaviest run through each stop.
+// `runs` has the run that each stop fits best.
 type Layout { stops: [Stop], far: F64, runs: List<Run> }
 
 fn Layout.new(stops: [Stop], usual: Punctuation, far: F64) -> Layout {
@@ -147,10 +160,18 @@ fn Layout.new(stops: [Stop], usual: Punctuation, far: F64) -> Layout {
   rising = rising_runs(stops.map(stop => stop.angle), weights, far)
   falling = rising_runs(stops.map(stop => -stop.angle), weights, far)
   runs = List.filled_by(stops.size, i => {
-    if rising[i].weight >= falling[i].weight { rising[i] } else { falling[i] }
+    if fit(rising, i) >= fit(falling, i) { rising[i] } else { falling[i] }
   })
 
   Layout { stops, far, runs }
+}
+
+// Where a sweep turns round, a stop could join either leg. It belongs to the one that it shares
+// with the stop beside it, even if the other is heavier.
+fn fit(runs: [Run], i: Int) -> (Bool, Int) {
+  weight = runs[i].weight
+  is_shared = runs.get(i - 1)?.weight == weight or runs.get(i + 1)?.weight == weight
+  (is_shared and weight >= sweep_weight, weight)
 }
 
 fn Layout.strays(self) -> List<Int> {
