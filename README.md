@@ -13,13 +13,17 @@ A teaching page that turns a noisy X-ray powder scan into a table of peaks and c
 
 | Rule | Proved, for every scan and setting | Only tested |
 |-|-|-|
-| Raw counts are never altered. | A scan holds exactly the readings that it was made from, and the analysis starts from those and hands them back unchanged. | Reading the right numbers out of the text, and telling them from chatter. |
-| Switching a step off restores the result without it. | A cleaning step that's off passes on exactly what it was given, and the next step works from that. With peak finding off there are no rows, and with the correction off the angles are as measured. Switching back restores every setting. | The arithmetic of each filter. |
-| Every reported peak clears the chosen noise threshold. | Each row's height and prominence are over the chosen multiple of σ. A candidate that clears it is left out only if a reported peak is within the chosen gap of it. | Measuring σ, finding the candidates and measuring them, and that it's the taller of two close ones that's kept. |
-| Rows are ordered by angle, and no peak is listed twice. | Each row is more than the chosen gap above all those before it, after the correction too. The table's cells have those rows and angles, in that order. | That a peak with a flat, notched or rippled top gives one candidate. |
-| The reference corrects the offset. | If a reference is found, a row lands exactly on its known angle. Every row moves by the same amount, and by no more than the search allows. | That the tallest peak in reach is chosen, the known angles, and Bragg's law. |
+| Raw counts are never altered. | Each reading is the two numbers that were read from its own line of the export. The scan holds exactly those readings, and the analysis starts from them and hands them back unchanged. | Decoding a file, splitting it into lines, turning a line's characters into numbers, and guessing the columns and the decimal mark. |
+| No line is dropped in silence. | Each line that isn't blank is one reading or is listed once as set aside, and never both. It's listed with its own number and text. A line that has the usual number of columns, a possible angle and count, and no word after its angle, is set aside only as a stray or a repeat. Ten readings always make a scan. | Which lines are strays or repeats, and that chatter isn't taken for a reading. |
+| Switching a step off restores the result without it. | A cleaning step that's off passes on exactly what it was given, and the next step works from that. With peak finding off there are no rows, and with the correction off the angles are as measured. The controls of a step that's off can't change the analysis. Switching back restores every setting. | What each filter does while it's on, and that it follows its controls. |
+| Every reported peak clears the chosen noise threshold. | Each row's height and prominence are over the chosen multiple of σ. Its height is the cleaned signal at its top reading, and its prominence is the drop from there to the shallower of the dips on its two sides. A summit that clears the threshold, with a prominence of at least seven times the noise there, is left out only for a peak that's within the chosen gap and at least as tall. | Measuring σ and the noise at one spot, and which less prominent summits are dropped as ripples. |
+| Rows are ordered by angle, and no peak is listed twice. | Each row is more than the chosen gap above all those before it, after the correction too, and no two have the same top reading. | That a peak with a flat, notched or rippled top gives one row. |
+| A row's angle is its peak's. | Before it's rounded, the measured angle lies within an unbroken stretch of readings around the top that are all over half its height. That holds because the code checks its centre of mass on every call, and otherwise uses the top's own angle. | That it's the centre of mass, and the peak's width. |
+| The reference corrects the offset. | A correction is made just when it's on and a peak is in reach. A row then lands exactly on the known angle, and the search picks the tallest in reach. Every row moves by the same amount, by no more than the search allows, and not at all if there's no reference. | The known angles. |
+| Spacings follow Bragg's law. | Each row's spacing is λ / (2 sin θ), from its corrected angle and the chosen tube's or the custom wavelength. It's missing just when that angle is 0° or less, or over 180°. | The tubes' wavelengths, and the accuracy of the arithmetic. |
+| The table shows those rows. | It has one line of cells for each row, in order. The angles, spacing, height, relative height and width in each line are that row's. | How a height is rounded, finding the tallest row, and laying the cells out in the CSV and the report. |
 
-The claims are in site/src/rules, mainly in pipeline.stet and peaks.stet. They cover calls that return, and it isn't proved that nothing panics.
+The claims are in site/src/rules, mainly in export.stet, pipeline.stet, summits.stet, peaks.stet and peak_table.stet. They cover calls that return, and it isn't proved that nothing panics. An index or a sum that isn't proved safe is checked at run time. That the page hands these functions the right export and settings is only tested.
 
 Nothing that the page draws is proved. Page tests read back the charts, the table, the account and the downloads, and compare them with a scan that was worked out by hand (site/src/worked_scan.tests).
 
@@ -28,7 +32,10 @@ Nothing that the page draws is proved. Page tests read back the charts, the tabl
 - **Angles are 2θ, in degrees.** The page is in English, though it reads and can write French numbers.
 - **σ is one figure for the whole scan,** measured on the raw counts, so no step can move the threshold. Real noise grows with the counts, so at a low threshold false peaks come first where the background is high.
 - **A peak needs a dip** between it and any taller one, of more than the threshold. On another peak's flank, the dip also has to be seven times the noise at that spot, so that a ripple isn't listed as a second peak. That's a statistical test, and a rare ripple can pass it. Peaks aren't fitted, so a shoulder isn't found, and Kα₂ isn't stripped.
-- **The first reading at an angle is kept.** Later ones are set aside and not averaged. So is a row that's far from both of its neighbours, such as `40 30` for the tube's kV and mA.
+- **The first reading at an angle is kept.** Later ones are set aside and not averaged.
+- **A number with a unit isn't an angle,** so `40 kV, 30 mA` is chatter. A unit that most lines have, such as `deg`, is fine, and so is a remark after a count.
+- **Bare numbers have to fit the sweep.** A line such as `40 30` is a stray if it's over twenty steps from the angles around it, or comes out of turn, or competes with a line that's punctuated more like the rest. If the rows are in no order, they're judged once they're sorted.
+- **Some chatter can't be told from a reading.** Bare numbers that come in turn, at an angle of their own, are added as one. A line that's punctuated like a reading, and comes just before the real one at its angle, takes its place, and the real one is listed as a repeat. Eight or more different lines of bare numbers in a row can cut off a lone reading beyond them, which is listed too.
 - **A new or edited scan starts with the correction off,** since it may not contain the last scan's standard. Its other settings carry over.
 - **One scan of your own is saved** in the browser, with its settings, and all tabs share it. The practice scans have separate settings. An export needs ten readings, and can be up to 4 MB.
 
