@@ -1,6 +1,6 @@
 import ./scan { Reading }
 import ./settings { Step }
-import ./shapes { bell, with_noise }
+import ./shapes { bell, tailed, with_noise }
 
 fn scan_of(counts: [F64], step: F64 = 0.02, start: F64 = 25.0) -> Scan {
   readings =
@@ -98,4 +98,20 @@ test "a step that's off leaves no trace, however its controls were left" (other:
 
   expect analyse(scan, fiddled.switched(step, false))
     == analyse(scan, Settings {}.switched(step, false))
+}
+
+// One peak at 30°, on a flat background.
+fn lone_peak(width: F64, height: F64) -> List<F64> {
+  List.filled_by(501, i => (100.0 + tailed(25.0 + 0.02 * F64(i), 30.0, width, height)).round())
+}
+
+test "the troughs that smoothing digs beside a sharp peak don't turn its tails into peaks" {
+  scan = scan_of(with_noise(lone_peak(0.08, 20_000.0), 10.0))
+  expect analyse(scan, Settings {}).rows.map(row => row.angle) == [30.0]
+}
+
+test "a peak whose top is taken for a spike doesn't leave a row on each side" {
+  scan = scan_of(with_noise(lone_peak(0.06, 20_000.0), 10.0), step: 0.05)
+  chosen = Settings { spikes: SpikeSettings { window: 21 } }.switched(:smoothing, false)
+  expect analyse(scan, chosen).rows.count(row => 37 < row.angle < 38) == 1
 }

@@ -6,6 +6,11 @@ pub fn bell(x: F64, centre: F64, width: F64, height: F64) -> F64 {
   height * (0.5).pow((2.0 * (x - centre) / width).powi(2))
 }
 
+// A peak with the long tails of a real one, which is half Gaussian and half Lorentzian.
+pub fn tailed(x: F64, centre: F64, width: F64, height: F64) -> F64 {
+  (bell(x, centre, width, height) + height / (1.0 + (2.0 * (x - centre) / width).powi(2))) / 2.0
+}
+
 pub fn with_noise(counts: [F64], sigma: F64, seed: Int = 1) -> List<F64> {
   var rng = random.new(seed), noisy = List<F64>()
   for count in counts { noisy.push(count + sigma * rng.normal()) }
