@@ -1,3 +1,4 @@
+import ./findings { finding }
 import ./scan { Reading }
 import ./settings { Step }
 import ./shapes { bell, tailed, with_noise }
@@ -114,4 +115,38 @@ test "a peak whose top is taken for a spike doesn't leave a row on each side" {
   scan = scan_of(with_noise(lone_peak(0.06, 20_000.0), 10.0), step: 0.05)
   chosen = Settings { spikes: SpikeSettings { window: 21 } }.switched(:smoothing, false)
   expect analyse(scan, chosen).rows.count(row => 37 < row.angle < 38) == 1
+}
+
+// Rounding to whole counts is noise, which a low threshold rightly lets in.
+fn rows_over_rounding(analysis: Analysis) -> Int {
+  analysis.rows.count(row => row.peak.prominence > 3.0)
+}
+
+fn any_lone_peak(breadth: u8, strength: u8) -> Scan {
+  scan_of(lone_peak(0.04 + 0.01 * F64(breadth % 30), 1000.0 * (1.0 + F64(strength))))
+}
+
+test "a lone peak gets one row, however far one cleaning step is pushed" (
+  other: Settings,
+  breadth: u8,
+  strength: u8,
+) {
+  peaks = PeakSettings { ..other.peaks, is_on: true }
+  chosen = each(
+    Settings { peaks, spikes: other.spikes },
+    Settings { peaks, background: other.background },
+    Settings { peaks, smoothing: other.smoothing },
+  )
+  expect rows_over_rounding(analyse(any_lone_peak(breadth, strength), chosen)) == 1
+}
+
+test "if several steps together give a lone peak more rows, one of them warns" (
+  chosen: Settings,
+  breadth: u8,
+  strength: u8,
+) {
+  analysis = analyse(any_lone_peak(breadth, strength), chosen)
+  cleaning: List<Step> = [:spikes, :background, :smoothing]
+  expect rows_over_rounding(analysis) <= 1
+    or cleaning.any(step => finding(step, analysis, chosen).warning is not none)
 }
