@@ -11,7 +11,7 @@ import ./settings {
 }
 import ./smoothing { noise_left, smooth }
 import ./spikes { remove_spikes }
-import ./summits { find_candidates, is_measured_from, prominences }
+import ./summits { Signal, find_candidates, is_measured_from, prominences }
 
 // `angle` is the peak's corrected 2θ, and `spacing` is in ångströms.
 pub data Row { peak: Peak, angle: Degrees, spacing: F64? }
@@ -22,6 +22,8 @@ pub data Analysis {
   despiked: List<F64>,
   levelled: List<F64>,
   smoothed: List<F64>,
+  // This is `smoothed`, with the dips that spike removal and smoothing dug filled in again.
+  floor: List<F64>,
   noise: F64,
   // This is none while peak finding is off.
   threshold: F64?,
@@ -54,11 +56,12 @@ pub fn analyse(scan: Scan, settings: Settings) -> Analysis {
     background_step(result.despiked, settings.background, scan.step()),
   )
   claim identical(result.smoothed, smoothing_step(result.levelled, settings.smoothing))
+  spec cleaned = Signal { angles: scan.angles, counts: result.smoothed, floor: result.floor }
   claim identical(
     result.rows.map(row => row.peak),
     peak_step(
       scan,
-      result.smoothed,
+      cleaned,
       settings.peaks,
       result.threshold else 0.0,
       noise_share(settings.smoothing),
@@ -72,9 +75,18 @@ pub fn analyse(scan: Scan, settings: Settings) -> Analysis {
   claim every row in result.rows { row.peak.height > chosen and row.peak.prominence > chosen }
 
   // That height and prominence, and the measured angle, are those of the cleaned signal.
-  claim every row in result.rows { is_measured_from(row.peak, scan.angles, result.smoothed) }
+  claim every row in result.rows { is_measured_from(row.peak, cleaned) }
   claim every row in result.rows {
     result.smoothed.get(row.peak.top) is some(count) and count > chosen
+  }
+
+  // A dip counts toward a prominence only as far as it's also in the raw counts, less their
+  // background. So cleaning can't split a peak by digging into it.
+  claim result.floor.size == scan.counts.size and every i, level in result.floor {
+    identical(
+      level,
+      max(result.smoothed[i], result.levelled[i] + (result.raw[i] - result.despiked[i])),
+    )
   }
 
   // No reading is the top of two rows.
@@ -118,9 +130,14 @@ pub fn analyse(scan: Scan, settings: Settings) -> Analysis {
   despiked = spike_step(scan.counts, settings.spikes, noise)
   levelled = background_step(despiked, settings.background, scan.step())
   smoothed = smoothing_step(levelled, settings.smoothing)
+  floor = List.filled_by(
+    smoothed.size,
+    i => max(smoothed[i], levelled[i] + (scan.counts[i] - despiked[i])),
+  )
 
+  signal = Signal { angles: scan.angles, counts: smoothed, floor }
   threshold = to_float(settings.peaks.threshold) * noise
-  peaks = peak_step(scan, smoothed, settings.peaks, threshold, noise_share(settings.smoothing))
+  peaks = peak_step(scan, signal, settings.peaks, threshold, noise_share(settings.smoothing))
   reference = correction_step(peaks, settings)
   offset = reference?.offset() else 0
   rows = peaks.map(peak => row_for(peak, offset, settings.wavelength()))
@@ -129,6 +146,7 @@ pub fn analyse(scan: Scan, settings: Settings) -> Analysis {
     despiked,
     levelled,
     smoothed,
+    floor,
     noise,
     threshold: if settings.peaks.is_on { threshold } else { none },
     reference,
@@ -176,36 +194,35 @@ fn noise_share(settings: SmoothingSettings) -> F64 {
 
 fn peak_step(
   scan: Scan,
-  counts: [F64],
+  signal: Signal,
   settings: PeakSettings,
   threshold: F64,
   share: F64,
 ) -> List<Peak> {
-  proved require counts.size == scan.counts.size
+  proved require signal.is_sound() and signal.counts.size == scan.counts.size
 
-  claim every peak in result { is_measured_from(peak, scan.angles, counts) }
+  claim every peak in result { is_measured_from(peak, signal) }
   claim every later in 0..result.size {
     every earlier in 0..later { result[earlier].top != result[later].top }
   }
 
   // A summit that clears the threshold, and is too prominent to be a ripple, is never lost, except
   // to a peak beside it that's as tall.
-  claim every i, drop in prominences(counts) {
+  claim every i, drop in prominences(signal) {
     if settings.is_on
-        and counts[i] > threshold
+        and signal.counts[i] > threshold
         and drop > threshold
         and drop >= 7.0 * (share * noise_near(scan.counts, i)) {
       any summit: Peak {
         summit.top == i
-          and is_measured_from(summit, scan.angles, counts)
+          and is_measured_from(summit, signal)
           and any peak in result { stands_for(peak, summit, in_degrees(settings.gap)) }
       }
     }
   }
 
   if not settings.is_on { return [] }
-  candidates =
-    find_candidates(scan.angles, counts, threshold, i => share * noise_near(scan.counts, i))
+  candidates = find_candidates(signal, threshold, i => share * noise_near(scan.counts, i))
   select_peaks(candidates, threshold, in_degrees(settings.gap))
 }
 

@@ -150,3 +150,11 @@ test "if several steps together give a lone peak more rows, one of them warns" (
   expect rows_over_rounding(analysis) <= 1
     or cleaning.any(step => finding(step, analysis, chosen).warning is not none)
 }
+
+test "a weak peak on a sharp one's tail keeps its row" {
+  centre = each(29.6, 30.4)
+  sharp = lone_peak(0.08, 20_000.0)
+  counts = List.filled_by(501, i => sharp[i] + bell(25.0 + 0.02 * F64(i), centre, 0.12, 400.0))
+  rows = analyse(scan_of(with_noise(counts, 10.0)), Settings {}).rows
+  expect rows.size == 2 and rows.any(row => (to_float(row.angle) - centre).abs() < 0.02)
+}

@@ -40,7 +40,10 @@ fn moving_average(counts: [F64], reach: Size) -> List<F64> {
 fn savitzky_golay(counts: [F64], reach: Size) -> List<F64> {
   List.filled_by(counts.size, i => {
     side = centred_reach(i, reach, counts.size)
-    parabola_middle(counts[i - side..i + side + 1])
+    window = counts[i - side..i + side + 1]
+
+    // Beside a trough, the parabola would rise over all its readings and make up a peak.
+    min(parabola_middle(window), window.max() else panic("a window has its middle"))
   })
 }
 

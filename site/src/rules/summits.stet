@@ -5,14 +5,24 @@ import ./scan { median }
 // From a crest to a trough, noise spans about this many times its σ.
 const ripple_sigmas = 7.0
 
+// Summits are measured on `counts`, and the dips between them on `floor`.
+pub data Signal { angles: [F64], counts: [F64], floor: [F64] }
+
+pub spec fn Signal.is_sound(self) -> Bool {
+  @angles.size == @counts.size
+    and @floor.size == @counts.size
+    and every angle in @angles { not angle.is_nan() }
+}
+
 // A peak's figures are those of this signal, at the reading that it calls its top.
-pub spec fn is_measured_from(peak: Peak, angles: [F64], counts: [F64]) -> Bool {
+pub spec fn is_measured_from(peak: Peak, signal: Signal) -> Bool {
   opaque
-  0 <= peak.first <= peak.top <= peak.last < counts.size
-    and identical(peak.height, counts[peak.top])
-    and is_prominence(peak.prominence, counts, peak.top)
+  0 <= peak.first <= peak.top <= peak.last < signal.counts.size
+    and identical(peak.height, signal.counts[peak.top])
+    and is_prominence(peak.prominence, signal, peak.top)
     and any centre: F64 {
-      is_in_upper_half(centre, angles, counts, peak.top) and is_rounded(peak.angle, centre)
+      is_in_upper_half(centre, signal.angles, signal.counts, peak.top)
+        and is_rounded(peak.angle, centre)
     }
 }
 
@@ -38,13 +48,16 @@ spec fn stays_above(level: F64, counts: [F64], first: Int, top: Int, last: Int) 
 }
 
 // Prominence is the drop from the top to the bottom of the shallower of its two flanks.
-spec fn is_prominence(prominence: F64, counts: [F64], top: Int) -> Bool {
+spec fn is_prominence(prominence: F64, signal: Signal, top: Int) -> Bool {
   opaque
   any left: Flank {
     any right: Flank {
-      is_flank(left, counts, top, :left)
-        and is_flank(right, counts, top, :right)
-        and identical(prominence, counts[top] - max(counts[left.bottom], counts[right.bottom]))
+      is_flank(left, signal, top, :left)
+        and is_flank(right, signal, top, :right)
+        and identical(
+          prominence,
+          signal.counts[top] - max(signal.floor[left.bottom], signal.floor[right.bottom]),
+        )
     }
   }
 }
@@ -54,16 +67,19 @@ type Side = left | right
 // A flank runs from a reading to `end`, just short of the first taller one on that side.
 type Flank { end: Int, bottom: Int }
 
-spec fn is_flank(flank: Flank, counts: [F64], top: Int, side: Side) -> Bool {
+spec fn is_flank(flank: Flank, signal: Signal, top: Int, side: Side) -> Bool {
+  counts = signal.counts
   beyond = if side == :left { flank.end - 1 } else { flank.end + 1 }
-  is_flank_so_far(flank, counts, top, side)
+  is_flank_so_far(flank, signal, top, side)
     and not (0 <= beyond < counts.size and is_lower(counts[beyond], counts[top], side))
 }
 
-spec fn is_flank_so_far(flank: Flank, counts: [F64], top: Int, side: Side) -> Bool {
+spec fn is_flank_so_far(flank: Flank, signal: Signal, top: Int, side: Side) -> Bool {
+  (counts, floor) = (signal.counts, signal.floor)
   (first, last) = if side == :left { (flank.end, top) } else { (top, flank.end) }
-  0 <= first <= flank.bottom <= last < counts.size and every i in first..=last {
-    (i == top or is_lower(counts[i], counts[top], side)) and not (counts[i] < counts[flank.bottom])
+  0 <= first <= flank.bottom <= last < min(counts.size, floor.size) and every i in first..=last {
+    (i == top or is_lower(counts[i], counts[top], side))
+      and (floor[flank.bottom] <= floor[i] or floor[i].is_nan())
   }
 }
 
@@ -77,15 +93,10 @@ fn is_lower(count: F64, top: F64, side: Side) -> Bool {
 }
 
 // `noise_near` gives the signal's σ around a reading.
-pub fn find_candidates(
-  angles: [F64],
-  counts: [F64],
-  threshold: F64,
-  noise_near: fn(Int) -> F64,
-) -> List<Peak> {
-  proved require angles.size == counts.size and every angle in angles { not angle.is_nan() }
+pub fn find_candidates(signal: Signal, threshold: F64, noise_near: fn(Int) -> F64) -> List<Peak> {
+  proved require signal.is_sound()
 
-  claim every peak in result { is_measured_from(peak, angles, counts) }
+  claim every peak in result { is_measured_from(peak, signal) }
 
   // No summit is proposed twice.
   claim every later in 0..result.size {
@@ -93,13 +104,14 @@ pub fn find_candidates(
   }
 
   // None is missed that clears the threshold, and is too prominent to be a ripple.
-  claim every i, drop in prominences(counts) {
-    if counts[i] > threshold and drop > threshold and drop >= 7.0 * noise_near(i) {
+  claim every i, drop in prominences(signal) {
+    if signal.counts[i] > threshold and drop > threshold and drop >= 7.0 * noise_near(i) {
       any peak in result { peak.top == i and identical(peak.prominence, drop) }
     }
   }
 
-  prominence = prominences(counts)
+  counts = signal.counts
+  prominence = prominences(signal)
   usual = median(counts)
   var tops = List<Int>()
   for i, count in counts {
@@ -129,7 +141,7 @@ pub fn find_candidates(
   stops = [0] + tops + [counts.size - 1]
   valleys = List.filled_by(tops.size + 1, i => lowest_between(counts, stops[i], stops[i + 1]))
   candidates = List.filled_by(tops.size, i => {
-    hill = Hill { angles, counts, start: valleys[i], top: tops[i], end: valleys[i + 1] }
+    hill = Hill { signal, start: valleys[i], top: tops[i], end: valleys[i + 1] }
     hill.measure(prominence[tops[i]], usual)
   })
 
@@ -140,14 +152,16 @@ pub fn find_candidates(
   candidates
 }
 
-// Each reading's prominence, which is zero unless it's a summit.
-pub fn prominences(counts: [F64]) -> List<F64> {
-  claim result.size == counts.size
-  claim every i, prominence in result { is_prominence(prominence, counts, i) }
+// Each reading's prominence, which is only above zero for a summit.
+pub fn prominences(signal: Signal) -> List<F64> {
+  proved require signal.is_sound()
 
-  (left, right) = (flanks(counts, :left), flanks(counts, :right))
-  List.filled_by(counts.size, i => {
-    counts[i] - max(counts[left.bottoms[i]], counts[right.bottoms[i]])
+  claim result.size == signal.counts.size
+  claim every i, prominence in result { is_prominence(prominence, signal, i) }
+
+  (left, right) = (flanks(signal, :left), flanks(signal, :right))
+  List.filled_by(signal.counts.size, i => {
+    signal.counts[i] - max(signal.floor[left.bottoms[i]], signal.floor[right.bottoms[i]])
   })
 }
 
@@ -161,26 +175,32 @@ spec fn Flanks.at(self, i: Int) -> Flank {
 }
 
 // A flank takes in a lower reading's flank whole, which saves walking that again.
-fn flanks(counts: [F64], side: Side) -> Flanks {
-  claim result.ends.size == counts.size and result.bottoms.size == counts.size
-  claim every i in 0..counts.size { is_flank(result.at(i), counts, i, side) }
+fn flanks(signal: Signal, side: Side) -> Flanks {
+  proved require signal.is_sound()
 
+  claim result.ends.size == signal.counts.size and result.bottoms.size == signal.counts.size
+  claim every i in 0..signal.counts.size { is_flank(result.at(i), signal, i, side) }
+
+  (counts, floor) = (signal.counts, signal.floor)
   var found = Flanks { ends: List.filled(counts.size, 0), bottoms: List.filled(counts.size, 0) }
   outward = if side == :left { -1 } else { 1 }
   for done in 0..counts.size {
     invariant every i in 0..counts.size {
       if (if side == :left { i < done } else { i >= counts.size - done }) {
-        is_flank(found.at(i), counts, i, side)
+        is_flank(found.at(i), signal, i, side)
       }
     }
 
     top = if side == :left { done } else { counts.size - 1 - done }
     var end = top, bottom = top
     while 0 <= end + outward < counts.size and is_lower(counts[end + outward], counts[top], side) {
-      invariant is_flank_so_far(Flank { end, bottom }, counts, top, side)
+      invariant is_flank_so_far(Flank { end, bottom }, signal, top, side)
 
       lower = end + outward
-      if counts[found.bottoms[lower]] < counts[bottom] { bottom = found.bottoms[lower] }
+      if floor[found.bottoms[lower]] < floor[bottom] or floor[bottom].is_nan() {
+        bottom = found.bottoms[lower]
+      }
+
       end = found.ends[lower]
     }
 
@@ -201,17 +221,17 @@ fn lowest_between(counts: [F64], first: Int, last: Int) -> Int {
 }
 
 // A summit, with the valleys at which it starts and ends.
-type Hill { angles: [F64], counts: [F64], start: Int, top: Int, end: Int }
+type Hill { signal: Signal, start: Int, top: Int, end: Int }
 
 // `usual` is the signal's usual level.
 fn Hill.measure(self, prominence: F64, usual: F64) -> Peak {
-  proved require @angles.size == @counts.size and every angle in @angles { not angle.is_nan() }
-  proved require is_prominence(prominence, @counts, @top)
+  proved require @signal.is_sound()
+  proved require is_prominence(prominence, @signal, @top)
 
   claim result.top == @top and identical(result.prominence, prominence)
-  claim is_measured_from(result, @angles, @counts)
+  claim is_measured_from(result, @signal)
 
-  height = @counts[@top]
+  height = @signal.counts[@top]
   (first, last) = @span_above(max(min(usual, height - prominence), 0.0))
   Peak {
     angle: degrees(@centre()),
@@ -226,38 +246,40 @@ fn Hill.measure(self, prominence: F64, usual: F64) -> Peak {
 
 // The first and last of the readings around the top that stay above `level`.
 fn Hill.span_above(self, level: F64) -> (Int, Int) {
-  proved require 0 <= @top < @counts.size
+  proved require 0 <= @top < @signal.counts.size
 
-  claim 0 <= result.0 <= @top <= result.1 < @counts.size
-  claim stays_above(level, @counts, result.0, @top, result.1)
+  claim 0 <= result.0 <= @top <= result.1 < @signal.counts.size
+  claim stays_above(level, @signal.counts, result.0, @top, result.1)
 
+  counts = @signal.counts
   var first = @top, last = @top
-  while first > @start and @counts[first - 1] > level { first -= 1 }
-  while last < @end and @counts[last + 1] > level { last += 1 }
+  while first > @start and counts[first - 1] > level { first -= 1 }
+  while last < @end and counts[last + 1] > level { last += 1 }
   (first, last)
 }
 
 // The centre of mass of the hill's upper half, which is steadier than its single highest reading.
 fn Hill.centre(self) -> F64 {
-  proved require @angles.size == @counts.size and every angle in @angles { not angle.is_nan() }
+  proved require @signal.is_sound()
 
-  claim is_in_upper_half(result, @angles, @counts, @top)
+  claim is_in_upper_half(result, @signal.angles, @signal.counts, @top)
 
-  foot = max(0.0, max(@counts[@start], @counts[@end]))
-  level = (foot + @counts[@top]) / 2.0
+  (angles, counts) = (@signal.angles, @signal.counts)
+  foot = max(0.0, max(counts[@start], counts[@end]))
+  level = (foot + counts[@top]) / 2.0
   (first, last) = @span_above(level)
-  proof halfway_is_over_half(foot, @counts[@top])
-  prove stays_above(@counts[@top] / 2.0, @counts, first, @top, last)
+  proof halfway_is_over_half(foot, counts[@top])
+  prove stays_above(counts[@top] / 2.0, counts, first, @top, last)
 
   var mass = 0.0, moment = 0.0
   for i in first..=last {
-    mass += @counts[i] - level
-    moment += (@counts[i] - level) * @angles[i]
+    mass += counts[i] - level
+    moment += (counts[i] - level) * angles[i]
   }
 
   // Rounding can put the centre just outside its readings, and a hill with no mass has none.
   centre = moment / mass
-  if @angles[first] <= centre <= @angles[last] { centre } else { @angles[@top] }
+  if angles[first] <= centre <= angles[last] { centre } else { angles[@top] }
 }
 
 proof fn halfway_is_over_half(foot: F64, height: F64) {
@@ -265,7 +287,7 @@ proof fn halfway_is_over_half(foot: F64, height: F64) {
 }
 
 fn Hill.width_at(self, level: F64) -> F64? {
-  proved require 0 <= @top < @counts.size
+  proved require 0 <= @top < @signal.counts.size
 
   (first, last) = @span_above(level)
   if first == @start or last == @end { return none }
@@ -274,6 +296,7 @@ fn Hill.width_at(self, level: F64) -> F64? {
 
 // The angle at which the line from one reading to another passes through `level`.
 fn Hill.crossing(self, above: Int, below: Int, level: F64) -> F64 {
-  share = (@counts[above] - level) / (@counts[above] - @counts[below])
-  @angles[above] + share * (@angles[below] - @angles[above])
+  (angles, counts) = (@signal.angles, @signal.counts)
+  share = (counts[above] - level) / (counts[above] - counts[below])
+  angles[above] + share * (angles[below] - angles[above])
 }

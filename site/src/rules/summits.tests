@@ -3,7 +3,11 @@ import ./shapes { bell }
 fn angles(size: Int) -> List<F64> { List.filled_by(size, i => 20.0 + 0.02 * F64(i)) }
 
 fn found_in(counts: [F64], threshold: F64, noise: F64 = 1.0) -> List<Peak> {
-  find_candidates(angles(counts.size), counts, threshold, _ => noise)
+  find_candidates(
+    Signal { angles: angles(counts.size), counts, floor: counts },
+    threshold,
+    _ => noise,
+  )
 }
 
 test "a peak between two readings is placed and measured" {
@@ -59,10 +63,11 @@ test "a slope that runs off the end of the scan isn't a peak" {
 
 test "prominence matches a walk to either side" (digits: List<u8>) {
   counts = digits.map(it => F64(it % 8))
-  for i, found in prominences(counts) {
+  floor = digits.map(it => F64(it % 8 + it / 64))
+  for i, found in prominences(Signal { angles: angles(counts.size), counts, floor }) {
     start = (counts[..i].find_last_where(it => it >= counts[i]) else -1) + 1
     end = i + (counts[i..].find_where(it => it > counts[i]) else (counts.size - i))
-    expect found == counts[i] - max(try counts[start..i + 1].min(), try counts[i..end].min())
+    expect found == counts[i] - max(try floor[start..i + 1].min(), try floor[i..end].min())
   }
 }
 
