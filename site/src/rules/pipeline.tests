@@ -158,3 +158,21 @@ test "a weak peak on a sharp one's tail keeps its row" {
   rows = analyse(scan_of(with_noise(counts, 10.0)), Settings {}).rows
   expect rows.size == 2 and rows.any(row => (to_float(row.angle) - centre).abs() < 0.02)
 }
+
+// A scan of `shape`. Each range has its first and last angle and its step, in hundredths.
+fn scan_over(ranges: [(Int, Int, Int)], shape: fn(F64) -> F64) -> Scan {
+  angles = ranges.flat_map(((first, last, step)) => {
+    List.filled_by((last - first) / step + 1, i => F64(first + i * step) / 100.0)
+  })
+
+  readings = angles.map(angle => Reading { angle, counts: shape(angle).round() })
+  Scan.from_readings(readings) else panic("there are enough readings")
+}
+
+test "the gap between two ranges isn't a peak" {
+  ranges = [(2000, 3000, 2), (4500, 5500, 2)]
+  slope = scan_over(ranges, angle => 2000.0 - 30.0 * angle)
+  flanks =
+    scan_over(ranges, angle => bell(angle, 30.1, 0.3, 2000.0) + bell(angle, 44.9, 0.3, 2000.0))
+  expect [slope, flanks].flat_map(scan => analyse(scan, Settings {}).rows.map(it => it.angle)) == []
+}
