@@ -176,3 +176,31 @@ test "the gap between two ranges isn't a peak" {
     scan_over(ranges, angle => bell(angle, 30.1, 0.3, 2000.0) + bell(angle, 44.9, 0.3, 2000.0))
   expect [slope, flanks].flat_map(scan => analyse(scan, Settings {}).rows.map(it => it.angle)) == []
 }
+
+test "two ranges are cleaned and measured just as each would be alone" (
+  settings: Settings,
+  slope: i8,
+  before: i8,
+  after: i8,
+) {
+  // There's a peak within a degree or so of each edge of the gap, on one side of it or the other.
+  low = (2000, 3000, 2)
+  high = (4500, 5500, 2)
+  choices: List<List<(Int, Int, Int)>> = [[low], [high], [low, high]]
+  chosen = Settings { ..settings, peaks: PeakSettings {} }.switched(:correction, false)
+  [first, second, both] = choices.map(ranges => {
+    scan = scan_over(ranges, angle => {
+      8000.0
+        + F64(slope) * angle
+        + bell(angle, 30.0 + F64(before) / 100.0, 0.3, 2000.0)
+        + bell(angle, 45.0 + F64(after) / 100.0, 0.3, 900.0)
+    })
+
+    analyse(scan, chosen)
+  }) else panic("there are three scans")
+
+  expect both.smoothed == first.smoothed + second.smoothed
+  expect both.rows.map(figures) == (first.rows + second.rows).map(figures)
+}
+
+fn figures(row: Row) -> (Degrees, F64, F64?) { (row.angle, row.peak.height, row.peak.width) }
