@@ -5,7 +5,7 @@ import ./bragg
 import ./noise { noise_level, noise_near }
 import ./peaks { Degrees, Peak, select_peaks, stands_for, to_float }
 import ./reference { Match, match_reference }
-import ./scan { Scan }
+import ./scan { Scan, median, steps_between }
 import ./settings {
   BackgroundSettings, Hundredths, PeakSettings, Settings, SmoothingSettings, SpikeSettings, Step,
 }
@@ -47,16 +47,16 @@ pub fn analyse(scan: Scan, settings: Settings) -> Analysis {
 
   // Each step sees only its own settings, and what the step before it passed on. So one that's off
   // leaves no trace in those that follow.
-  claim identical(
-    result.despiked,
-    spike_step(result.raw, settings.spikes, noise_level(scan.counts)),
-  )
-  claim identical(
-    result.levelled,
-    background_step(result.despiked, settings.background, scan.step()),
-  )
-  claim identical(result.smoothed, smoothing_step(result.levelled, settings.smoothing))
-  spec cleaned = Signal { angles: scan.angles, counts: result.smoothed, floor: result.floor }
+  claim identical(result.despiked, spike_step(scan, settings.spikes, noise_level(scan.counts)))
+  claim identical(result.levelled, background_step(scan, result.despiked, settings.background))
+  claim identical(result.smoothed, smoothing_step(scan, result.levelled, settings.smoothing))
+  spec cleaned = Signal {
+    angles: scan.angles,
+    ranges: scan.ranges(),
+    counts: result.smoothed,
+    floor: result.floor,
+  }
+
   claim identical(
     result.rows.map(row => row.peak),
     peak_step(
@@ -127,15 +127,15 @@ pub fn analyse(scan: Scan, settings: Settings) -> Analysis {
   }
 
   noise = noise_level(scan.counts)
-  despiked = spike_step(scan.counts, settings.spikes, noise)
-  levelled = background_step(despiked, settings.background, scan.step())
-  smoothed = smoothing_step(levelled, settings.smoothing)
+  despiked = spike_step(scan, settings.spikes, noise)
+  levelled = background_step(scan, despiked, settings.background)
+  smoothed = smoothing_step(scan, levelled, settings.smoothing)
   floor = List.filled_by(
     smoothed.size,
     i => max(smoothed[i], levelled[i] + (scan.counts[i] - despiked[i])),
   )
 
-  signal = Signal { angles: scan.angles, counts: smoothed, floor }
+  signal = Signal { angles: scan.angles, ranges: scan.ranges(), counts: smoothed, floor }
   threshold = to_float(settings.peaks.threshold) * noise
   peaks = peak_step(scan, signal, settings.peaks, threshold, noise_share(settings.smoothing))
   reference = correction_step(peaks, settings)
@@ -169,20 +169,25 @@ pub proof fn off_leaves_no_trace(scan: Scan, a: Settings, b: Settings) {
   }
 }
 
-fn spike_step(counts: [F64], settings: SpikeSettings, noise: F64) -> List<F64> {
-  if not settings.is_on { return counts }
-  remove_spikes(counts, settings.window / 2, to_float(settings.cutoff), noise)
+fn spike_step(scan: Scan, settings: SpikeSettings, noise: F64) -> List<F64> {
+  if not settings.is_on { return scan.counts }
+  scan.by_range(scan.counts, (_, range) => {
+    remove_spikes(range, settings.window / 2, to_float(settings.cutoff), noise)
+  })
 }
 
-fn background_step(counts: [F64], settings: BackgroundSettings, angle_step: F64) -> List<F64> {
+fn background_step(scan: Scan, counts: [F64], settings: BackgroundSettings) -> List<F64> {
   if not settings.is_on { return counts }
-  reach = (to_float(settings.window) / 2.0 / angle_step).round().to_int_clamped(1, counts.size)
-  difference(counts, estimate_background(counts, reach))
+  scan.by_range(counts, (angles, range) => {
+    step = median(steps_between(angles))
+    reach = (to_float(settings.window) / 2.0 / step).round().to_int_clamped(1, range.size)
+    difference(range, estimate_background(range, reach))
+  })
 }
 
-fn smoothing_step(counts: [F64], settings: SmoothingSettings) -> List<F64> {
+fn smoothing_step(scan: Scan, counts: [F64], settings: SmoothingSettings) -> List<F64> {
   if not settings.is_on { return counts }
-  smooth(counts, settings.smoother, settings.window / 2)
+  scan.by_range(counts, (_, range) => smooth(range, settings.smoother, settings.window / 2))
 }
 
 // How much of the raw noise smoothing passes on with the signal.
@@ -212,7 +217,7 @@ fn peak_step(
     if settings.is_on
         and signal.counts[i] > threshold
         and drop > threshold
-        and drop >= 7.0 * (share * noise_near(scan.counts, i)) {
+        and drop >= 7.0 * (share * noise_in_range(scan.counts, signal.ranges, i)) {
       any summit: Peak {
         summit.top == i
           and is_measured_from(summit, signal)
@@ -222,8 +227,16 @@ fn peak_step(
   }
 
   if not settings.is_on { return [] }
-  candidates = find_candidates(signal, threshold, i => share * noise_near(scan.counts, i))
+  candidates =
+    find_candidates(signal, threshold, i => share * noise_in_range(scan.counts, signal.ranges, i))
   select_peaks(candidates, threshold, in_degrees(settings.gap))
+}
+
+// The noise around a reading, on its own side of any gap.
+fn noise_in_range(counts: [F64], ranges: [Int], position: Int) -> F64 {
+  start = ranges.partition_point(range => range < ranges[position])
+  end = ranges.partition_point(range => range <= ranges[position])
+  noise_near(counts[start..end], position - start)
 }
 
 fn correction_step(peaks: [Peak], settings: Settings) -> Match? {

@@ -204,3 +204,13 @@ test "two ranges are cleaned and measured just as each would be alone" (
 }
 
 fn figures(row: Row) -> (Degrees, F64, F64?) { (row.angle, row.peak.height, row.peak.width) }
+
+test "a few readings that are missing from a peak's top don't part it" {
+  scan = scan_over([(2000, 2994, 2), (3006, 4000, 2)], angle => bell(angle, 30.0, 0.6, 2000.0))
+  expect analyse(scan, Settings {}).rows.map(row => row.angle) == [30.0]
+}
+
+test "a range may have only a reading or two" (settings: Settings) {
+  scan = scan_over([(1000, 1000, 2), (2000, 2100, 2), (5000, 5002, 2)], angle => angle)
+  expect analyse(scan, Settings { ..settings, peaks: PeakSettings {} }).rows.is_empty()
+}

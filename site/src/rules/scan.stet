@@ -4,6 +4,9 @@ import sorted
 // With fewer readings there's no telling a peak from noise.
 pub const fewest_readings = 10
 
+// Angles that are more than this many usual steps apart aren't neighbours.
+pub const most_steps_apart = 20.0
+
 // `angle` is 2θ, in degrees.
 pub data Reading { angle: F64, counts: F64 }
 
@@ -37,6 +40,38 @@ pub fn Scan.last_angle(self) -> F64 { @angles[@angles.size - 1] }
 
 // The usual angle from one reading to the next. A gap in the scan doesn't change it.
 pub fn Scan.step(self) -> F64 { median(steps_between(@angles)) }
+
+// A scan may leave out some angles, and those gaps part it into ranges. This numbers the range that
+// each reading is in.
+pub fn Scan.ranges(self) -> List<Int> {
+  claim result.size == @angles.size and result.is_sorted()
+  claim every i in 1..result.size {
+    (result[i] != result[i - 1]) == (@angles[i] - @angles[i - 1] > 20.0 * @step())
+  }
+
+  far = most_steps_apart * @step()
+  var numbers: List<Int> = [0]
+  for i in 1..@angles.size {
+    numbers.push(numbers[i - 1] + if @angles[i] - @angles[i - 1] > far { 1 } else { 0 })
+  }
+
+  numbers
+}
+
+// Gives `filter` the angles and counts of each range in turn, so that it never reaches across a
+// gap.
+pub fn Scan.by_range(self, counts: [F64], filter: fn([F64], [F64]) -> List<F64>) -> List<F64> {
+  claim result.size == counts.size
+
+  var filtered = counts.list(), start = 0
+  for same in @ranges().chunks_by(number => number) {
+    end = start + same.size
+    filtered[start..end].copy_from(filter(@angles[start..end], counts[start..end]))
+    start = end
+  }
+
+  filtered
+}
 
 // How far each value is from the next.
 pub fn steps_between(values: [F64]) -> List<F64> {

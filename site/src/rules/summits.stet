@@ -5,12 +5,15 @@ import ./scan { median }
 // From a crest to a trough, noise spans about this many times its σ.
 const ripple_sigmas = 7.0
 
-// Summits are measured on `counts`, and the dips between them on `floor`.
-pub data Signal { angles: [F64], counts: [F64], floor: [F64] }
+// Summits are measured on `counts`, and the dips between them on `floor`. `ranges` numbers the
+// range that each reading is in, and no summit is measured beyond its own.
+pub data Signal { angles: [F64], ranges: [Int], counts: [F64], floor: [F64] }
 
 pub spec fn Signal.is_sound(self) -> Bool {
   @angles.size == @counts.size
     and @floor.size == @counts.size
+    and @ranges.size == @counts.size
+    and @ranges.is_sorted()
     and every angle in @angles { not angle.is_nan() }
 }
 
@@ -21,8 +24,7 @@ pub spec fn is_measured_from(peak: Peak, signal: Signal) -> Bool {
     and identical(peak.height, signal.counts[peak.top])
     and is_prominence(peak.prominence, signal, peak.top)
     and any centre: F64 {
-      is_in_upper_half(centre, signal.angles, signal.counts, peak.top)
-        and is_rounded(peak.angle, centre)
+      is_in_upper_half(centre, signal, peak.top) and is_rounded(peak.angle, centre)
     }
 }
 
@@ -30,12 +32,15 @@ spec fn is_rounded(angle: Degrees, exact: F64) -> Bool {
   Degrees.from_float(exact, :half_even) == some(angle)
 }
 
-// The angle is within an unbroken stretch of readings around the top, all over half its height.
-spec fn is_in_upper_half(angle: F64, angles: [F64], counts: [F64], top: Int) -> Bool {
+// The angle is within a stretch of readings around the top, all in one range and over half its
+// height.
+spec fn is_in_upper_half(angle: F64, signal: Signal, top: Int) -> Bool {
   opaque
-  angles.size == counts.size and 0 <= top < counts.size and any first in 0..=top {
+  (angles, ranges, counts) = (signal.angles, signal.ranges, signal.counts)
+  angles.size == ranges.size == counts.size and 0 <= top < counts.size and any first in 0..=top {
     any last in top..counts.size {
       angles[first] <= angle <= angles[last]
+        and ranges[first] == ranges[last]
         and stays_above(counts[top] / 2.0, counts, first, top, last)
     }
   }
@@ -64,23 +69,28 @@ spec fn is_prominence(prominence: F64, signal: Signal, top: Int) -> Bool {
 
 type Side = left | right
 
-// A flank runs from a reading to `end`, just short of the first taller one on that side.
+// A flank runs from a reading to `end`, just short of the first taller one or gap on that side.
 type Flank { end: Int, bottom: Int }
 
 spec fn is_flank(flank: Flank, signal: Signal, top: Int, side: Side) -> Bool {
-  counts = signal.counts
   beyond = if side == :left { flank.end - 1 } else { flank.end + 1 }
-  is_flank_so_far(flank, signal, top, side)
-    and not (0 <= beyond < counts.size and is_lower(counts[beyond], counts[top], side))
+  is_flank_so_far(flank, signal, top, side) and not signal.is_under(top, beyond, side)
 }
 
 spec fn is_flank_so_far(flank: Flank, signal: Signal, top: Int, side: Side) -> Bool {
-  (counts, floor) = (signal.counts, signal.floor)
+  floor = signal.floor
   (first, last) = if side == :left { (flank.end, top) } else { (top, flank.end) }
-  0 <= first <= flank.bottom <= last < min(counts.size, floor.size) and every i in first..=last {
-    (i == top or is_lower(counts[i], counts[top], side))
+  0 <= first <= flank.bottom <= last < floor.size and every i in first..=last {
+    (i == top or signal.is_under(top, i, side))
       and (floor[flank.bottom] <= floor[i] or floor[i].is_nan())
   }
+}
+
+// Whether there's a reading at `other` that could be on one of the flanks of `top`.
+fn Signal.is_under(self, top: Int, other: Int, side: Side) -> Bool {
+  0 <= other < @counts.size
+    and @ranges[other] == @ranges[top]
+    and is_lower(@counts[other], @counts[top], side)
 }
 
 // Of two equal summits the earlier counts as the taller, or else a peak with a notch in its top
@@ -112,7 +122,7 @@ pub fn find_candidates(signal: Signal, threshold: F64, noise_near: fn(Int) -> F6
 
   counts = signal.counts
   prominence = prominences(signal)
-  usual = median(counts)
+  usual = signal.usual_levels()
   var tops = List<Int>()
   for i, count in counts {
     invariant every top in tops { top < i }
@@ -132,17 +142,17 @@ pub fn find_candidates(signal: Signal, threshold: F64, noise_near: fn(Int) -> F6
 
     // Counts scatter most on a strong peak, where a ripple can outgrow the threshold. Reporting it
     // would list that peak twice.
-    is_on_a_hill = count - prominence[i] > usual
+    is_on_a_hill = count - prominence[i] > usual[i]
     is_ripple = is_on_a_hill and prominence[i] < ripple_sigmas * noise_near(i)
     if not is_ripple { tops.push(i) }
   }
 
   // Each summit is measured only as far as the lowest points between it and its neighbours.
   stops = [0] + tops + [counts.size - 1]
-  valleys = List.filled_by(tops.size + 1, i => lowest_between(counts, stops[i], stops[i + 1]))
   candidates = List.filled_by(tops.size, i => {
-    hill = Hill { signal, start: valleys[i], top: tops[i], end: valleys[i + 1] }
-    hill.measure(prominence[tops[i]], usual)
+    top = tops[i]
+    (start, end) = (signal.valley(top, stops[i]), signal.valley(top, stops[i + 2]))
+    Hill { signal, start, top, end }.measure(prominence[top], usual[top])
   })
 
   prove every i, top in tops {
@@ -150,6 +160,17 @@ pub fn find_candidates(signal: Signal, threshold: F64, noise_near: fn(Int) -> F6
   }
 
   candidates
+}
+
+// For each reading, the median of its range.
+fn Signal.usual_levels(self) -> List<F64> {
+  var levels = List<F64>()
+  for same in @ranges.chunks_by(number => number) {
+    level = median(@counts[levels.size..levels.size + same.size])
+    levels.grow_by(same.size, level)
+  }
+
+  levels
 }
 
 // Each reading's prominence, which is only above zero for a summit.
@@ -193,7 +214,7 @@ fn flanks(signal: Signal, side: Side) -> Flanks {
 
     top = if side == :left { done } else { counts.size - 1 - done }
     var end = top, bottom = top
-    while 0 <= end + outward < counts.size and is_lower(counts[end + outward], counts[top], side) {
+    while signal.is_under(top, end + outward, side) {
       invariant is_flank_so_far(Flank { end, bottom }, signal, top, side)
 
       lower = end + outward
@@ -211,10 +232,13 @@ fn flanks(signal: Signal, side: Side) -> Flanks {
   found
 }
 
-fn lowest_between(counts: [F64], first: Int, last: Int) -> Int {
-  var lowest = first
-  for i in first..=last {
-    if counts[i] < counts[lowest] { lowest = i }
+// The lowest reading between `top` and `limit` that's in top's range. Of several, it's the first.
+fn Signal.valley(self, top: Int, limit: Int) -> Int {
+  claim @ranges.get(result) == @ranges.get(top)
+
+  var lowest = top
+  for i in reverse min(top, limit)..=max(top, limit) {
+    if @ranges[i] == @ranges[top] and @counts[i] <= @counts[lowest] { lowest = i }
   }
 
   lowest
@@ -222,6 +246,7 @@ fn lowest_between(counts: [F64], first: Int, last: Int) -> Int {
 
 // A summit, with the valleys at which it starts and ends.
 type Hill { signal: Signal, start: Int, top: Int, end: Int }
+  claim @signal.ranges.get(@start) == @signal.ranges.get(@top) == @signal.ranges.get(@end)
 
 // `usual` is the signal's usual level.
 fn Hill.measure(self, prominence: F64, usual: F64) -> Peak {
@@ -246,9 +271,10 @@ fn Hill.measure(self, prominence: F64, usual: F64) -> Peak {
 
 // The first and last of the readings around the top that stay above `level`.
 fn Hill.span_above(self, level: F64) -> (Int, Int) {
-  proved require 0 <= @top < @signal.counts.size
+  proved require @signal.is_sound() and 0 <= @top < @signal.counts.size
 
   claim 0 <= result.0 <= @top <= result.1 < @signal.counts.size
+  claim @signal.ranges.get(result.0) == @signal.ranges.get(result.1)
   claim stays_above(level, @signal.counts, result.0, @top, result.1)
 
   counts = @signal.counts
@@ -262,7 +288,7 @@ fn Hill.span_above(self, level: F64) -> (Int, Int) {
 fn Hill.centre(self) -> F64 {
   proved require @signal.is_sound()
 
-  claim is_in_upper_half(result, @signal.angles, @signal.counts, @top)
+  claim is_in_upper_half(result, @signal, @top)
 
   (angles, counts) = (@signal.angles, @signal.counts)
   foot = max(0.0, max(counts[@start], counts[@end]))
@@ -287,7 +313,7 @@ proof fn halfway_is_over_half(foot: F64, height: F64) {
 }
 
 fn Hill.width_at(self, level: F64) -> F64? {
-  proved require 0 <= @top < @signal.counts.size
+  proved require @signal.is_sound() and 0 <= @top < @signal.counts.size
 
   (first, last) = @span_above(level)
   if first == @start or last == @end { return none }

@@ -1,12 +1,9 @@
 // Tells the readings from chatter that looks like one, such as "40 30" for the tube's kV and mA.
 // An instrument sweeps steadily through its angles, and writes each reading in the same way.
-import ./scan { Reading, fewest_readings, median, steps_between }
+import ./scan { Reading, fewest_readings, median, most_steps_apart, steps_between }
 
 // No goniometer tells apart two angles that are closer than this many degrees.
 pub const finest_step = 1e-6
-
-// Angles that are more than this many usual steps apart aren't neighbours in a sweep.
-const stray_steps = 20.0
 
 // A sweep's next reading is looked for within this many stops.
 const lookahead = 8
@@ -32,7 +29,7 @@ pub fn strays(rows: [Row]) -> List<Int> {
 fn is_one_sweep(angles: [F64]) -> Bool {
   if angles.size < 2 or not angles.is_sorted() { return false }
   steps = steps_between(angles)
-  far = stray_steps * median(steps)
+  far = most_steps_apart * median(steps)
   steps.all(step => finest_step <= step <= far)
 }
 
@@ -46,7 +43,7 @@ fn strays_by_weight(rows: [Row]) -> List<Int> {
   step = max(median(gaps), steady_step(stops) else 0.0)
   if step == 0.0 { return [] }  // With only one angle, there's no sweep to stray from.
 
-  far = stray_steps * step
+  far = most_steps_apart * step
   styles = distinct.map(same => same[0].punctuation)
   usual = commonest(styles) else panic("a step needs two stops")
 
