@@ -214,3 +214,15 @@ test "a range may have only a reading or two" (settings: Settings) {
   scan = scan_over([(1000, 1000, 2), (2000, 2100, 2), (5000, 5002, 2)], angle => angle)
   expect analyse(scan, Settings { ..settings, peaks: PeakSettings {} }).rows.is_empty()
 }
+
+test "a peak isn't pulled toward the side that's measured in finer steps" {
+  scan = scan_over([(2000, 3000, 1), (3005, 5000, 5)], angle => bell(angle, 30.0, 0.5, 5000.0))
+  [row] = analyse(scan, Settings {}.switched(:smoothing, false)).rows else panic("there's one peak")
+  expect 29.998 <= row.angle <= 30.002
+}
+
+test "a peak that's measured in finer steps than the rest isn't taken for background" {
+  ranges = [(1000, 2790, 10), (2800, 3100, 1), (3110, 8000, 10)]
+  scan = scan_over(ranges, angle => bell(angle, 29.5, 0.5, 5000.0))
+  expect (try analyse(scan, Settings {}).tallest()).peak.height > 4950.0
+}
