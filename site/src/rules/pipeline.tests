@@ -226,3 +226,23 @@ test "a peak that's measured in finer steps than the rest isn't taken for backgr
   scan = scan_over(ranges, angle => bell(angle, 29.5, 0.5, 5000.0))
   expect (try analyse(scan, Settings {}).tallest()).peak.height > 4950.0
 }
+
+test "a peak's angle and height don't depend on where the step changes" (
+  place: i8,
+  slope: i8,
+  before: u8,
+  after: u8,
+) {
+  (first, second) = (1 + Int(before % 5), 1 + Int(after % 5))
+  centre = 30.0 + F64(place) / 200.0
+  scan = scan_over(
+    [(2400, 3000, first), (3000 + second, 3600, second)],
+    angle => 8000.0 + F64(slope) * angle + bell(angle, centre, 0.5, 5000.0),
+  )
+  analysis = analyse(scan, Settings {}.switched(:smoothing, each(false, true)))
+  expect analysis.rows.size == 1
+  expect (to_float(analysis.rows[0].angle) - centre).abs() < 0.005
+
+  // Smoothing's window is a number of readings, so it may take more where they're further apart.
+  expect ((try analysis.levelled.max()) - 5000.0).abs() < 50.0
+}
