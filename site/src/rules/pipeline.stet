@@ -1,11 +1,11 @@
 // Runs the steps in order. Each run starts again from the raw counts, so the result depends on the
 // settings as they are now, and on nothing that was tried before.
-import ./background { estimate_background }
+import ./background { background_under }
 import ./bragg
 import ./noise { noise_level, noise_near }
 import ./peaks { Degrees, Peak, select_peaks, stands_for, to_float }
 import ./reference { Match, match_reference }
-import ./scan { Scan, median, steps_between }
+import ./scan { Scan }
 import ./settings {
   BackgroundSettings, Hundredths, PeakSettings, Settings, SmoothingSettings, SpikeSettings, Step,
 }
@@ -179,9 +179,7 @@ fn spike_step(scan: Scan, settings: SpikeSettings, noise: F64) -> List<F64> {
 fn background_step(scan: Scan, counts: [F64], settings: BackgroundSettings) -> List<F64> {
   if not settings.is_on { return counts }
   scan.by_range(counts, (angles, range) => {
-    step = median(steps_between(angles))
-    reach = (to_float(settings.window) / 2.0 / step).round().to_int_clamped(1, range.size)
-    difference(range, estimate_background(range, reach))
+    difference(range, background_under(angles, range, to_float(settings.window)))
   })
 }
 

@@ -299,8 +299,10 @@ fn Hill.centre(self) -> F64 {
 
   var mass = 0.0, moment = 0.0
   for i in first..=last {
-    mass += counts[i] - level
-    moment += (counts[i] - level) * angles[i]
+    // A reading stands for more of the hill where the steps are wider.
+    weight = (counts[i] - level) * (angles[min(i + 1, @end)] - angles[max(i - 1, @start)])
+    mass += weight
+    moment += weight * angles[i]
   }
 
   // Rounding can put the centre just outside its readings, and a hill with no mass has none.
