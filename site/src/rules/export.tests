@@ -286,3 +286,15 @@ test "a file may be in UTF-8, Latin-1 or UTF-16" {
   expect file_text("2°") == "2°" and file_text([0x32, 0xb0]) == "2°"
   expect file_text([0xff, 0xfe, 0x32, 0, 0xb0, 0]) == "\u{feff}2°"
 }
+
+test "a header's numbers neither replace the first count nor come before it" {
+  header = each("start end\n39.80 40.20", "kV mA\n39.5 30", "start end\n39.79 40.21")
+  rows = around_forty().map(line => line.replace(",", " ") + ".0")
+  read = read_export("{header}\n2theta counts\n" + rows.join("\n"))
+  expect read.scan?.counts == List.filled(21, 500.0)
+}
+
+test "a status line isn't squeezed in between two readings" {
+  text = List.filled_by(21, i => "{(39.81 + 0.02 * F64(i)).to_fixed(2)},500\n40 30").join("\n")
+  expect read_export(text).scan?.counts == List.filled(21, 500.0)
+}
