@@ -323,3 +323,19 @@ test "numbers that are off the sweep's beat are chatter, in a header, a footer o
 fn in_dialect(line: Str, dialect: Dialect) -> Text {
   line.replace(",", dialect.separator).replace(".", dialect.mark)
 }
+
+test "rounded angles, trimmed zeros and status lines don't put a reading off the beat" (
+  ten_thousandths: u8,
+  start: u8,
+  status_after: u8,
+) {
+  step = F64(110 + Int(ten_thousandths)) / 10_000.0
+  places = each(2, 3, 4)
+  lines = List.filled_by(1000, i => {
+    angle = (19.98 + F64(start % 5) / 100.0 + step * F64(i)).round_to(places)
+    "{angle} {i}" + if i % 998 == status_after % 3 { "\nshutter open" } else { "" }
+  })
+
+  expect read_export(lines.join(each("\n", "\n\n"))).scan?.counts
+    == List.filled_by(1000, i => F64(i))
+}

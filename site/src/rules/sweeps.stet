@@ -1,5 +1,6 @@
 // Tells the readings from chatter that looks like one, such as "40 30" for the tube's kV and mA.
 // An instrument sweeps steadily through its angles, and writes each reading in the same way.
+import ./beat
 import ./scan { Reading, fewest_readings, median, most_steps_apart, steps_between }
 
 // No goniometer tells apart two angles that are closer than this many degrees.
@@ -22,6 +23,17 @@ type Stop { angle: F64, punctuation: Punctuation, positions: List<Int> }
 
 // Returns the positions of the rows that aren't part of a sweep.
 pub fn strays(rows: [Row]) -> List<Int> {
+  var positions = out_of_turn(rows)
+  positions += beat.squeezed_in(without(rows, positions))
+  positions + beat.at_the_ends(without(rows, positions))
+}
+
+fn without(rows: [Row], positions: [Int]) -> List<Row> {
+  unwanted = Set.of(positions)
+  rows.filter(row => not unwanted.has(row.position))
+}
+
+fn out_of_turn(rows: [Row]) -> List<Int> {
   // Most exports are one unbroken sweep, and this saves weighing their runs.
   if is_one_sweep(rows.map(row => row.reading.angle)) { [] } else { strays_by_weight(rows) }
 }
@@ -107,6 +119,8 @@ fn punctuation(line: Str) -> Punctuation {
 
   marks
 }
+
+pub fn are_alike(a: Row, b: Row) -> Bool { punctuation(a.text) == punctuation(b.text) }
 
 // A line that only lacks some usual marks may be a reading whose "40.00" was trimmed to "40".
 fn Punctuation.weight(self, usual: Punctuation) -> Int {

@@ -17,5 +17,5 @@ test "skipping the weighing of an unbroken sweep changes nothing" (
     rows.push(Row { position, text, reading: Reading { angle, counts: 1.0 } })
   }
 
-  expect strays(rows) == strays_by_weight(rows)
+  expect out_of_turn(rows) == strays_by_weight(rows)
 }
