@@ -56,3 +56,7 @@ test "a count is read back exactly" (hundredths: u16, count: u32) {
   separator = each(" ", "\t", ";", ",", ", ")
   expect numbers_in("{angle.to_fixed(2)}{separator}{count}") == [[angle, F64(count)]]
 }
+
+test "a decimal comma isn't taken for the comma between two columns" {
+  expect numbers_in("28,44, 1532") == [[28.44, 1532.0]]
+}
