@@ -60,3 +60,16 @@ test "a count is read back exactly" (hundredths: u16, count: u32) {
 test "a decimal comma isn't taken for the comma between two columns" {
   expect numbers_in("28,44, 1532") == [[28.44, 1532.0]]
 }
+
+test "any decimal mark can go with any separator that differs from it" (
+  mark: DecimalMark,
+  hundredths: u16,
+  tenths: u32,
+) {
+  numbers: List<F64> = [F64(hundredths) / 100.0, F64(tenths) / 10.0, 39.0]
+  cells: List<Text> = [numbers[0].to_fixed(2), "{numbers[1]}", "39"]
+  size = each(2, 3)
+  separator = each(" ", "   ", "\t", " \t", ";", " ; ", ", ", " , ", ",   ")
+  line = cells[..size].map(cell => cell.replace(".", mark.symbol)).join(separator)
+  expect numbers_in(line) == [numbers[..size].list()]
+}
