@@ -12,6 +12,13 @@ pub fn split_fields(line: Str) -> List<Text> {
   if plain.has(';') { return fields_between(plain, ';') }
   if plain.trim().has('\t') { return fields_between(plain, '\t') }
 
+  // In "28,44, 1532", only the comma that has a space after it parts two fields.
+  if plain.cut_text(", ") is (first, some(rest))
+      and first.trim().replace(",", ".").to_float() is not none
+      and starts_like_number(rest.trim()) {
+    return fields_between("{plain} ".replace(", ", ";"), ';')
+  }
+
   words = fields_between(plain, ' ')
   if words is [first, second, ..] and is_one_number(first) and starts_like_number(second) {
     return words

@@ -23,6 +23,8 @@ test "every usual punctuation gives the same reading" {
     "28.44 1532 # shutter",
     "28.44,1532 OVERFLOW",
     "28.44,1532,",
+    "28.44, 1532,",
+    "28.44, 1,532",
     "28.44\t1532 # shutter",
   )
   expect numbers_in(line) == [[28.44, 1532.0]]
