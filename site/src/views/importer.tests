@@ -107,3 +107,19 @@ test "a file can be dropped on the open dialog too" {
   tab.drop_files("Export", ["run8.xy"])
   expect tab.value("Name") == "run8.xy" and tab.is_enabled("Use this scan")
 }
+
+test "choosing the angles' column for the counts swaps the two, and can always be undone" {
+  tab = open_tab("/")
+  tab.click("Paste your scan")
+  rows = List.filled_by(12, i => "{20 + i} {100 + i}")
+  tab.paste("Export", rows.map(row => "{row} 9").join("\n"))
+  tab.type("Counts are in", "Column 1")
+  expect tab.is_visible("Found 12 readings, from 100° to 111°.")
+
+  // The choice carries over to other text, even if that has only two columns.
+  tab.type("Export", "")
+  tab.paste("Export", rows.join("\n"))
+  tab.type("Angles are in", "Column 1")
+  tab.click("Use this scan")
+  expect tab.has_text(css("article"), "Angles came from column 1 and counts from column 2")
+}
