@@ -87,6 +87,9 @@ pub fn read_export(text: Str, chosen: Columns? = none) -> Export {
     }
   }
 
+  // The counts are never the angles over again.
+  claim result.columns.angle != result.columns.counts
+
   claim if chosen is some(wanted) and max(wanted.angle, wanted.counts) < result.column_count {
     result.columns == wanted
   }
