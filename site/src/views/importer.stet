@@ -71,7 +71,7 @@ pub view Importer() {
             value={edit @text}
           ></textarea>
         </label>
-        if @preview.column_count > 2 { <ColumnChoice/> }
+        if @preview.column_count > 2 or @columns is not none { <ColumnChoice/> }
         if not @text.is_blank() { <Preview/> }
         <label>"Name" <input placeholder="My scan" maxlength="80" value={edit @name}/></label>
         if lab.own is some(own) and own.text != @text {
@@ -92,16 +92,25 @@ pub view Importer() {
 view ColumnChoice() {
   live used = @preview.columns
 
+  // Picking the other one's column swaps the two.
+  fn choose(angle: Size, counts: Size) {
+    @columns = if angle == counts {
+      Columns { angle: @used.counts, counts: @used.angle }
+    } else {
+      Columns { angle, counts }
+    }
+  }
+
   <div class="row">
     <ColumnSelect
       label="Angles are in"
       chosen={@used.angle}
-      on.choose={@columns = Columns { ..@used, angle: value }}
+      on.choose={choose(value, @used.counts)}
     />
     <ColumnSelect
       label="Counts are in"
       chosen={@used.counts}
-      on.choose={@columns = Columns { ..@used, counts: value }}
+      on.choose={choose(@used.angle, value)}
     />
   </div>
 }
