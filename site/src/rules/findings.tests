@@ -35,3 +35,8 @@ test "a reference that's missing or in doubt is pointed out" {
   expect warnings(:salt, Settings { correction: CorrectionSettings { tolerance: 1.2 } })
     == "2 peaks could be the reference, and the tallest was used."
 }
+
+test "with peak finding off, the reference isn't said to be missing" {
+  expect warnings(:salt, Settings {}.switched(:peaks, false))
+    == "Peak finding is switched off, so the reference wasn’t looked for."
+}
