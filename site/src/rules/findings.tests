@@ -1,3 +1,4 @@
+import ./account
 import ./export { read_export }
 import ./pipeline { analyse }
 import ./samples { Sample }
@@ -39,4 +40,15 @@ test "a reference that's missing or in doubt is pointed out" {
 test "with peak finding off, the reference isn't said to be missing" {
   expect warnings(:salt, Settings {}.switched(:peaks, false))
     == "Peak finding is switched off, so the reference wasn’t looked for."
+}
+
+test "whichever steps are on, the account tells of a search just when one found the reference" {
+  var chosen = Settings {}
+  for step in Step.all { chosen = chosen.switched(step, each(true, false)) }
+  imported = read_export(Sample.salt.export_text())
+  analysis = analyse(try imported.scan, chosen)
+  text = account.report(account.describe("Salt", imported, chosen, analysis), analysis)
+  expect not text.contains("No peak lies")
+  expect text.contains("Looked for") == (chosen.peaks.is_on and chosen.correction.is_on)
+  expect text.contains("Looked for") == text.contains("was measured at 28.5")
 }
