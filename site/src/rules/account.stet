@@ -60,6 +60,7 @@ fn method(step: Step, chosen: Settings) -> Text {
       + "({chosen.smoothing.smoother.label})."
     :peaks => "Required a height and a prominence over {chosen.peaks.threshold}σ, "
       + "and counted peaks within {chosen.peaks.gap}° as one."
+    :correction if not chosen.peaks.is_on => "Made no correction."
     :correction => "Looked for the reference, {chosen.correction.standard.label}, "
       + "within ±{chosen.correction.tolerance}° of its known angle."
   }

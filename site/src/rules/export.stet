@@ -90,7 +90,9 @@ pub fn read_export(text: Str, chosen: Columns? = none) -> Export {
   // The counts are never the angles over again.
   claim result.columns.angle != result.columns.counts
 
-  claim if chosen is some(wanted) and wanted.angle != wanted.counts and max(wanted.angle, wanted.counts) < result.column_count {
+  claim if chosen is some(wanted)
+      and wanted.angle != wanted.counts
+      and max(wanted.angle, wanted.counts) < result.column_count {
     result.columns == wanted
   }
 
@@ -104,7 +106,9 @@ pub fn read_export(text: Str, chosen: Columns? = none) -> Export {
   })
 
   column_count = usual_column_count(lines)
-  columns = if chosen is some(wanted) and wanted.angle != wanted.counts and max(wanted.angle, wanted.counts) < column_count {
+  columns = if chosen is some(wanted)
+      and wanted.angle != wanted.counts
+      and max(wanted.angle, wanted.counts) < column_count {
     wanted
   } else {
     guess_columns(lines, column_count)

@@ -94,8 +94,12 @@ fn of_peaks(analysis: Analysis, chosen: Settings) -> Finding {
 fn of_correction(analysis: Analysis, chosen: Settings) -> Finding {
   found = analysis.reference else return Finding {
     summary: "The angles are as measured.",
-    warning: "No peak lies within {chosen.correction.tolerance}° of {chosen.known_angle()}°, "
-      + "so no correction was made.",
+    warning: if chosen.peaks.is_on {
+      "No peak lies within {chosen.correction.tolerance}° of {chosen.known_angle()}°, "
+        + "so no correction was made."
+    } else {
+      "Peak finding is switched off, so the reference wasn’t looked for."
+    },
   }
 
   Finding {
