@@ -1,4 +1,5 @@
 import test_tabs { BrowserTab, css, open_tab }
+import ./worked_scan { use_worked_scan }
 
 with test_tabs
 
@@ -68,4 +69,15 @@ test "magnifying stretches the heights, but not the strips" {
   tab.click("Magnify heights ×4")
   expect tab.texts(css("#raw .level")) == ["0", "200", "400", "600"]
   expect tab.texts(css("#spikes .strip .level")) == strip
+}
+
+test "a reading can be followed through the steps with only a keyboard" {
+  tab = open_tab("/")
+  use_worked_scan(tab)
+
+  // The spike is the reading after this one.
+  tab.type("Follow a reading", "149")
+  tab.press_in("Follow a reading", "right")
+  expect tab.texts(css("#raw .units")) == ["counts at 40°"]
+  expect tab.texts(css("#spikes .key")) == ["Before 800", "After 100", "Taken away: spikes 700"]
 }
