@@ -81,3 +81,18 @@ test "a reading can be followed through the steps with only a keyboard" {
   expect tab.texts(css("#raw .units")) == ["counts at 40°"]
   expect tab.texts(css("#spikes .key")) == ["Before 800", "After 100", "Taken away: spikes 700"]
 }
+
+test "the keyboard shows all that the pointer does, on every chart" {
+  set_time_limit(120s)
+  tab = open_tab("/")
+  unpointed = tab.texts(css(".chart figcaption"))
+  point_along(tab, each(0.002, 0.197, 0.998))
+  pointed = tab.texts(css(".chart figcaption"))
+  reading = tab.value("Follow a reading")
+  tab.press("escape")
+  expect pointed != unpointed and tab.texts(css(".chart figcaption")) == unpointed
+
+  tab.hover(css("#raw h2"))
+  tab.type("Follow a reading", reading)
+  expect tab.texts(css(".chart figcaption")) == pointed and tab.count(css(".crosshair")) == 10
+}
