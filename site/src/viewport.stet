@@ -34,6 +34,7 @@ task show_all_of_a_new_scan {
   restart on lab.source
 
   show_all()
+  cancel()
 }
 
 fn covering(span: Span) -> Range {
@@ -90,4 +91,22 @@ pub view ZoomSlider() {
     max={@whole.high}
     value={edit @shown}
   />
+}
+
+// Does for a keyboard what pointing at a chart does. It steps through the readings that are in
+// view.
+pub view ReadingSlider() {
+  live reading = plot.nearest(lab.scan.angles, @pointer else @across.low)
+
+  <label>
+    "Follow a reading"
+    <input
+      type="range"
+      min={plot.nearest(lab.scan.angles, @across.low)}
+      max={plot.nearest(lab.scan.angles, @across.high)}
+      aria-valuetext="{lab.scan.angles[@reading]}°"
+      value={@reading}
+      on.input={@pointer = lab.scan.angles[value]}
+    />
+  </label>
 }

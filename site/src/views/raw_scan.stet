@@ -1,6 +1,7 @@
 // The scan as it was measured.
 import ../lab
 import ../rules/wording { counts_text }
+import ../viewport
 import ./chart { Chart, Trace }
 import ./importer
 import ./skipped_lines { SkippedLines }
@@ -19,6 +20,7 @@ pub view RawScan() {
         <dt>"Step"</dt><dd>"{lab.scan.step().round_to(4)}°"</dd>
         <dt>"Typical noise, σ"</dt><dd>"{counts_text(lab.analysis.noise)} counts"</dd>
       </dl>
+      <viewport.ReadingSlider/>
       <div class="row">
         <button class="small" on.click={importer.open(source: lab.source)}>
           "View the export"
