@@ -118,6 +118,17 @@ pub fn analyse(scan: Scan, settings: Settings) -> Analysis {
         <= 10 * settings.correction.tolerance.units
     })
 
+  // The row that lands on the known angle is the tallest of those that were in reach.
+  claim if result.reference is not none {
+    any used in result.rows {
+      used.angle == settings.known_angle() and every row in result.rows {
+        (row.peak.angle.units - settings.known_angle().units).abs()
+            > 10 * settings.correction.tolerance.units
+          or not (row.peak.height > used.peak.height)
+      }
+    }
+  }
+
   claim result.offset == (result.reference?.offset() else 0)
 
   // Each spacing is Bragg's law at the row's corrected angle, for the chosen tube or wavelength.
