@@ -52,7 +52,7 @@ pub fn analyse(scan: Scan, settings: Settings) -> Analysis {
   claim identical(result.smoothed, smoothing_step(scan, result.levelled, settings.smoothing))
   spec cleaned = Signal {
     angles: scan.angles,
-    ranges: scan.ranges(),
+    ranges: scan.ranges,
     counts: result.smoothed,
     floor: result.floor,
   }
@@ -146,7 +146,7 @@ pub fn analyse(scan: Scan, settings: Settings) -> Analysis {
     i => max(smoothed[i], levelled[i] + (scan.counts[i] - despiked[i])),
   )
 
-  signal = Signal { angles: scan.angles, ranges: scan.ranges(), counts: smoothed, floor }
+  signal = Signal { angles: scan.angles, ranges: scan.ranges, counts: smoothed, floor }
   threshold = to_float(settings.peaks.threshold) * noise
   peaks = peak_step(scan, signal, settings.peaks, threshold, noise_share(settings.smoothing))
   reference = correction_step(peaks, settings)
@@ -226,7 +226,7 @@ fn peak_step(
     if settings.is_on
         and signal.counts[i] > threshold
         and drop > threshold
-        and drop >= 7.0 * (share * noise_in_range(scan.counts, signal.ranges, i)) {
+        and drop >= 7.0 * (share * noise_in_range(scan, i)) {
       any summit: Peak {
         summit.top == i
           and is_measured_from(summit, signal)
@@ -236,16 +236,16 @@ fn peak_step(
   }
 
   if not settings.is_on { return [] }
-  candidates =
-    find_candidates(signal, threshold, i => share * noise_in_range(scan.counts, signal.ranges, i))
+  candidates = find_candidates(signal, threshold, i => share * noise_in_range(scan, i))
   select_peaks(candidates, threshold, in_degrees(settings.gap))
 }
 
 // The noise around a reading, on its own side of any gap.
-fn noise_in_range(counts: [F64], ranges: [Int], position: Int) -> F64 {
-  start = ranges.partition_point(range => range < ranges[position])
-  end = ranges.partition_point(range => range <= ranges[position])
-  noise_near(counts[start..end], position - start)
+fn noise_in_range(scan: Scan, position: Int) -> F64 {
+  own = scan.ranges[position]
+  start = scan.ranges.partition_point(range => range < own)
+  end = scan.ranges.partition_point(range => range <= own)
+  noise_near(scan.counts[start..end], position - start)
 }
 
 fn correction_step(peaks: [Peak], settings: Settings) -> Match? {

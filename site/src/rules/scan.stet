@@ -12,10 +12,17 @@ pub data Reading { angle: F64, counts: F64 }
 
 // Other files can read these fields but can't write them, and nothing here edits a Scan. That's
 // what keeps the raw counts raw.
-pub type Scan { pub readonly angles: List<F64>, pub readonly counts: List<F64> }
+pub type Scan {
+  pub readonly angles: List<F64>,
+  pub readonly counts: List<F64>,
+  // A scan may leave out some angles, and those gaps part it into ranges. This numbers the range
+  // that each reading is in.
+  pub readonly ranges: List<Int>,
+}
   claim @angles.size == @counts.size and @angles.size >= fewest_readings
   claim every i in 1..@angles.size { @angles[i - 1] < @angles[i] }
   claim every angle in @angles { not angle.is_nan() }
+  claim @ranges.size == @angles.size and @ranges.is_sorted()
 
 // Returns none unless there are enough readings, and their angles rise.
 pub fn Scan.from_readings(readings: [Reading]) -> Scan? {
@@ -26,8 +33,29 @@ pub fn Scan.from_readings(readings: [Reading]) -> Scan? {
     }
   }
 
+  // A new range starts just where a reading is over twenty usual steps from the last.
+  claim if result is some(scan) {
+    every i in 1..scan.ranges.size {
+      (scan.ranges[i] != scan.ranges[i - 1])
+        == (scan.angles[i] - scan.angles[i - 1] > 20.0 * scan.step())
+    }
+  }
+
   if readings.size < fewest_readings or not is_rising(readings) { return none }
-  Scan { angles: readings.map(it => it.angle), counts: readings.map(it => it.counts) }
+  angles = readings.map(it => it.angle)
+  Scan { angles, counts: readings.map(it => it.counts), ranges: range_numbers(angles) }
+}
+
+fn range_numbers(angles: [F64]) -> List<Int> {
+  claim result.size == max(angles.size, 1) and result.is_sorted()
+
+  far = most_steps_apart * median(steps_between(angles))
+  var numbers: List<Int> = [0]
+  for i in 1..angles.size {
+    numbers.push(numbers[i - 1] + if angles[i] - angles[i - 1] > far { 1 } else { 0 })
+  }
+
+  numbers
 }
 
 fn is_rising(readings: [Reading]) -> Bool {
@@ -41,30 +69,13 @@ pub fn Scan.last_angle(self) -> F64 { @angles[@angles.size - 1] }
 // The usual angle from one reading to the next. A gap in the scan doesn't change it.
 pub fn Scan.step(self) -> F64 { median(steps_between(@angles)) }
 
-// A scan may leave out some angles, and those gaps part it into ranges. This numbers the range that
-// each reading is in.
-pub fn Scan.ranges(self) -> List<Int> {
-  claim result.size == @angles.size and result.is_sorted()
-  claim every i in 1..result.size {
-    (result[i] != result[i - 1]) == (@angles[i] - @angles[i - 1] > 20.0 * @step())
-  }
-
-  far = most_steps_apart * @step()
-  var numbers: List<Int> = [0]
-  for i in 1..@angles.size {
-    numbers.push(numbers[i - 1] + if @angles[i] - @angles[i - 1] > far { 1 } else { 0 })
-  }
-
-  numbers
-}
-
 // Gives `filter` the angles and counts of each range in turn, so that it never reaches across a
 // gap.
 pub fn Scan.by_range(self, counts: [F64], filter: fn([F64], [F64]) -> List<F64>) -> List<F64> {
   claim result.size == counts.size
 
   var filtered = counts.list(), start = 0
-  for same in @ranges().chunks_by(number => number) {
+  for same in @ranges.chunks_by(number => number) {
     end = start + same.size
     filtered[start..end].copy_from(filter(@angles[start..end], counts[start..end]))
     start = end
