@@ -5,7 +5,7 @@ A teaching page that turns a noisy X-ray powder scan into a table of peaks and c
 ## Using it
 
 1. **Paste an export** anywhere on the page, or drop its file there. Headers, status lines and decimal commas are fine, and every line that's set aside is listed with the reason. Or try one of three simulated scans, whose tables are marked against their true peaks.
-2. **Adjust each step:** spike removal (a Hampel filter), background subtraction (SNIP), smoothing (Savitzky–Golay or a moving average) and peak finding. Drag across a chart to zoom them all, or point at one to follow a reading through every step.
+2. **Adjust each step:** spike removal (a Hampel filter), background subtraction (SNIP), smoothing (Savitzky–Golay or a moving average) and peak finding. Drag across a chart to zoom them all, or point at one to follow a reading through every step. Two sliders do the same from a keyboard.
 3. **Switch on a reference peak** to correct the angle offset, and choose the X-ray tube for Bragg's law.
 4. **Take away** the peak table as CSV, and a report with a written account of the settings.
 
@@ -13,12 +13,12 @@ A teaching page that turns a noisy X-ray powder scan into a table of peaks and c
 
 | Rule | Proved, for every scan and setting | Only tested |
 |-|-|-|
-| Raw counts are never altered. | Each reading is the two numbers that were read from its own line of the export. The scan holds exactly those readings, and the analysis starts from them and hands them back unchanged. | Decoding a file, splitting it into lines, turning a line's characters into numbers, and guessing the columns and the decimal mark. |
+| Raw counts are never altered. | Each reading is the numbers that were read from two different columns of its own line of the export. The scan holds exactly those readings, and the analysis starts from them and hands them back unchanged. | Decoding a file, splitting it into lines, turning a line's characters into numbers, and guessing the columns and the decimal mark. |
 | No line is dropped in silence. | Each line that isn't blank is one reading or is listed once as set aside, and never both. It's listed with its own number and text. A line that has the usual number of columns, a possible angle and count, and no word after its angle, is set aside only as a stray or a repeat. Ten readings always make a scan. | Which lines are strays or repeats, and that chatter isn't taken for a reading. |
-| Switching a step off restores the result without it. | A cleaning step that's off passes on exactly what it was given, and the next step works from that. With peak finding off there are no rows, and with the correction off the angles are as measured. The controls of a step that's off can't change the analysis. Switching back restores every setting. | What each filter does while it's on, and that it follows its controls. |
-| Every reported peak clears the chosen noise threshold. | Each row's height and prominence are over the chosen multiple of σ. Its height is the cleaned signal at its top reading, and its prominence is the drop from there to the shallower of the dips on its two sides. A summit that clears the threshold, with a prominence of at least seven times the noise there, is left out only for a peak that's within the chosen gap and at least as tall. | Measuring σ and the noise at one spot, and which less prominent summits are dropped as ripples. |
-| Rows are ordered by angle, and no peak is listed twice. | Each row is more than the chosen gap above all those before it, after the correction too, and no two have the same top reading. | That a peak with a flat, notched or rippled top gives one row. |
-| A row's angle is its peak's. | Before it's rounded, the measured angle lies within an unbroken stretch of readings around the top that are all over half its height. That holds because the code checks its centre of mass on every call, and otherwise uses the top's own angle. | That it's the centre of mass, and the peak's width. |
+| Switching a step off restores the result without it. | A cleaning step that's off passes on exactly what it was given, and the next step works from that. With peak finding off there are no rows, and with the correction off the angles are as measured. The controls of a step that's off can't change the analysis. Switching back restores every setting. | What each filter does while it's on, that it follows its controls, and that it stops at a gap. |
+| Every reported peak clears the chosen noise threshold. | Each row's height and prominence are over the chosen multiple of σ. Its height is the cleaned signal at its top reading, and its prominence is the drop from there to the shallower of the dips on its two sides, within its own range, and leaving out what spike removal or smoothing dug. A summit that clears the threshold, with a prominence of at least seven times the noise there, is left out only for a peak that's within the chosen gap and at least as tall. | Measuring σ and the noise at one spot, and which less prominent summits are dropped as ripples. |
+| Rows are ordered by angle, and no peak is listed twice. | Each row is more than the chosen gap above all those before it, after the correction too, and no two have the same top reading. | That two rows aren't one real peak. That's tested for flat, notched and rippled tops, and for a lone peak however far any one step is pushed. It has known exceptions, which are below. |
+| A row's angle is its peak's. | Before it's rounded, the measured angle lies within a stretch of readings around the top that are all in one range, and all over half its height. That holds because the code checks its centre of mass on every call, and otherwise uses the top's own angle. | That it's the centre of mass, even where the step changes, and the peak's width. |
 | The reference corrects the offset. | A correction is made just when it's on and a peak is in reach. A row then lands exactly on the known angle, and the search picks the tallest in reach. Every row moves by the same amount, by no more than the search allows, and not at all if there's no reference. | The known angles. |
 | Spacings follow Bragg's law. | Each row's spacing is λ / (2 sin θ), from its corrected angle and the chosen tube's or the custom wavelength. It's missing just when that angle is 0° or less, or over 180°. | The tubes' wavelengths, and the accuracy of the arithmetic. |
 | The table shows those rows. | It has one line of cells for each row, in order. The angles, spacing, height, relative height and width in each line are that row's. | How a height is rounded, finding the tallest row, and laying the cells out in the CSV and the report. |
@@ -31,13 +31,23 @@ Nothing that the page draws is proved. Page tests read back the charts, the tabl
 
 - **Angles are 2θ, in degrees.** The page is in English, though it reads and can write French numbers.
 - **σ is one figure for the whole scan,** measured on the raw counts, so no step can move the threshold. Real noise grows with the counts, so at a low threshold false peaks come first where the background is high.
-- **A peak needs a dip** between it and any taller one, of more than the threshold. On another peak's flank, the dip also has to be seven times the noise at that spot, so that a ripple isn't listed as a second peak. That's a statistical test, and a rare ripple can pass it. Peaks aren't fitted, so a shoulder isn't found, and Kα₂ isn't stripped.
+- **A peak needs a dip** between it and any taller one, of more than the threshold. A dip that spike removal or smoothing dug doesn't count. On another peak's flank, the dip also has to be seven times the noise at that spot, so that a ripple isn't listed as a second peak. That's a statistical test, and a rare ripple can pass it. Peaks aren't fitted, so a shoulder isn't found, and Kα₂ isn't stripped.
+- **Savitzky–Golay is capped** at the highest reading in its window, so that it can't make a peak out of a trough's edge.
+- **A gap of over twenty usual steps parts a scan into ranges.** Each is cleaned and measured by itself, with the whole scan's σ. The charts still draw a line across the gap.
 - **The first reading at an angle is kept.** Later ones are set aside and not averaged.
-- **A number with a unit isn't an angle,** so `40 kV, 30 mA` is chatter. A unit that most lines have, such as `deg`, is fine, and so is a remark after a count.
-- **Bare numbers have to fit the sweep.** A line such as `40 30` is a stray if it's over twenty steps from the angles around it, or comes out of turn, or competes with a line that's punctuated more like the rest. If the rows are in no order, they're judged once they're sorted.
-- **Some chatter can't be told from a reading.** Bare numbers that come in turn, at an angle of their own, are added as one. A line that's punctuated like a reading, and comes just before the real one at its angle, takes its place, and the real one is listed as a repeat. Eight or more different lines of bare numbers in a row can cut off a lone reading beyond them, which is listed too.
+- **A number with a unit isn't an angle,** so `40 kV, 30 mA` is chatter. A unit that most lines have is fine, as in `20.00 deg, 312`, and so is a space and a word after a count. `20.00 deg 312`, `20.00° 312` and `20.00 312 ; overflow` aren't read, and are listed.
+- **Bare numbers have to fit the sweep.** A line such as `40 30` is a stray if it's over twenty steps from the angles around it, or comes out of turn, or competes with a line that's punctuated more like the rest. If the rows are in no order, they're judged once they're sorted. In a sweep of steady steps, a line that's off the beat is a stray too, if it's punctuated unlike its neighbours, or if other lines part it from the sweep's start or end. That can cost a real first or last reading.
+- **Some chatter can't be told from a reading.** Bare numbers that come in turn are added as one if they're punctuated like the readings beside them, or are exactly one step beyond an end, or the steps aren't steady. A line that's punctuated like a reading, and comes just before the real one at its angle, takes its place, and the real one is listed as a repeat. Eight or more different lines of bare numbers in a row can cut off a lone reading beyond them, which is listed too.
 - **A new or edited scan starts with the correction off,** since it may not contain the last scan's standard. Its other settings carry over.
 - **One scan of your own is saved** in the browser, with its settings, and all tabs share it. The practice scans have separate settings. An export needs ten readings, and can be up to 4 MB.
+
+## Questions for the owner
+
+- **Should a damaged or buried peak be allowed more than one row?** A wide spike window followed by wide smoothing can build humps on a sharp peak's tails, and the page then warns of the damage. With little or no smoothing, noise on a weak, broad peak can clear the threshold more than once. Ruling both out would take peak fitting, which would hide what the settings do.
+- **How coarse are the lab's scans?** A peak that's under about two readings wide is taken for a spike at the usual settings, and can lose nine tenths of its height. The strip under that step shows it, but the step may not warn. It could start switched off for such a scan.
+- **Are weak scans exported in counts per second?** If most readings are zero, σ is put at no more than 1, so single photons that are written as 10 can be listed as peaks. Using the smallest change instead would hide real peaks in a scan with no noise.
+- **Do exports group thousands?** `28,44 1 532` is read as three columns, so a strong peak's top is set aside. A count of `500.000` beside a decimal comma, or `500 100` after a tab, is read as thousands. The page could ask for the format instead of guessing it. No real instrument's export has been tried.
+- **Is one saved scan enough?** Using another, even a practice scan's export, replaces it after a warning, with no undo. Escape or Cancel drops any edits in that dialog. If the browser's storage is full, the page says so, and a reload brings back the earlier scan, possibly with the later one's settings.
 
 ## Working on it
 
