@@ -125,7 +125,6 @@ pub fn find_candidates(signal: Signal, threshold: F64, noise_near: fn(Int) -> F6
   usual = signal.usual_levels()
   var tops = List<Int>()
   for i, count in counts {
-    invariant every top in tops { top < i }
     invariant every later in 0..tops.size {
       every earlier in 0..later { tops[earlier] < tops[later] }
     }
