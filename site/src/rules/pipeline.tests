@@ -246,3 +246,13 @@ test "a peak's angle and height don't depend on where the step changes" (
   // Smoothing's window is a number of readings, so it may take more where they're further apart.
   expect ((try analysis.levelled.max()) - 5000.0).abs() < 50.0
 }
+
+test "sweeps that almost coincide don't make every step look like a gap" {
+  sweeps = each(2..=9)
+  readings = List.filled_by(500 * sweeps, i => {
+    angle = 25.0 + 0.02 * F64(i / sweeps) + 0.0001 * F64(i % sweeps)
+    Reading { angle, counts: bell(angle, 30.0, 0.5, 5000.0).round() }
+  })
+
+  expect analyse(try Scan.from_readings(readings), Settings {}).rows.map(row => row.angle) == [30.0]
+}
