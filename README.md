@@ -33,7 +33,7 @@ Nothing that the page draws is proved. Page tests read back the charts, the tabl
 - **σ is one figure for the whole scan,** measured on the raw counts, so no step can move the threshold. Real noise grows with the counts, so at a low threshold false peaks come first where the background is high.
 - **A peak needs a dip** between it and any taller one, of more than the threshold. A dip that spike removal or smoothing dug doesn't count. On another peak's flank, the dip also has to be seven times the noise at that spot, so that a ripple isn't listed as a second peak. That's a statistical test, and a rare ripple can pass it. Peaks aren't fitted, so a shoulder isn't found, and Kα₂ isn't stripped.
 - **Savitzky–Golay is capped** at the highest reading in its window, so that it can't make a peak out of a trough's edge.
-- **A gap of over twenty usual steps parts a scan into ranges.** Each is cleaned and measured by itself, with the whole scan's σ. The charts still draw a line across the gap.
+- **A gap of over twenty usual steps, and over 0.25°, parts a scan into ranges.** Each is cleaned and measured by itself, with the whole scan's σ. The charts still draw a line across the gap.
 - **The first reading at an angle is kept.** Later ones are set aside and not averaged.
 - **A number with a unit isn't an angle,** so `40 kV, 30 mA` is chatter. A unit that most lines have is fine, as in `20.00 deg, 312`, and so is a space and a word after a count. `20.00 deg 312`, `20.00° 312` and `20.00 312 ; overflow` aren't read, and are listed.
 - **Bare numbers have to fit the sweep.** A line such as `40 30` is a stray if it's over twenty steps from the angles around it, or comes out of turn, or competes with a line that's punctuated more like the rest. If the rows are in no order, they're judged once they're sorted. In a sweep of steady steps, a line that's off the beat is a stray too, if it's punctuated unlike its neighbours, or if other lines part it from the sweep's start or end. That can cost a real first or last reading.
@@ -43,7 +43,7 @@ Nothing that the page draws is proved. Page tests read back the charts, the tabl
 
 ## Questions for the owner
 
-- **Should a damaged or buried peak be allowed more than one row?** A wide spike window followed by wide smoothing can build humps on a sharp peak's tails, and the page then warns of the damage. With little or no smoothing, noise on a weak, broad peak can clear the threshold more than once. Ruling both out would take peak fitting, which would hide what the settings do.
+- **Should a damaged or buried peak be allowed more than one row?** A wide spike window followed by wide smoothing can build humps on a sharp peak's tails, and the page then warns of the damage. With little or no smoothing, noise on a weak, broad peak can clear the threshold more than once. Savitzky–Golay can also split a peak in an export of many sweeps whose angles almost coincide. Ruling these out would take peak fitting, which would hide what the settings do.
 - **How coarse are the lab's scans?** A peak that's under about two readings wide is taken for a spike at the usual settings, and can lose nine tenths of its height. The strip under that step shows it, but the step may not warn. It could start switched off for such a scan.
 - **Are weak scans exported in counts per second?** If most readings are zero, σ is put at no more than 1, so single photons that are written as 10 can be listed as peaks. Using the smallest change instead would hide real peaks in a scan with no noise.
 - **Do exports group thousands?** `28,44 1 532` is read as three columns, so a strong peak's top is set aside. A count of `500.000` beside a decimal comma, or `500 100` after a tab, is read as thousands. The page could ask for the format instead of guessing it. No real instrument's export has been tried.

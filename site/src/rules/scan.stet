@@ -7,6 +7,9 @@ pub const fewest_readings = 10
 // Angles that are more than this many usual steps apart aren't neighbours.
 pub const most_steps_apart = 20.0
 
+// In degrees. Sweeps that almost coincide make the usual step so tiny that it can't tell a gap.
+const narrowest_gap = 0.25
+
 // `angle` is 2θ, in degrees.
 pub data Reading { angle: F64, counts: F64 }
 
@@ -33,11 +36,11 @@ pub fn Scan.from_readings(readings: [Reading]) -> Scan? {
     }
   }
 
-  // A new range starts just where a reading is over twenty usual steps from the last.
+  // A new range starts just where a reading is over twenty usual steps, and 0.25°, from the last.
   claim if result is some(scan) {
     every i in 1..scan.ranges.size {
       (scan.ranges[i] != scan.ranges[i - 1])
-        == (scan.angles[i] - scan.angles[i - 1] > 20.0 * scan.step())
+        == (scan.angles[i] - scan.angles[i - 1] > max(20.0 * scan.step(), 0.25))
     }
   }
 
@@ -49,7 +52,7 @@ pub fn Scan.from_readings(readings: [Reading]) -> Scan? {
 fn range_numbers(angles: [F64]) -> List<Int> {
   claim result.size == max(angles.size, 1) and result.is_sorted()
 
-  far = most_steps_apart * median(steps_between(angles))
+  far = max(most_steps_apart * median(steps_between(angles)), narrowest_gap)
   var numbers: List<Int> = [0]
   for i in 1..angles.size {
     numbers.push(numbers[i - 1] + if angles[i] - angles[i - 1] > far { 1 } else { 0 })
