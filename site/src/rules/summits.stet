@@ -88,6 +88,12 @@ spec fn is_flank_so_far(flank: Flank, signal: Signal, top: Int, side: Side) -> B
 
 // Whether there's a reading at `other` that could be on one of the flanks of `top`.
 fn Signal.is_under(self, top: Int, other: Int, side: Side) -> Bool {
+  spec is_in_range = 0 <= other < @counts.size and @ranges.get(other) == @ranges.get(top)
+  claim if result { is_in_range }
+  claim if is_in_range and @counts.get(top) is some(height) {
+    if result { @counts[other] <= height } else { not (@counts[other] < height) }
+  }
+
   0 <= other < @counts.size
     and @ranges[other] == @ranges[top]
     and is_lower(@counts[other], @counts[top], side)
