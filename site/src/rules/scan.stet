@@ -46,13 +46,16 @@ pub fn Scan.from_readings(readings: [Reading]) -> Scan? {
 
   if readings.size < fewest_readings or not is_rising(readings) { return none }
   angles = readings.map(it => it.angle)
-  Scan { angles, counts: readings.map(it => it.counts), ranges: range_numbers(angles) }
+  far = max(most_steps_apart * median(steps_between(angles)), narrowest_gap)
+  Scan { angles, counts: readings.map(it => it.counts), ranges: range_numbers(angles, far) }
 }
 
-fn range_numbers(angles: [F64]) -> List<Int> {
+fn range_numbers(angles: [F64], far: F64) -> List<Int> {
   claim result.size == max(angles.size, 1) and result.is_sorted()
+  claim every i in 1..angles.size {
+    (result[i] != result[i - 1]) == (angles[i] - angles[i - 1] > far)
+  }
 
-  far = max(most_steps_apart * median(steps_between(angles)), narrowest_gap)
   var numbers: List<Int> = [0]
   for i in 1..angles.size {
     numbers.push(numbers[i - 1] + if angles[i] - angles[i - 1] > far { 1 } else { 0 })
