@@ -3,7 +3,7 @@ import ../coarse_scan { coarse_counts, coarse_export, sharp_peak }
 import ./account
 import ./export { read_export }
 import ./findings { finding }
-import ./noise { noise_near }
+import ./noise { noise_level }
 import ./pipeline { Analysis, analyse }
 import ./scan { Scan, median }
 import ./settings { CorrectionSettings, Settings, SpikeSettings }
@@ -68,9 +68,8 @@ fn suspects_by_hand(found: Scan, despiked: [F64]) -> List<List<(F64, F64)>> {
       highest = raw[before + 1..after].max() else continue
       top = before + 1 + (raw[before + 1..after].find(highest) else panic("it's one of them"))
       level = median(raw[max(top - 10, 0)..min(top + 11, raw.size)])
-      if min(raw[before], raw[after]) - level > 3.0 * noise_near(raw, top) {
-        cuts.push(losses[before + 1..after])
-      }
+      sigma = noise_level(raw[max(top - 30, 0)..min(top + 31, raw.size)])
+      if min(raw[before], raw[after]) - level > 3.0 * sigma { cuts.push(losses[before + 1..after]) }
     }
   }
 
@@ -111,4 +110,12 @@ test "the step and the account tell of every suspect cut, and of no other" (
   } else {
     expect not warning.contains("lost most")
   }
+}
+
+test "both flanks have to be more than three times the noise above the median" {
+  // The background is flat, so the noise is one count.
+  (before, after) = (each(3, 4), each(3, 4))
+  var counts = List.filled(81, 100)
+  (counts[39], counts[40], counts[41]) = (100 + before, 2100, 100 + after)
+  expect tells_of(warning_for(coarse_export(counts)), 1, 30.0) == (before == 4 and after == 4)
 }

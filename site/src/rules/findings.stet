@@ -10,7 +10,10 @@ pub fn finding(step: Step, analysis: Analysis, chosen: Settings) -> Finding {
   if not chosen.is_on(step) { return Finding { summary: when_off(step) } }
 
   match step {
-    :spikes => of_spikes(difference(analysis.raw, analysis.despiked))
+    :spikes => {
+      found = of_spikes(difference(analysis.raw, analysis.despiked))
+      Finding { summary: found.summary, warning: cut_warning(analysis) else found.warning }
+    }
     :background => of_background(analysis, chosen)
     :smoothing => of_smoothing(analysis)
     :peaks => of_peaks(analysis, chosen)
@@ -49,6 +52,15 @@ fn of_spikes(removed: [F64]) -> Finding {
   }
 
   Finding { summary, warning }
+}
+
+fn cut_warning(analysis: Analysis) -> Text? {
+  angle = try analysis.worst_suspect_angle
+  count = analysis.suspects.size
+  tops = if count == 1 { "the top of a real peak" } else { "the tops of real peaks" }
+  "{count.with_noun("cut", "cuts")} may be {tops}. "
+    + "The reading that lost most was measured at {angle}°. "
+    + "Try switching this step off, or scanning in finer steps."
 }
 
 fn of_background(analysis: Analysis, chosen: Settings) -> Finding {

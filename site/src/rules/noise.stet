@@ -1,5 +1,5 @@
 // Measures how much a scan's counts scatter by chance.
-import ./scan { median, steps_between }
+import ./scan { Scan, median, steps_between }
 
 // For normal noise, the standard deviation is this many times the median absolute deviation.
 pub const sigma_per_deviation = 1.4826
@@ -20,9 +20,9 @@ pub fn noise_level(counts: [F64]) -> F64 {
   max(sigma, resolution(counts))
 }
 
-// The same, from only the readings around one position.
-pub fn noise_near(counts: [F64], position: Int) -> F64 {
-  noise_level(counts[max(position - local_reach, 0)..min(position + local_reach + 1, counts.size)])
+// The noise around a reading, on its own side of any gap.
+pub fn noise_in_range(scan: Scan, position: Int) -> F64 {
+  noise_level(scan.counts_near(position, local_reach))
 }
 
 // A weak scan is mostly zeros, and its median bump is zero too. But a single count isn't a peak, so

@@ -1,4 +1,4 @@
-import ./shapes { bell, with_noise }
+import ./shapes { bell, scan_of, with_noise }
 
 test "the noise is measured through a slope, a peak and a spike" {
   clean = List.filled_by(4000, i => 900.0 - 0.2 * F64(i) + bell(F64(i), 500.0, 9.0, 8000.0))
@@ -15,6 +15,6 @@ test "a scan with hardly any counts still has some noise" {
 
 test "the noise near a reading comes from both sides of it, and not from far away" {
   counts = List.filled_by(400, i => if 180 <= i <= 220 { F64(i % 2) * 100.0 } else { 0.0 })
-  expect noise_near(counts, each(190, 210)) > 100.0
-  expect noise_near(counts, each(0, 160, 240, 399)) == 1.0
+  expect noise_in_range(scan_of(counts), each(190, 210)) > 100.0
+  expect noise_in_range(scan_of(counts), each(0, 160, 240, 399)) == 1.0
 }

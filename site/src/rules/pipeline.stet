@@ -2,7 +2,8 @@
 // settings as they are now, and on nothing that was tried before.
 import ./background { background_under }
 import ./bragg
-import ./noise { noise_level, noise_near }
+import ./cuts { Cut, suspect_cuts, worst_cut_angle }
+import ./noise { noise_in_range, noise_level }
 import ./peaks { Degrees, Peak, select_peaks, stands_for, to_float }
 import ./reference { Match, match_reference }
 import ./scan { Scan }
@@ -24,6 +25,9 @@ pub data Analysis {
   smoothed: List<F64>,
   // This is `smoothed`, with the dips that spike removal and smoothing dug filled in again.
   floor: List<F64>,
+  // Where spike removal may have cut down real peaks, and the measured angle that lost most there.
+  suspects: List<Cut>,
+  worst_suspect_angle: F64?,
   noise: F64,
   // This is none while peak finding is off.
   threshold: F64?,
@@ -139,6 +143,7 @@ pub fn analyse(scan: Scan, settings: Settings) -> Analysis {
 
   noise = noise_level(scan.counts)
   despiked = spike_step(scan, settings.spikes, noise)
+  suspects = suspect_cuts(scan, despiked)
   levelled = background_step(scan, despiked, settings.background)
   smoothed = smoothing_step(scan, levelled, settings.smoothing)
   floor = List.filled_by(
@@ -152,12 +157,15 @@ pub fn analyse(scan: Scan, settings: Settings) -> Analysis {
   reference = correction_step(peaks, settings)
   offset = reference?.offset() else 0
   rows = peaks.map(peak => row_for(peak, offset, settings.wavelength()))
+  worst_suspect_angle = worst_cut_angle(scan, despiked, suspects)
   Analysis {
     raw: scan.counts,
     despiked,
     levelled,
     smoothed,
     floor,
+    suspects,
+    worst_suspect_angle,
     noise,
     threshold: if settings.peaks.is_on { threshold } else { none },
     reference,
@@ -238,14 +246,6 @@ fn peak_step(
   if not settings.is_on { return [] }
   candidates = find_candidates(signal, threshold, i => share * noise_in_range(scan, i))
   select_peaks(candidates, threshold, in_degrees(settings.gap))
-}
-
-// The noise around a reading, on its own side of any gap.
-fn noise_in_range(scan: Scan, position: Int) -> F64 {
-  own = scan.ranges[position]
-  start = scan.ranges.partition_point(range => range < own)
-  end = scan.ranges.partition_point(range => range <= own)
-  noise_near(scan.counts[start..end], position - start)
 }
 
 fn correction_step(peaks: [Peak], settings: Settings) -> Match? {

@@ -1,13 +1,7 @@
 import ./findings { finding }
 import ./scan { Reading }
 import ./settings { Step }
-import ./shapes { bell, tailed, with_noise }
-
-fn scan_of(counts: [F64], step: F64 = 0.02, start: F64 = 25.0) -> Scan {
-  readings =
-    List.filled_by(counts.size, i => Reading { angle: start + step * F64(i), counts: counts[i] })
-  Scan.from_readings(readings) else panic("there are enough readings")
-}
+import ./shapes { bell, scan_of, tailed, with_noise }
 
 // Silicon's line and one at 40°, both measured 0.1° too high, with a spike at 35°.
 fn two_peaks() -> Scan {

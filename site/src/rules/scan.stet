@@ -75,6 +75,14 @@ pub fn Scan.last_angle(self) -> F64 { @angles[@angles.size - 1] }
 // The usual angle from one reading to the next. A gap in the scan doesn't change it.
 pub fn Scan.step(self) -> F64 { median(steps_between(@angles)) }
 
+// The counts within `reach` readings of a position, on its own side of any gap.
+pub fn Scan.counts_near(self, position: Int, reach: Size) -> [F64] {
+  own = @ranges[position]
+  start = @ranges.partition_point(range => range < own)
+  end = @ranges.partition_point(range => range <= own)
+  @counts[max(position - reach, start)..min(position + reach + 1, end)]
+}
+
 // Gives `filter` the angles and counts of each range in turn, so that it never reaches across a
 // gap.
 pub fn Scan.by_range(self, counts: [F64], filter: fn([F64], [F64]) -> List<F64>) -> List<F64> {

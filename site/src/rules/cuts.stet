@@ -1,0 +1,53 @@
+// Guesses where spike removal has cut the top off a real peak. A spike rises straight from the
+// background, but a peak's top stands on its flanks.
+import ./noise { noise_in_range }
+import ./scan { Scan, median }
+
+// The background at a cut is the median of the raw counts within this many readings of its top.
+const level_reach = 10
+
+// A flank stands more than this many times the noise above that.
+const flank_sigmas = 3.0
+
+// The readings from `first` to `last` were all lowered, and the one on each side wasn't.
+pub data Cut { first: Int, last: Int }
+
+pub fn suspect_cuts(scan: Scan, despiked: [F64]) -> List<Cut> {
+  require despiked.size == scan.counts.size
+
+  cuts_in(scan.counts, despiked).filter(cut => is_suspect(scan, cut))
+}
+
+fn cuts_in(raw: [F64], despiked: [F64]) -> List<Cut> {
+  var cuts = List<Cut>(), first = 0
+  for i in 0..raw.size {
+    if not is_lowered(raw, despiked, i) {
+      first = i + 1
+    } else if not is_lowered(raw, despiked, i + 1) {
+      cuts.push(Cut { first, last: i })
+    }
+  }
+
+  cuts
+}
+
+fn is_lowered(raw: [F64], despiked: [F64], position: Int) -> Bool {
+  0 <= position < raw.size and despiked[position] < raw[position]
+}
+
+fn is_suspect(scan: Scan, cut: Cut) -> Bool {
+  (raw, before, after) = (scan.counts[..], cut.first - 1, cut.last + 1)
+  if before < 0 or after >= raw.size or scan.ranges[before] != scan.ranges[after] { return false }
+
+  top = cut.positions().max_by(i => raw[i]) else panic("a cut has a reading")
+  rise = min(raw[before], raw[after]) - median(scan.counts_near(top, level_reach))
+  rise > flank_sigmas * noise_in_range(scan, top)
+}
+
+fn Cut.positions(self) -> List<Int> { List.filled_by(@last - @first + 1, i => @first + i) }
+
+// The angle of the reading in these cuts that lost most. Of several, it's the lowest.
+pub fn worst_cut_angle(scan: Scan, despiked: [F64], cuts: [Cut]) -> F64? {
+  worst = try cuts.flat_map(cut => cut.positions()).max_by(i => scan.counts[i] - despiked[i])
+  scan.angles[worst]
+}
