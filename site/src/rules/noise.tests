@@ -1,3 +1,5 @@
+import ./pipeline { analyse }
+import ./settings { Settings }
 import ./shapes { bell, scan_of, with_noise }
 
 test "the noise is measured through a slope, a peak and a spike" {
@@ -17,4 +19,18 @@ test "the noise near a reading comes from both sides of it, and not from far awa
   counts = List.filled_by(400, i => if 180 <= i <= 220 { F64(i % 2) * 100.0 } else { 0.0 })
   expect noise_in_range(scan_of(counts), each(190, 210)) > 100.0
   expect noise_in_range(scan_of(counts), each(0, 160, 240, 399)) == 1.0
+}
+
+test "photons that are each written as 10 aren't taken for spikes or peaks" {
+  counts = List.filled_by(501, i => {
+    if i is 25 | 50 | 75 | 100 | 125 | 200..=203 {
+      10.0
+    } else {
+      F64(max(300 - 30 * (i - 400).abs(), 0))
+    }
+  })
+
+  analysis = analyse(scan_of(counts, start: 20.0), Settings {})
+  expect analysis.rows.map(row => row.angle) == [28.0]
+  expect analysis.noise == 10.0 and analysis.despiked == counts
 }
