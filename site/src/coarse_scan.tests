@@ -16,6 +16,7 @@ pub fn sharp_peak() -> List<Int> { coarse_counts([(30, [200, 700, 2100, 700, 200
 
 // `between` goes between each angle and its count.
 pub fn coarse_export(counts: [Int], between: Str = " ") -> Text {
-  List.filled_by(counts.size, i => "{(28.0 + 0.05 * F64(i)).to_fixed(2)}{between}{counts[i]}")
+  List
+    .filled_by(counts.size, i => "{(28.0 + 0.05 * F64(i)).to_fixed(2)}{between}{counts[i]}")
     .join("\n")
 }

@@ -1,3 +1,4 @@
+import random
 import ./pipeline { analyse }
 import ./settings { Settings }
 import ./shapes { bell, scan_of, with_noise }
@@ -33,4 +34,35 @@ test "photons that are each written as 10 aren't taken for spikes or peaks" {
   analysis = analyse(scan_of(counts, start: 20.0), Settings {})
   expect analysis.rows.map(row => row.angle) == [28.0]
   expect analysis.noise == 10.0 and analysis.despiked == counts
+}
+
+// `times` lone readings of `count`, each between two zeros.
+fn lone(count: F64, times: Size) -> List<F64> {
+  List.filled_by(4 * times, i => if i % 4 == 1 { count } else { 0.0 })
+}
+
+test "a weak scan has the same peaks, however many counts a photon is written as" (
+  seed: u32,
+  settings: Settings,
+) {
+  var rng = random.new(seed), photons = lone(1.0, 5)
+  (width, height) = (5.0 + 25.0 * rng.float(), 30.0 * rng.float())
+  for i in 0..300 {
+    mean = 0.1 + bell(F64(i), 150.0, width, height)
+    var count = 0.0
+    for _ in 0..50 {
+      if 50.0 * rng.float() < mean { count += 1.0 }
+    }
+
+    photons.push(count)
+  }
+
+  // Scaling by a power of two rounds nothing, so the figures have to agree exactly.
+  scale = each(2.0, 16.0)
+  chosen = each(Settings {}, settings)
+  counted = analyse(scan_of(photons), chosen)
+  scaled = analyse(scan_of(photons.map(it => scale * it)), chosen)
+  expect scaled.rows.map(row => (row.angle, row.peak.height))
+    == counted.rows.map(row => (row.angle, scale * row.peak.height))
+  expect scaled.noise == scale * counted.noise and scaled.suspects == counted.suspects
 }
