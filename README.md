@@ -31,6 +31,7 @@ Nothing that the page draws is proved. Page tests read back the charts, the tabl
 
 - **Angles are 2θ, in degrees.** The page is in English, though it reads and can write French numbers.
 - **σ is one figure for the whole scan,** measured on the raw counts, so no step can move the threshold. Real noise grows with the counts, so at a low threshold false peaks come first where the background is high.
+- **The noise is never put below one photon,** in σ or at any spot, if the scan shows what a photon is written as. That's its smallest count above zero, when over half of its counts are zero and that count stands alone between two zeros at least five times. It's judged once, for the whole scan.
 - **A peak needs a dip** between it and any taller one, of more than the threshold. A dip that spike removal or smoothing dug doesn't count. On another peak's flank, the dip also has to be seven times the noise at that spot, so that a ripple isn't listed as a second peak. That's a statistical test, and a rare ripple can pass it. Peaks aren't fitted, so a shoulder isn't found, and Kα₂ isn't stripped.
 - **Spike removal warns of cuts that may be the tops of real peaks.** A *cut* is a run of neighbouring readings that the step lowered. It's *suspect* if the raw counts just before and after it are both more than three times the noise at that spot above the median of the raw counts within ten readings. Both are centred on the cut's highest raw reading (the first, on a tie) and keep within its range, and a cut at a range's end isn't suspect. The warning counts those cuts, gives the measured angle of the reading in them that lost most (the lowest, on a tie), and takes the place of the step's other warnings.
 - **Savitzky–Golay is capped** at the highest reading in its window, so that it can't make a peak out of a trough's edge.
@@ -45,11 +46,11 @@ Nothing that the page draws is proved. Page tests read back the charts, the tabl
 ## Limits
 
 - **Spike removal cuts down a peak that's under about two readings wide,** which can lose nine tenths of its height at the usual settings. The warning is a guess: a spike on a peak can set it off, and a peak that's one reading wide can escape it.
+- **A weak scan in counts per second can still get false peaks** if it doesn't show what a photon is written as, such as one with only four lone photons.
 
 ## Questions for the owner
 
 - **Should a damaged or buried peak be allowed more than one row?** A wide spike window followed by wide smoothing can build humps on a sharp peak's tails, and the page then warns of the damage. With little or no smoothing, noise on a weak, broad peak can clear the threshold more than once. Savitzky–Golay can also split a peak in an export of many sweeps whose angles almost coincide. Ruling these out would take peak fitting, which would hide what the settings do.
-- **Are weak scans exported in counts per second?** If most readings are zero, σ is put at no more than 1, so single photons that are written as 10 can be listed as peaks. Using the smallest change instead would hide real peaks in a scan with no noise.
 - **Do exports group thousands?** `28,44 1 532` is read as three columns, so a strong peak's top is set aside. A count of `500.000` beside a decimal comma, or `500 100` after a tab, is read as thousands. The page could ask for the format instead of guessing it. No real instrument's export has been tried.
 - **Is one saved scan enough?** Using another, even a practice scan's export, replaces it after a warning, with no undo. Escape or Cancel drops any edits in that dialog. If the browser's storage is full, the page says so, and a reload brings back the earlier scan, possibly with the later one's settings.
 

@@ -20,9 +20,16 @@ pub fn noise_level(counts: [F64]) -> F64 {
   max(sigma, resolution(counts))
 }
 
+// σ for the whole scan.
+pub fn noise_of(scan: Scan) -> F64 { at_least_a_photon(scan, noise_level(scan.counts)) }
+
 // The noise around a reading, on its own side of any gap.
 pub fn noise_in_range(scan: Scan, position: Int) -> F64 {
-  noise_level(scan.counts_near(position, local_reach))
+  at_least_a_photon(scan, noise_level(scan.counts_near(position, local_reach)))
+}
+
+fn at_least_a_photon(scan: Scan, noise: F64) -> F64 {
+  if scan.photon is some(photon) { max(noise, photon) } else { noise }
 }
 
 // A weak scan is mostly zeros, and its median bump is zero too. But a single count isn't a peak, so

@@ -17,7 +17,7 @@ test "a scan with hardly any counts still has some noise" {
 }
 
 test "the noise near a reading comes from both sides of it, and not from far away" {
-  counts = List.filled_by(400, i => if 180 <= i <= 220 { F64(i % 2) * 100.0 } else { 0.0 })
+  counts = List.filled_by(400, i => 50.0 + if 180 <= i <= 220 { F64(i % 2) * 100.0 } else { 0.0 })
   expect noise_in_range(scan_of(counts), each(190, 210)) > 100.0
   expect noise_in_range(scan_of(counts), each(0, 160, 240, 399)) == 1.0
 }
@@ -65,4 +65,28 @@ test "a weak scan has the same peaks, however many counts a photon is written as
   expect scaled.rows.map(row => (row.angle, row.peak.height))
     == counted.rows.map(row => (row.angle, scale * row.peak.height))
   expect scaled.noise == scale * counted.noise and scaled.suspects == counted.suspects
+}
+
+test "a photon is the smallest count, alone five times, in a scan that's over half zeros" {
+  // lone(10.0, 5) has fifteen zeros, and five other counts.
+  (counts, photon) = each<(List<F64>, F64?)>(
+    (lone(10.0, 5), 10.0),
+    (lone(0.25, 5), 0.25),
+    (lone(10.0, 5) + [-3.0], 10.0),
+    (lone(10.0, 5) + List.filled(9, 20.0), 10.0),
+    (lone(10.0, 5) + List.filled(10, 20.0), none),
+    (lone(10.0, 5) + [5.0], none),
+    (lone(10.0, 4) + [10.0, 10.0, 0.0, 20.0, 0.0], none),
+    ([10.0] + lone(10.0, 4) + [10.0], none),
+    (lone(0.0, 5), none),
+  )
+  expect scan_of(counts).photon == photon
+}
+
+test "it's the whole scan that decides whether a spot's noise is at least a photon" {
+  expect noise_in_range(scan_of(lone(10.0, 5) + List.filled(200, 0.0)), 150) == 10.0
+
+  quiet = lone(10.0, 5) + List.filled(40, 0.0)
+  expect noise_in_range(scan_of(quiet), 25) == 10.0
+  expect noise_in_range(scan_of(quiet + List.filled(200, 50.0)), 25) == 1.0
 }

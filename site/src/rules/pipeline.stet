@@ -3,7 +3,7 @@
 import ./background { background_under }
 import ./bragg
 import ./cuts { Cut, suspect_cuts, worst_cut_angle }
-import ./noise { noise_in_range, noise_level }
+import ./noise { noise_in_range, noise_of }
 import ./peaks { Degrees, Peak, select_peaks, stands_for, to_float }
 import ./reference { Match, match_reference }
 import ./scan { Scan }
@@ -51,7 +51,7 @@ pub fn analyse(scan: Scan, settings: Settings) -> Analysis {
 
   // Each step sees only its own settings, and what the step before it passed on. So one that's off
   // leaves no trace in those that follow.
-  claim identical(result.despiked, spike_step(scan, settings.spikes, noise_level(scan.counts)))
+  claim identical(result.despiked, spike_step(scan, settings.spikes, noise_of(scan)))
   claim identical(result.levelled, background_step(scan, result.despiked, settings.background))
   claim identical(result.smoothed, smoothing_step(scan, result.levelled, settings.smoothing))
   spec cleaned = Signal {
@@ -73,8 +73,8 @@ pub fn analyse(scan: Scan, settings: Settings) -> Analysis {
   )
 
   // Every reported peak clears the chosen multiple of the raw scan's noise.
-  spec chosen = to_float(settings.peaks.threshold) * noise_level(scan.counts)
-  claim identical(result.noise, noise_level(scan.counts))
+  spec chosen = to_float(settings.peaks.threshold) * noise_of(scan)
+  claim identical(result.noise, noise_of(scan))
   claim if settings.peaks.is_on { identical(result.threshold, some(chosen)) }
   claim every row in result.rows { row.peak.height > chosen and row.peak.prominence > chosen }
 
@@ -141,7 +141,7 @@ pub fn analyse(scan: Scan, settings: Settings) -> Analysis {
     identical(row.spacing, bragg.spacing_at(to_float(row.angle), wavelength))
   }
 
-  noise = noise_level(scan.counts)
+  noise = noise_of(scan)
   despiked = spike_step(scan, settings.spikes, noise)
   suspects = suspect_cuts(scan, despiked)
   levelled = background_step(scan, despiked, settings.background)

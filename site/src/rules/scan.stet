@@ -10,6 +10,9 @@ pub const most_steps_apart = 20.0
 // In degrees. Sweeps that almost coincide make the usual step so tiny that it can't tell a gap.
 const narrowest_gap = 0.25
 
+// A count has to stand alone this often to be taken for one photon.
+const fewest_lone_photons = 5
+
 // `angle` is 2θ, in degrees.
 pub data Reading { angle: F64, counts: F64 }
 
@@ -21,6 +24,8 @@ pub type Scan {
   // A scan may leave out some angles, and those gaps part it into ranges. This numbers the range
   // that each reading is in.
   pub readonly ranges: List<Int>,
+  // What one photon is written as, if the scan is weak enough to show that.
+  pub readonly photon: F64?,
 }
   claim @angles.size == @counts.size and @angles.size >= fewest_readings
   claim every i in 1..@angles.size { @angles[i - 1] < @angles[i] }
@@ -47,7 +52,20 @@ pub fn Scan.from_readings(readings: [Reading]) -> Scan? {
   if readings.size < fewest_readings or not is_rising(readings) { return none }
   angles = readings.map(it => it.angle)
   far = max(most_steps_apart * median(steps_between(angles)), narrowest_gap)
-  Scan { angles, counts: readings.map(it => it.counts), ranges: range_numbers(angles, far) }
+  counts = readings.map(it => it.counts)
+  Scan { angles, counts, ranges: range_numbers(angles, far), photon: photon_in(counts) }
+}
+
+// A scan with no noise can be mostly zeros too, but its smallest count is at the foot of a peak.
+fn photon_in(counts: [F64]) -> F64? {
+  if 2 * counts.count(it => it == 0.0) <= counts.size { return none }
+  smallest = try counts.filter(it => it > 0.0).min()
+  var times_alone = 0
+  for i in 1..counts.size - 1 {
+    if counts[i - 1] == 0.0 and counts[i] == smallest and counts[i + 1] == 0.0 { times_alone += 1 }
+  }
+
+  if times_alone >= fewest_lone_photons { smallest } else { none }
 }
 
 fn range_numbers(angles: [F64], far: F64) -> List<Int> {
