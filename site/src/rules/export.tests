@@ -1,4 +1,5 @@
 import random
+import ../coarse_scan { coarse_export, sharp_peak }
 
 // Twelve readings from 20.00° to 20.22°, whose counts run from 100 to 111.
 fn sweep() -> List<Text> {
@@ -338,4 +339,9 @@ test "rounded angles, trimmed zeros and status lines don't put a reading off the
 
   expect read_export(lines.join(each("\n", "\n\n"))).scan?.counts
     == List.filled_by(1000, i => F64(i))
+}
+
+test "a peak's top is read when its thousands are grouped by a space" {
+  read = read_export(coarse_export(sharp_peak()).replace(".", ",").replace("2100", "2 100"))
+  expect read.skipped == [] and read.scan?.counts == sharp_peak().map(it => F64(it))
 }
