@@ -345,3 +345,38 @@ test "a peak's top is read when its thousands are grouped by a space" {
   read = read_export(coarse_export(sharp_peak()).replace(".", ",").replace("2100", "2 100"))
   expect read.skipped == [] and read.scan?.counts == sharp_peak().map(it => F64(it))
 }
+
+// Each takes the place of the count with its number. Over half of the 81 stay under a thousand.
+type StrongCounts = List<(u8, u32)> where it.size <= 35
+
+fn with_strong(strong: StrongCounts) -> List<Int> {
+  var counts = sharp_peak()
+  for (place, count) in strong { counts[place % 81] = Int(count) }
+  counts
+}
+
+// The lines of a coarse export, with `thousands` between the groups of each count's digits.
+fn grouped_lines(counts: [Int], mark: Str, between: Str, thousands: Str) -> List<Text> {
+  List.filled_by(counts.size, i => {
+    (28.0 + 0.05 * F64(i)).to_fixed(2).replace(".", mark)
+      + between
+      + counts[i].with_commas().replace(",", thousands)
+  })
+}
+
+test "grouping the thousands of the strong counts changes no reading" (
+  strong: StrongCounts,
+  mark: DecimalMark,
+  place: u8,
+  is_downward: Bool,
+) {
+  counts = with_strong(strong)
+  (between, thousands) = each((" ", " "), ("   ", " "), ("\t", " "), (";", " "), (" ", "\u{202f}"))
+  var lines = grouped_lines(counts, mark.symbol, between, thousands)
+  if is_downward { lines.reverse() }
+  chatter = each("40 30", "40 30 100")
+  lines.insert(place % 82, chatter)
+  read = read_export(lines.join("\n"))
+  expect read.scan?.counts == counts.map(it => F64(it))
+  expect read.skipped.map(it => it.text) == [chatter]
+}
