@@ -38,6 +38,7 @@ Nothing that the page draws is proved. Page tests read back the charts, the tabl
 - **A gap of over twenty usual steps, and over 0.25°, parts a scan into ranges.** Each is cleaned and measured by itself, with the whole scan's σ. The charts still draw a line across the gap.
 - **The first reading at an angle is kept.** Later ones are set aside and not averaged.
 - **A number with a unit isn't an angle,** so `40 kV, 30 mA` is chatter. A unit that most lines have is fine, as in `20.00 deg, 312`, and so is a space and a word after a count. `20.00 deg 312`, `20.00° 312` and `20.00 312 ; overflow` aren't read, and are listed.
+- **Spaces may group a count's thousands,** as in `28,44 1 532`, if the export's usual line is two numbers parted by spaces. After the angle come one to three digits, and then groups of exactly three, each after one space. The line still has to fit the sweep. It gives way to an ordinary reading at the same angle just before or after it, since it may be a header's three numbers.
 - **Bare numbers have to fit the sweep.** A line such as `40 30` is a stray if it's over twenty steps from the angles around it, or comes out of turn, or competes with a line that's punctuated more like the rest. If the rows are in no order, they're judged once they're sorted. In a sweep of steady steps, a line that's off the beat is a stray too, if it's punctuated unlike its neighbours, or if other lines part it from the sweep's start or end. That can cost a real first or last reading.
 - **Some chatter can't be told from a reading.** Bare numbers that come in turn are added as one if they're punctuated like the readings beside them, or are exactly one step beyond an end, or the steps aren't steady. A line that's punctuated like a reading, and comes just before the real one at its angle, takes its place, and the real one is listed as a repeat. Eight or more different lines of bare numbers in a row can cut off a lone reading beyond them, which is listed too.
 - **A new or edited scan starts with the correction off,** since it may not contain the last scan's standard. Its other settings carry over.
@@ -47,11 +48,12 @@ Nothing that the page draws is proved. Page tests read back the charts, the tabl
 
 - **Spike removal cuts down a peak that's under about two readings wide,** which can lose nine tenths of its height at the usual settings. The warning is a guess: a spike on a peak can set it off, and a peak that's one reading wide can escape it.
 - **A weak scan in counts per second can still get false peaks** if it doesn't show what a photon is written as, such as one with only four lone photons.
+- **If an export's usual line has three or more numbers, spaces only part its columns.** That includes one whose counts are mostly 1000 or more, and grouped: `28,44 1 532` is then one count in a second column, and 532 in a third. A grouped count with a sign or a fraction, as in `28,44 1 532,5`, isn't joined either.
 
 ## Questions for the owner
 
 - **Should a damaged or buried peak be allowed more than one row?** A wide spike window followed by wide smoothing can build humps on a sharp peak's tails, and the page then warns of the damage. With little or no smoothing, noise on a weak, broad peak can clear the threshold more than once. Savitzky–Golay can also split a peak in an export of many sweeps whose angles almost coincide. Ruling these out would take peak fitting, which would hide what the settings do.
-- **Do exports group thousands?** `28,44 1 532` is read as three columns, so a strong peak's top is set aside. A count of `500.000` beside a decimal comma, or `500 100` after a tab, is read as thousands. The page could ask for the format instead of guessing it. No real instrument's export has been tried.
+- **Do exports group thousands?** A count of `500.000` beside a decimal comma, or `500 100` after a tab, is read as thousands. The page could ask for the format instead of guessing it. No real instrument's export has been tried.
 - **Is one saved scan enough?** Using another, even a practice scan's export, replaces it after a warning, with no undo. Escape or Cancel drops any edits in that dialog. If the browser's storage is full, the page says so, and a reload brings back the earlier scan, possibly with the later one's settings.
 
 ## Working on it

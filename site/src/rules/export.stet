@@ -29,10 +29,13 @@ pub data Export {
   skipped: List<SkippedLine>,
   column_count: Int,
   columns: Columns,
-  mark: DecimalMark,
+  notation: Notation,
 }
 
-type Line { text: Str, fields: [Text], values: List<F64> }
+// What the whole export shows of how its numbers are written.
+pub data Notation { mark: DecimalMark, joins_thousands: Bool }
+
+type Line { text: Str, fields: [Text], values: List<F64>, gaps_in_count: Int }
 
 // Instruments' software writes UTF-8, Latin-1 or Windows' UTF-16. A wrong guess between the first
 // two can only garble the chatter, since the numbers are plain ASCII.
@@ -62,7 +65,7 @@ pub fn read_export(text: Str, chosen: Columns? = none) -> Export {
     applies(
       line.reason,
       numbers.split_fields(line.text),
-      numbers_on(line.text, result.mark),
+      numbers_on(line.text, result.notation),
       result.column_count,
       result.columns,
     )
@@ -73,7 +76,7 @@ pub fn read_export(text: Str, chosen: Columns? = none) -> Export {
     1 <= line.number <= written.size
       and is_read_from(
         line.reading,
-        numbers_on(written[line.number - 1], result.mark),
+        numbers_on(written[line.number - 1], result.notation),
         result.columns,
       )
   }
@@ -87,6 +90,9 @@ pub fn read_export(text: Str, chosen: Columns? = none) -> Export {
     }
   }
 
+  // An export of three or more columns never has two of them joined into one count.
+  claim if result.notation.joins_thousands { result.column_count == 2 }
+
   // The counts are never the angles over again.
   claim result.columns.angle != result.columns.counts
 
@@ -99,13 +105,19 @@ pub fn read_export(text: Str, chosen: Columns? = none) -> Export {
   texts = lines_of(text)
   fields = texts.map(line => numbers.split_fields(line))
   mark = numbers.decimal_mark(fields)
-  lines = List.filled_by(texts.size, i => Line {
-    text: texts[i],
-    fields: fields[i],
-    values: numbers.leading_numbers(fields[i], mark),
+  apart = fields.map(it => numbers.leading_numbers(it, mark))
+  column_count = usual_column_count(apart)
+  joins_thousands = column_count == 2 and are_pairs_spaced(texts, fields, apart)
+  lines = List.filled_by(texts.size, i => {
+    values = if joins_thousands {
+      numbers.with_thousands_joined(texts[i], fields[i], apart[i])
+    } else {
+      apart[i]
+    }
+
+    Line { text: texts[i], fields: fields[i], gaps_in_count: apart[i].size - values.size, values }
   })
 
-  column_count = usual_column_count(lines)
   columns = if chosen is some(wanted)
       and wanted.angle != wanted.counts
       and max(wanted.angle, wanted.counts) < column_count {
@@ -131,12 +143,14 @@ pub fn read_export(text: Str, chosen: Columns? = none) -> Export {
     skipped: skipped_lines(texts, reasons),
     column_count,
     columns,
-    mark,
+    notation: Notation { mark, joins_thousands },
   }
 }
 
-spec fn numbers_on(line: Str, mark: DecimalMark) -> [F64] {
-  numbers.leading_numbers(numbers.split_fields(line), mark)
+spec fn numbers_on(line: Str, notation: Notation) -> [F64] {
+  fields = numbers.split_fields(line)
+  apart = numbers.leading_numbers(fields, notation.mark)
+  if notation.joins_thousands { numbers.with_thousands_joined(line, fields, apart) } else { apart }
 }
 
 spec fn is_read_from(reading: Reading, values: [F64], columns: Columns) -> Bool {
@@ -172,8 +186,21 @@ fn lines_of(text: Str) -> List<Text> {
     .map(line => Text(line))
 }
 
-fn usual_column_count(lines: [Line]) -> Int {
-  commonest(lines.map(line => line.values.size).filter(count => count >= 2)) else 2
+fn usual_column_count(lines: [List<F64>]) -> Int {
+  commonest(lines.map(values => values.size).filter(count => count >= 2)) else 2
+}
+
+// Whether the usual line of two numbers parts them by spaces. A status line such as "40 kV, 30 mA"
+// has no say, since there may be one for every reading.
+fn are_pairs_spaced(texts: [Text], fields: [List<Text>], values: [List<F64>]) -> Bool {
+  var votes = List<Bool>()
+  for i, text in texts {
+    if values[i].size == 2 and numbers.remark(fields[i][0]) == "" {
+      votes.push(numbers.is_spaced(text, fields[i]))
+    }
+  }
+
+  commonest(votes) else false
 }
 
 // The angle comes first, unless the first column only numbers the rows from 0 or 1.
@@ -229,7 +256,7 @@ fn rows_of(lines: [Line], reasons: [Reason?], columns: Columns) -> List<Row> {
   for position, line in lines {
     if reasons[position] is not none { continue }
     reading = Reading { angle: line.values[columns.angle], counts: line.values[columns.counts] }
-    rows.push(Row { position, text: line.text, reading })
+    rows.push(Row { position, text: line.text, reading, gaps_in_count: line.gaps_in_count })
   }
 
   rows

@@ -5,6 +5,8 @@ pub table DecimalMark | symbol: Str | thousands: Str {
   comma               | ","         | "."
 }
 
+const spaces = ascii_set(" ")
+
 // Splits a line at its semicolons or tabs, or else at its spaces, or else at its commas. Commas
 // come last because a French export uses them as decimal marks.
 pub fn split_fields(line: Str) -> List<Text> {
@@ -86,6 +88,32 @@ pub fn leading_numbers(fields: [Text], mark: DecimalMark) -> List<F64> {
   }
 
   numbers
+}
+
+// Whether only spaces part a line's first two fields.
+pub fn is_spaced(line: Str, fields: [Text]) -> Bool {
+  fields.size >= 2 and starts_with_both(line, fields[0], fields[1])
+}
+
+fn starts_with_both(line: Str, first: Str, second: Str) -> Bool {
+  rest = line.trim().strip_prefix(first) else return false
+  rest.trim_start_chars(spaces).starts_with(second)
+}
+
+// Turns the three numbers of "28,44 1 532" into an angle and one count. Any other line's numbers
+// stay as they are.
+pub fn with_thousands_joined(line: Str, fields: [Text], numbers: [F64]) -> List<F64> {
+  if numbers.size < 3 { return numbers }
+  groups = fields[1..numbers.size]
+  is_one_count = groups.all(group => group.bytes.all(byte => byte.is_digit()))
+    and groups[0].size <= 3
+    and groups[1..].all(group => group.size == 3)
+    and starts_with_both(line, fields[0], groups.join(" "))
+  if is_one_count and groups.join("").to_float() is some(count) {
+    [numbers[0], count]
+  } else {
+    numbers
+  }
 }
 
 fn read_number(field: Str, mark: DecimalMark) -> F64? {

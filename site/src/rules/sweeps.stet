@@ -10,16 +10,17 @@ pub const finest_step = 1e-6
 const lookahead = 8
 
 // The weight of a stop that's punctuated just as most are.
-const full_weight = 3
+const full_weight = 6
 
 // A run of this weight is a scan by itself.
 const sweep_weight = full_weight * fewest_readings
 
-// A line that could be a reading, with its position among the lines.
-pub data Row { position: Int, text: Text, reading: Reading }
+// A line that could be a reading, with its position among the lines. Its count has gaps if spaces
+// group its thousands as well as parting its columns.
+pub data Row { position: Int, text: Text, reading: Reading, gaps_in_count: Int = 0 }
 
 // Rows that come together, with the same angle and punctuation, stand or fall as one stop.
-type Stop { angle: F64, punctuation: Punctuation, positions: List<Int> }
+type Stop { angle: F64, punctuation: Punctuation, is_grouped: Bool, positions: List<Int> }
 
 // Returns the positions of the rows that aren't part of a sweep.
 pub fn strays(rows: [Row]) -> List<Int> {
@@ -82,11 +83,16 @@ fn steady_step(stops: [Stop]) -> F64? {
 fn stops_of(rows: [Row]) -> List<Stop> {
   var stops = List<Stop>()
   for row in rows {
-    (angle, marks) = (row.reading.angle, punctuation(row.text))
-    if edit stops.last() is some(last) and last.angle == angle and last.punctuation == marks {
+    (angle, is_grouped) = (row.reading.angle, row.gaps_in_count > 0)
+    var marks = punctuation(row.text)
+    marks.gaps -= row.gaps_in_count
+    if edit stops.last() is some(last)
+        and last.angle == angle
+        and last.punctuation == marks
+        and last.is_grouped == is_grouped {
       last.positions.push(row.position)
     } else {
-      stops.push(Stop { angle, punctuation: marks, positions: [row.position] })
+      stops.push(Stop { angle, punctuation: marks, is_grouped, positions: [row.position] })
     }
   }
 
@@ -127,7 +133,13 @@ fn Punctuation.weight(self, usual: Punctuation) -> Int {
   if self == usual { return full_weight }
   has_extra =
     @gaps > usual.gaps or @points > usual.points or @commas > usual.commas or @others > usual.others
-  if has_extra { full_weight - 2 } else { full_weight - 1 }
+  if has_extra { full_weight - 4 } else { full_weight - 2 }
+}
+
+// "20.00 40 100" may be a header's three numbers, so it gives way to "20.00 312", but not to "20
+// 30".
+fn Stop.weight(self, usual: Punctuation) -> Int {
+  @punctuation.weight(usual) - if @is_grouped { 1 } else { 0 }
 }
 
 // A series of stops whose angles move one way in small steps. It weighs as much as its stops
@@ -167,7 +179,7 @@ fn runs_ending(angles: [F64], weights: [Int], far: F64) -> List<Run> {
 type Layout { stops: [Stop], far: F64, runs: List<Run> }
 
 fn Layout.new(stops: [Stop], usual: Punctuation, far: F64) -> Layout {
-  weights = stops.map(stop => stop.punctuation.weight(usual))
+  weights = stops.map(stop => stop.weight(usual))
   rising = rising_runs(stops.map(stop => stop.angle), weights, far)
   falling = rising_runs(stops.map(stop => -stop.angle), weights, far)
   runs = List.filled_by(stops.size, i => {
