@@ -428,3 +428,9 @@ test "a status line after every reading doesn't hide that thousands are grouped"
   text = grouped_lines(sharp_peak(), ".", " ", " ").map(line => "{line}\n{status}").join("\n")
   expect read_export(text).scan?.counts == sharp_peak().map(it => F64(it))
 }
+
+test "an angle's unit may be followed by just a space" {
+  read = read_export("40 kV 30 mA\n" + coarse_export(sharp_peak(), between: each("° ", " deg ")))
+  expect read.kept.size == 81 and reasons(read) == [(1, :chatter)]
+  expect read.scan == read_export(coarse_export(sharp_peak())).scan
+}
