@@ -434,3 +434,25 @@ test "an angle's unit may be followed by just a space" {
   expect read.kept.size == 81 and reasons(read) == [(1, :chatter)]
   expect read.scan == read_export(coarse_export(sharp_peak())).scan
 }
+
+test "giving most angles their unit changes no reading" (
+  strong: StrongCounts,
+  mark: DecimalMark,
+  bare: u8,
+) {
+  counts = with_strong(strong)
+  (unit, separator) = (each("°", " °", "deg", " deg"), each(" ", "   ", "\t", ";", ", "))
+  lines = grouped_lines(counts, mark.symbol, separator, " ")[..bare % 41]
+    + grouped_lines(counts, mark.symbol, "{unit}{separator}", " ")[bare % 41..]
+  read = read_export("40 kV 30 mA\n" + lines.join("\n"))
+  expect read.scan == read_export(coarse_export(counts)).scan and reasons(read) == [(1, :chatter)]
+}
+
+test "a line with a unit that no more than half of them have isn't a reading" {
+  mark = each(".", ",")
+  rows = grouped_lines(sharp_peak(), mark, " ", "")
+  status = grouped_lines(List.filled(each(1, 81), 45), mark, each("° ", " deg "), "")
+  read = read_export((status + rows).join("\n"))
+  expect read.scan?.counts == sharp_peak().map(it => F64(it))
+  expect read.skipped.map(it => it.text) == status
+}
