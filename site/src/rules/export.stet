@@ -33,7 +33,7 @@ pub data Export {
 }
 
 // What the whole export shows of how its numbers are written.
-pub data Notation { mark: DecimalMark, joins_thousands: Bool }
+pub data Notation { degrees: Text?, mark: DecimalMark, joins_thousands: Bool }
 
 type Line { text: Str, fields: [Text], values: List<F64>, gaps_in_count: Int }
 
@@ -64,7 +64,7 @@ pub fn read_export(text: Str, chosen: Columns? = none) -> Export {
   claim every line in result.skipped {
     applies(
       line.reason,
-      numbers.split_fields(line.text),
+      numbers.split_fields(numbers.without_unit(line.text, result.notation.degrees)),
       numbers_on(line.text, result.notation),
       result.column_count,
       result.columns,
@@ -103,14 +103,16 @@ pub fn read_export(text: Str, chosen: Columns? = none) -> Export {
   }
 
   texts = lines_of(text)
-  fields = texts.map(line => numbers.split_fields(line))
+  degrees = numbers.degree_unit(texts)
+  bare = texts.map(line => numbers.without_unit(line, degrees))
+  fields = bare.map(line => numbers.split_fields(line))
   mark = numbers.decimal_mark(fields)
   apart = fields.map(it => numbers.leading_numbers(it, mark))
   column_count = usual_column_count(apart)
-  joins_thousands = column_count == 2 and are_pairs_spaced(texts, fields, apart)
+  joins_thousands = column_count == 2 and are_pairs_spaced(bare, fields, apart, degrees)
   lines = List.filled_by(texts.size, i => {
     values = if joins_thousands {
-      numbers.with_thousands_joined(texts[i], fields[i], apart[i])
+      numbers.with_thousands_joined(bare[i], fields[i], apart[i])
     } else {
       apart[i]
     }
@@ -126,7 +128,12 @@ pub fn read_export(text: Str, chosen: Columns? = none) -> Export {
     guess_columns(lines, column_count)
   }
 
-  unit = usual_unit(lines, column_count, columns.angle)
+  unit = if degrees is some(name) and columns.angle == 0 {
+    name
+  } else {
+    usual_unit(lines, column_count, columns.angle)
+  }
+
   var reasons = lines.map(line => fault(line, column_count, columns, unit))
   spec faults = reasons
   for position in strays(rows_of(lines, reasons, columns)) {
@@ -143,14 +150,15 @@ pub fn read_export(text: Str, chosen: Columns? = none) -> Export {
     skipped: skipped_lines(texts, reasons),
     column_count,
     columns,
-    notation: Notation { mark, joins_thousands },
+    notation: Notation { degrees, mark, joins_thousands },
   }
 }
 
 spec fn numbers_on(line: Str, notation: Notation) -> [F64] {
-  fields = numbers.split_fields(line)
+  bare = numbers.without_unit(line, notation.degrees)
+  fields = numbers.split_fields(bare)
   apart = numbers.leading_numbers(fields, notation.mark)
-  if notation.joins_thousands { numbers.with_thousands_joined(line, fields, apart) } else { apart }
+  if notation.joins_thousands { numbers.with_thousands_joined(bare, fields, apart) } else { apart }
 }
 
 spec fn is_read_from(reading: Reading, values: [F64], columns: Columns) -> Bool {
@@ -192,12 +200,17 @@ fn usual_column_count(lines: [List<F64>]) -> Int {
 
 // Whether the usual line of two numbers parts them by spaces. A status line such as "40 kV, 30 mA"
 // has no say, since there may be one for every reading.
-fn are_pairs_spaced(texts: [Text], fields: [List<Text>], values: [List<F64>]) -> Bool {
+fn are_pairs_spaced(
+  texts: [Text],
+  fields: [List<Text>],
+  values: [List<F64>],
+  degrees: Text?,
+) -> Bool {
   var votes = List<Bool>()
   for i, text in texts {
-    if values[i].size == 2 and numbers.remark(fields[i][0]) == "" {
-      votes.push(numbers.is_spaced(text, fields[i]))
-    }
+    if values[i].size != 2 { continue }
+    remark = numbers.remark(fields[i][0])
+    if remark == "" or degrees == remark { votes.push(numbers.is_spaced(text, fields[i])) }
   }
 
   commonest(votes) else false

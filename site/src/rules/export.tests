@@ -402,7 +402,7 @@ test "only one to three digits, and then groups of three after single spaces, ar
 }
 
 test "spaces don't group thousands unless the usual line is two numbers parted by spaces" {
-  var lines = coarse_export(sharp_peak(), between: each(",", ", ", ";", "\t", " 9 9 "))
+  var lines = coarse_export(sharp_peak(), between: each(",", ", ", ";", "\t", " deg, ", " 9 9 "))
     .lines()
     .map(line => Text(line))
   lines[40] = "30.00 2 100"
@@ -455,4 +455,17 @@ test "a line with a unit that no more than half of them have isn't a reading" {
   read = read_export((status + rows).join("\n"))
   expect read.scan?.counts == sharp_peak().map(it => F64(it))
   expect read.skipped.map(it => it.text) == status
+}
+
+test "the decimals of a lone angle with a unit aren't taken for its count" {
+  var lines = grouped_lines(sharp_peak(), ",", " ", "")
+  lines[0] = each("28,00 deg 100", "28,00 ° 100", "28,00° 100")
+  expect reasons(read_export(lines.join("\n"))) == [(1, :chatter)]
+}
+
+test "neither a long header nor a line with another unit upsets a scan in degrees" {
+  (usual, other) = each(("° ", " deg "), (" deg ", "° "), ("° ", "°C "), (" deg ", " degC "))
+  header = "Anode Cu\n".repeat(100) + "27.95{other}45\n"
+  read = read_export(header + coarse_export(sharp_peak(), between: usual))
+  expect read.scan == read_export(coarse_export(sharp_peak())).scan and read.skipped.size == 101
 }

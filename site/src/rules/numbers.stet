@@ -6,6 +6,9 @@ pub table DecimalMark | symbol: Str | thousands: Str {
 }
 
 const spaces = ascii_set(" ")
+const separators = ascii_set(" \t;,")
+const number_bytes = ascii_set("0123456789.,+-eE")
+const degree_units: List<Text> = ["°", "deg"]
 
 // Splits a line at its semicolons or tabs, or else at its spaces, or else at its commas. Commas
 // come last because a French export uses them as decimal marks.
@@ -23,6 +26,14 @@ pub fn split_fields(line: Str) -> List<Text> {
 
   words = fields_between(plain, ' ')
   if words is [first, second, ..] and is_one_number(first) and starts_like_number(second) {
+    return words
+  }
+
+  // Nor does the comma in "28,00 deg 312" part two fields.
+  if words is [first, unit, next, ..]
+      and is_one_number(first)
+      and degree_units.has(unit)
+      and starts_like_number(next) {
     return words
   }
 
@@ -51,6 +62,43 @@ fn without_remark(field: Str) -> Str {
 // The words after a field's number, such as the "kV" of "40 kV".
 pub fn remark(field: Str) -> Str {
   if field.has(' ') { field[without_remark(field).size..].trim() } else { "" }
+}
+
+// The "°" or "deg" that follows the first number, on most of the lines that could be readings.
+pub fn degree_unit(lines: [Text]) -> Text? {
+  for unit in degree_units {
+    var lead = lines.count(line => cut_at_unit(line, unit) is not none)
+    for line in lines {
+      if lead == 0 { break }
+      if cut_at_unit(line, unit) is none and could_be_reading(line) { lead -= 1 }
+    }
+
+    if lead > 0 { return unit }
+  }
+
+  none
+}
+
+fn could_be_reading(line: Str) -> Bool {
+  fields = split_fields(line)
+  DecimalMark.all.any(mark => leading_numbers(fields, mark).size >= 2)
+    or degree_units.any(unit => cut_at_unit(line, unit) is not none)
+}
+
+// Turns "20.00° 312" into "20.00 312". In "20.00 deg, 312" the unit is only a remark, and stays.
+pub fn without_unit(line: Str, unit: Text?) -> Text {
+  name = unit else return line
+  (angle, rest) = cut_at_unit(line, name) else return line
+  if remark(split_fields(line)[0]) == name { Text(line) } else { "{angle}{rest}" }
+}
+
+// What comes before and after `unit`, if it's between a line's first two numbers.
+fn cut_at_unit(line: Str, unit: Str) -> (Str, Str)? {
+  text = line.trim()
+  after = text.trim_start_chars(number_bytes)
+  rest = try after.trim_start_chars(spaces).strip_prefix(unit)
+  (angle, next) = (text[..text.size - after.size], rest.trim_start_chars(separators))
+  if angle != "" and next != rest and starts_like_number(next) { (angle, rest) } else { none }
 }
 
 fn starts_like_number(field: Str) -> Bool {
