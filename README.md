@@ -13,10 +13,11 @@ A teaching page that turns a noisy X-ray powder scan into a table of peaks and c
 
 | Rule | Proved, for every scan and setting | Only tested |
 |-|-|-|
-| Raw counts are never altered. | Each reading is the numbers that were read from two different columns of its own line of the export. The scan holds exactly those readings, and the analysis starts from them and hands them back unchanged. | Decoding a file, splitting it into lines, turning a line's characters into numbers, and guessing the columns and the decimal mark. |
+| Raw counts are never altered. | Each reading is the numbers that were read from two different columns of its own line of the export. The scan holds exactly those readings, and the analysis starts from them and hands them back unchanged. | Decoding a file, splitting it into lines, turning a line's characters into numbers, and guessing the columns, the decimal mark, the unit and whether spaces group thousands. |
 | No line is dropped in silence. | Each line that isn't blank is one reading or is listed once as set aside, and never both. It's listed with its own number and text. A line that has the usual number of columns, a possible angle and count, and no word after its angle, is set aside only as a stray or a repeat. Ten readings always make a scan. | Which lines are strays or repeats, and that chatter isn't taken for a reading. |
 | Switching a step off restores the result without it. | A cleaning step that's off passes on exactly what it was given, and the next step works from that. With peak finding off there are no rows, and with the correction off the angles are as measured. The controls of a step that's off can't change the analysis. Switching back restores every setting. | What each filter does while it's on, that it follows its controls, and that it stops at a gap. |
-| Every reported peak clears the chosen noise threshold. | Each row's height and prominence are over the chosen multiple of σ. Its height is the cleaned signal at its top reading, and its prominence is the drop from there to the shallower of the dips on its two sides, within its own range, and leaving out what spike removal or smoothing dug. A summit that clears the threshold, with a prominence of at least seven times the noise there, is left out only for a peak that's within the chosen gap and at least as tall. | Measuring σ and the noise at one spot, and which less prominent summits are dropped as ripples. |
+| A suspect cut is never made in silence. | The analysis lists exactly the runs of lowered readings that are judged suspect, each once. If there are any, the step's warning is the one about them, and the account has it too. | Judging whether a cut is suspect, and the warning's words and angle. Those are compared with a slow model on drawn scans. |
+| Every reported peak clears the chosen noise threshold. | Each row's height and prominence are over the chosen multiple of σ. Its height is the cleaned signal at its top reading, and its prominence is the drop from there to the shallower of the dips on its two sides, within its own range, and leaving out what spike removal or smoothing dug. A summit that clears the threshold, with a prominence of at least seven times the noise there, is left out only for a peak that's within the chosen gap and at least as tall. Once a photon is found, neither σ nor the noise at a spot is below it. | Measuring σ and the noise at one spot, finding the photon, and which less prominent summits are dropped as ripples. |
 | Rows are ordered by angle, and no peak is listed twice. | Each row is more than the chosen gap above all those before it, after the correction too, and no two have the same top reading. | That two rows aren't one real peak. That's tested for flat, notched and rippled tops, and for a lone peak however far any one step is pushed. It has known exceptions, which are below. |
 | A row's angle is its peak's. | Before it's rounded, the measured angle lies within a stretch of readings around the top that are all in one range, and all over half its height. That holds because the code checks its centre of mass on every call, and otherwise uses the top's own angle. | That it's the centre of mass, even where the step changes, and the peak's width. |
 | The reference corrects the offset. | A correction is made just when it's on and a peak is in reach. A row then lands exactly on the known angle, and the search picks the tallest in reach. Every row moves by the same amount, by no more than the search allows, and not at all if there's no reference. | The known angles. |

@@ -15,6 +15,11 @@ pub fn describe(
   chosen: Settings,
   analysis: Analysis,
 ) -> List<Paragraph> {
+  // Spike removal's warning is never left out.
+  claim if finding(:spikes, analysis, chosen).warning is some(warning) {
+    any paragraph in result { paragraph.text.ends_with(warning) }
+  }
+
   var paragraphs: List<Paragraph> = [
     Paragraph { heading: "Scan", text: of_scan(name, imported, analysis) },
   ]

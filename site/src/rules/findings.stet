@@ -7,6 +7,11 @@ import ./wording { counts_text, percent_text, signed }
 pub data Finding { summary: Text, warning: Text? = none }
 
 pub fn finding(step: Step, analysis: Analysis, chosen: Settings) -> Finding {
+  // No other warning takes the place of the one about suspect cuts.
+  claim if step == :spikes and chosen.spikes.is_on and analysis.worst_suspect_angle is not none {
+    result.warning is not none and result.warning == cut_warning(analysis)
+  }
+
   if not chosen.is_on(step) { return Finding { summary: when_off(step) } }
 
   match step {

@@ -21,10 +21,20 @@ pub fn noise_level(counts: [F64]) -> F64 {
 }
 
 // σ for the whole scan.
-pub fn noise_of(scan: Scan) -> F64 { at_least_a_photon(scan, noise_level(scan.counts)) }
+pub fn noise_of(scan: Scan) -> F64 {
+  claim if scan.photon is some(photon) {
+    not (result < photon)
+  } else {
+    identical(result, noise_level(scan.counts))
+  }
+
+  at_least_a_photon(scan, noise_level(scan.counts))
+}
 
 // The noise around a reading, on its own side of any gap.
 pub fn noise_in_range(scan: Scan, position: Int) -> F64 {
+  claim if scan.photon is some(photon) { not (result < photon) }
+
   at_least_a_photon(scan, noise_level(scan.counts_near(position, local_reach)))
 }
 

@@ -2,7 +2,7 @@
 // settings as they are now, and on nothing that was tried before.
 import ./background { background_under }
 import ./bragg
-import ./cuts { Cut, suspect_cuts, worst_cut_angle }
+import ./cuts { Cut, is_cut, is_suspect, suspect_cuts, worst_cut_angle }
 import ./noise { noise_in_range, noise_of }
 import ./peaks { Degrees, Peak, select_peaks, stands_for, to_float }
 import ./reference { Match, match_reference }
@@ -71,6 +71,13 @@ pub fn analyse(scan: Scan, settings: Settings) -> Analysis {
       noise_share(settings.smoothing),
     ),
   )
+
+  // No suspect cut goes unnoticed, and there's an angle to name just when there's such a cut.
+  claim every cut: Cut {
+    result.suspects.has(cut) == (is_cut(result.raw, result.despiked, cut) and is_suspect(scan, cut))
+  }
+
+  claim (result.worst_suspect_angle is none) == result.suspects.is_empty()
 
   // Every reported peak clears the chosen multiple of the raw scan's noise.
   spec chosen = to_float(settings.peaks.threshold) * noise_of(scan)
