@@ -30,7 +30,7 @@ Nothing that the page draws is proved. Page tests read back the charts, the tabl
 
 ## Choices that the brief left open
 
-- **Angles are 2θ, in degrees.** The page is in English, though it reads and can write French numbers.
+- **Angles are 2θ, in degrees.** The page reads and can write French numbers.
 - **σ is one figure for the whole scan,** measured on the raw counts, so no step can move the threshold. Real noise grows with the counts, so at a low threshold false peaks come first where the background is high.
 - **The noise is never put below one photon,** in σ or at any spot, if the scan shows what a photon is written as. That's its smallest count above zero, when over half of its counts are zero and that count stands alone between two zeros at least five times. It's judged once, for the whole scan.
 - **A peak needs a dip** between it and any taller one, of more than the threshold. A dip that spike removal or smoothing dug doesn't count. On another peak's flank, the dip also has to be seven times the noise at that spot, so that a ripple isn't listed as a second peak. That's a statistical test, and a rare ripple can pass it. Peaks aren't fitted, so a shoulder isn't found, and Kα₂ isn't stripped.
@@ -49,13 +49,11 @@ Nothing that the page draws is proved. Page tests read back the charts, the tabl
 
 - **Spike removal cuts down a peak that's under about two readings wide,** which can lose nine tenths of its height at the usual settings. The warning is a guess: a spike on a peak can set it off, and a peak that's one reading wide can escape it.
 - **A weak scan in counts per second can still get false peaks** if it doesn't show what a photon is written as, such as one with only four lone photons.
-- **If an export's usual line has three or more numbers, spaces only part its columns.** That includes one whose counts are mostly 1000 or more, and grouped: `28,44 1 532` is then one count in a second column, and 532 in a third. A grouped count with a sign or a fraction, as in `28,44 1 532,5`, isn't joined either.
-
-## Questions for the owner
-
-- **Should a damaged or buried peak be allowed more than one row?** A wide spike window followed by wide smoothing can build humps on a sharp peak's tails, and the page then warns of the damage. With little or no smoothing, noise on a weak, broad peak can clear the threshold more than once. Savitzky–Golay can also split a peak in an export of many sweeps whose angles almost coincide. Ruling these out would take peak fitting, which would hide what the settings do.
-- **Do exports group thousands?** A count of `500.000` beside a decimal comma, or `500 100` after a tab, is read as thousands. The page could ask for the format instead of guessing it. No real instrument's export has been tried.
-- **Is one saved scan enough?** Using another, even a practice scan's export, replaces it after a warning, with no undo. Escape or Cancel drops any edits in that dialog. If the browser's storage is full, the page says so, and a reload brings back the earlier scan, possibly with the later one's settings.
+- **If an export's usual line has three or more numbers, spaces only part its columns.** That includes one whose counts are mostly 1000 or more, and grouped: `28,44 1 532` is then read as a count of 1, with 532 in a third column. A grouped count with a sign or a fraction, as in `28,44 1 532,5`, isn't joined either.
+- **One peak can get several rows in three known ways,** since peaks aren't fitted. A wide spike window followed by wide smoothing can build humps on a sharp peak's tails, and the page then warns of the damage. With little or no smoothing, noise on a weak, broad peak can clear the threshold more than once. Savitzky–Golay can also split a peak in an export of many sweeps whose angles almost coincide.
+- **The page guesses an export's format, and doesn't ask for it.** A count of `500.000` beside a decimal comma, or `500 100` after a tab, is read as thousands. Chatter that looks just like a reading can be taken for one, as described above. No real instrument's export has been tried.
+- **There's one saved scan, and no undo.** Using another, even a practice scan's export, replaces it after a warning. Escape or Cancel drops any edits in that dialog. If the browser's storage is full, the page says so, and a reload brings back the earlier scan, possibly with the later one's settings.
+- **The tubes' wavelengths and the standards' spacings are fixed, and the page is only in English.** For other values, choose a custom wavelength or a custom peak.
 
 ## Working on it
 
