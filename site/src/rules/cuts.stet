@@ -44,7 +44,9 @@ fn cuts_in(raw: [F64], despiked: [F64]) -> List<Cut> {
   for i in 0..raw.size {
     invariant 0 <= first <= i and not is_lowered(raw, despiked, first - 1)
     invariant every seen in first..i { despiked[seen] < raw[seen] }
-    invariant every cut: Cut { cuts.has(cut) == (is_cut(raw, despiked, cut) and cut.last < i) }
+    invariant every cut: Cut {
+      cuts.has(cut) == (is_cut(raw, despiked, cut) and cut.last < i)
+    }
 
     if not is_lowered(raw, despiked, i) {
       first = i + 1
