@@ -1,4 +1,5 @@
 import test_tabs { css, open_tab }
+import ../coarse_scan { coarse_export, sharp_peak }
 import ../worked_scan { table_row, use_worked_scan, worked_export }
 
 with test_tabs
@@ -122,4 +123,14 @@ test "choosing the angles' column for the counts swaps the two, and can always b
   tab.type("Angles are in", "Column 1")
   tab.click("Use this scan")
   expect tab.has_text(css("article"), "Angles came from column 1 and counts from column 2")
+}
+
+test "a scan with units or grouped thousands gives the same table as a plain one" {
+  tab = open_tab("/")
+  french = coarse_export(sharp_peak(), between: each(" ", "° ", " deg ")).replace(".", ",")
+  tab.paste("Lompoul sand", "40 kV 30 mA\n" + french.replace("2100", "2 100"))
+  expect tab.is_visible("Found 81 readings, from 28° to 32°.")
+  tab.click("Use this scan")
+  expect tab.is_visible("1 line set aside") and tab.texts(css(".tally")) == ["→ 1 peak"]
+  expect table_row(tab, 1)[1] == "30.000" and table_row(tab, 1)[3] == "287"
 }
