@@ -32,7 +32,8 @@ pub data Export {
   notation: Notation,
 }
 
-// What the whole export shows of how its numbers are written.
+// What the whole export shows of how its numbers are written. `degrees` is the "°" or "deg" that
+// most of its angles have.
 pub data Notation { degrees: Text?, mark: DecimalMark, joins_thousands: Bool }
 
 type Line { text: Str, fields: [Text], values: List<F64>, gaps_in_count: Int }

@@ -29,7 +29,7 @@ pub fn split_fields(line: Str) -> List<Text> {
     return words
   }
 
-  // Nor does the comma in "28,00 deg 312" part two fields.
+  // The comma in "28,00 deg 312" is a decimal mark too.
   if words is [first, unit, next, ..]
       and is_one_number(first)
       and degree_units.has(unit)

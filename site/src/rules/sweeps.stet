@@ -136,8 +136,8 @@ fn Punctuation.weight(self, usual: Punctuation) -> Int {
   if has_extra { full_weight - 4 } else { full_weight - 2 }
 }
 
-// "20.00 40 100" may be a header's three numbers, so it gives way to "20.00 312", but not to "20
-// 30".
+// "20.00 40 100" may be a header's three numbers, so it gives way to "20.00 312". It still
+// outweighs "20 30".
 fn Stop.weight(self, usual: Punctuation) -> Int {
   @punctuation.weight(usual) - if @is_grouped { 1 } else { 0 }
 }
