@@ -4,8 +4,8 @@ A teaching page that turns a noisy X-ray powder scan into a table of peaks and c
 
 ## Using it
 
-1. **Paste an export** anywhere on the page, or drop its file there. Headers, status lines and decimal commas are fine, and every line that's set aside is listed with the reason. Or try one of three simulated scans, whose tables are marked against their true peaks.
-2. **Adjust each step:** spike removal (a Hampel filter), background subtraction (SNIP), smoothing (Savitzky–Golay or a moving average) and peak finding. Drag across a chart to zoom them all, or point at one to follow a reading through every step. Two sliders do the same from a keyboard.
+1. **Paste an export** anywhere on the page, or drop its file there. Headers, status lines and decimal commas are fine, and every line that's set aside is listed with the reason. Or try one of four simulated scans, whose tables are marked against their true peaks.
+2. **Adjust each step:** spike removal (a Hampel filter), background subtraction (SNIP), Kα₂ stripping (Rachinger's method, which starts off), smoothing (Savitzky–Golay or a moving average) and peak finding. Drag across a chart to zoom them all, or point at one to follow a reading through every step. Two sliders do the same from a keyboard.
 3. **Switch on a reference peak** to correct the angle offset, and choose the X-ray tube for Bragg's law.
 4. **Take away** the peak table as CSV, and a report with a written account of the settings.
 
@@ -33,8 +33,12 @@ Nothing that the page draws is proved. Page tests read back the charts, the tabl
 - **Angles are 2θ, in degrees.** The page reads and can write French numbers.
 - **σ is one figure for the whole scan,** measured on the raw counts, so no step can move the threshold. Real noise grows with the counts, so at a low threshold false peaks come first where the background is high.
 - **The noise is never put below one photon,** in σ or at any spot, if the scan shows what a photon is written as. That's its smallest count above zero, when over half of its counts are zero and that count stands alone between two zeros at least five times. It's judged once, for the whole scan.
-- **A peak needs a dip** between it and any taller one, of more than the threshold. A dip that spike removal or smoothing dug doesn't count. On another peak's flank, the dip also has to be seven times the noise at that spot, so that a ripple isn't listed as a second peak. That's a statistical test, and a rare ripple can pass it. Peaks aren't fitted, so a shoulder isn't found, and Kα₂ isn't stripped.
+- **A peak needs a dip** between it and any taller one, of more than the threshold. A dip that spike removal, stripping or smoothing dug doesn't count. On another peak's flank, the dip also has to be seven times the noise at that spot, so that a ripple isn't listed as a second peak. That's a statistical test, and a rare ripple can pass it. Peaks aren't fitted, so a shoulder isn't found.
 - **Spike removal warns of cuts that may be the tops of real peaks.** A *cut* is a run of neighbouring readings that the step lowered. It's *suspect* if the raw counts just before and after it are both more than three times the noise at that spot above the median of the raw counts within ten readings. Both are centred on the cut's highest raw reading (the first, on a tie) and keep within its range, and a cut at a range's end isn't suspect. The warning counts those cuts, gives the measured angle of the reading in them that lost most (the lowest, on a tie), and takes the place of the step's other warnings.
+- **Kα₂ stripping takes the ratio times its own result at each reading's source,** which is at 2 arcsin(sin θ × λ₁/λ₂), from the measured angle. For this, results below zero count as zero, and are then joined by straight lines, even where one end is the reading itself. A source before its range's first reading uses that reading's result.
+- **Stripping uses the tube's Kα₁ and Kα₂.** While it's on, "Cu Kα mean" stands for 1.5406 Å, in the spacings and the standards' known angles too. With a custom wavelength it asks for Kα₂. Unless that's longer than λ₁, by 1% at most, it takes nothing and says why.
+- **While stripping is off, it warns of rows that look like Kα₂.** Such a row was measured within 0.04° of where another's Kα₂ would fall, and has 25% to 75% of its height, ends included. The warning counts them and gives the lowest one's measured angle. It goes by the wavelengths that the step would use, and isn't given if the step would take nothing.
+- **While stripping is on, it warns of holes.** A *hole* is three or more neighbouring readings in one range that the step leaves below minus three times the noise, none of which was so before it. The noise is the larger of σ and that at each reading. The warning gives the measured angle of the deepest reading in any hole (the lowest, on a tie).
 - **Savitzky–Golay is capped** at the highest reading in its window, so that it can't make a peak out of a trough's edge.
 - **A gap of over twenty usual steps, and over 0.25°, parts a scan into ranges.** Each is cleaned and measured by itself, with the whole scan's σ. The charts still draw a line across the gap.
 - **The first reading at an angle is kept.** Later ones are set aside and not averaged.
@@ -48,6 +52,8 @@ Nothing that the page draws is proved. Page tests read back the charts, the tabl
 ## Limits
 
 - **Spike removal cuts down a peak that's under about two readings wide,** which can lose nine tenths of its height at the usual settings. The warning is a guess: a spike on a peak can set it off, and a peak that's one reading wide can escape it.
+- **With stripping on, a real peak under a neighbour's Kα₂ can be lost.**
+- **Both of stripping's warnings about the scan are guesses.** A real peak can look like Kα₂, and a twin that has merged with its peak isn't noticed. A hole doesn't tell whether the scan has no Kα₂, or the ratio or tube is wrong, and a small mistake may dig none.
 - **A weak scan in counts per second can still get false peaks** if it doesn't show what a photon is written as, such as one with only four lone photons.
 - **If an export's usual line has three or more numbers, and spaces part them, thousands aren't joined.** That includes one whose counts are mostly 1000 or more, and grouped: `28,44 1 532` is then read as a count of 1, with 532 in a third column. A grouped count with a sign or a fraction, as in `28,44 1 532,5`, isn't joined either.
 - **One peak can get several rows in three known ways,** since peaks aren't fitted. A wide spike window followed by wide smoothing can build humps on a sharp peak's tails, and the page then warns of the damage. With little or no smoothing, noise on a weak, broad peak can clear the threshold more than once. Savitzky–Golay can also split a peak in an export of many sweeps whose angles almost coincide.
