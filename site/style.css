@@ -17,6 +17,7 @@ main { display: grid; grid-template-columns: minmax(0, 1fr); gap: 1.25rem; paddi
 .raw, .results { --stage: light-dark(#3b4256, #b6bdd1) }
 .spikes { --stage: light-dark(#c9304f, #ff7d95) }
 .background { --stage: light-dark(#a96200, #f2b04e) }
+.stripping { --stage: light-dark(#4d7c0f, #a3d65c) }
 .smoothing { --stage: light-dark(#087f78, #45cfc3) }
 .peaks { --stage: light-dark(#3d55c8, #8fa3ff) }
 .correction { --stage: light-dark(#8c3fb8, #d197f5) }
@@ -57,7 +58,12 @@ main { display: grid; grid-template-columns: minmax(0, 1fr); gap: 1.25rem; paddi
 .facts dt { margin: 0; color: var(--muted-foreground); font-size: inherit; font-weight: 400 }
 .facts dd { margin: 0; font-weight: 600; font-variant-numeric: tabular-nums; text-align: right }
 
+/* The toolbar takes two lines. */
+@media (max-width: 72rem) {
+  .stage { scroll-margin-top: 5.5rem }
+}
+
 @media (max-width: 56rem) {
   :root { --gutter: 0.6rem }
-  .stage { grid-template-columns: minmax(0, 1fr); padding: 1rem 0.8rem; scroll-margin-top: 5.5rem }
+  .stage { grid-template-columns: minmax(0, 1fr); padding: 1rem 0.8rem }
 }

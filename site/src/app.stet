@@ -2,7 +2,7 @@ import uploads
 import widgets/toasts
 import widgets/tooltips
 import ./viewport
-import ./views/cleaning { BackgroundStage, SmoothingStage, SpikeStage }
+import ./views/cleaning { BackgroundStage, SmoothingStage, SpikeStage, StrippingStage }
 import ./views/correction { CorrectionStage }
 import ./views/importer { Importer }
 import ./views/masthead { Masthead }
@@ -21,6 +21,7 @@ view Page() {
         <RawScan/>
         <SpikeStage/>
         <BackgroundStage/>
+        <StrippingStage/>
         <SmoothingStage/>
         <PeakStage/>
         <CorrectionStage/>

@@ -84,8 +84,9 @@ test "each reported peak has a ring, whose radius is its share of the scan's las
 }
 
 test "the page fits a phone, and a step's link doesn't leave it under the toolbar" {
+  set_time_limit(120s)
   tab = open_tab("/")
-  tab.resize(each(340, 800, 1280), 800)
+  tab.resize(each(340, 641, 800, 1000, 1280), 800)
   expect not tab.overflows_horizontally(css("html"))
   tab.click("Go to smoothing")
   wait(1s)

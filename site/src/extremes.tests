@@ -32,7 +32,7 @@ test "a scan that's flat, tiny, huge or negative is drawn in full" {
   use_scan(tab, List.filled_by(40, i => level + bell(F64(i), 20.0, 6.0, height)), start, step)
   tab.click("Use angle correction")
   screen = tab.screen()
-  expect tab.count(css(".chart")) == 11 and tab.count(css("article p")) == 7
+  expect tab.count(css(".chart")) == 13 and tab.count(css("article p")) == 8
   expect not screen.contains("NaN") and not screen.lower_ascii().contains("inf")
 }
 
@@ -40,5 +40,5 @@ test "random use doesn't break the page" {
   set_time_limit(120s)
   tab = open_tab("/")
   tab.run_random_steps(60)
-  expect tab.count(css(".stage")) == 8
+  expect tab.count(css(".stage")) == 9
 }

@@ -1,4 +1,6 @@
+import json
 import test_tabs { css, open_tab }
+import ./doublet_scan { export_with, pair_export, use_export }
 import ./worked_scan { table_row, use_worked_scan }
 
 with test_tabs
@@ -36,4 +38,38 @@ test "a saved scan that's damaged gives way to a practice scan" {
   tab.store(:local, "powder.source", each(`{"name":"x","text":"1 2"}`, "rubbish"))
   tab.reload()
   expect tab.texts(css("#raw dd"))[0] == "3001" and not tab.is_visible("My scan")
+}
+
+// As the page wrote it before it had Kα₂ stripping.
+const earlier_bench = `{"sample":null,"for_practice":{`
+  + `"spikes":{"is_on":true,"window":7,"cutoff":6.0},"background":{"is_on":true,"window":3.0},`
+  + `"smoothing":{"is_on":true,"smoother":"savitzky_golay","window":11},`
+  + `"peaks":{"is_on":true,"threshold":3.0,"gap":0.16},`
+  + `"correction":{"is_on":true,"standard":"silicon","other_angle":28.442,"tolerance":0.40},`
+  + `"tube":"copper","other_wavelength":1.540600},"for_own":{`
+  + `"spikes":{"is_on":true,"window":7,"cutoff":6.0},"background":{"is_on":true,"window":3.0},`
+  + `"smoothing":{"is_on":true,"smoother":"savitzky_golay","window":15},`
+  + `"peaks":{"is_on":true,"threshold":3.0,"gap":0.16},`
+  + `"correction":{"is_on":false,"standard":"silicon","other_angle":28.442,"tolerance":0.40},`
+  + `"tube":"cobalt","other_wavelength":1.540600}}`
+
+test "a scan that was saved before stripping came opens as it was, and then keeps that step too" {
+  set_time_limit(120s)
+  tab = open_tab("/")
+  tab.store(:local, "powder.source", `{"name":"My scan","text":` + json.encode(pair_export()) + `}`)
+  tab.store(:local, "powder.bench", earlier_bench)
+  tab.reload()
+  expect tab.value("Smoothing window") == "15" and tab.value("X-ray tube") == "cobalt"
+  expect not tab.is_checked("Use Kα₂ stripping")
+  expect tab.texts(css(".tally")) == ["→ 2 peaks"]
+  expect table_row(tab, 1) == ["1", "69.129", "1.5767", "1360", "100.0", "0.18", "69.129"]
+  expect table_row(tab, 2) == ["2", "69.336", "1.5726", "649", "47.7", "", "69.336"]
+
+  tab.click("Use Kα₂ stripping")
+  tab.type("Ratio of Kα₂ to Kα₁", "0.45")
+  tab.reload()
+  expect tab.is_checked("Use Kα₂ stripping") and tab.value("Ratio of Kα₂ to Kα₁") == "0.45"
+  use_export(tab, export_with([]))
+  expect tab.texts(css(".tally")) == ["→ 0 peaks"]
+  expect tab.is_checked("Use Kα₂ stripping") and tab.value("Ratio of Kα₂ to Kα₁") == "0.45"
 }

@@ -94,5 +94,5 @@ test "the keyboard shows all that the pointer does, on every chart" {
 
   tab.hover(css("#raw h2"))
   tab.type("Follow a reading", reading)
-  expect tab.texts(css(".chart figcaption")) == pointed and tab.count(css(".crosshair")) == 10
+  expect tab.texts(css(".chart figcaption")) == pointed and tab.count(css(".crosshair")) == 12
 }

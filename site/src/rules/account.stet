@@ -5,7 +5,7 @@ import ./findings { finding }
 import ./peak_table
 import ./pipeline { Analysis }
 import ./settings { Settings, Step }
-import ./wording { counts_text }
+import ./wording { counts_text, doublet_text }
 
 pub data Paragraph { key heading: Text, text: Text }
 
@@ -61,6 +61,8 @@ fn method(step: Step, chosen: Settings) -> Text {
     :spikes => "Used a Hampel filter over {chosen.spikes.window} readings, "
       + "with a cutoff of {chosen.spikes.cutoff}σ."
     :background => "Used SNIP clipping, with a window of {chosen.background.window}°."
+    :stripping => "Used Rachinger’s method, with a ratio of {chosen.stripping.ratio}, "
+      + "for {doublet_text(chosen)}."
     :smoothing => "Used a window of {chosen.smoothing.window} readings "
       + "({chosen.smoothing.smoother.label})."
     :peaks => "Required a height and a prominence over {chosen.peaks.threshold}σ, "

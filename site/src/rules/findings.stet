@@ -20,6 +20,7 @@ pub fn finding(step: Step, analysis: Analysis, chosen: Settings) -> Finding {
       Finding { summary: found.summary, warning: cut_warning(analysis) else found.warning }
     }
     :background => of_background(analysis, chosen)
+    :stripping => of_stripping(analysis)
     :smoothing => of_smoothing(analysis)
     :peaks => of_peaks(analysis, chosen)
     :correction => of_correction(analysis, chosen)
@@ -27,9 +28,9 @@ pub fn finding(step: Step, analysis: Analysis, chosen: Settings) -> Finding {
 }
 
 table when_off(step: Step) -> Str {
-  :spikes or :background or :smoothing => "Switched off, so the signal passes through unchanged."
-  :peaks                               => "Switched off, so no peaks are reported."
-  :correction                          => "Switched off, so the angles are as measured."
+  :peaks      => "Switched off, so no peaks are reported."
+  :correction => "Switched off, so the angles are as measured."
+  else        => "Switched off, so the signal passes through unchanged."
 }
 
 fn warn_if(is_due: Bool, warning: Str) -> Text? {
@@ -81,13 +82,18 @@ fn of_background(analysis: Analysis, chosen: Settings) -> Finding {
   }
 }
 
+fn of_stripping(analysis: Analysis) -> Finding {
+  most = difference(analysis.levelled, analysis.stripped).max() else panic("a scan has readings")
+  Finding { summary: "Took up to {counts_text(most)} counts from a reading." }
+}
+
 fn of_smoothing(analysis: Analysis) -> Finding {
-  removed = difference(analysis.levelled, analysis.smoothed)
+  removed = difference(analysis.stripped, analysis.smoothed)
   typical = (removed.sum(it => it * it) / F64(removed.size)).sqrt()
   summary = "Moved the readings by {counts_text(typical)} counts (root mean square)."
   peak = analysis.tallest()?.peak else return Finding { summary }
 
-  before = analysis.levelled[peak.first..peak.last + 1].max() else peak.height
+  before = analysis.stripped[peak.first..peak.last + 1].max() else peak.height
   lost = before - peak.height
   warning = warn_if(
     lost > max(0.1 * before, 3.0 * analysis.noise),

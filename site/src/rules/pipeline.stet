@@ -12,6 +12,7 @@ import ./settings {
 }
 import ./smoothing { noise_left, smooth }
 import ./spikes { remove_spikes }
+import ./stripping { strip }
 import ./summits { Signal, find_candidates, is_measured_from, prominences }
 
 // `angle` is the peak's corrected 2θ, and `spacing` is in ångströms.
@@ -22,8 +23,10 @@ pub data Analysis {
   raw: List<F64>,
   despiked: List<F64>,
   levelled: List<F64>,
+  stripped: List<F64>,
   smoothed: List<F64>,
-  // This is `smoothed`, with the dips that spike removal and smoothing dug filled in again.
+  // This is `smoothed`, with the dips that spike removal, stripping and smoothing dug filled in
+  // again.
   floor: List<F64>,
   // Where spike removal may have cut down real peaks, and the measured angle that lost most there.
   suspects: List<Cut>,
@@ -43,7 +46,8 @@ pub fn analyse(scan: Scan, settings: Settings) -> Analysis {
   // A step that's off passes on exactly what it was given.
   claim if not settings.spikes.is_on { identical(result.despiked, result.raw) }
   claim if not settings.background.is_on { identical(result.levelled, result.despiked) }
-  claim if not settings.smoothing.is_on { identical(result.smoothed, result.levelled) }
+  claim if not settings.stripping.is_on { identical(result.stripped, result.levelled) }
+  claim if not settings.smoothing.is_on { identical(result.smoothed, result.stripped) }
   claim if not settings.peaks.is_on { result.rows.is_empty() }
   claim if not settings.correction.is_on {
     every row in result.rows { row.angle == row.peak.angle }
@@ -53,7 +57,8 @@ pub fn analyse(scan: Scan, settings: Settings) -> Analysis {
   // leaves no trace in those that follow.
   claim identical(result.despiked, spike_step(scan, settings.spikes, noise_of(scan)))
   claim identical(result.levelled, background_step(scan, result.despiked, settings.background))
-  claim identical(result.smoothed, smoothing_step(scan, result.levelled, settings.smoothing))
+  claim identical(result.stripped, stripping_step(scan, result.levelled, settings))
+  claim identical(result.smoothed, smoothing_step(scan, result.stripped, settings.smoothing))
   spec cleaned = Signal {
     angles: scan.angles,
     ranges: scan.ranges,
@@ -152,7 +157,8 @@ pub fn analyse(scan: Scan, settings: Settings) -> Analysis {
   despiked = spike_step(scan, settings.spikes, noise)
   suspects = suspect_cuts(scan, despiked)
   levelled = background_step(scan, despiked, settings.background)
-  smoothed = smoothing_step(scan, levelled, settings.smoothing)
+  stripped = stripping_step(scan, levelled, settings)
+  smoothed = smoothing_step(scan, stripped, settings.smoothing)
   floor = List.filled_by(
     smoothed.size,
     i => max(smoothed[i], levelled[i] + (scan.counts[i] - despiked[i])),
@@ -169,6 +175,7 @@ pub fn analyse(scan: Scan, settings: Settings) -> Analysis {
     raw: scan.counts,
     despiked,
     levelled,
+    stripped,
     smoothed,
     floor,
     suspects,
@@ -185,6 +192,7 @@ pub fn analyse(scan: Scan, settings: Settings) -> Analysis {
 pub proof fn off_leaves_no_trace(scan: Scan, a: Settings, b: Settings) {
   require a.spikes == b.spikes or not (a.spikes.is_on or b.spikes.is_on)
   require a.background == b.background or not (a.background.is_on or b.background.is_on)
+  require a.stripping == b.stripping or not (a.stripping.is_on or b.stripping.is_on)
   require a.smoothing == b.smoothing or not (a.smoothing.is_on or b.smoothing.is_on)
   require a.peaks == b.peaks or not (a.peaks.is_on or b.peaks.is_on)
   require a.correction == b.correction or not (a.correction.is_on or b.correction.is_on)
@@ -207,6 +215,13 @@ fn background_step(scan: Scan, counts: [F64], settings: BackgroundSettings) -> L
   scan.by_range(counts, (angles, range) => {
     difference(range, background_under(angles, range, to_float(settings.window)))
   })
+}
+
+fn stripping_step(scan: Scan, counts: [F64], settings: Settings) -> List<F64> {
+  if not settings.stripping.is_on { return counts }
+  doublet = settings.doublet() else return counts
+  ratio = to_float(settings.stripping.ratio)
+  scan.by_range(counts, (angles, range) => strip(angles, range, doublet, ratio))
 }
 
 fn smoothing_step(scan: Scan, counts: [F64], settings: SmoothingSettings) -> List<F64> {

@@ -1,7 +1,7 @@
 import ./findings { finding }
 import ./scan { Reading }
 import ./settings { Step }
-import ./shapes { bell, scan_of, tailed, with_noise }
+import ./shapes { are_near, bell, scan_of, tailed, with_noise }
 
 // Silicon's line and one at 40°, both measured 0.1° too high, with a spike at 35°.
 fn two_peaks() -> Scan {
@@ -86,6 +86,7 @@ test "a step that's off leaves no trace, however its controls were left" (other:
   fiddled = match step {
     :spikes => Settings { spikes: other.spikes }
     :background => Settings { background: other.background }
+    :stripping => Settings { stripping: other.stripping }
     :smoothing => Settings { smoothing: other.smoothing }
     :peaks => Settings { peaks: other.peaks }
     :correction => Settings { correction: other.correction }
@@ -145,6 +146,14 @@ test "if several steps together give a lone peak more rows, one of them warns" (
     or cleaning.any(step => finding(step, analysis, chosen).warning is not none)
 }
 
+test "the dip that stripping digs in a peak's tail doesn't make a peak of what's beyond it" {
+  scan = scan_of(lone_peak(0.1, 20_000.0), start: 95.0)
+  analysis = analyse(scan, Settings {}.switched(:stripping, true).switched(:background, false))
+  expect (try analysis.smoothed[265..270].min()) < -5000.0
+  expect (try analysis.smoothed[270..].max()) > (try analysis.threshold)
+  expect analysis.rows.size == 1
+}
+
 test "a weak peak on a sharp one's tail keeps its row" {
   centre = each(29.6, 30.4)
   sharp = lone_peak(0.08, 20_000.0)
@@ -169,6 +178,13 @@ test "the gap between two ranges isn't a peak" {
   flanks =
     scan_over(ranges, angle => bell(angle, 30.1, 0.3, 2000.0) + bell(angle, 44.9, 0.3, 2000.0))
   expect [slope, flanks].flat_map(scan => analyse(scan, Settings {}).rows.map(it => it.angle)) == []
+}
+
+test "stripping doesn't cross a gap" {
+  scan =
+    scan_over([(500, 600, 2), (6000, 6100, 2)], angle => if angle < 30.0 { 300.0 } else { 600.0 })
+  chosen = Settings {}.switched(:background, false).switched(:stripping, true)
+  expect are_near(analyse(scan, chosen).stripped, List.filled(51, 200.0) + List.filled(51, 400.0))
 }
 
 test "two ranges are cleaned and measured just as each would be alone" (

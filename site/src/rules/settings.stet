@@ -3,13 +3,20 @@ import json { Json }
 import ./bragg
 import ./peaks { Degrees, degrees, to_float }
 import ./smoothing { Smoother }
+import ./stripping { Doublet }
 
 pub table Step | title: Str {
   spikes       | "Spike removal"
   background   | "Background subtraction"
+  stripping    | "Kα₂ stripping"
   smoothing    | "Smoothing"
   peaks        | "Peak finding"
   correction   | "Angle correction"
+}
+
+// The title as it's written within a sentence. K is a symbol, so it stays a capital.
+pub fn Step.noun(self) -> Text {
+  if self is :stripping { @title } else { @title.lower_ascii() }
 }
 
 // A window is an odd number of readings, so that it has a middle.
@@ -22,18 +29,19 @@ pub type Angstroms = Decimal(6)
 
 pub type Sigmas = Tenths where 0.5 <= it <= 20
 pub type BackgroundWindow = Tenths where 0.2 <= it <= 12
+pub type Ratio = Hundredths where 0.3 <= it <= 0.7
 pub type Closeness = Hundredths where 0.02 <= it <= 1.5
 pub type Wavelength = Angstroms where 0.1 <= it <= 3, "Enter a wavelength from 0.1 to 3 Å."
 pub type KnownAngle = Degrees where 1 <= it <= 179, "Enter an angle from 1° to 179°."
 
-pub table Tube | label: Str          | wavelength: Wavelength? {
-  copper       | "Cu Kα₁"            | 1.5406
-  copper_mean  | "Cu Kα mean"        | 1.5418
-  cobalt       | "Co Kα₁"            | 1.789
-  iron         | "Fe Kα₁"            | 1.936
-  chromium     | "Cr Kα₁"            | 2.2897
-  molybdenum   | "Mo Kα₁"            | 0.7093
-  other        | "Custom wavelength" | none
+pub table Tube | label: Str          | wavelength: Wavelength? | alpha2: Angstroms? {
+  copper       | "Cu Kα₁"            | 1.5406                  | 1.5444
+  copper_mean  | "Cu Kα mean"        | 1.5418                  | 1.5444
+  cobalt       | "Co Kα₁"            | 1.789                   | 1.7929
+  iron         | "Fe Kα₁"            | 1.936                   | 1.94
+  chromium     | "Cr Kα₁"            | 2.2897                  | 2.2936
+  molybdenum   | "Mo Kα₁"            | 0.7093                  | 0.7136
+  other        | "Custom wavelength" | none                    | none
 }
 
 // Strong lines of the usual standards, with their spacings in ångströms.
@@ -48,6 +56,12 @@ pub table Standard     | label: Str       | spacing: F64? {
 
 pub data SpikeSettings { is_on: Bool = true, window: SpikeWindow = 7, cutoff: Sigmas = 6 }
 pub data BackgroundSettings { is_on: Bool = true, window: BackgroundWindow = 3 }
+
+pub data StrippingSettings {
+  is_on: Bool = false,
+  ratio: Ratio = 0.5,
+  other_alpha2: Angstroms = 1.5444,
+}
 
 pub data SmoothingSettings {
   is_on: Bool = true,
@@ -67,6 +81,7 @@ pub data CorrectionSettings {
 pub data Settings {
   spikes: SpikeSettings = SpikeSettings {},
   background: BackgroundSettings = BackgroundSettings {},
+  stripping: StrippingSettings = StrippingSettings {},
   smoothing: SmoothingSettings = SmoothingSettings {},
   peaks: PeakSettings = PeakSettings {},
   correction: CorrectionSettings = CorrectionSettings {},
@@ -80,6 +95,7 @@ pub fn Settings.is_on(self, step: Step) -> Bool {
   match step {
     :spikes => @spikes.is_on
     :background => @background.is_on
+    :stripping => @stripping.is_on
     :smoothing => @smoothing.is_on
     :peaks => @peaks.is_on
     :correction => @correction.is_on
@@ -94,6 +110,7 @@ pub fn Settings.switched(take self, step: Step, is_on: Bool) -> Settings {
   match step {
     :spikes => @spikes.is_on = is_on
     :background => @background.is_on = is_on
+    :stripping => @stripping.is_on = is_on
     :smoothing => @smoothing.is_on = is_on
     :peaks => @peaks.is_on = is_on
     :correction => @correction.is_on = is_on
@@ -113,6 +130,7 @@ pub fn Settings.reset(take self, step: Step) -> Settings {
   match step {
     :spikes => @spikes = SpikeSettings { is_on: @spikes.is_on }
     :background => @background = BackgroundSettings { is_on: @background.is_on }
+    :stripping => @stripping = StrippingSettings { is_on: @stripping.is_on }
     :smoothing => @smoothing = SmoothingSettings { is_on: @smoothing.is_on }
     :peaks => @peaks = PeakSettings { is_on: @peaks.is_on }
     :correction => @correction = CorrectionSettings { is_on: @correction.is_on }
@@ -123,6 +141,18 @@ pub fn Settings.reset(take self, step: Step) -> Settings {
 
 // In ångströms.
 pub fn Settings.wavelength(self) -> F64 { to_float(@tube.wavelength else @other_wavelength) }
+
+// The wavelengths that stripping goes by, whether or not it's on.
+pub fn Settings.alpha1(self) -> Wavelength { @tube.wavelength else @other_wavelength }
+
+pub fn Settings.alpha2(self) -> Angstroms { @tube.alpha2 else @stripping.other_alpha2 }
+
+// Returns none unless Kα₂ is longer than Kα₁, by 1% at most.
+pub fn Settings.doublet(self) -> Doublet? {
+  (first, second) = (@alpha1(), @alpha2())
+  if not (first.units < second.units <= first.units + first.units / 100) { return none }
+  Doublet { first: to_float(first), second: to_float(second) }
+}
 
 // Where the reference peak ought to be, at this wavelength.
 pub fn Settings.known_angle(self) -> Degrees {

@@ -1,5 +1,6 @@
 // How figures are written, so that the page and the account agree.
-import ./peaks { Degrees }
+import ./peaks { Degrees, to_float }
+import ./settings { Settings, Tube }
 
 // At least three significant figures, since some instruments scale their counts to a maximum of 1.
 // There's no comma between thousands, which a French reader would take for a decimal mark.
@@ -14,11 +15,28 @@ pub fn signed(angle: Degrees) -> Text {
 
 pub fn percent_text(part: F64, whole: F64) -> Text { "{(100.0 * part / whole).to_fixed(0)}%" }
 
+pub fn doublet_text(chosen: Settings) -> Text {
+  "Kα₁ = {to_float(chosen.alpha1())} Å and Kα₂ = {to_float(chosen.alpha2())} Å"
+}
+
 test counts_text {
   1532.4    => "1532"
   14.526    => "14.5"
   -0.004567 => "-0.00457"
   -1e-13    => "0"
+}
+
+test "each tube has its own pair of wavelengths" {
+  (tube, first, second) = each<(Tube, F64, F64)>(
+    (:copper, 1.5406, 1.5444),
+    (:cobalt, 1.789, 1.7929),
+    (:iron, 1.936, 1.94),
+    (:chromium, 2.2897, 2.2936),
+    (:molybdenum, 0.7093, 0.7136),
+    (:other, 1.5406, 1.5444),
+  )
+  expect doublet_text(Settings { tube }) == "Kα₁ = {first} Å and Kα₂ = {second} Å"
+  expect Settings { tube }.doublet() is not none
 }
 
 test signed {

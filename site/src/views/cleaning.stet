@@ -1,7 +1,8 @@
-// The three steps that clean the signal before its peaks are looked for.
+// The four steps that clean the signal before its peaks are looked for.
 import ../lab
 import ../rules/pipeline { difference }
 import ../rules/smoothing { Smoother }
+import ../rules/wording { doublet_text }
 import ./chart { Chart, TakenAway, Trace }
 import ./stage { Setting, Stage }
 
@@ -10,6 +11,10 @@ const spike_lesson = "A cosmic ray lights up a single reading, while a real peak
 
 const background_lesson = "Air, the holder and fluorescence add a slow curve under the peaks. "
   + "Whatever is broader than the window goes with it, so bumps in the lower chart may be peaks that you’re losing."
+
+const stripping_lesson = "Most tubes give two close wavelengths, so each peak has a twin of about "
+  + "half its height, at a slightly higher angle. Each reading loses the twin of what came before it. "
+  + "If that digs below zero, you’re taking a twin that isn’t there."
 
 const smoothing_lesson =
   "Each reading is blended with its neighbours. What’s taken away should look like static. "
@@ -76,6 +81,34 @@ pub view BackgroundStage() {
   </Stage>
 }
 
+pub view StrippingStage() {
+  live chosen = lab.chosen.stripping
+
+  <Stage step={:stripping} lesson={stripping_lesson}>
+    view controls() {
+      <Setting name="Ratio of Kα₂ to Kα₁" shown="{@chosen.ratio}">
+        <input
+          type="range"
+          aria-label="Ratio of Kα₂ to Kα₁"
+          min="0.3"
+          max="0.7"
+          step="0.01"
+          value={@chosen.ratio}
+          on.input={lab.adjust(it => it.stripping.ratio = value)}
+        />
+      </Setting>
+      <p class="lesson doublet">
+        "Your " <a href="#results">"tube"</a> " has {doublet_text(lab.chosen)}."
+      </p>
+    }
+    <Chart
+      label="Before and after Kα₂ stripping"
+      traces={before_and_after(lab.analysis.levelled, lab.analysis.stripped)}
+    />
+    <TakenAway what="Kα₂" counts={difference(lab.analysis.levelled, lab.analysis.stripped)}/>
+  </Stage>
+}
+
 pub view SmoothingStage() {
   live chosen = lab.chosen.smoothing
   live span = F64(@chosen.window) * lab.scan.step()
@@ -105,9 +138,9 @@ pub view SmoothingStage() {
     }
     <Chart
       label="Before and after smoothing"
-      traces={before_and_after(lab.analysis.levelled, lab.analysis.smoothed)}
+      traces={before_and_after(lab.analysis.stripped, lab.analysis.smoothed)}
     />
-    <TakenAway what="noise" counts={difference(lab.analysis.levelled, lab.analysis.smoothed)}/>
+    <TakenAway what="noise" counts={difference(lab.analysis.stripped, lab.analysis.smoothed)}/>
   </Stage>
 }
 

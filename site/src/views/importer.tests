@@ -14,6 +14,7 @@ test "a pasted scan gives the figures that were worked out by hand" {
     "Replaced 1 of 401 readings. The largest change was 700 counts.",
     "Subtracted between 100 and 100 counts from each reading.",
     "Switched off, so the signal passes through unchanged.",
+    "Switched off, so the signal passes through unchanged.",
     "Found 2 peaks above the threshold of 3.00 counts.",
     "Switched off, so the angles are as measured.",
   ]

@@ -29,8 +29,8 @@ pub view Masthead() {
           <b>"Try this. "</b> {challenge(sample)}
         } else {
           <b>"Before you trust the spacings, "</b>
-          "switch on a reference peak in " <a href="#correction">"step 5"</a>
-          " and check the X-ray tube in " <a href="#results">"step 6"</a> "."
+          "switch on a reference peak in " <a href="#correction">"step 6"</a>
+          " and check the X-ray tube in " <a href="#results">"step 7"</a> "."
         }
       </p>
     </div>

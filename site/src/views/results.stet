@@ -21,7 +21,7 @@ live marks = lab.sample.map(sample => mark(sample, lab.analysis.rows.map(row => 
 pub view Results() {
   <section class="stage results" id="results">
     <div class="controls">
-      <header><span class="numeral">"6"</span><h2>"Peaks and spacings"</h2></header>
+      <header><span class="numeral">"7"</span><h2>"Peaks and spacings"</h2></header>
       <p class="lesson">
         "Atomic planes reflect strongly when the ray from the next plane down travels exactly "
         "one wavelength further. That’s Bragg’s law, " <b class="law">"λ = 2d sin θ"</b> "."

@@ -16,7 +16,7 @@ pub view Stage(step: Step, lesson: Str, controls: view(), children: view()) {
         <input
           type="checkbox"
           role="switch"
-          aria-label="Use {step.title.lower_ascii()}"
+          aria-label="Use {step.noun()}"
           checked={@is_on}
           on.change={lab.switch(step, checked)}
         />
@@ -26,7 +26,7 @@ pub view Stage(step: Step, lesson: Str, controls: view(), children: view()) {
       if lab.chosen.reset(step) != lab.chosen {
         <button
           class="reset small ghost"
-          aria-label="Reset {step.title.lower_ascii()}"
+          aria-label="Reset {step.noun()}"
           on.click={lab.reset(step)}
         >
           <Icon name={icons.rotate_ccw}/>"Reset"
@@ -45,7 +45,7 @@ view Outcome(step: Step) {
 
   <div class="outcome">
     <p class="finding">{@found.summary}</p>
-    if step is :spikes | :background | :smoothing and lab.chosen.peaks.is_on {
+    if step is :spikes | :background | :stripping | :smoothing and lab.chosen.peaks.is_on {
       <WhatIf step={step}/>
     }
   </div>

@@ -35,7 +35,7 @@ fn download(ending: Str, content_type: Str, text: Str) {
 pub view Takeaway() {
   <section class="stage results" id="account">
     <div class="controls">
-      <header><span class="numeral">"7"</span><h2>"Written account"</h2></header>
+      <header><span class="numeral">"8"</span><h2>"Written account"</h2></header>
       <p class="lesson">
         "Other settings would have given other peaks, so a table should never travel alone. "
         "The report has this account of your settings, and then the table."

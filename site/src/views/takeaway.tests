@@ -15,12 +15,13 @@ test "the report has the account and the table, whether it's copied or downloade
   expect file.name == "My scan report.txt" and tab.copied() == text
 
   shown = tab.texts(css("article p"))
-  expect shown.size == 7 and shown.all(paragraph => text.contains(paragraph))
+  expect shown.size == 8 and shown.all(paragraph => text.contains(paragraph))
   expect shown[0]
     == "Scan. “My scan” has 401 readings from 25° to 65° 2θ, typically 0.1° apart. "
       + "Angles came from column 1 and counts from column 2, with 2 other lines set aside. "
       + "The raw counts’ noise was σ = 1.00 counts."
-  expect shown[3] == "Smoothing. Switched off, so the signal passes through unchanged."
+  expect shown[3] == "Kα₂ stripping. Switched off, so the signal passes through unchanged."
+  expect shown[4] == "Smoothing. Switched off, so the signal passes through unchanged."
   expect text.ends_with(
     "Peak  2θ (°)   d (Å)  Height  Relative (%)  FWHM (°)  Measured 2θ (°)\n"
       + "   1  28.442  3.1356    1000         100.0      0.50           28.600\n"

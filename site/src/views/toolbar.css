@@ -27,7 +27,7 @@ a:hover .name { text-decoration: underline }
 .zoom > .slider { flex: 1; min-width: 0 }
 .shown { color: var(--muted-foreground); font-variant-numeric: tabular-nums }
 
-@media (max-width: 40rem) {
-  nav { justify-content: space-between }
+@media (max-width: 44rem) {
+  nav { justify-content: space-between; gap: 0.4rem }
   .name, .shown { display: none }
 }

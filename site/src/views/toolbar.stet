@@ -6,6 +6,7 @@ import ../viewport
 table short_name(step: Step) -> Str {
   :spikes     => "Spikes"
   :background => "Background"
+  :stripping  => "Kα₂"
   :smoothing  => "Smoothing"
   :peaks      => "Peaks"
   :correction => "Angles"
@@ -19,7 +20,7 @@ pub view Toolbar() {
           href="#{step.name}"
           class={step.name}
           class.off={not lab.chosen.is_on(step)}
-          aria-label="Go to {step.title.lower_ascii()}"
+          aria-label="Go to {step.noun()}"
         >
           <span class="numeral">"{Int(step) + 1}"</span>
           <span class="name">{short_name(step)}</span>

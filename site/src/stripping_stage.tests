@@ -1,0 +1,57 @@
+// Kα₂ stripping, as a student meets it.
+import test_tabs { BrowserTab, css, open_tab }
+import ./doublet_scan { pair_export, use_export }
+import ./worked_scan { table_row }
+
+with test_tabs
+
+const switch = "Use Kα₂ stripping"
+const ratio = "Ratio of Kα₂ to Kα₁"
+
+fn tab_with(text: Str) -> BrowserTab {
+  tab = open_tab("/")
+  use_export(tab, text)
+  tab
+}
+
+// Each row's angle and height.
+fn rows(tab: BrowserTab) -> List<Text> {
+  List.filled_by(tab.count(css("#results tbody tr")), i => {
+    cells = table_row(tab, i + 1)
+    "{cells[1]}° {cells[3]}"
+  })
+}
+
+test "stripping makes one row of the pair's two" {
+  tab = tab_with(pair_export())
+  expect not tab.is_checked(switch) and rows(tab) == ["69.129° 1644", "69.328° 820"]
+  tab.click(switch)
+  expect rows(tab) == ["69.130° 1648"] and table_row(tab, 1)[2] == "1.3577"
+  expect tab.texts(css("#stripping .what-if")) == ["1 peak with this step, 2 without"]
+  expect tab.count(css("#stripping .warning")) == 0
+  expect tab.texts(css("article p"))[3]
+    == "Kα₂ stripping. Used Rachinger’s method, with a ratio of 0.50, "
+      + "for Kα₁ = 1.5406 Å and Kα₂ = 1.5444 Å. Took up to 972 counts from a reading."
+}
+
+test "too low a ratio leaves some of the twin, and switching off brings it all back" {
+  tab = tab_with(pair_export())
+  tab.click(switch)
+  tab.type(ratio, "0.3")
+  expect rows(tab).size == 2 and table_row(tab, 1)[1] == "69.130" and rows(tab)[1] == "69.330° 325"
+  tab.type(ratio, "0.7")
+  expect rows(tab).size == 1 and table_row(tab, 1)[1] == "69.130"
+  expect tab.has_text(css("article"), "with a ratio of 0.70")
+  tab.click(switch)
+  expect rows(tab) == ["69.129° 1644", "69.328° 820"]
+  tab.click("Reset Kα₂ stripping")
+  expect tab.value(ratio) == "0.5" and not tab.is_checked(switch)
+}
+
+test "the charts follow the twin's top through stripping, and smoothing starts from what's left" {
+  tab = tab_with(pair_export())
+  tab.click(switch)
+  tab.type("Follow a reading", "166")
+  expect tab.texts(css("#stripping .key")) == ["Before 991", "After 19.3", "Taken away: Kα₂ 972"]
+  expect tab.texts(css("#smoothing .key"))[0] == "Before 19.3"
+}
