@@ -25,6 +25,8 @@ pub data Analysis {
   levelled: List<F64>,
   stripped: List<F64>,
   smoothed: List<F64>,
+  // This is `smoothed`, without the humps that smoothing builds beside what stripping dug.
+  crest: List<F64>,
   // This is `smoothed`, with the dips that spike removal, stripping and smoothing dug filled in
   // again.
   floor: List<F64>,
@@ -63,6 +65,7 @@ pub fn analyse(scan: Scan, settings: Settings) -> Analysis {
     angles: scan.angles,
     ranges: scan.ranges,
     counts: result.smoothed,
+    crest: result.crest,
     floor: result.floor,
   }
 
@@ -103,6 +106,22 @@ pub fn analyse(scan: Scan, settings: Settings) -> Analysis {
       level,
       max(result.smoothed[i], result.levelled[i] + (result.raw[i] - result.despiked[i])),
     )
+  }
+
+  // Nor can stripping deepen a dip by lifting the top beside it. A top counts only as far as it's
+  // in the raw counts less their background, or would be there without stripping.
+  spec without_stripping = smoothing_step(scan, result.levelled, settings.smoothing)
+  claim if not settings.stripping.is_on { identical(result.crest, result.smoothed) }
+  claim if settings.stripping.is_on {
+    result.crest.size == scan.counts.size and every i, level in result.crest {
+      identical(
+        level,
+        min(
+          result.smoothed[i],
+          max(without_stripping[i], result.levelled[i] + (result.raw[i] - result.despiked[i])),
+        ),
+      )
+    }
   }
 
   // No reading is the top of two rows.
@@ -159,12 +178,16 @@ pub fn analyse(scan: Scan, settings: Settings) -> Analysis {
   levelled = background_step(scan, despiked, settings.background)
   stripped = stripping_step(scan, levelled, settings)
   smoothed = smoothing_step(scan, stripped, settings.smoothing)
-  floor = List.filled_by(
-    smoothed.size,
-    i => max(smoothed[i], levelled[i] + (scan.counts[i] - despiked[i])),
-  )
+  net = List.filled_by(levelled.size, i => levelled[i] + (scan.counts[i] - despiked[i]))
+  floor = List.filled_by(smoothed.size, i => max(smoothed[i], net[i]))
+  crest = if settings.stripping.is_on {
+    unstripped = smoothing_step(scan, levelled, settings.smoothing)
+    List.filled_by(smoothed.size, i => min(smoothed[i], max(unstripped[i], net[i])))
+  } else {
+    smoothed
+  }
 
-  signal = Signal { angles: scan.angles, ranges: scan.ranges, counts: smoothed, floor }
+  signal = Signal { angles: scan.angles, ranges: scan.ranges, counts: smoothed, crest, floor }
   threshold = to_float(settings.peaks.threshold) * noise
   peaks = peak_step(scan, signal, settings.peaks, threshold, noise_share(settings.smoothing))
   reference = correction_step(peaks, settings)
@@ -177,6 +200,7 @@ pub fn analyse(scan: Scan, settings: Settings) -> Analysis {
     levelled,
     stripped,
     smoothed,
+    crest,
     floor,
     suspects,
     worst_suspect_angle,

@@ -130,6 +130,7 @@ test "a lone peak gets one row, however far one cleaning step is pushed" (
   chosen = each(
     Settings { peaks, spikes: other.spikes },
     Settings { peaks, background: other.background },
+    Settings { peaks, stripping: other.stripping },
     Settings { peaks, smoothing: other.smoothing },
   )
   expect rows_over_rounding(analyse(any_lone_peak(breadth, strength), chosen)) == 1
@@ -151,6 +152,12 @@ test "the dip that stripping digs in a peak's tail doesn't make a peak of what's
   analysis = analyse(scan, Settings {}.switched(:stripping, true).switched(:background, false))
   expect (try analysis.smoothed[265..270].min()) < -5000.0
   expect (try analysis.smoothed[270..].max()) > (try analysis.threshold)
+  expect analysis.rows.size == 1
+}
+
+test "nor does the hump that smoothing builds beside that dip" {
+  analysis = analyse(scan_of(lone_peak(0.08, 20_000.0)), Settings {}.switched(:stripping, true))
+  expect any i in 255..265 { analysis.smoothed[i] > analysis.levelled[i] + 100.0 }
   expect analysis.rows.size == 1
 }
 

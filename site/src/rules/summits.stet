@@ -5,12 +5,13 @@ import ./scan { median }
 // From a crest to a trough, noise spans about this many times its σ.
 const ripple_sigmas = 7.0
 
-// Summits are measured on `counts`, and the dips between them on `floor`. `ranges` numbers the
-// range that each reading is in, and no summit is measured beyond its own.
-pub data Signal { angles: [F64], ranges: [Int], counts: [F64], floor: [F64] }
+// Summits are measured on `counts`, and the dips between them from `crest` down to `floor`.
+// `ranges` numbers the range that each reading is in, and no summit is measured beyond its own.
+pub data Signal { angles: [F64], ranges: [Int], counts: [F64], crest: [F64], floor: [F64] }
 
 pub spec fn Signal.is_sound(self) -> Bool {
   @angles.size == @counts.size
+    and @crest.size == @counts.size
     and @floor.size == @counts.size
     and @ranges.size == @counts.size
     and @ranges.is_sorted()
@@ -61,7 +62,7 @@ spec fn is_prominence(prominence: F64, signal: Signal, top: Int) -> Bool {
         and is_flank(right, signal, top, :right)
         and identical(
           prominence,
-          signal.counts[top] - max(signal.floor[left.bottom], signal.floor[right.bottom]),
+          signal.crest[top] - max(signal.floor[left.bottom], signal.floor[right.bottom]),
         )
     }
   }
@@ -147,7 +148,7 @@ pub fn find_candidates(signal: Signal, threshold: F64, noise_near: fn(Int) -> F6
 
     // Counts scatter most on a strong peak, where a ripple can outgrow the threshold. Reporting it
     // would list that peak twice.
-    is_on_a_hill = count - prominence[i] > usual[i]
+    is_on_a_hill = signal.crest[i] - prominence[i] > usual[i]
     is_ripple = is_on_a_hill and prominence[i] < ripple_sigmas * noise_near(i)
     if not is_ripple { tops.push(i) }
   }
@@ -187,7 +188,7 @@ pub fn prominences(signal: Signal) -> List<F64> {
 
   (left, right) = (flanks(signal, :left), flanks(signal, :right))
   List.filled_by(signal.counts.size, i => {
-    signal.counts[i] - max(signal.floor[left.bottoms[i]], signal.floor[right.bottoms[i]])
+    signal.crest[i] - max(signal.floor[left.bottoms[i]], signal.floor[right.bottoms[i]])
   })
 }
 
@@ -262,7 +263,7 @@ fn Hill.measure(self, prominence: F64, usual: F64) -> Peak {
   claim is_measured_from(result, @signal)
 
   height = @signal.counts[@top]
-  (first, last) = @span_above(max(min(usual, height - prominence), 0.0))
+  (first, last) = @span_above(max(min(usual, @signal.crest[@top] - prominence), 0.0))
   Peak {
     angle: degrees(@centre()),
     height,

@@ -4,7 +4,13 @@ fn angles(size: Int) -> List<F64> { List.filled_by(size, i => 20.0 + 0.02 * F64(
 
 fn found_in(counts: [F64], threshold: F64, noise: F64 = 1.0) -> List<Peak> {
   find_candidates(
-    Signal { angles: angles(counts.size), ranges: counts.map(_ => 0), counts, floor: counts },
+    Signal {
+      angles: angles(counts.size),
+      ranges: counts.map(_ => 0),
+      counts,
+      crest: counts,
+      floor: counts,
+    },
     threshold,
     _ => noise,
   )
@@ -63,16 +69,18 @@ test "a slope that runs off the end of the scan isn't a peak" {
 
 test "prominence matches a walk to either side" (digits: List<u8>) {
   counts = digits.map(it => F64(it % 8))
+  crest = digits.map(it => F64(it % 8) - F64(it / 8 % 2))
   floor = digits.map(it => F64(it % 8 + it / 64))
   for i, found in prominences(Signal {
     angles: angles(counts.size),
     ranges: counts.map(_ => 0),
     counts,
+    crest,
     floor,
   }) {
     start = (counts[..i].find_last_where(it => it >= counts[i]) else -1) + 1
     end = i + (counts[i..].find_where(it => it > counts[i]) else (counts.size - i))
-    expect found == counts[i] - max(try floor[start..i + 1].min(), try floor[i..end].min())
+    expect found == crest[i] - max(try floor[start..i + 1].min(), try floor[i..end].min())
   }
 }
 
