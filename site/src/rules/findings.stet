@@ -21,7 +21,7 @@ pub fn finding(step: Step, analysis: Analysis, chosen: Settings) -> Finding {
     }
     :background => of_background(analysis, chosen)
     :stripping => of_stripping(analysis)
-    :smoothing => of_smoothing(analysis)
+    :smoothing => of_smoothing(analysis, chosen)
     :peaks => of_peaks(analysis, chosen)
     :correction => of_correction(analysis, chosen)
   }
@@ -87,13 +87,17 @@ fn of_stripping(analysis: Analysis) -> Finding {
   Finding { summary: "Took up to {counts_text(most)} counts from a reading." }
 }
 
-fn of_smoothing(analysis: Analysis) -> Finding {
+fn of_smoothing(analysis: Analysis, chosen: Settings) -> Finding {
   removed = difference(analysis.stripped, analysis.smoothed)
   typical = (removed.sum(it => it * it) / F64(removed.size)).sqrt()
   summary = "Moved the readings by {counts_text(typical)} counts (root mean square)."
   peak = analysis.tallest()?.peak else return Finding { summary }
 
-  before = analysis.stripped[peak.first..peak.last + 1].max() else peak.height
+  // Stripping can tilt a flattened peak, so that its row's readings stop short of its real top.
+  reach = if chosen.stripping.is_on { chosen.smoothing.window / 2 } else { 0 }
+  first = max(min(peak.first, peak.top - reach), 0)
+  last = min(max(peak.last, peak.top + reach), removed.size - 1)
+  before = analysis.stripped[first..last + 1].max() else peak.height
   lost = before - peak.height
   warning = warn_if(
     lost > max(0.1 * before, 3.0 * analysis.noise),

@@ -1,6 +1,6 @@
 import ./findings { finding }
 import ./scan { Reading }
-import ./settings { Step }
+import ./settings { Step, StrippingSettings }
 import ./shapes { are_near, bell, scan_of, tailed, with_noise }
 
 // Silicon's line and one at 40°, both measured 0.1° too high, with a spike at 35°.
@@ -159,6 +159,21 @@ test "nor does the hump that smoothing builds beside that dip" {
   analysis = analyse(scan_of(lone_peak(0.08, 20_000.0)), Settings {}.switched(:stripping, true))
   expect any i in 255..265 { analysis.smoothed[i] > analysis.levelled[i] + 100.0 }
   expect analysis.rows.size == 1
+}
+
+test "smoothing warns that it flattened a peak, even if stripping has then split its top" {
+  chosen = Settings {
+    stripping: StrippingSettings { is_on: true, ratio: 0.3 },
+    smoothing: SmoothingSettings { smoother: :moving_average, window: 15 },
+    peaks: PeakSettings { gap: 0.02 },
+    tube: :iron,
+  }
+    .switched(:spikes, false)
+    .switched(:background, false)
+  warning = try finding(:smoothing, analyse(any_lone_peak(0, 0), chosen), chosen).warning
+
+  // Its top went from 1064 to 224.
+  expect warning.starts_with("The tallest peak lost 79% of its height")
 }
 
 test "a weak peak on a sharp one's tail keeps its row" {
