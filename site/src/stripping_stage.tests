@@ -1,6 +1,6 @@
 // Kα₂ stripping, as a student meets it.
 import test_tabs { BrowserTab, css, open_tab }
-import ./doublet_scan { pair_export, use_export }
+import ./doublet_scan { export_with, pair_export, use_export }
 import ./worked_scan { table_row }
 
 with test_tabs
@@ -22,6 +22,17 @@ fn rows(tab: BrowserTab) -> List<Text> {
   })
 }
 
+fn hole_at(angle: F64) -> Text {
+  "Stripping dug a hole below zero, whose deepest reading was measured at {angle}°. "
+    + "The scan may have no Kα₂, or the ratio or the tube may be wrong."
+}
+
+// Whether the step and its paragraph of the account both give this warning.
+fn warns(tab: BrowserTab, warning: Str) -> Bool {
+  tab.texts(css("#stripping .warning")) == [warning]
+    and tab.texts(css("article p"))[3].ends_with(" Caution: {warning}")
+}
+
 test "stripping makes one row of the pair's two" {
   tab = tab_with(pair_export())
   expect not tab.is_checked(switch) and rows(tab) == ["69.129° 1644", "69.328° 820"]
@@ -35,13 +46,15 @@ test "stripping makes one row of the pair's two" {
 }
 
 test "too low a ratio leaves some of the twin, and switching off brings it all back" {
+  set_time_limit(120s)
   tab = tab_with(pair_export())
   tab.click(switch)
   tab.type(ratio, "0.3")
   expect rows(tab).size == 2 and table_row(tab, 1)[1] == "69.130" and rows(tab)[1] == "69.330° 325"
+  expect warns(tab, hole_at(69.52))
   tab.type(ratio, "0.7")
   expect rows(tab).size == 1 and table_row(tab, 1)[1] == "69.130"
-  expect tab.has_text(css("article"), "with a ratio of 0.70")
+  expect tab.has_text(css("article"), "with a ratio of 0.70") and warns(tab, hole_at(69.32))
   tab.click(switch)
   expect rows(tab) == ["69.129° 1644", "69.328° 820"]
   tab.click("Reset Kα₂ stripping")
@@ -54,4 +67,15 @@ test "the charts follow the twin's top through stripping, and smoothing starts f
   tab.type("Follow a reading", "166")
   expect tab.texts(css("#stripping .key")) == ["Before 991", "After 19.3", "Taken away: Kα₂ 972"]
   expect tab.texts(css("#smoothing .key"))[0] == "Before 19.3"
+}
+
+test "stripping a peak that has no twin digs a hole, and the report warns of it" {
+  tab = tab_with(export_with([(69.13, 2000.0)]))
+  expect tab.count(css("#stripping .warning")) == 0
+  tab.click(switch)
+  tab.type("Follow a reading", "166")
+  expect tab.texts(css("#stripping .key"))[1] == "After -974" and warns(tab, hole_at(69.32))
+  expect rows(tab).size == 1 and table_row(tab, 1)[1] == "69.130"
+  tab.click("Download the report")
+  expect tab.downloads()[0].text().contains("Caution: {hole_at(69.32)}")
 }

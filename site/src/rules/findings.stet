@@ -84,7 +84,13 @@ fn of_background(analysis: Analysis, chosen: Settings) -> Finding {
 
 fn of_stripping(analysis: Analysis) -> Finding {
   most = difference(analysis.levelled, analysis.stripped).max() else panic("a scan has readings")
-  Finding { summary: "Took up to {counts_text(most)} counts from a reading." }
+  Finding { summary: "Took up to {counts_text(most)} counts from a reading.", warning: hole_warning(analysis) }
+}
+
+fn hole_warning(analysis: Analysis) -> Text? {
+  angle = try analysis.hole_angle
+  "Stripping dug a hole below zero, whose deepest reading was measured at {angle}°. "
+    + "The scan may have no Kα₂, or the ratio or the tube may be wrong."
 }
 
 fn of_smoothing(analysis: Analysis, chosen: Settings) -> Finding {

@@ -3,6 +3,7 @@
 import ./background { background_under }
 import ./bragg
 import ./cuts { Cut, is_cut, is_suspect, suspect_cuts, worst_cut_angle }
+import ./holes { deepest_hole }
 import ./noise { noise_in_range, noise_of }
 import ./peaks { Degrees, Peak, select_peaks, stands_for, to_float }
 import ./reference { Match, match_reference }
@@ -33,6 +34,8 @@ pub data Analysis {
   // Where spike removal may have cut down real peaks, and the measured angle that lost most there.
   suspects: List<Cut>,
   worst_suspect_angle: F64?,
+  // The measured angle of the deepest reading in the holes that stripping dug.
+  hole_angle: F64?,
   noise: F64,
   // This is none while peak finding is off.
   threshold: F64?,
@@ -194,6 +197,7 @@ pub fn analyse(scan: Scan, settings: Settings) -> Analysis {
   offset = reference?.offset() else 0
   rows = peaks.map(peak => row_for(peak, offset, settings.wavelength()))
   worst_suspect_angle = worst_cut_angle(scan, despiked, suspects)
+  hole = if settings.stripping.is_on { deepest_hole(scan, levelled, stripped, noise) } else { none }
   Analysis {
     raw: scan.counts,
     despiked,
@@ -204,6 +208,7 @@ pub fn analyse(scan: Scan, settings: Settings) -> Analysis {
     floor,
     suspects,
     worst_suspect_angle,
+    hole_angle: hole.map(position => scan.angles[position]),
     noise,
     threshold: if settings.peaks.is_on { threshold } else { none },
     reference,
