@@ -79,3 +79,24 @@ test "stripping a peak that has no twin digs a hole, and the report warns of it"
   tab.click("Download the report")
   expect tab.downloads()[0].text().contains("Caution: {hole_at(69.32)}")
 }
+
+test "copper's mean gives way to its Kα₁ while stripping is on, and the page says why" {
+  set_time_limit(120s)
+  tab = tab_with(pair_export())
+  tab.type("X-ray tube", "Cu Kα mean, 1.5418 Å")
+  tab.click("Use angle correction")
+  tab.click(switch)
+  why = "Stripping leaves only Kα₁, so its 1.5406 Å is used in place of the mean, "
+    + "for the spacings and the standards’ known angles."
+  expect rows(tab) == ["69.130° 1648"] and table_row(tab, 1)[2] == "1.3577"
+  expect tab.is_visible("belongs at 28.442°") and tab.value("X-ray tube") == "copper_mean"
+  expect tab.texts(css(".sum")) == ["d = 1.5406 Å ÷ (2 sin 34.565°) = 1.3577 Å"]
+  expect tab.texts(css(".doublet")) == ["Your tube has Kα₁ = 1.5406 Å and Kα₂ = 1.5444 Å."]
+  expect tab.texts(css(".why")) == [why, why]
+  expect tab.has_text(css("article"), "λ = 1.5406 Å (Cu Kα mean). {why}")
+
+  tab.click(switch)
+  expect table_row(tab, 1)[2] == "1.3588" and not tab.screen().contains(why)
+  expect tab.is_visible("belongs at 28.465°") and tab.value("X-ray tube") == "copper_mean"
+  expect tab.has_text(css("article"), "λ = 1.5418 Å (Cu Kα mean).")
+}

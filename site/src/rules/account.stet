@@ -5,7 +5,7 @@ import ./findings { finding }
 import ./peak_table
 import ./pipeline { Analysis }
 import ./settings { Settings, Step }
-import ./wording { counts_text, doublet_text }
+import ./wording { counts_text, doublet_text, wavelength_note }
 
 pub data Paragraph { key heading: Text, text: Text }
 
@@ -27,8 +27,9 @@ pub fn describe(
     paragraphs.push(Paragraph { heading: step.title, text: of_step(step, chosen, analysis) })
   }
 
+  why = if wavelength_note(chosen) is some(note) { " {note}" } else { "" }
   spacings = "Each spacing is from Bragg’s law, d = λ / (2 sin θ), "
-    + "with λ = {chosen.wavelength()} Å ({chosen.tube.label})."
+    + "with λ = {chosen.wavelength()} Å ({chosen.tube.label}).{why}"
   paragraphs.push(Paragraph { heading: "Spacings", text: spacings })
   paragraphs
 }

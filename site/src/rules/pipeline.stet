@@ -9,7 +9,7 @@ import ./peaks { Degrees, Peak, select_peaks, stands_for, to_float }
 import ./reference { Match, match_reference }
 import ./scan { Scan }
 import ./settings {
-  BackgroundSettings, Hundredths, PeakSettings, Settings, SmoothingSettings, SpikeSettings, Step,
+  BackgroundSettings, Hundredths, PeakSettings, Settings, SmoothingSettings, SpikeSettings, Step, Tube,
 }
 import ./smoothing { noise_left, smooth }
 import ./spikes { remove_spikes }
@@ -170,7 +170,10 @@ pub fn analyse(scan: Scan, settings: Settings) -> Analysis {
   claim result.offset == (result.reference?.offset() else 0)
 
   // Each spacing is Bragg's law at the row's corrected angle, for the chosen tube or wavelength.
-  spec wavelength = to_float(settings.tube.wavelength else settings.other_wavelength)
+  // Copper's mean gives way to its Kα₁ while stripping is on.
+  spec is_mean_stripped = settings.stripping.is_on and settings.tube == :copper_mean
+  spec line = if is_mean_stripped { Tube.copper } else { settings.tube }
+  spec wavelength = to_float(line.wavelength else settings.other_wavelength)
   claim every row in result.rows {
     identical(row.spacing, bragg.spacing_at(to_float(row.angle), wavelength))
   }

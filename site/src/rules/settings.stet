@@ -139,11 +139,16 @@ pub fn Settings.reset(take self, step: Step) -> Settings {
   self
 }
 
-// In ångströms.
-pub fn Settings.wavelength(self) -> F64 { to_float(@tube.wavelength else @other_wavelength) }
+// In ångströms. Stripping leaves only the peaks of Kα₁.
+pub fn Settings.wavelength(self) -> F64 {
+  to_float(if @stripping.is_on { @alpha1() } else { @tube.wavelength else @other_wavelength })
+}
 
 // The wavelengths that stripping goes by, whether or not it's on.
-pub fn Settings.alpha1(self) -> Wavelength { @tube.wavelength else @other_wavelength }
+pub fn Settings.alpha1(self) -> Wavelength {
+  line = if @tube is :copper_mean { Tube.copper } else { @tube }
+  line.wavelength else @other_wavelength
+}
 
 pub fn Settings.alpha2(self) -> Angstroms { @tube.alpha2 else @stripping.other_alpha2 }
 

@@ -19,6 +19,13 @@ pub fn doublet_text(chosen: Settings) -> Text {
   "Kα₁ = {to_float(chosen.alpha1())} Å and Kα₂ = {to_float(chosen.alpha2())} Å"
 }
 
+// Says why the wavelength isn't the one that was chosen, if it isn't.
+pub fn wavelength_note(chosen: Settings) -> Text? {
+  if not (chosen.stripping.is_on and chosen.tube is :copper_mean) { return none }
+  "Stripping leaves only Kα₁, so its {chosen.wavelength()} Å is used in place of the mean, "
+    + "for the spacings and the standards’ known angles."
+}
+
 test counts_text {
   1532.4    => "1532"
   14.526    => "14.5"
@@ -29,6 +36,7 @@ test counts_text {
 test "each tube has its own pair of wavelengths" {
   (tube, first, second) = each<(Tube, F64, F64)>(
     (:copper, 1.5406, 1.5444),
+    (:copper_mean, 1.5406, 1.5444),
     (:cobalt, 1.789, 1.7929),
     (:iron, 1.936, 1.94),
     (:chromium, 2.2897, 2.2936),

@@ -2,7 +2,7 @@
 import ../lab
 import ../rules/pipeline { difference }
 import ../rules/smoothing { Smoother }
-import ../rules/wording { doublet_text }
+import ../rules/wording { doublet_text, wavelength_note }
 import ./chart { Chart, TakenAway, Trace }
 import ./stage { Setting, Stage }
 
@@ -100,6 +100,7 @@ pub view StrippingStage() {
       <p class="lesson doublet">
         "Your " <a href="#results">"tube"</a> " has {doublet_text(lab.chosen)}."
       </p>
+      if wavelength_note(lab.chosen) is some(note) { <p class="lesson why">{note}</p> }
     }
     <Chart
       label="Before and after Kα₂ stripping"

@@ -5,6 +5,7 @@ import ../rules/marking { Marking, mark }
 import ../rules/peak_table { Cells, Column, cells_of }
 import ../rules/peaks { Degrees, to_float }
 import ../rules/settings { Tube }
+import ../rules/wording { wavelength_note }
 import ./bragg_figure { BraggFigure }
 
 // The measured angle of the peak that was picked. Rows come and go as the settings change, so it's
@@ -50,6 +51,7 @@ view WavelengthControls() {
       }
     </select>
   </label>
+  if wavelength_note(lab.chosen) is some(note) { <p class="lesson why">{note}</p> }
   if lab.chosen.tube is :other {
     <label>
       "Wavelength, in Å"
