@@ -100,3 +100,23 @@ test "copper's mean gives way to its Kα₁ while stripping is on, and the page 
   expect tab.is_visible("belongs at 28.465°") and tab.value("X-ray tube") == "copper_mean"
   expect tab.has_text(css("article"), "λ = 1.5418 Å (Cu Kα mean).")
 }
+
+test "a custom wavelength asks for Kα₂, and nothing is taken unless it's just longer" {
+  set_time_limit(120s)
+  field = "Kα₂ wavelength, in Å"
+  tab = tab_with(pair_export())
+  tab.click(switch)
+  expect not tab.is_visible(field)
+  tab.type("X-ray tube", "Custom wavelength")
+  expect tab.value(field).to_float() == 1.5444 and rows(tab) == ["69.130° 1648"]
+
+  for second in ["1.54", "1.5406", "1.56"] {
+    tab.type(field, second)
+    tab.press("enter")
+    expect rows(tab) == ["69.129° 1644", "69.328° 820"]
+    expect warns(
+      tab,
+      "Kα₂ has to be longer than Kα₁, by 1% at most, but Kα₁ = 1.5406 Å and Kα₂ = {second} Å.",
+    )
+  }
+}

@@ -2,7 +2,7 @@
 import ./peaks { to_float }
 import ./pipeline { Analysis, difference }
 import ./settings { Settings, Step }
-import ./wording { counts_text, percent_text, signed }
+import ./wording { counts_text, doublet_text, percent_text, signed }
 
 pub data Finding { summary: Text, warning: Text? = none }
 
@@ -20,7 +20,7 @@ pub fn finding(step: Step, analysis: Analysis, chosen: Settings) -> Finding {
       Finding { summary: found.summary, warning: cut_warning(analysis) else found.warning }
     }
     :background => of_background(analysis, chosen)
-    :stripping => of_stripping(analysis)
+    :stripping => of_stripping(analysis, chosen)
     :smoothing => of_smoothing(analysis, chosen)
     :peaks => of_peaks(analysis, chosen)
     :correction => of_correction(analysis, chosen)
@@ -82,7 +82,14 @@ fn of_background(analysis: Analysis, chosen: Settings) -> Finding {
   }
 }
 
-fn of_stripping(analysis: Analysis) -> Finding {
+fn of_stripping(analysis: Analysis, chosen: Settings) -> Finding {
+  if chosen.doublet() is none {
+    return Finding {
+      summary: "Took nothing, so the signal passes through unchanged.",
+      warning: "Kα₂ has to be longer than Kα₁, by 1% at most, but {doublet_text(chosen)}.",
+    }
+  }
+
   most = difference(analysis.levelled, analysis.stripped).max() else panic("a scan has readings")
   Finding { summary: "Took up to {counts_text(most)} counts from a reading.", warning: hole_warning(analysis) }
 }

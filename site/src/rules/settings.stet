@@ -171,6 +171,20 @@ test "every standard has an angle at every wavelength" {
   expect 1 <= settings.known_angle() <= 179
 }
 
+test "a custom Kα₂ has to be longer than Kα₁, by 1% at most" {
+  (first, second, is_usable) = each<(Wavelength, Angstroms, Bool)>(
+    (1.5406, 1.540601, true),
+    (1.5406, 1.556006, true),
+    (1.5406, 1.556007, false),
+    (3, 3.03, true),
+    (1.5406, -1.5444, false),
+    (1.5406, 9_000_000_000_000, false),
+  )
+  stripping = StrippingSettings { other_alpha2: second }
+  settings = Settings { stripping, tube: :other, other_wavelength: first }
+  expect (settings.doublet() is not none) == is_usable
+}
+
 test "the known angle follows the tube" {
   expect Settings { tube: :copper }.known_angle() == 28.442
   expect Settings { tube: :cobalt }.known_angle() == 33.150

@@ -97,6 +97,16 @@ pub view StrippingStage() {
           on.input={lab.adjust(it => it.stripping.ratio = value)}
         />
       </Setting>
+      if lab.chosen.tube is :other {
+        <label>
+          "Kα₂ wavelength, in Å"
+          <input
+            inputmode="decimal"
+            value={@chosen.other_alpha2}
+            on.change={lab.adjust(it => it.stripping.other_alpha2 = value)}
+          />
+        </label>
+      }
       <p class="lesson doublet">
         "Your " <a href="#results">"tube"</a> " has {doublet_text(lab.chosen)}."
       </p>
