@@ -36,6 +36,7 @@ fn warns(tab: BrowserTab, warning: Str) -> Bool {
 test "stripping makes one row of the pair's two" {
   tab = tab_with(pair_export())
   expect not tab.is_checked(switch) and rows(tab) == ["69.129° 1644", "69.328° 820"]
+  expect warns(tab, "1 row looks like Kα₂. It was measured at 69.328°. Try switching this step on.")
   tab.click(switch)
   expect rows(tab) == ["69.130° 1648"] and table_row(tab, 1)[2] == "1.3577"
   expect tab.texts(css("#stripping .what-if")) == ["1 peak with this step, 2 without"]

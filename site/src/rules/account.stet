@@ -52,9 +52,9 @@ fn of_scan(name: Str, imported: Export, analysis: Analysis) -> Text {
 
 fn of_step(step: Step, chosen: Settings, analysis: Analysis) -> Text {
   found = finding(step, analysis, chosen)
-  if not chosen.is_on(step) { return found.summary }
+  used = if chosen.is_on(step) { "{method(step, chosen)} " } else { "" }
   caution = if found.warning is some(warning) { " Caution: {warning}" } else { "" }
-  "{method(step, chosen)} {found.summary}{caution}"
+  "{used}{found.summary}{caution}"
 }
 
 fn method(step: Step, chosen: Settings) -> Text {

@@ -2,6 +2,7 @@
 import ./peaks { to_float }
 import ./pipeline { Analysis, difference }
 import ./settings { Settings, Step }
+import ./twins { likely_twins }
 import ./wording { counts_text, doublet_text, percent_text, signed }
 
 pub data Finding { summary: Text, warning: Text? = none }
@@ -12,7 +13,10 @@ pub fn finding(step: Step, analysis: Analysis, chosen: Settings) -> Finding {
     result.warning is not none and result.warning == cut_warning(analysis)
   }
 
-  if not chosen.is_on(step) { return Finding { summary: when_off(step) } }
+  if not chosen.is_on(step) {
+    warning = if step is :stripping { twin_warning(analysis, chosen) } else { none }
+    return Finding { summary: when_off(step), warning }
+  }
 
   match step {
     :spikes => {
@@ -91,7 +95,18 @@ fn of_stripping(analysis: Analysis, chosen: Settings) -> Finding {
   }
 
   most = difference(analysis.levelled, analysis.stripped).max() else panic("a scan has readings")
-  Finding { summary: "Took up to {counts_text(most)} counts from a reading.", warning: hole_warning(analysis) }
+  Finding {
+    summary: "Took up to {counts_text(most)} counts from a reading.",
+    warning: hole_warning(analysis),
+  }
+}
+
+fn twin_warning(analysis: Analysis, chosen: Settings) -> Text? {
+  twins = likely_twins(analysis.rows.map(row => row.peak), try chosen.doublet())
+  lowest = (try twins.first()).angle
+  which = if twins.size == 1 { "It" } else { "The lowest" }
+  "{twins.size.with_noun("row looks", "rows look")} like Kα₂. "
+    + "{which} was measured at {lowest}°. Try switching this step on."
 }
 
 fn hole_warning(analysis: Analysis) -> Text? {

@@ -1,9 +1,11 @@
+import ../doublet_scan { export_with }
 import ./account
 import ./export { read_export }
 import ./pipeline { analyse }
 import ./samples { Sample }
 import ./settings {
   BackgroundSettings, CorrectionSettings, PeakSettings, SmoothingSettings, SpikeSettings,
+  StrippingSettings,
 }
 
 fn warnings(sample: Sample, chosen: Settings) -> Text {
@@ -51,4 +53,28 @@ test "whichever steps are on, the account tells of a search just when one found 
   expect not text.contains("No peak lies")
   expect text.contains("Looked for") == (chosen.peaks.is_on and chosen.correction.is_on)
   expect text.contains("Looked for") == text.contains("was measured at 28.5")
+}
+
+fn twin_warning_for(chosen: Settings) -> Text? {
+  text = export_with([(67.13, 2000.0), (67.318, 1000.0), (69.13, 2000.0), (69.325, 1000.0)])
+  scan = read_export(text).scan else panic("there are enough readings")
+  finding(:stripping, analyse(scan, chosen), chosen).warning
+}
+
+test "rows look like Kα₂ by their measured angles, and the wavelengths that stripping would use" {
+  chosen = each(
+    Settings { correction: CorrectionSettings { standard: :other, other_angle: 67 } },
+    Settings { tube: :copper_mean },
+    Settings { tube: :other },
+  )
+  expect twin_warning_for(chosen)
+    == "2 rows look like Kα₂. The lowest was measured at 67.320°. Try switching this step on."
+}
+
+test "no row looks like Kα₂ with another tube, or if stripping would take nothing" {
+  expect twin_warning_for(Settings { tube: :molybdenum }) is none
+
+  // This would put the first peak's Kα₂ on the fourth, but it's nearly 3% longer than Kα₁.
+  stripping = StrippingSettings { other_alpha2: 1.5848 }
+  expect twin_warning_for(Settings { tube: :other, stripping }) is none
 }
