@@ -121,3 +121,15 @@ test "a custom wavelength asks for Kα₂, and nothing is taken unless it's just
     )
   }
 }
+
+test "the fourth practice scan is marked right once it's stripped" {
+  set_time_limit(120s)
+  tab = open_tab("/")
+  tab.click("Bargny lime")
+  expect tab.has_text(css(".challenge"), "come in pairs")
+  expect tab.count(css(".badge", text: "No true peak")) >= 3
+  expect tab.has_text(css("#stripping .warning"), "Try switching this step on.")
+  tab.click(switch)
+  expect tab.texts(css(".score")) == ["You found 15 of the 15 true peaks, and 0 false ones."]
+  expect tab.count(css(".warning")) == 0
+}

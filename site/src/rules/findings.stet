@@ -1,6 +1,7 @@
 // Says what each step did to this scan, and warns when it seems to have done harm.
 import ./peaks { to_float }
 import ./pipeline { Analysis, difference }
+import ./scan { near }
 import ./settings { Settings, Step }
 import ./twins { likely_twins }
 import ./wording { counts_text, doublet_text, percent_text, signed }
@@ -123,9 +124,9 @@ fn of_smoothing(analysis: Analysis, chosen: Settings) -> Finding {
 
   // Stripping can tilt a flattened peak, so that its row's readings stop short of its real top.
   reach = if chosen.stripping.is_on { chosen.smoothing.window / 2 } else { 0 }
-  first = max(min(peak.first, peak.top - reach), 0)
-  last = min(max(peak.last, peak.top + reach), removed.size - 1)
-  before = analysis.stripped[first..last + 1].max() else peak.height
+  blended = near(analysis.stripped, analysis.ranges, peak.top, reach)
+  own = analysis.stripped[peak.first..peak.last + 1]
+  before = (own.list() + blended.list()).max() else peak.height
   lost = before - peak.height
   warning = warn_if(
     lost > max(0.1 * before, 3.0 * analysis.noise),

@@ -14,7 +14,10 @@ fn warnings(sample: Sample, chosen: Settings) -> Text {
   Step.all.filter_map(step => finding(step, analysis, chosen).warning).join(" ")
 }
 
-test "the usual settings raise no warning" { expect warnings(each(Sample.all), Settings {}) == "" }
+test "the usual settings raise no warning, once the lime is stripped" {
+  sample = each(Sample.all)
+  expect warnings(sample, Settings {}.switched(:stripping, sample == :lime)) == ""
+}
 
 test "a dropout counts as a spike" {
   expect of_spikes([0.0, 120.0, 0.0, -340.0]).summary

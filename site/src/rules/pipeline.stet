@@ -9,7 +9,8 @@ import ./peaks { Degrees, Peak, select_peaks, stands_for, to_float }
 import ./reference { Match, match_reference }
 import ./scan { Scan }
 import ./settings {
-  BackgroundSettings, Hundredths, PeakSettings, Settings, SmoothingSettings, SpikeSettings, Step, Tube,
+  BackgroundSettings, Hundredths, PeakSettings, Settings, SmoothingSettings, SpikeSettings, Step,
+  Tube,
 }
 import ./smoothing { noise_left, smooth }
 import ./spikes { remove_spikes }
@@ -21,6 +22,8 @@ pub data Row { peak: Peak, angle: Degrees, spacing: F64? }
 
 // The signal after each step, and what was found in it. `noise` and `threshold` are in counts.
 pub data Analysis {
+  // The range that each reading is in.
+  ranges: List<Int>,
   raw: List<F64>,
   despiked: List<F64>,
   levelled: List<F64>,
@@ -202,6 +205,7 @@ pub fn analyse(scan: Scan, settings: Settings) -> Analysis {
   worst_suspect_angle = worst_cut_angle(scan, despiked, suspects)
   hole = if settings.stripping.is_on { deepest_hole(scan, levelled, stripped, noise) } else { none }
   Analysis {
+    ranges: scan.ranges,
     raw: scan.counts,
     despiked,
     levelled,

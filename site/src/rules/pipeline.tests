@@ -209,6 +209,20 @@ test "stripping doesn't cross a gap" {
   expect are_near(analyse(scan, chosen).stripped, List.filled(51, 200.0) + List.filled(51, 400.0))
 }
 
+test "smoothing isn't blamed for a stripped peak's being lower than the next range" {
+  scan = scan_over([(2000, 3000, 2), (4500, 5500, 2)], angle => {
+    if angle > 40.0 { 9000.0 } else { bell(angle, 29.94, 0.1, 2000.0) }
+  })
+
+  chosen = Settings {
+    stripping: StrippingSettings { is_on: true },
+    smoothing: SmoothingSettings { window: 9 },
+  }
+
+  analysis = analyse(scan, chosen.switched(:background, false).switched(:spikes, false))
+  expect analysis.rows.size == 1 and finding(:smoothing, analysis, chosen).warning is none
+}
+
 test "two ranges are cleaned and measured just as each would be alone" (
   settings: Settings,
   slope: i8,

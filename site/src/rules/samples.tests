@@ -1,21 +1,35 @@
 import ./export { read_export }
+import ./findings { finding }
 import ./marking { mark }
 import ./peak_table
 import ./peaks { to_float }
 import ./pipeline { analyse }
 import ./settings { BackgroundWindow, Settings }
 
-test "the usual settings find each sample's offset, and no false peak" {
+test "the usual settings find each sample's offset, and no false peak once any twins are stripped" {
   sample = each(Sample.all)
   scan = try read_export(sample.export_text()).scan
   expect scan.counts == sample.counts()
 
-  analysis = analyse(scan, Settings {})
+  analysis = analyse(scan, Settings {}.switched(:stripping, run_of(sample).has_twins))
   marks = mark(sample, analysis.rows.map(row => row.peak.angle))
   expect (to_float(analysis.offset) - run_of(sample).offset).abs() <= 0.01
   expect marks.false_count() == 0
   threshold = try analysis.threshold
   expect marks.missed.all(it => it.height < 2.0 * threshold)
+}
+
+test "the lime's twins are false peaks, and stripping leaves just the true ones" {
+  scan = try read_export(Sample.lime.export_text()).scan
+  unstripped = analyse(scan, Settings {})
+  expect mark(:lime, unstripped.rows.map(row => row.peak.angle)).false_count() >= 3
+  expect (try finding(:stripping, unstripped, Settings {}).warning).ends_with("this step on.")
+
+  chosen = Settings {}.switched(:stripping, true)
+  stripped = analyse(scan, chosen)
+  marks = mark(:lime, stripped.rows.map(row => row.peak.angle))
+  expect marks.found_count() == 15 and marks.missed.is_empty() and marks.false_count() == 0
+  expect finding(:stripping, stripped, chosen).warning is none
 }
 
 test "the salt's spacings are right to two parts in a thousand" {

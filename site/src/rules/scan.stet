@@ -95,10 +95,15 @@ pub fn Scan.step(self) -> F64 { median(steps_between(@angles)) }
 
 // The counts within `reach` readings of a position, on its own side of any gap.
 pub fn Scan.counts_near(self, position: Int, reach: Size) -> [F64] {
-  own = @ranges[position]
-  start = @ranges.partition_point(range => range < own)
-  end = @ranges.partition_point(range => range <= own)
-  @counts[max(position - reach, start)..min(position + reach + 1, end)]
+  near(@counts, @ranges, position, reach)
+}
+
+// The same, for any signal that has a value for each reading.
+pub fn near(values: [F64], ranges: [Int], position: Int, reach: Size) -> [F64] {
+  own = ranges[position]
+  start = ranges.partition_point(range => range < own)
+  end = ranges.partition_point(range => range <= own)
+  values[max(position - reach, start)..min(position + reach + 1, end)]
 }
 
 // Gives `filter` the angles and counts of each range in turn, so that it never reaches across a
