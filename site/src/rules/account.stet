@@ -20,6 +20,11 @@ pub fn describe(
     any paragraph in result { paragraph.text.ends_with(warning) }
   }
 
+  // Nor is stripping's, even while that's off.
+  claim if finding(:stripping, analysis, chosen).warning is some(warning) {
+    any paragraph in result { paragraph.text.ends_with(warning) }
+  }
+
   var paragraphs: List<Paragraph> = [
     Paragraph { heading: "Scan", text: of_scan(name, imported, analysis) },
   ]

@@ -14,6 +14,18 @@ pub fn finding(step: Step, analysis: Analysis, chosen: Settings) -> Finding {
     result.warning is not none and result.warning == cut_warning(analysis)
   }
 
+  // While it's on, stripping warns just if it can't use its wavelengths, or dug a hole. While it's
+  // off, it warns just if it could use them, and a row looks like Kα₂.
+  claim if step == :stripping {
+    (result.warning is not none)
+      == if chosen.stripping.is_on {
+        chosen.doublet() is none or analysis.hole_angle is not none
+      } else {
+        chosen.doublet() is some(doublet)
+          and not likely_twins(analysis.rows.map(row => row.peak), doublet).is_empty()
+      }
+  }
+
   if not chosen.is_on(step) {
     warning = if step is :stripping { twin_warning(analysis, chosen) } else { none }
     return Finding { summary: when_off(step), warning }

@@ -3,7 +3,7 @@
 import ./background { background_under }
 import ./bragg
 import ./cuts { Cut, is_cut, is_suspect, suspect_cuts, worst_cut_angle }
-import ./holes { deepest_hole }
+import ./holes { deepest_hole, is_in_hole }
 import ./noise { noise_in_range, noise_of }
 import ./peaks { Degrees, Peak, select_peaks, stands_for, to_float }
 import ./reference { Match, match_reference }
@@ -92,6 +92,15 @@ pub fn analyse(scan: Scan, settings: Settings) -> Analysis {
   }
 
   claim (result.worst_suspect_angle is none) == result.suspects.is_empty()
+
+  // Stripping never raises a reading.
+  claim every i, level in result.levelled { not (result.stripped[i] > level) }
+
+  // There's a hole to name just when stripping dug one.
+  claim (result.hole_angle is not none)
+    == (settings.stripping.is_on and any i in 0..scan.counts.size {
+      is_in_hole(scan, result.levelled, result.stripped, result.noise, i)
+    })
 
   // Every reported peak clears the chosen multiple of the raw scan's noise.
   spec chosen = to_float(settings.peaks.threshold) * noise_of(scan)
@@ -254,6 +263,8 @@ fn background_step(scan: Scan, counts: [F64], settings: BackgroundSettings) -> L
 }
 
 fn stripping_step(scan: Scan, counts: [F64], settings: Settings) -> List<F64> {
+  claim result.size == counts.size and every i, count in counts { not (result[i] > count) }
+
   if not settings.stripping.is_on { return counts }
   doublet = settings.doublet() else return counts
   ratio = to_float(settings.stripping.ratio)

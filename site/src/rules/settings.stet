@@ -154,6 +154,9 @@ pub fn Settings.alpha2(self) -> Angstroms { @tube.alpha2 else @stripping.other_a
 
 // Returns none unless Kα₂ is longer than Kα₁, by 1% at most.
 pub fn Settings.doublet(self) -> Doublet? {
+  spec longer_by = @alpha2().units - @alpha1().units
+  claim (result is not none) == (0 < 100 * longer_by <= @alpha1().units)
+
   (first, second) = (@alpha1(), @alpha2())
   if not (first.units < second.units <= first.units + first.units / 100) { return none }
   Doublet { first: to_float(first), second: to_float(second) }

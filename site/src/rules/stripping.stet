@@ -14,22 +14,45 @@ fn Doublet.source_of(self, angle: F64) -> F64 {
 // This is Rachinger's method, for one range. Each reading loses `ratio` times the result at its
 // source, which is at a lower angle, so the results are worked out from the lowest up.
 pub fn strip(angles: [F64], counts: [F64], doublet: Doublet, ratio: F64) -> List<F64> {
+  require 0.0 <= ratio <= 1.0
+
+  // No reading is raised.
+  claim result.size == counts.size and every i, count in counts { not (result[i] > count) }
+
   var stripped = List.filled(counts.size, 0.0)
   for i, count in counts {
+    invariant every done in 0..i { not (stripped[done] > counts[done]) }
+
     source = place_among(angles[..i + 1], doublet.source_of(angles[i]))
 
     // Within a step of its source, a reading's own result is part of what it loses. That result is
-    // still zero here, and the division allows for it.
-    rest = count - ratio * source.level_in(stripped)
-    is_own_source = source.after == i and rest > 0.0
-    stripped[i] = if is_own_source { rest / (1.0 + ratio * source.share) } else { rest }
+    // still zero here, so it's left out of the level.
+    own_share = if source.after == i { source.share } else { 0.0 }
+    stripped[i] = left_of(count, ratio, source.level_in(stripped), own_share)
   }
 
   stripped
 }
 
+// What's left of a count, if its source is `level` plus `own_share` of that very result.
+fn left_of(count: F64, ratio: F64, level: F64, own_share: F64) -> F64 {
+  proved require 0.0 <= ratio <= 1.0 and not (level < 0.0 or own_share < 0.0 or own_share > 1.0)
+
+  claim not (result > count)
+
+  // It loses the ratio times its source, to within rounding.
+  spec implied = ratio * (level + own_share * max(result, 0.0))
+  claim if count.abs() <= 1e30 and level <= 1e30 and own_share <= 1.0 {
+    (count - result - implied).abs() <= 1e-13 * (count.abs() + level) + 1e-30
+  }
+
+  rest = count - ratio * level
+  if rest > 0.0 { rest / (1.0 + ratio * own_share) } else { rest }
+}
+
 // A place that's `share` of the way from one reading to another.
 type Place { before: Int, after: Int, share: F64 }
+  claim not (@share < 0.0 or @share > 1.0)
 
 // `angle` isn't beyond the last reading. If it's before the first, it's placed on that.
 fn place_among(angles: [F64], angle: F64) -> Place {
@@ -41,6 +64,8 @@ fn place_among(angles: [F64], angle: F64) -> Place {
 
 // Counts below zero are taken as zero, and are then joined by a straight line.
 fn Place.level_in(self, counts: [F64]) -> F64 {
+  claim not (result < 0.0)
+
   (from, to) = (max(counts[@before], 0.0), max(counts[@after], 0.0))
   from + @share * (to - from)
 }

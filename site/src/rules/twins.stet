@@ -10,7 +10,18 @@ const twin_reach = 0.04
 const least_share = 0.25
 const most_share = 0.75
 
+spec fn looks_like_twin(peak: Peak, other: Peak, doublet: Doublet) -> Bool {
+  twin_angle(other, doublet) is some(expected)
+    and (to_float(peak.angle) - expected).abs() <= 0.04
+    and 0.25 * other.height <= peak.height <= 0.75 * other.height
+}
+
 pub fn likely_twins(peaks: [Peak], doublet: Doublet) -> List<Peak> {
+  claim identical(
+    result,
+    peaks.filter(peak => peaks.any(other => looks_like_twin(peak, other, doublet))),
+  )
+
   parents = peaks.map(peak => Parent { twin_angle: twin_angle(peak, doublet), height: peak.height })
   peaks.filter(peak => {
     angle = to_float(peak.angle)
@@ -19,7 +30,7 @@ pub fn likely_twins(peaks: [Peak], doublet: Doublet) -> List<Peak> {
 }
 
 // Where a peak's Kα₂ would fall, if its planes can diffract that.
-pub fn twin_angle(peak: Peak, doublet: Doublet) -> F64? {
+fn twin_angle(peak: Peak, doublet: Doublet) -> F64? {
   bragg.angle_for(try bragg.spacing_at(to_float(peak.angle), doublet.first), doublet.second)
 }
 
