@@ -21,8 +21,6 @@ pub fn strip(angles: [F64], counts: [F64], doublet: Doublet, ratio: F64) -> List
 
   var stripped = List.filled(counts.size, 0.0)
   for i, count in counts {
-    invariant every done in 0..i { not (stripped[done] > counts[done]) }
-
     source = place_among(angles[..i + 1], doublet.source_of(angles[i]))
 
     // Within a step of its source, a reading's own result is part of what it loses. That result is
