@@ -17,14 +17,16 @@ A teaching page that turns a noisy X-ray powder scan into a table of peaks and c
 | No line is dropped in silence. | Each line that isn't blank is one reading or is listed once as set aside, and never both. It's listed with its own number and text. A line that has the usual number of columns, a possible angle and count, and no word after its angle, is set aside only as a stray or a repeat. Ten readings always make a scan. | Which lines are strays or repeats, and that chatter isn't taken for a reading. |
 | Switching a step off restores the result without it. | A cleaning step that's off passes on exactly what it was given, and the next step works from that. With peak finding off there are no rows, and with the correction off the angles are as measured. The controls of a step that's off can't change the analysis. Switching back restores every setting. | What each filter does while it's on, that it follows its controls, and that it stops at a gap. |
 | A suspect cut is never made in silence. | The analysis lists exactly the runs of lowered readings that are judged suspect, each once. If there are any, the step's warning is the one about them, and the account has it too. | Judging whether a cut is suspect, and the warning's words and angle. Those are compared with a slow model on drawn scans. |
-| Every reported peak clears the chosen noise threshold. | Each row's height and prominence are over the chosen multiple of σ. Its height is the cleaned signal at its top reading, and its prominence is the drop from there to the shallower of the dips on its two sides, within its own range, and leaving out what spike removal or smoothing dug. A summit that clears the threshold, with a prominence of at least seven times the noise there, is left out only for a peak that's within the chosen gap and at least as tall. Once a photon is found, neither σ nor the noise at a spot is below it. | Measuring σ and the noise at one spot, finding the photon, and which less prominent summits are dropped as ripples. |
+| Stripping never raises a reading, and takes just the Kα₂ that its own result implies. | No reading is higher after the step than before it. Given the level at its source, and its own share in that, one reading loses the ratio times that level to within rounding, for figures up to 10³⁰. A pair of wavelengths is accepted just when Kα₂ is longer than Kα₁, by 1% at most. | Finding each source and the level there, and so that the whole result implies what was taken. That's compared with a slow model on drawn readings. The tubes' Kα₂ wavelengths. |
+| Stripping warns of holes, and of rows that look like Kα₂. | While it's on, it warns just when it dug a hole or can't use its wavelengths, and the search finds the deepest reading in any hole. While it's off, it warns just when it could use them and a row looks like Kα₂. The account has that warning too. | The noise at each reading, where a row's Kα₂ would fall, and the warnings' words and the figures in them. |
+| Every reported peak clears the chosen noise threshold. | Each row's height and prominence are over the chosen multiple of σ. Its height is the cleaned signal at its top reading, and its prominence is the drop from there to the shallower of the dips on its two sides, within its own range, and leaving out what spike removal, stripping or smoothing dug, and any lift that stripping gave the top. A summit that clears the threshold, with a prominence of at least seven times the noise there, is left out only for a peak that's within the chosen gap and at least as tall. Once a photon is found, neither σ nor the noise at a spot is below it. | Measuring σ and the noise at one spot, finding the photon, and which less prominent summits are dropped as ripples. |
 | Rows are ordered by angle, and no peak is listed twice. | Each row is more than the chosen gap above all those before it, after the correction too, and no two have the same top reading. | That two rows aren't one real peak. That's tested for flat, notched and rippled tops, and for a lone peak however far any one step is pushed. It has known exceptions, which are below. |
 | A row's angle is its peak's. | Before it's rounded, the measured angle lies within a stretch of readings around the top that are all in one range, and all over half its height. That holds because the code checks its centre of mass on every call, and otherwise uses the top's own angle. | That it's the centre of mass, even where the step changes, and the peak's width. |
 | The reference corrects the offset. | A correction is made just when it's on and a peak is in reach. A row then lands exactly on the known angle, and the search picks the tallest in reach. Every row moves by the same amount, by no more than the search allows, and not at all if there's no reference. | The known angles. |
-| Spacings follow Bragg's law. | Each row's spacing is λ / (2 sin θ), from its corrected angle and the chosen tube's or the custom wavelength. It's missing just when that angle is 0° or less, or over 180°. | The tubes' wavelengths, and the accuracy of the arithmetic. |
+| Spacings follow Bragg's law. | Each row's spacing is λ / (2 sin θ), from its corrected angle and the chosen tube's or the custom wavelength, with copper's Kα₁ in place of its mean while stripping is on. It's missing just when that angle is 0° or less, or over 180°. | The tubes' wavelengths, and the accuracy of the arithmetic. |
 | The table shows those rows. | It has one line of cells for each row, in order. The angles, spacing, height, relative height and width in each line are that row's. | How a height is rounded, finding the tallest row, and laying the cells out in the CSV and the report. |
 
-The claims are in site/src/rules, mainly in export.stet, pipeline.stet, summits.stet, peaks.stet and peak_table.stet. They cover calls that return, and it isn't proved that nothing panics. An index or a sum that isn't proved safe is checked at run time. That the page hands these functions the right export and settings is only tested.
+The claims are in site/src/rules, mainly in export.stet, pipeline.stet, stripping.stet, summits.stet, peaks.stet and peak_table.stet. They cover calls that return, and it isn't proved that nothing panics. An index or a sum that isn't proved safe is checked at run time. That the page hands these functions the right export and settings is only tested.
 
 Nothing that the page draws is proved. Page tests read back the charts, the table, the account and the downloads, and compare them with a scan that was worked out by hand (site/src/worked_scan.tests).
 
@@ -36,6 +38,7 @@ Nothing that the page draws is proved. Page tests read back the charts, the tabl
 - **A peak needs a dip** between it and any taller one, of more than the threshold. A dip that spike removal, stripping or smoothing dug doesn't count. On another peak's flank, the dip also has to be seven times the noise at that spot, so that a ripple isn't listed as a second peak. That's a statistical test, and a rare ripple can pass it. Peaks aren't fitted, so a shoulder isn't found.
 - **Spike removal warns of cuts that may be the tops of real peaks.** A *cut* is a run of neighbouring readings that the step lowered. It's *suspect* if the raw counts just before and after it are both more than three times the noise at that spot above the median of the raw counts within ten readings. Both are centred on the cut's highest raw reading (the first, on a tie) and keep within its range, and a cut at a range's end isn't suspect. The warning counts those cuts, gives the measured angle of the reading in them that lost most (the lowest, on a tie), and takes the place of the step's other warnings.
 - **Kα₂ stripping takes the ratio times its own result at each reading's source,** which is at 2 arcsin(sin θ × λ₁/λ₂), from the measured angle. For this, results below zero count as zero, and are then joined by straight lines, even where one end is the reading itself. A source before its range's first reading uses that reading's result.
+- **Stripping can't add to a prominence by lifting a top.** Savitzky–Golay builds a hump beside a dip that stripping dug, which would list a sharp peak twice. So a top counts toward its prominence only as far as it's in the raw counts less their background, or would be there without stripping. Its height is still the stripped, smoothed signal's.
 - **Stripping uses the tube's Kα₁ and Kα₂.** While it's on, "Cu Kα mean" stands for 1.5406 Å, in the spacings and the standards' known angles too. With a custom wavelength it asks for Kα₂. Unless that's longer than λ₁, by 1% at most, it takes nothing and says why.
 - **While stripping is off, it warns of rows that look like Kα₂.** Such a row was measured within 0.04° of where another's Kα₂ would fall, and has 25% to 75% of its height, ends included. The warning counts them and gives the lowest one's measured angle. It goes by the wavelengths that the step would use, and isn't given if the step would take nothing.
 - **While stripping is on, it warns of holes.** A *hole* is three or more neighbouring readings in one range that the step leaves below minus three times the noise, none of which was so before it. The noise is the larger of σ and that at each reading. The warning gives the measured angle of the deepest reading in any hole (the lowest, on a tie).
@@ -52,11 +55,12 @@ Nothing that the page draws is proved. Page tests read back the charts, the tabl
 ## Limits
 
 - **Spike removal cuts down a peak that's under about two readings wide,** which can lose nine tenths of its height at the usual settings. The warning is a guess: a spike on a peak can set it off, and a peak that's one reading wide can escape it.
-- **With stripping on, a real peak under a neighbour's Kα₂ can be lost.**
+- **With stripping on, a real peak under a neighbour's Kα₂ can be lost.** Its dips count only as far as they're in the raw counts less their background, where that Kα₂ fills them. For the same reason, stripping with background subtraction off can lose a weak peak on a high background.
 - **Both of stripping's warnings about the scan are guesses.** A real peak can look like Kα₂, and a twin that has merged with its peak isn't noticed. A hole doesn't tell whether the scan has no Kα₂, or the ratio or tube is wrong, and a small mistake may dig none.
 - **A weak scan in counts per second can still get false peaks** if it doesn't show what a photon is written as, such as one with only four lone photons.
 - **If an export's usual line has three or more numbers, and spaces part them, thousands aren't joined.** That includes one whose counts are mostly 1000 or more, and grouped: `28,44 1 532` is then read as a count of 1, with 532 in a third column. A grouped count with a sign or a fraction, as in `28,44 1 532,5`, isn't joined either.
-- **One peak can get several rows in three known ways,** since peaks aren't fitted. A wide spike window followed by wide smoothing can build humps on a sharp peak's tails, and the page then warns of the damage. With little or no smoothing, noise on a weak, broad peak can clear the threshold more than once. Savitzky–Golay can also split a peak in an export of many sweeps whose angles almost coincide.
+- **One peak can get several rows in four known ways,** since peaks aren't fitted. A wide spike window followed by wide smoothing can build humps on a sharp peak's tails, and the page then warns of the damage. With little or no smoothing, noise on a weak, broad peak can clear the threshold more than once. Savitzky–Golay can also split a peak in an export of many sweeps whose angles almost coincide. A wide moving average can split the top of a sharp peak that was stripped of a twin it didn't have, and the page warns of that damage too.
+- **Stripping can leave some of a twin,** which then keeps its row. That happens if the ratio is too low, or if spike removal has cut down the peak that it belongs to.
 - **The page guesses an export's format, and doesn't ask for it.** A count of `500.000` beside a decimal comma, or `500 100` after a tab, is read as thousands. Chatter that looks just like a reading can be taken for one, as described above. No real instrument's export has been tried.
 - **There's one saved scan, and no undo.** Using another, even a practice scan's export, replaces it after a warning. Escape or Cancel drops any edits in that dialog. If the browser's storage is full, the page says so, and a reload brings back the earlier scan, possibly with the later one's settings.
 - **The tubes' wavelengths and the standards' spacings are fixed, and the page is only in English.** For other values, choose a custom wavelength or a custom peak.
