@@ -30,6 +30,16 @@ The claims are in site/src/rules, mainly in export.stet, pipeline.stet, strippin
 
 Nothing that the page draws is proved. Page tests read back the charts, the table, the account and the downloads, and compare them with a scan that was worked out by hand (site/src/worked_scan.tests).
 
+## Heights before smoothing
+
+Smoothing flattens sharp peaks more than broad ones, which skews their relative heights. So peak finding has a box, "Take heights before smoothing". It starts clear, is saved with the other settings, and is cleared by that step's Reset. While it's ticked:
+
+- **A row's height is the signal that smoothing was given, at the row's top reading.** That's the signal after spike removal, background subtraction and stripping, as far as those are on. The top reading is still the smoothed signal's.
+- **If that reading doesn't clear the threshold, the row keeps its smoothed height.** Every reported peak has to clear the threshold, and one reading of a weak peak can be under it, or even below zero. *The ticket didn't ask for this exception, so it's for the owner to confirm.*
+- **"Relative (%)" is a share of the largest height in the table.** The page, the CSV and the report all give these heights, under the usual headings.
+- **The note under the table and the account both say so,** unless peak finding is off, and name any rows that kept their smoothed heights.
+- **Everything else still goes by the smoothed signal:** which peaks are found, their angles and widths, the reference peak, the charts and rings, the steps' warnings, and the peak that Bragg's law is first worked out for. Where the rules below speak of a peak's height, they mean its smoothed one.
+
 ## Choices that the brief left open
 
 - **Angles are 2θ, in degrees.** The page reads and can write French numbers.
@@ -55,6 +65,7 @@ Nothing that the page draws is proved. Page tests read back the charts, the tabl
 ## Limits
 
 - **Spike removal cuts down a peak that's under about two readings wide,** which can lose nine tenths of its height at the usual settings. The warning is a guess: a spike on a peak can set it off, and a peak that's one reading wide can escape it.
+- **A height that's taken before smoothing is one reading, which is noisier than a smoothed one.** Wide smoothing can also put the top beside a peak's highest reading, so that the height comes out too low. The CSV has no notes, so it doesn't say which kind of height a row has.
 - **With stripping on, a real peak under a neighbour's Kα₂ can be lost.** Its dips count only as far as they're in the raw counts less their background, where that Kα₂ fills them. For the same reason, stripping with background subtraction off can lose a weak peak on a high background.
 - **Both of stripping's warnings about the scan are guesses.** A real peak can look like Kα₂, and a twin that has merged with its peak isn't noticed. A hole doesn't tell whether the scan has no Kα₂, or the ratio or tube is wrong, and a small mistake may dig none.
 - **A weak scan in counts per second can still get false peaks** if it doesn't show what a photon is written as, such as one with only four lone photons.
