@@ -39,26 +39,28 @@ pub fn cells_of(analysis: Analysis) -> List<Cells> {
   // Each of its other cells is that same row's figure.
   claim every i, row in analysis.rows {
     result[i].spacing == (row.spacing?.to_fixed(4) else "")
-      and result[i].height == counts_text(row.peak.height)
+      and result[i].height == counts_text(row.height)
       and result[i].width == (row.peak.width?.to_fixed(2) else "")
       and result[i].measured == "{row.peak.angle}"
   }
 
-  claim if analysis.tallest() is some(top) {
+  // Relative heights are shares of the largest height in the table.
+  claim analysis.rows.is_empty() or any top in analysis.rows {
     every i, row in analysis.rows {
-      result[i].relative == (100.0 * row.peak.height / top.peak.height).to_fixed(1)
+      not (row.height > top.height)
+        and result[i].relative == (100.0 * row.height / top.height).to_fixed(1)
     }
   }
 
-  tallest = analysis.tallest()?.peak.height else return []
+  largest = analysis.rows.max_by(row => row.height)?.height else return []
   List.filled_by(analysis.rows.size, i => {
     row = analysis.rows[i]
     Cells {
       number: i + 1,
       angle: "{row.angle}",
       spacing: row.spacing?.to_fixed(4) else "",
-      height: counts_text(row.peak.height),
-      relative: (100.0 * row.peak.height / tallest).to_fixed(1),
+      height: counts_text(row.height),
+      relative: (100.0 * row.height / largest).to_fixed(1),
       width: row.peak.width?.to_fixed(2) else "",
       measured: "{row.peak.angle}",
     }

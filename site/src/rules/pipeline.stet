@@ -17,8 +17,10 @@ import ./spikes { remove_spikes }
 import ./stripping { strip }
 import ./summits { Signal, find_candidates, is_measured_from, prominences }
 
-// `angle` is the peak's corrected 2θ, and `spacing` is in ångströms.
-pub data Row { peak: Peak, angle: Degrees, spacing: F64? }
+// `angle` is the peak's corrected 2θ, and `spacing` is in ångströms. `height` is only for the
+// table, and may be from before smoothing. Everything else goes by the peak's own, which is
+// smoothed.
+pub data Row { peak: Peak, angle: Degrees, spacing: F64?, height: F64 }
 
 // The signal after each step, and what was found in it. `noise` and `threshold` are in counts.
 pub data Analysis {
@@ -210,7 +212,11 @@ pub fn analyse(scan: Scan, settings: Settings) -> Analysis {
   peaks = peak_step(scan, signal, settings.peaks, threshold, noise_share(settings.smoothing))
   reference = correction_step(peaks, settings)
   offset = reference?.offset() else 0
-  rows = peaks.map(peak => row_for(peak, offset, settings.wavelength()))
+  rows = peaks.map(peak => {
+    height = table_height(peak, stripped, settings.peaks, threshold)
+    row_for(peak, offset, settings.wavelength(), height)
+  })
+
   worst_suspect_angle = worst_cut_angle(scan, despiked, suspects)
   hole = if settings.stripping.is_on { deepest_hole(scan, levelled, stripped, noise) } else { none }
   Analysis {
@@ -322,9 +328,16 @@ fn correction_step(peaks: [Peak], settings: Settings) -> Match? {
   match_reference(peaks, settings.known_angle(), in_degrees(settings.correction.tolerance))
 }
 
-fn row_for(peak: Peak, offset: Degrees, wavelength: F64) -> Row {
+// One reading of a weak peak can be under the threshold, which every row has to clear.
+fn table_height(peak: Peak, unsmoothed: [F64], settings: PeakSettings, threshold: F64) -> F64 {
+  if not settings.takes_heights_before_smoothing { return peak.height }
+  reading = unsmoothed[peak.top]
+  if reading > threshold { reading } else { peak.height }
+}
+
+fn row_for(peak: Peak, offset: Degrees, wavelength: F64, height: F64) -> Row {
   angle = peak.angle - offset
-  Row { peak, angle, spacing: bragg.spacing_at(to_float(angle), wavelength) }
+  Row { peak, angle, spacing: bragg.spacing_at(to_float(angle), wavelength), height }
 }
 
 fn in_degrees(angle: Hundredths) -> Degrees {
@@ -348,4 +361,5 @@ pub fn Analysis.peaks_alone(self) -> List<F64> {
   kept
 }
 
+// The row whose peak is tallest in the smoothed signal.
 pub fn Analysis.tallest(self) -> Row? { @rows.max_by(row => row.peak.height) }

@@ -69,7 +69,12 @@ pub data SmoothingSettings {
   window: SmoothingWindow = 11,
 }
 
-pub data PeakSettings { is_on: Bool = true, threshold: Sigmas = 3, gap: Closeness = 0.16 }
+pub data PeakSettings {
+  is_on: Bool = true,
+  threshold: Sigmas = 3,
+  gap: Closeness = 0.16,
+  takes_heights_before_smoothing: Bool = false,
+}
 
 pub data CorrectionSettings {
   is_on: Bool = true,
