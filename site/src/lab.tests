@@ -1,6 +1,7 @@
 import json
 import test_tabs { css, open_tab }
 import ./doublet_scan { export_with, pair_export, use_export }
+import ./mixed_scan { mixed_export }
 import ./worked_scan { table_row, use_worked_scan }
 
 with test_tabs
@@ -72,4 +73,40 @@ test "a scan that was saved before stripping came opens as it was, and then keep
   use_export(tab, export_with([]))
   expect tab.texts(css(".tally")) == ["→ 0 peaks"]
   expect tab.is_checked("Use Kα₂ stripping") and tab.value("Ratio of Kα₂ to Kα₁") == "0.45"
+}
+
+// As the page wrote it before heights could be taken before smoothing.
+const bench_without_box = `{"sample":null,"for_practice":{`
+  + `"spikes":{"is_on":true,"window":7,"cutoff":6.0},"background":{"is_on":true,"window":3.0},`
+  + `"stripping":{"is_on":false,"ratio":0.50,"other_alpha2":1.544400},`
+  + `"smoothing":{"is_on":true,"smoother":"savitzky_golay","window":11},`
+  + `"peaks":{"is_on":true,"threshold":3.0,"gap":0.16},`
+  + `"correction":{"is_on":true,"standard":"silicon","other_angle":28.442,"tolerance":0.40},`
+  + `"tube":"copper","other_wavelength":1.540600},"for_own":{`
+  + `"spikes":{"is_on":true,"window":7,"cutoff":6.0},"background":{"is_on":true,"window":3.0},`
+  + `"stripping":{"is_on":false,"ratio":0.50,"other_alpha2":1.544400},`
+  + `"smoothing":{"is_on":true,"smoother":"savitzky_golay","window":15},`
+  + `"peaks":{"is_on":true,"threshold":3.0,"gap":0.16},`
+  + `"correction":{"is_on":false,"standard":"silicon","other_angle":28.442,"tolerance":0.40},`
+  + `"tube":"copper","other_wavelength":1.540600}}`
+
+test "a scan that was saved before the heights' box came opens with it clear, and keeps a tick" {
+  set_time_limit(120s)
+  box = "Take heights before smoothing"
+  tab = open_tab("/")
+  tab.store(
+    :local,
+    "powder.source",
+    `{"name":"My scan","text":` + json.encode(mixed_export()) + `}`,
+  )
+  tab.store(:local, "powder.bench", bench_without_box)
+  tab.reload()
+  expect tab.value("Smoothing window") == "15" and not tab.is_checked(box)
+  expect table_row(tab, 1)[3] == "1393" and table_row(tab, 2)[3] == "1773"
+
+  tab.click(box)
+  expect table_row(tab, 1)[3] == "2003" and table_row(tab, 2)[3] == "1803"
+  tab.reload()
+  expect tab.value("Smoothing window") == "15" and tab.is_checked(box)
+  expect table_row(tab, 1)[3] == "2003" and table_row(tab, 2)[3] == "1803"
 }

@@ -43,6 +43,14 @@ pub view PeakStage() {
           on.input={lab.adjust(it => it.peaks.gap = value)}
         />
       </Setting>
+      <label>
+        <input
+          type="checkbox"
+          checked={@chosen.takes_heights_before_smoothing}
+          on.change={lab.adjust(it => it.peaks.takes_heights_before_smoothing = checked)}
+        />
+        "Take heights before smoothing"
+      </label>
     }
     <Chart label="The peaks that were found" traces={@traces}>
       view marks(up) { <PeakMarks up={up}/> }
