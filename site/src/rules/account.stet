@@ -58,8 +58,10 @@ fn of_scan(name: Str, imported: Export, analysis: Analysis) -> Text {
 fn of_step(step: Step, chosen: Settings, analysis: Analysis) -> Text {
   found = finding(step, analysis, chosen)
   used = if chosen.is_on(step) { "{method(step, chosen)} " } else { "" }
+  note = if step is :peaks { peak_table.heights_note(analysis, chosen.peaks) } else { none }
+  heights = if note is some(words) { " {words}" } else { "" }
   caution = if found.warning is some(warning) { " Caution: {warning}" } else { "" }
-  "{used}{found.summary}{caution}"
+  "{used}{found.summary}{heights}{caution}"
 }
 
 fn method(step: Step, chosen: Settings) -> Text {

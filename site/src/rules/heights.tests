@@ -1,6 +1,6 @@
 // Taking the table's heights before smoothing.
 import ./findings { finding }
-import ./peak_table { cells_of }
+import ./peak_table { cells_of, heights_note }
 import ./pipeline { analyse }
 import ./scan { Scan }
 import ./settings { CorrectionSettings, PeakSettings, Settings, Sigmas, SmoothingSettings, Step }
@@ -61,6 +61,25 @@ test "a row keeps its smoothed height just when its reading doesn't clear the th
   )
   scan = scan_with([sharp, [100.0, 100.0, reading, 100.0, 100.0]])
   expect heights(scan, with_box(averaged(threshold: 20), true)) == ["1000 100.0%", listed]
+}
+
+test "the note names just the rows that keep their smoothed heights" {
+  notched: List<F64> = [100.0, 100.0, 0.0, 100.0, 100.0]
+  (shapes, exceptions) = each<(List<List<F64>>, Str)>(
+    ([], ""),
+    ([sharp, broad], ""),
+    (
+      [sharp, notched],
+      " Peak 2 keeps its smoothed height, since its top reading alone doesn’t clear the threshold.",
+    ),
+    (
+      [notched, sharp, notched],
+      " Peaks 1, 3 keep their smoothed heights, since their top readings alone don’t clear the threshold.",
+    ),
+  )
+  chosen = with_box(averaged(), true)
+  expect heights_note(analyse(scan_with(shapes), chosen), chosen.peaks)
+    == "Heights were taken before smoothing, and angles and widths after it.{exceptions}"
 }
 
 test "the reference is the tallest peak after smoothing, whichever the table lists as higher" {

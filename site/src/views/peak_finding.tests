@@ -8,6 +8,7 @@ import ../worked_scan { table_row }
 with test_tabs
 
 const box = "Take heights before smoothing"
+const note = "Heights were taken before smoothing, and angles and widths after it."
 
 fn tab_with(text: Str) -> BrowserTab {
   tab = open_tab("/")
@@ -22,6 +23,11 @@ fn column(tab: BrowserTab, position: Int) -> List<Text> {
 fn angles(tab: BrowserTab) -> List<Text> { column(tab, 2) }
 
 fn heights(tab: BrowserTab) -> List<Text> { column(tab, 4) }
+
+// The note under the table, and the account's paragraph on peak finding.
+fn words(tab: BrowserTab) -> List<Text> {
+  tab.texts(css("#results .plots > .lesson")) + [tab.texts(css("article p"))[5]]
+}
 
 // The flags and rings that are drawn for the peaks, and the worked example of Bragg's law.
 fn drawings(tab: BrowserTab) -> List<Text?> {
@@ -68,6 +74,44 @@ test "the CSV and the report have those heights, until Reset clears the box" {
 
   tab.click("Reset peak finding")
   expect not tab.is_checked(box) and heights(tab) == ["1674", "1792"]
+}
+
+test "the note and the report say so, until peak finding is reset or switched off" {
+  set_time_limit(120s)
+  usual: List<Text> = [
+    "Heights are in counts. FWHM is the full width at half height, and is blank where the "
+      + "signal doesn’t fall that far on both sides.",
+    "Peak finding. Required a height and a prominence over 3.0σ, and counted peaks within 0.16° "
+      + "as one. Found 2 peaks above the threshold of 14.5 counts.",
+  ]
+  tab = tab_with(mixed_export())
+  expect words(tab) == usual
+  tab.click(box)
+  expect words(tab) == usual.map(it => "{it} {note}")
+  tab.click("Download the report")
+  expect tab.downloads()[0].text().contains("\n{usual[1]} {note}\n")
+
+  tab.click("Use peak finding")
+  expect tab.is_checked(box) and not tab.screen().contains(note)
+  tab.click("Use peak finding")
+  tab.click("Reset peak finding")
+  expect words(tab) == usual
+}
+
+test "a weak peak isn't listed under the threshold, and the page says which one it is" {
+  set_time_limit(120s)
+  tab = open_tab("/")
+  tab.type("Noise threshold", "2")
+  clear = angles(tab)
+  tab.click(box)
+  expect angles(tab) == clear
+    and tab.is_visible("Found 12 peaks above the threshold of 29.1 counts.")
+
+  // Before smoothing, its top reading is 21.8.
+  expect angles(tab)[9] == "69.095" and heights(tab)[9] == "33.5"
+  exception = "Peak 10 keeps its smoothed height, "
+    + "since its top reading alone doesn’t clear the threshold."
+  expect words(tab).count(it => it.ends_with("{note} {exception}")) == 2
 }
 
 test "with smoothing off, the box changes no height" {

@@ -2,7 +2,7 @@
 import extra/data_table
 import ../lab
 import ../rules/marking { Marking, mark }
-import ../rules/peak_table { Cells, Column, cells_of }
+import ../rules/peak_table { Cells, Column, cells_of, heights_note }
 import ../rules/peaks { Degrees, to_float }
 import ../rules/settings { Tube }
 import ../rules/wording { wavelength_note }
@@ -99,6 +99,7 @@ view PeakTable() {
   <p class="lesson">
     "Heights are in counts. FWHM is the full width at half height, and is blank where the "
     "signal doesn’t fall that far on both sides."
+    if heights_note(lab.analysis, lab.chosen.peaks) is some(note) { " {note}" }
   </p>
 }
 
