@@ -116,6 +116,23 @@ pub fn analyse(scan: Scan, settings: Settings) -> Analysis {
     result.smoothed.get(row.peak.top) is some(count) and count > chosen
   }
 
+  // The table's height is the smoothed one. If the student asks, it's the signal that smoothing was
+  // given at the same reading, so long as that clears the threshold.
+  claim every row in result.rows {
+    result.stripped.get(row.peak.top) is some(reading)
+      and if settings.peaks.takes_heights_before_smoothing and reading > chosen {
+        identical(row.height, reading)
+      } else {
+        identical(row.height, row.peak.height)
+      }
+  }
+
+  // No height is ever listed under the threshold, and with smoothing off the box changes none.
+  claim every row in result.rows { row.height > chosen }
+  claim if not settings.smoothing.is_on {
+    every row in result.rows { identical(row.height, row.peak.height) }
+  }
+
   // A dip counts toward a prominence only as far as it's also in the raw counts, less their
   // background. So cleaning can't split a peak by digging into it.
   claim result.floor.size == scan.counts.size and every i, level in result.floor {
@@ -251,6 +268,23 @@ pub proof fn off_leaves_no_trace(scan: Scan, a: Settings, b: Settings) {
 
   claim if analyse(scan, a) returns first {
     if analyse(scan, b) returns second { identical(first, second) }
+  }
+}
+
+// Taking heights before smoothing finds the same peaks in the same signal, and moves no row's
+// angle, spacing or width.
+pub proof fn heights_move_no_row(scan: Scan, a: Settings, b: Settings) {
+  require b
+    == Settings { ..a, peaks: PeakSettings { ..a.peaks, takes_heights_before_smoothing: true } }
+
+  claim if analyse(scan, a) returns first {
+    if analyse(scan, b) returns second {
+      identical(second, Analysis { ..first, rows: second.rows })
+        and second.rows.size == first.rows.size
+        and every i, row in first.rows {
+          identical(second.rows[i], Row { ..row, height: second.rows[i].height })
+        }
+    }
   }
 }
 
