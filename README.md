@@ -5,7 +5,7 @@ A teaching page that turns a noisy X-ray powder scan into a table of peaks and c
 ## Using it
 
 1. **Paste an export** anywhere on the page, or drop its file there. Headers, status lines and decimal commas are fine, and every line that's set aside is listed with the reason. Or try one of four simulated scans, whose tables are marked against their true peaks.
-2. **Adjust each step:** spike removal (a Hampel filter), background subtraction (SNIP), Kα₂ stripping (Rachinger's method, which starts off), smoothing (Savitzky–Golay or a moving average) and peak finding. Drag across a chart to zoom them all, or point at one to follow a reading through every step. Two sliders do the same from a keyboard.
+2. **Adjust each step:** spike removal (a Hampel filter), background subtraction (SNIP), Kα₂ stripping (Rachinger's method, which starts off), smoothing (Savitzky–Golay or a moving average) and peak finding, which can take the table's heights before smoothing. Drag across a chart to zoom them all, or point at one to follow a reading through every step. Two sliders do the same from a keyboard.
 3. **Switch on a reference peak** to correct the angle offset, and choose the X-ray tube for Bragg's law.
 4. **Take away** the peak table as CSV, and a report with a written account of the settings.
 
@@ -19,12 +19,13 @@ A teaching page that turns a noisy X-ray powder scan into a table of peaks and c
 | A suspect cut is never made in silence. | The analysis lists exactly the runs of lowered readings that are judged suspect, each once. If there are any, the step's warning is the one about them, and the account has it too. | Judging whether a cut is suspect, and the warning's words and angle. Those are compared with a slow model on drawn scans. |
 | Stripping never raises a reading, and takes just the Kα₂ that its own result implies. | No reading is higher after the step than before it. Given the level at its source, and its own share in that, one reading loses the ratio times that level to within rounding, for figures up to 10³⁰. A pair of wavelengths is accepted just when Kα₂ is longer than Kα₁, by 1% at most. | Finding each source and the level there, and so that the whole result implies what was taken. That's compared with a slow model on drawn readings. The tubes' Kα₂ wavelengths. |
 | Stripping warns of holes, and of rows that look like Kα₂. | While it's on, it warns just when it dug a hole or can't use its wavelengths, and the search finds the deepest reading in any hole. While it's off, it warns just when it could use them and a row looks like Kα₂. The account has that warning too. | The noise at each reading, where a row's Kα₂ would fall, and the warnings' words and the figures in them. |
-| Every reported peak clears the chosen noise threshold. | Each row's height and prominence are over the chosen multiple of σ. Its height is the cleaned signal at its top reading, and its prominence is the drop from there to the shallower of the dips on its two sides, within its own range, and leaving out what spike removal, stripping or smoothing dug, and any lift that stripping gave the top. A summit that clears the threshold, with a prominence of at least seven times the noise there, is left out only for a peak that's within the chosen gap and at least as tall. Once a photon is found, neither σ nor the noise at a spot is below it. | Measuring σ and the noise at one spot, finding the photon, and which less prominent summits are dropped as ripples. |
+| Every reported peak clears the chosen noise threshold. | Each row's smoothed height, its height in the table and its prominence are over the chosen multiple of σ. Its smoothed height is the cleaned signal at its top reading, and its prominence is the drop from there to the shallower of the dips on its two sides, within its own range, and leaving out what spike removal, stripping or smoothing dug, and any lift that stripping gave the top. A summit that clears the threshold, with a prominence of at least seven times the noise there, is left out only for a peak that's within the chosen gap and at least as tall. Once a photon is found, neither σ nor the noise at a spot is below it. | Measuring σ and the noise at one spot, finding the photon, and which less prominent summits are dropped as ripples. |
 | Rows are ordered by angle, and no peak is listed twice. | Each row is more than the chosen gap above all those before it, after the correction too, and no two have the same top reading. | That two rows aren't one real peak. That's tested for flat, notched and rippled tops, and for a lone peak however far any one step is pushed. It has known exceptions, which are below. |
-| A row's angle is its peak's. | Before it's rounded, the measured angle lies within a stretch of readings around the top that are all in one range, and all over half its height. That holds because the code checks its centre of mass on every call, and otherwise uses the top's own angle. | That it's the centre of mass, even where the step changes, and the peak's width. |
-| The reference corrects the offset. | A correction is made just when it's on and a peak is in reach. A row then lands exactly on the known angle, and the search picks the tallest in reach. Every row moves by the same amount, by no more than the search allows, and not at all if there's no reference. | The known angles. |
+| A row's angle is its peak's. | Before it's rounded, the measured angle lies within a stretch of readings around the top that are all in one range, and all over half its smoothed height. That holds because the code checks its centre of mass on every call, and otherwise uses the top's own angle. | That it's the centre of mass, even where the step changes, and the peak's width. |
+| The reference corrects the offset. | A correction is made just when it's on and a peak is in reach. A row then lands exactly on the known angle, and the search picks the one in reach with the greatest smoothed height. Every row moves by the same amount, by no more than the search allows, and not at all if there's no reference. | The known angles. |
 | Spacings follow Bragg's law. | Each row's spacing is λ / (2 sin θ), from its corrected angle and the chosen tube's or the custom wavelength, with copper's Kα₁ in place of its mean while stripping is on. It's missing just when that angle is 0° or less, or over 180°. | The tubes' wavelengths, and the accuracy of the arithmetic. |
-| The table shows those rows. | It has one line of cells for each row, in order. The angles, spacing, height, relative height and width in each line are that row's. | How a height is rounded, finding the tallest row, and laying the cells out in the CSV and the report. |
+| Taking heights before smoothing changes only the heights. | With the box clear, a row's height is its smoothed one. Ticked, it's the signal that smoothing was given at the row's top reading, if that clears the threshold, and otherwise the smoothed one. Ticking changes nothing else in the analysis, so it adds or drops no row, and moves no angle, spacing or width. With smoothing off, it changes no height either. | That the warnings and drawings go by the smoothed heights. The note under the table and in the account, and which rows it names. Saving the box, and Reset. |
+| The table shows those rows. | It has one line of cells for each row, in order. The angles, spacing, height and width in each line are that row's, and its relative height is a share of the largest height in the table. | How a height is rounded, and laying the cells out in the CSV and the report. |
 
 The claims are in site/src/rules, mainly in export.stet, pipeline.stet, stripping.stet, summits.stet, peaks.stet and peak_table.stet. They cover calls that return, and it isn't proved that nothing panics. An index or a sum that isn't proved safe is checked at run time. That the page hands these functions the right export and settings is only tested.
 
@@ -38,7 +39,7 @@ Smoothing flattens sharp peaks more than broad ones, which skews their relative 
 - **If that reading doesn't clear the threshold, the row keeps its smoothed height.** Every reported peak has to clear the threshold, and one reading of a weak peak can be under it, or even below zero. *The ticket didn't ask for this exception, so it's for the owner to confirm.*
 - **"Relative (%)" is a share of the largest height in the table.** The page, the CSV and the report all give these heights, under the usual headings.
 - **The note under the table and the account both say so,** unless peak finding is off, and name any rows that kept their smoothed heights.
-- **Everything else still goes by the smoothed signal:** which peaks are found, their angles and widths, the reference peak, the charts and rings, the steps' warnings, and the peak that Bragg's law is first worked out for. Where the rules below speak of a peak's height, they mean its smoothed one.
+- **Everything else still goes by the smoothed signal:** which peaks are found, their angles and widths, the reference peak, the charts and rings, the steps' warnings, and the peak that Bragg's law is first worked out for.
 
 ## Choices that the brief left open
 
@@ -48,9 +49,9 @@ Smoothing flattens sharp peaks more than broad ones, which skews their relative 
 - **A peak needs a dip** between it and any taller one, of more than the threshold. A dip that spike removal, stripping or smoothing dug doesn't count. On another peak's flank, the dip also has to be seven times the noise at that spot, so that a ripple isn't listed as a second peak. That's a statistical test, and a rare ripple can pass it. Peaks aren't fitted, so a shoulder isn't found.
 - **Spike removal warns of cuts that may be the tops of real peaks.** A *cut* is a run of neighbouring readings that the step lowered. It's *suspect* if the raw counts just before and after it are both more than three times the noise at that spot above the median of the raw counts within ten readings. Both are centred on the cut's highest raw reading (the first, on a tie) and keep within its range, and a cut at a range's end isn't suspect. The warning counts those cuts, gives the measured angle of the reading in them that lost most (the lowest, on a tie), and takes the place of the step's other warnings.
 - **Kα₂ stripping takes the ratio times its own result at each reading's source,** which is at 2 arcsin(sin θ × λ₁/λ₂), from the measured angle. For this, results below zero count as zero, and are then joined by straight lines, even where one end is the reading itself. A source before its range's first reading uses that reading's result.
-- **Stripping can't add to a prominence by lifting a top.** Savitzky–Golay builds a hump beside a dip that stripping dug, which would list a sharp peak twice. So a top counts toward its prominence only as far as it's in the raw counts less their background, or would be there without stripping. Its height is still the stripped, smoothed signal's.
+- **Stripping can't add to a prominence by lifting a top.** Savitzky–Golay builds a hump beside a dip that stripping dug, which would list a sharp peak twice. So a top counts toward its prominence only as far as it's in the raw counts less their background, or would be there without stripping. Its smoothed height is still the stripped, smoothed signal's.
 - **Stripping uses the tube's Kα₁ and Kα₂.** While it's on, "Cu Kα mean" stands for 1.5406 Å, in the spacings and the standards' known angles too. With a custom wavelength it asks for Kα₂. Unless that's longer than λ₁, by 1% at most, it takes nothing and says why.
-- **While stripping is off, it warns of rows that look like Kα₂.** Such a row was measured within 0.04° of where another's Kα₂ would fall, and has 25% to 75% of its height, ends included. The warning counts them and gives the lowest one's measured angle. It goes by the wavelengths that the step would use, and isn't given if the step would take nothing.
+- **While stripping is off, it warns of rows that look like Kα₂.** Such a row was measured within 0.04° of where another's Kα₂ would fall, and has 25% to 75% of its smoothed height, ends included. The warning counts them and gives the lowest one's measured angle. It goes by the wavelengths that the step would use, and isn't given if the step would take nothing.
 - **While stripping is on, it warns of holes.** A *hole* is three or more neighbouring readings in one range that the step leaves below minus three times the noise, none of which was so before it. The noise is the larger of σ and that at each reading. The warning gives the measured angle of the deepest reading in any hole (the lowest, on a tie).
 - **Savitzky–Golay is capped** at the highest reading in its window, so that it can't make a peak out of a trough's edge.
 - **A gap of over twenty usual steps, and over 0.25°, parts a scan into ranges.** Each is cleaned and measured by itself, with the whole scan's σ. The charts still draw a line across the gap.
