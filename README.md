@@ -11,25 +11,35 @@ A teaching page that turns a noisy X-ray powder scan into a table of peaks and c
 
 ## The rules that it keeps
 
+Here σ is the scan's noise, and the *threshold* is the chosen multiple of σ. A peak's *top* is the reading at which its smoothed signal is highest. Its *prominence* is the drop from there to the shallower of the dips on its two sides. A *range* is a stretch of the scan with no gap in it. Suspect cuts, holes and strays are explained under "Choices that the brief left open".
+
+**Turning an export's text into numbers is only tested.** That covers decoding the file, finding its lines and columns, and reading decimal marks, units and thousands. The proofs start from the numbers that this gives. So a line that's misread can still give a wrong count, or be set aside and cost a peak, and REVIEWS.md has such cases.
+
 | Rule | Proved, for every scan and setting | Only tested |
 |-|-|-|
-| Raw counts are never altered. | Each reading is the numbers that were read from two different columns of its own line of the export. The scan holds exactly those readings, and the analysis starts from them and hands them back unchanged. | Decoding a file, splitting it into lines, turning a line's characters into numbers, and guessing the columns, the decimal mark, the unit and whether spaces group thousands. |
-| No line is dropped in silence. | Each line that isn't blank is one reading or is listed once as set aside, and never both. It's listed with its own number and text. A line that has the usual number of columns, a possible angle and count, and no word after its angle, is set aside only as a stray or a repeat. Ten readings always make a scan. | Which lines are strays or repeats, and that chatter isn't taken for a reading. |
-| Switching a step off restores the result without it. | A cleaning step that's off passes on exactly what it was given, and the next step works from that. With peak finding off there are no rows, and with the correction off the angles are as measured. The controls of a step that's off can't change the analysis. Switching back restores every setting. | What each filter does while it's on, that it follows its controls, and that it stops at a gap. |
-| A suspect cut is never made in silence. | The analysis lists exactly the runs of lowered readings that are judged suspect, each once. If there are any, the step's warning is the one about them, and the account has it too. | Judging whether a cut is suspect, and the warning's words and angle. Those are compared with a slow model on drawn scans. |
-| Stripping never raises a reading, and takes just the Kα₂ that its own result implies. | No reading is higher after the step than before it. Given the level at its source, and its own share in that, one reading loses the ratio times that level to within rounding, for figures up to 10³⁰. A pair of wavelengths is accepted just when Kα₂ is longer than Kα₁, by 1% at most. | Finding each source and the level there, and so that the whole result implies what was taken. That's compared with a slow model on drawn readings. The tubes' Kα₂ wavelengths. |
-| Stripping warns of holes, and of rows that look like Kα₂. | While it's on, it warns just when it dug a hole or can't use its wavelengths, and the search finds the deepest reading in any hole. While it's off, it warns just when it could use them and a row looks like Kα₂. The account has that warning too. | The noise at each reading, where a row's Kα₂ would fall, and the warnings' words and the figures in them. |
-| Every reported peak clears the chosen noise threshold. | Each row's smoothed height, its height in the table and its prominence are over the chosen multiple of σ. Its smoothed height is the cleaned signal at its top reading, and its prominence is the drop from there to the shallower of the dips on its two sides, within its own range, and leaving out what spike removal, stripping or smoothing dug, and any lift that stripping gave the top. A summit that clears the threshold, with a prominence of at least seven times the noise there, is left out only for a peak that's within the chosen gap and at least as tall. Once a photon is found, neither σ nor the noise at a spot is below it. | Measuring σ and the noise at one spot, finding the photon, and which less prominent summits are dropped as ripples. |
-| Rows are ordered by angle, and no peak is listed twice. | Each row is more than the chosen gap above all those before it, after the correction too, and no two have the same top reading. | That two rows aren't one real peak. That's tested for flat, notched and rippled tops, and for a lone peak however far any one step is pushed. It has known exceptions, which are below. |
-| A row's angle is its peak's. | Before it's rounded, the measured angle lies within a stretch of readings around the top that are all in one range, and all over half its smoothed height. That holds because the code checks its centre of mass on every call, and otherwise uses the top's own angle. | That it's the centre of mass, even where the step changes, and the peak's width. |
-| The reference corrects the offset. | A correction is made just when it's on and a peak is in reach. A row then lands exactly on the known angle, and the search picks the one in reach with the greatest smoothed height. Every row moves by the same amount, by no more than the search allows, and not at all if there's no reference. | The known angles. |
-| Spacings follow Bragg's law. | Each row's spacing is λ / (2 sin θ), from its corrected angle and the chosen tube's or the custom wavelength, with copper's Kα₁ in place of its mean while stripping is on. It's missing just when that angle is 0° or less, or over 180°. | The tubes' wavelengths, and the accuracy of the arithmetic. |
-| Taking heights before smoothing changes only the heights. | With the box clear, a row's height is its smoothed one. Ticked, it's the signal that smoothing was given at the row's top reading, if that clears the threshold, and otherwise the smoothed one. Ticking changes nothing else in the analysis, so it adds or drops no row, and moves no angle, spacing or width. With smoothing off, it changes no height either. | That the warnings and drawings go by the smoothed heights. The note under the table and in the account, and which rows it names. Saving the box, and Reset. |
-| The table shows those rows. | It has one line of cells for each row, in order. The angles, spacing, height and width in each line are that row's, and its relative height is a share of the largest height in the table. | How a height is rounded, and laying the cells out in the CSV and the report. |
+| Raw counts are never altered. | Each reading is two of the numbers that were read from its own line, from different columns. The scan holds exactly those readings, and the analysis leaves them unchanged. | Guessing which columns hold the angles and the counts. |
+| No line is dropped in silence. | Each line that isn't blank is either one reading or is listed once as set aside, with its own number and text. Ten kept readings always make a scan. | That real readings are kept, and that chatter isn't. Deciding which lines are strays or repeats. |
+| Switching a step off restores the result without it. | A cleaning step that's off hands the next step exactly what it was given. With peak finding off there are no rows, and with the correction off the angles are as measured. The controls of a step that's off can't change the analysis. Switching back restores every setting. | What each filter does while it's on, that it follows its controls, and that it stops at a gap. |
+| Spike removal warns if it may have cut a real peak. | Every cut that's judged suspect is found. If there are any, the step warns of them, and so does the account. | Judging whether a cut is suspect, and the warning's words and angle. |
+| Kα₂ stripping never raises a reading, and takes only the Kα₂. | No reading is higher after the step than before it. A pair of wavelengths is accepted just when Kα₂ is longer than Kα₁, by 1% at most. | That it takes the right amount. The subtraction at one reading is proved, but not the figures that go into it. |
+| Stripping warns of holes, and of rows that look like Kα₂. | While it's on, it warns just when it dug a hole or can't use its wavelengths. While it's off, it warns just when it could use them and a row looks like Kα₂. The account has that warning too. | Where a row's Kα₂ would fall, and the warnings' words and figures. |
+| Every reported peak clears the chosen noise threshold. | Each row's smoothed height, its height in the table and its prominence are over the threshold. The smoothed height is the cleaned signal at the top. A dip counts toward a prominence only as far as it's in the raw counts, less their background. | That a row is a real peak. Background subtraction can make a false one beside readings of zero (REVIEWS.md). |
+| A clear peak isn't left out. | A peak is *clear* if its smoothed height and prominence are over the threshold, and its prominence is at least seven times the noise that smoothing leaves there. It's left out only for a row that's within the chosen gap and at least as tall. | Which less prominent peaks are dropped as ripples. That a real peak is still clear after cleaning, which one that's very sharp, or whose top is in a gap, may not be. |
+| Rows are ordered by angle, and no peak is listed twice. | Each row is more than the chosen gap above all those before it, after the correction too, and no two have the same top. | That two rows aren't one real peak. That's tested for flat, notched and rippled tops, and for a lone peak however far any one step is pushed. Known exceptions are under "Limits" and in REVIEWS.md. |
+| A row's angle is its peak's. | The measured angle is checked on every call. Before rounding, it lies in the stretch around the top that's over half the smoothed height, or else the top's own angle is used. With background subtraction off, that stretch can be the whole range. | That it's the peak's centre of mass, even where the step changes, and the peak's width. |
+| The reference corrects the offset. | A correction is made just when it's on and a peak is in reach of the known angle. Of those in reach, the one with the greatest smoothed height lands exactly on that angle. Every row moves by the same amount, and no further than the search allows. | The known angles. Nothing checks that the peak really is the standard's. |
+| Spacings follow Bragg's law. | Each row's spacing is λ / (2 sin θ), from its corrected angle and the chosen wavelength. Copper's Kα₁ replaces its mean while stripping is on. A spacing is missing just when the angle is 0° or less, or over 180°. | The accuracy of the arithmetic. |
+| Taking heights before smoothing changes only the heights. | With the box clear, a row's height is its smoothed one. Ticked, it's the signal that smoothing was given at the row's top, if that clears the threshold, and otherwise the smoothed one. Ticking adds or drops no row, and moves no angle, spacing or width. With smoothing off, it changes no height either. | That the warnings and drawings go by the smoothed heights. The note under the table and in the account, and which rows it names. Saving the box, and Reset. |
+| The table shows those rows. | It has one line for each row, in order, with that row's angles, spacing, height and width. A relative height is a share of the largest height in the table. | How a height is rounded, and laying the cells out in the CSV and the report. |
 
-The claims are in site/src/rules, mainly in export.stet, pipeline.stet, stripping.stet, summits.stet, peaks.stet and peak_table.stet. They cover calls that return, and it isn't proved that nothing panics. An index or a sum that isn't proved safe is checked at run time. That the page hands these functions the right export and settings is only tested.
+Several rules share these gaps:
 
-Nothing that the page draws is proved. Page tests read back the charts, the table, the account and the downloads, and compare them with a scan that was worked out by hand (site/src/worked_scan.tests).
+- **Measuring the noise is only tested,** both σ and the noise at one spot, and so is finding what one photon is written as. It's proved that neither figure is below a photon that was found.
+- **The tubes' wavelengths are only tested,** and so is that the page hands the rules the right export and settings.
+- **Nothing that the page draws is proved.** Page tests read back the charts, the table, the account and the downloads, and compare them with a scan that was worked out by hand (site/src/worked_scan.tests).
+- **It isn't proved that nothing panics.** The claims cover calls that return. An index or a sum that isn't proved safe is checked at run time.
+
+The claims are in site/src/rules, mainly in export.stet, pipeline.stet, stripping.stet, summits.stet, peaks.stet and peak_table.stet.
 
 ## Heights before smoothing
 
