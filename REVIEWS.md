@@ -45,3 +45,54 @@ These follow README.md's own rules and limits, but could hurt a student.
 - **A line that looks like a reading replaces the real one.** With `28.50 45` just before `28.50 8104`, the raw count is 45.
 - **Spike removal can take a sharp peak.** One of 2000, 0.08° wide, is listed at 22.2 in steps of 0.05°, and is lost in steps of 0.1°. The step does warn.
 - **A decimal comma is often refused in the custom wavelength and angle,** though README.md says that the page reads French numbers. An English browser refuses `1,5418` and `28,2`, and even a French one refuses `1,789` and `28,442`. A notice says so, and the old value stays in use.
+
+## 2027-01-08, second review, at 53ae685
+
+The code is the same as above, so those five bugs stand. I tried the built page in Chromium where that review didn't look: stripping on overlapping peaks, peaks at a scan's ends, uneven backgrounds, spikes on flanks, calculated and already processed scans, padded and ragged columns, and the page's controls. The *test scan* is the one above, and settings are the usual ones.
+
+I found nothing wrong in made-up RAS, UXD and RRUFF exports, calculated patterns with no noise, the background window's warning on the gold, the table's pages, zooming, the downloads, or the step controls after a reload and after Back. Dropped binary, empty and cut-short files broke nothing, and I saw no panic. No real instrument's export has been tried.
+
+### Bugs, worst first
+
+6. **Stripping turns two clear peaks into one row, at an angle where there's no peak.** No step warns.
+   - *Input:* the test scan's base, with three peaks and their copper twins, all 0.3° wide: 6000 at 28.10° and 3000 at 28.171°; 8000 at 28.50° and 4000 at 28.572°; 600 at 40.00° and 300 at 40.103°. Switch stripping on.
+   - *Right:* three rows. The same scan without twins gives 28.107° (6025), 28.496° (8002) and 40.000°, and with stripping off this one has three rows too. The page's own cleaned signal is 6028 at 28.10°, 4040 at 28.28° and 8005 at 28.50°. README.md allows losing a peak that's under a neighbour's Kα₂, but this one is 0.4° *below* its neighbour, on the side that has no twin.
+   - *Seen:* two rows. The first is at 28.379°, 8005 high and 0.67° wide, with d = 3.1424 Å, where the two peaks have 3.1722 and 3.1298 Å. The chart fills both peaks in as reported, so the lost one isn't under "Taken away" either. With the correction on, that row is taken for silicon, and the 40° row moves to 40.063°, where it should be at about 39.95°. Counting noise doesn't change the result.
+   - *Also:* with 1000 at 28.00° and 500 at 28.07° in place of the first pair, that peak has a row with stripping off, and none with it on.
+
+7. **A peak near either end of a scan, or beside a gap, gets a wrong height, angle and width.** No step warns, and README.md names no such limit.
+   - *Input:* the test scan from 28.40° on, so that it starts five readings before the strong peak's top.
+   - *Right:* about 28.500° and 7962, with the 40° peak at 7.5%, and a blank width, as the note under the table says. The readings at the top haven't changed. With background subtraction off, the page does give 28.499°, 8064 and a blank width.
+   - *Seen:* 28.524°, 3157 high and 0.18° wide, with the 40° peak at 18.9%. With the correction on, the 40° row is at 39.918°, where the whole scan gives 39.942°.
+   - *Also:* stopping the scan at 28.60°, or leaving out 28.62° to 29.08°, gives 28.476° and 3157. Stopping it at 28.50°, where the raw counts are still rising, gives a row at 28.439°, 678 high. With peaks of 4000 at 28.50° and 8000 at 44.90°, the weaker is listed at 100.0% and the stronger at 79.3%.
+
+8. **A blank cell in a column that isn't used costs the whole reading.** This is how a spreadsheet holds two powders that were scanned over different ranges.
+   - *Input:* the test scan as `25.00,100,100`, whose third column is another powder's counts. That column is blank after 30.00°, as in `30.02,104,`.
+   - *Right:* the test scan's two rows, since its own two columns are complete.
+   - *Seen:* the 251 lines up to 30.00° are set aside, and no choice of columns is offered. The table has only 40.000°, at 100.0%, and no step warns. If the third column ends at 38.00°, the 350 lines after that are set aside as "Wrong number of columns", and the 40° peak is lost. Two pairs of angle and count side by side, with tabs, do the same.
+
+9. **The strongest peak vanishes if its lines are spaced differently from the rest.** Each of these should give the test scan's two rows.
+   - *Input:* a CSV with row numbers and padded cells, written by `%4d,%6.2f,%4d`: `   1, 25.00, 100` … ` 176, 28.50,8104`. *Seen:* the 27 lines whose counts fill their cell are set aside as "Not a reading". The table has only 40.000°, at 100.0%, and no step warns. With the counts padded to five places, it's right.
+   - *Input:* `28.50 8104`, a tab and `OVER`, on the lines with counts of 1000 or more. README.md allows a word after a count, and a space in place of that tab works. *Seen:* the same 27 lines are set aside, with the same table.
+   - *Input:* a padded CSV with each count's error, written by `%6.2f,%5d,%2d`: ` 28.50, 8104,90`. *Seen:* refused, with 0 readings.
+
+10. **A step in the background is listed as a peak,** as when the counting time changes partway through a scan. This is like bug 3, but has no zeros and no dip.
+    - *Input:* the test scan with 100 added to every count from 35.00° on.
+    - *Right:* its two rows, since the counts never come down again there. That's what it gives with background subtraction off.
+    - *Seen:* a third row at 35.455°, 87.7 high and 1.35° wide, which is six times the threshold. No step warns. A step of only 30 gives a row too, and so does a step down.
+
+### For the owner to decide
+
+README.md names these gaps, or some of each:
+
+- **Stripping loses peaks with no warning, as "Limits" says.** In bug 6's scan, put 3000 at 28.95° and 1500 at 29.023° in place of the first pair, and that peak has no row. Or leave that pair out, add 1900 to every count and switch background subtraction off, and the 40° peak has none.
+- **Stripping at the right ratio can leave a twin's row,** which "Limits" blames only on a low ratio or spike removal. I drew eight noisy scans of four copper doublets from 88° to 114°, each 20,000 high and 0.1° wide. Five had a fifth row, and six warned of a hole, though the ratio and the tube were right.
+- **Low angles get false peaks at the usual threshold.** With counting noise on a background that falls from 20,000 at 5° to 50, a drawn scan had five false rows below 10°, at up to 16% of its strongest peak. No step warned.
+- **A weak scan in counts per second gets false peaks if under half of it is zeros.** I wrote each photon as 10, with a mean of 2 photons up to 35° and 0.2 after. σ came out as 1.00, and one real peak gave 15 rows.
+
+It doesn't name these:
+
+- **A scan that was already smoothed or interpolated fills the table with noise.** Average each three neighbouring counts of the practice salt's export, and σ falls from 14.5 to 4.04, and its 10 rows become 48. Put a midpoint between each two readings instead, and σ is 0.500, with 217 rows. The warnings are about spikes and Kα₂, and none points to the noise.
+- **A spike on a peak's flank is missed.** Add 5000 to the test scan at 28.44°, and the step says "Found no spikes", with that row at 28.490° and 8670. Add it at 28.24° with smoothing off, and it gets its own row, at 74.9%.
+- **Two columns with the counts first can't be swapped.** The test scan as `8104 28.50` is accepted as "10 readings, from 100° to 179°", with no choice of columns.
+- **A wavelength with seven decimals is refused,** such as copper's 1.5405929, and so is a custom angle with four. The notice says only "This isn't valid", and the old value stays in use.
