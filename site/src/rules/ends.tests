@@ -1,5 +1,8 @@
 // Rows near the ends of a scan's ranges.
-import ../plain_scan { export_of, plain_readings, readings_with, report_on }
+import random
+import ../plain_scan { analysed, export_of, plain_readings, readings_with, report_on, usual }
+import ./peaks { to_float }
+import ./settings { BackgroundSettings, BackgroundWindow, Settings }
 
 test "the account names a row that's too near an end" {
   whole = plain_readings()
@@ -16,4 +19,23 @@ test "it names none while they're all clear of the ends" {
   first = each(25.0, 27.0)
   text = export_of(plain_readings().filter(it => it.angle >= first))
   expect not report_on(text).contains("Caution")
+}
+
+test "a row has the figures that the whole scan gives it, or else it's named" (seed: u32) {
+  var rng = random.new(seed)
+  (window, widest) = each<(BackgroundWindow, F64)>((1, 0.4), (3, 1.2), (8, 1.2))
+  chosen = Settings { ..usual, background: BackgroundSettings { window } }
+  whole = readings_with([(35.0, 8000.0)], width: 0.1 + (widest - 0.1) * rng.float())
+  [right] = analysed(export_of(whole), chosen: chosen).rows else panic("there's one peak")
+
+  // The readings stop on one side of the peak, for good or for a gap.
+  (side, room) = (each(-1.0, 1.0), 0.1 + 4.0 * rng.float().powi(3))
+  resumes = room + each(1.0, 99.0)
+  text = export_of(whole.filter(it => not (room < side * (it.angle - 35.0) < resumes)))
+  report = report_on(text, chosen: chosen)
+  for i, row in analysed(text, chosen: chosen).rows {
+    is_right =
+      (row.height / right.height - 1.0).abs() < 0.01 and to_float(row.angle).is_near(35.0, 0.01)
+    expect is_right or report.contains(" {i + 1} ({row.angle}°)")
+  }
 }
