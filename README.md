@@ -65,6 +65,7 @@ Smoothing flattens sharp peaks more than broad ones, which skews their relative 
 - **While stripping is on, it warns of holes.** A *hole* is three or more neighbouring readings in one range that the step leaves below minus three times the noise, none of which was so before it. The noise is the larger of σ and that at each reading. The warning gives the measured angle of the deepest reading in any hole (the lowest, on a tie).
 - **Savitzky–Golay is capped** at the highest reading in its window, so that it can't make a peak out of a trough's edge.
 - **A gap of over twenty usual steps, and over 0.25°, parts a scan into ranges.** Each is cleaned and measured by itself, with the whole scan's σ. The charts still draw a line across the gap.
+- **While background subtraction is on, a row is too near an end** if it was measured less than half the background window from its range's first or last reading. That's 1.5° at the usual settings. It keeps its figures, and a warning under the table and in the account names it.
 - **The first reading at an angle is kept.** Later ones are set aside and not averaged.
 - **A number with a unit isn't an angle,** so `40 kV, 30 mA` is chatter. A unit that most lines have is fine, as in `20.00 deg, 312`, and so is a space and a word after a count. `20.00° 312` and `20.00 deg 312` are read too, with any separator, if that unit follows the first number on over half of the lines that could be readings. `20.00 degrees 312` and `20.00 312 ; overflow` aren't read, and are listed.
 - **Spaces may group a count's thousands,** as in `28,44 1 532`, if the export's usual line is two numbers parted by spaces. After the angle come one to three digits, and then groups of exactly three, each after one space. The line still has to fit the sweep. It gives way to an ordinary reading at the same angle just before or after it, since it may be a header's three numbers.
@@ -76,6 +77,7 @@ Smoothing flattens sharp peaks more than broad ones, which skews their relative 
 ## Limits
 
 - **Spike removal cuts down a peak that's under about two readings wide,** which can lose nine tenths of its height at the usual settings. The warning is a guess: a spike on a peak can set it off, and a peak that's one reading wide can escape it.
+- **The warning about ends goes by distance alone.** A sharp peak that it names may well be right. A peak whose top is beyond the end has no row, and so no warning.
 - **A height that's taken before smoothing is one reading, which is noisier than a smoothed one.** Wide smoothing can also put the top beside a peak's highest reading, so that the height comes out too low. The CSV has no notes, so it doesn't say which kind of height a row has.
 - **With stripping on, a real peak under a neighbour's Kα₂ can be lost.** Its dips count only as far as they're in the raw counts less their background, where that Kα₂ fills them. For the same reason, stripping with background subtraction off can lose a weak peak on a high background.
 - **Both of stripping's warnings about the scan are guesses.** A real peak can look like Kα₂, and a twin that has merged with its peak isn't noticed. A hole doesn't tell whether the scan has no Kα₂, or the ratio or tube is wrong, and a small mistake may dig none.

@@ -1,9 +1,10 @@
 // The written account of an analysis, with enough in it for someone else to repeat the work.
 import ./bench { Source }
 import ./export { Export }
-import ./findings { finding }
+import ./findings { end_warning, finding }
 import ./peak_table
 import ./pipeline { Analysis }
+import ./scan { Scan }
 import ./settings { Settings, Step }
 import ./wording { counts_text, doublet_text, wavelength_note }
 
@@ -25,11 +26,17 @@ pub fn describe(
     any paragraph in result { paragraph.text.ends_with(warning) }
   }
 
+  // Nor is the one about rows near an end.
+  claim if imported.scan is some(found) and end_warning(found, analysis, chosen) is some(warning) {
+    any paragraph in result { paragraph.text.ends_with(warning) }
+  }
+
+  scan = imported.scan else panic("only a scan is analysed")
   var paragraphs: List<Paragraph> = [
-    Paragraph { heading: "Scan", text: of_scan(name, imported, analysis) },
+    Paragraph { heading: "Scan", text: of_scan(name, imported, scan, analysis) },
   ]
   for step in Step.all {
-    paragraphs.push(Paragraph { heading: step.title, text: of_step(step, chosen, analysis) })
+    paragraphs.push(Paragraph { heading: step.title, text: of_step(step, scan, chosen, analysis) })
   }
 
   why = if wavelength_note(chosen) is some(note) { " {note}" } else { "" }
@@ -45,8 +52,7 @@ pub fn report(paragraphs: [Paragraph], analysis: Analysis) -> Text {
   "Powder Scan to Peaks\n\n{prose}\n\n{peak_table.aligned(peak_table.cells_of(analysis))}\n"
 }
 
-fn of_scan(name: Str, imported: Export, analysis: Analysis) -> Text {
-  found = imported.scan else panic("only a scan is analysed")
+fn of_scan(name: Str, imported: Export, found: Scan, analysis: Analysis) -> Text {
   "“{name}” has {found.counts.size} readings from {found.first_angle()}° to {found.last_angle()}° 2θ, "
     + "typically {found.step().round_to(6)}° apart. "
     + "Angles came from column {imported.columns.angle + 1} "
@@ -55,13 +61,17 @@ fn of_scan(name: Str, imported: Export, analysis: Analysis) -> Text {
     + "The raw counts’ noise was σ = {counts_text(analysis.noise)} counts."
 }
 
-fn of_step(step: Step, chosen: Settings, analysis: Analysis) -> Text {
+fn of_step(step: Step, scan: Scan, chosen: Settings, analysis: Analysis) -> Text {
   found = finding(step, analysis, chosen)
   used = if chosen.is_on(step) { "{method(step, chosen)} " } else { "" }
   note = if step is :peaks { peak_table.heights_note(analysis, chosen.peaks) } else { none }
   heights = if note is some(words) { " {words}" } else { "" }
-  caution = if found.warning is some(warning) { " Caution: {warning}" } else { "" }
-  "{used}{found.summary}{heights}{caution}"
+  near_ends = if step is :peaks { end_warning(scan, analysis, chosen) } else { none }
+  "{used}{found.summary}{heights}{caution(found.warning)}{caution(near_ends)}"
+}
+
+fn caution(warning: Text?) -> Text {
+  if warning is some(words) { " Caution: {words}" } else { "" }
 }
 
 fn method(step: Step, chosen: Settings) -> Text {

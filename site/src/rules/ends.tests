@@ -21,6 +21,16 @@ test "it names none while they're all clear of the ends" {
   expect not report_on(text).contains("Caution")
 }
 
+test "a row is too near if it's under half the window away, and is named as the table lists it" {
+  peaks = [(28.5, 8000.0), (35.0, 700.0), (40.0, 600.0)]
+  text = export_of(readings_with(peaks, first: 27.02, last: 41.48))
+  expect report_on(text, chosen: Settings {})
+    .contains("Peaks 1 (28.442°), 3 (39.942°) are too near")
+
+  narrower = Settings { background: BackgroundSettings { window: 2.9 } }
+  expect not report_on(text, chosen: narrower).contains("too near")
+}
+
 test "a row has the figures that the whole scan gives it, or else it's named" (seed: u32) {
   var rng = random.new(seed)
   (window, widest) = each<(BackgroundWindow, F64)>((1, 0.4), (3, 1.2), (8, 1.2))

@@ -1,7 +1,8 @@
 // Says what each step did to this scan, and warns when it seems to have done harm.
+import ./ends { is_near_an_end }
 import ./peaks { to_float }
 import ./pipeline { Analysis, difference }
-import ./scan { near }
+import ./scan { Scan, near }
 import ./settings { Settings, Step }
 import ./twins { likely_twins }
 import ./wording { counts_text, doublet_text, percent_text, signed }
@@ -157,6 +158,27 @@ fn of_peaks(analysis: Analysis, chosen: Settings) -> Finding {
       "The threshold is under 2σ, so some of these may be noise.",
     ),
   }
+}
+
+// Names the rows under which the background can't be known.
+pub fn end_warning(scan: Scan, analysis: Analysis, chosen: Settings) -> Text? {
+  claim (result is not none)
+    == (chosen.background.is_on and any row in analysis.rows {
+      is_near_an_end(scan, row.peak, chosen.background.window)
+    })
+
+  if not chosen.background.is_on { return none }
+  var names = List<Text>()
+  for i, row in analysis.rows {
+    if is_near_an_end(scan, row.peak, chosen.background.window) {
+      names.push("{i + 1} ({row.angle}°)")
+    }
+  }
+
+  if names.is_empty() { return none }
+  which = if names.size == 1 { "Peak {names[0]} is" } else { "Peaks {names.join(", ")} are" }
+  "{which} too near an end of the scan, or a gap in it, to be trusted. "
+    + "The background can’t be known there, so heights, angles and widths may be wrong."
 }
 
 fn of_correction(analysis: Analysis, chosen: Settings) -> Finding {

@@ -100,10 +100,14 @@ pub fn Scan.counts_near(self, position: Int, reach: Size) -> [F64] {
 
 // The same, for any signal that has a value for each reading.
 pub fn near(values: [F64], ranges: [Int], position: Int, reach: Size) -> [F64] {
-  own = ranges[position]
-  start = ranges.partition_point(range => range < own)
-  end = ranges.partition_point(range => range <= own)
+  (start, end) = range_around(ranges, position)
   values[max(position - reach, start)..min(position + reach + 1, end)]
+}
+
+// The position of the first reading in a reading's range, and the one after its last.
+pub fn range_around(ranges: [Int], position: Int) -> (Int, Int) {
+  own = ranges[position]
+  (ranges.partition_point(range => range < own), ranges.partition_point(range => range <= own))
 }
 
 // Gives `filter` the angles and counts of each range in turn, so that it never reaches across a

@@ -1,12 +1,14 @@
 // The peak table, beside Bragg's law worked out for one of its rows.
 import extra/data_table
 import ../lab
+import ../rules/findings { end_warning }
 import ../rules/marking { Marking, mark }
 import ../rules/peak_table { Cells, Column, cells_of, heights_note }
 import ../rules/peaks { Degrees, to_float }
 import ../rules/settings { Tube }
 import ../rules/wording { wavelength_note }
 import ./bragg_figure { BraggFigure }
+import ./stage { Warning }
 
 // The measured angle of the peak that was picked. Rows come and go as the settings change, so it's
 // the nearest one that's shown.
@@ -96,6 +98,7 @@ view PeakTable() {
     }
   </data_table.Table>
   if @table.page_count > 1 { <data_table.Footer table={@table}/> }
+  <Warning text={end_warning(lab.scan, lab.analysis, lab.chosen)}/>
   <p class="lesson">
     "Heights are in counts. FWHM is the full width at half height, and is blank where the "
     "signal doesn’t fall that far on both sides."

@@ -1,4 +1,6 @@
 import test_tabs { BrowserTab, css, open_tab }
+import ../doublet_scan { use_export }
+import ../plain_scan { export_of, plain_readings }
 
 with test_tabs
 
@@ -58,4 +60,16 @@ test "Bragg's law is worked out for the tallest peak, or the one that's picked" 
   expect tab.attribute("Work out peak 1", "aria-current") == "true"
   tab.click("Use peak finding")
   expect tab.count(css(".sum")) == 0
+}
+
+test "a row near an end is named under the table and in the account, until the background is off" {
+  set_time_limit(120s)
+  tab = open_tab("/")
+  use_export(tab, export_of(plain_readings().filter(it => it.angle >= 28.4)))
+  warning = "Peak 1 (28.524°) is too near an end of the scan, or a gap in it, to be trusted. "
+    + "The background can’t be known there, so heights, angles and widths may be wrong."
+  expect tab.texts(css("#results .warning")) == [warning]
+  expect tab.texts(css("article p"))[5].ends_with(" Caution: {warning}")
+  tab.click("Use background subtraction")
+  expect column(tab, 2).size == 2 and not tab.screen().contains("too near an end")
 }

@@ -49,7 +49,11 @@ view Outcome(step: Step) {
       <WhatIf step={step}/>
     }
   </div>
-  if @found.warning is some(warning) {
+  <Warning text={@found.warning}/>
+}
+
+pub view Warning(text: Text?) {
+  if text is some(warning) {
     <p class="alert warning" role="status"><Icon name={icons.triangle_alert}/>{warning}</p>
   }
 }
