@@ -1,6 +1,8 @@
 // Rows near the ends of a scan's ranges.
 import random
-import ../plain_scan { analysed, export_of, plain_readings, readings_with, report_on, usual }
+import ../plain_scan {
+  analysed, export_of, plain_readings, readings_with, report_on, rows_in, two_rows, usual,
+}
 import ./peaks { to_float }
 import ./settings { BackgroundSettings, BackgroundWindow, Settings }
 
@@ -48,4 +50,10 @@ test "a row has the figures that the whole scan gives it, or else it's named" (s
       (row.height / right.height - 1.0).abs() < 0.01 and to_float(row.angle).is_near(35.0, 0.01)
     expect is_right or report.contains(" {i + 1} ({row.angle}°)")
   }
+}
+
+test "one high reading near an end makes no row, just as it doesn't in the middle" {
+  var readings = plain_readings()
+  readings[each(501, 1, 999)].counts += 24.0
+  expect rows_in(analysed(export_of(readings))) == two_rows
 }
