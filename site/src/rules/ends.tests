@@ -4,7 +4,9 @@ import ../plain_scan {
   analysed, export_of, plain_readings, readings_with, report_on, rows_in, two_rows, usual,
 }
 import ./peaks { to_float }
-import ./settings { BackgroundSettings, BackgroundWindow, Settings }
+import ./pipeline { analyse }
+import ./settings { BackgroundSettings, BackgroundWindow, Settings, Step }
+import ./shapes { scan_of, with_noise }
 
 test "the account names a row that's too near an end" {
   whole = plain_readings()
@@ -56,4 +58,37 @@ test "one high reading near an end makes no row, just as it doesn't in the middl
   var readings = plain_readings()
   readings[each(501, 1, 999)].counts += 24.0
   expect rows_in(analysed(export_of(readings))) == two_rows
+}
+
+test "noise in the outer five readings of a range changes no table" (seed: u32) {
+  var rng = random.new(seed)
+  var readings = plain_readings().filter(it => not (33.0 < it.angle < 35.0))
+  chosen = each(
+    usual,
+    usual.switched(:background, false),
+    usual.switched(:smoothing, false),
+    usual.switched(:stripping, true),
+  )
+  quiet = analysed(export_of(readings), chosen: chosen)
+
+  // These are the scan's two ends and the gap's two sides. Each reading moves by up to 3σ.
+  for first in [0, 396, 401, readings.size - 5] {
+    for i in first..first + 5 { readings[i].counts += F64(rng.below(29) - 14) }
+  }
+
+  expect rows_in(analysed(export_of(readings), chosen: chosen)) == rows_in(quiet)
+}
+
+test "none of 500 scans of plain noise has a row" {
+  flat = List.filled(300, 400.0)
+  for seed in 0..500 {
+    expect analyse(scan_of(with_noise(flat, 20.0, seed: seed)), usual).rows == []
+  }
+}
+
+test "a real peak near an end keeps its row, even if it's weak, or its top is in the last five" {
+  (room, height, width) = each((0.4, 25.0, 0.3), (0.06, 2000.0, 0.1), (0.08, 300.0, 0.1))
+  centre = each(25.0 + room, 45.0 - room)
+  rows = analysed(export_of(readings_with([(centre, height)], width: width))).rows
+  expect rows.size == 1 and to_float(rows[0].angle).is_near(centre, 0.02)
 }
