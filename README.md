@@ -11,7 +11,7 @@ A teaching page that turns a noisy X-ray powder scan into a table of peaks and c
 
 ## The rules that it keeps
 
-Here σ is the scan's noise, and the *threshold* is the chosen multiple of σ. A peak's *top* is the reading at which its smoothed signal is highest. Its *prominence* is the drop from there to the shallower of the dips on its two sides. A *range* is a stretch of the scan with no gap in it. Suspect cuts, holes and strays are explained under "Choices that the brief left open".
+Here σ is the scan's noise, and the *threshold* is the chosen multiple of σ. A peak's *top* is the reading at which its smoothed signal is highest. Its *prominence* is the drop from there to the shallower of the dips on its two sides. A *range* is a stretch of the scan with no gap in it. Suspect cuts, holes, strays and leaning on an end are explained under "Choices that the brief left open".
 
 **Turning an export's text into numbers is only tested.** That covers decoding the file, finding its lines and columns, and reading decimal marks, units and thousands. The proofs start from the numbers that this gives. So a line that's misread can still give a wrong count, or be set aside and cost a peak, and REVIEWS.md has such cases.
 
@@ -24,7 +24,7 @@ Here σ is the scan's noise, and the *threshold* is the chosen multiple of σ. A
 | Kα₂ stripping never raises a reading, and takes only the Kα₂. | No reading is higher after the step than before it. A pair of wavelengths is accepted just when Kα₂ is longer than Kα₁, by 1% at most. | That it takes the right amount. The subtraction at one reading is proved, but not the figures that go into it. |
 | Stripping warns of holes, and of rows that look like Kα₂. | While it's on, it warns just when it dug a hole or can't use its wavelengths. While it's off, it warns just when it could use them and a row looks like Kα₂. The account has that warning too. | Where a row's Kα₂ would fall, and the warnings' words and figures. |
 | Every reported peak clears the chosen noise threshold. | Each row's smoothed height, its height in the table and its prominence are over the threshold. The smoothed height is the cleaned signal at the top. A dip counts toward a prominence only as far as it's in the raw counts, less their background. | That a row is a real peak. Background subtraction can make a false one beside readings of zero (REVIEWS.md). |
-| A clear peak isn't left out. | A peak is *clear* if its smoothed height and prominence are over the threshold, and its prominence is at least seven times the noise that smoothing leaves there. It's left out only for a row that's within the chosen gap and at least as tall. | Which less prominent peaks are dropped as ripples. That a real peak is still clear after cleaning, which one that's very sharp, or whose top is in a gap, may not be. |
+| A clear peak isn't left out. | A peak is *clear* if its smoothed height and prominence are over the threshold, and its prominence is at least seven times the noise that smoothing leaves there, or the raw noise if it leans on an end. It's left out only for a row that's within the chosen gap and at least as tall. | Which less prominent peaks are dropped as ripples, and judging whether a peak leans on an end. That a real peak is still clear after cleaning, which one that's very sharp, or whose top is in a gap, may not be. |
 | Rows are ordered by angle, and no peak is listed twice. | Each row is more than the chosen gap above all those before it, after the correction too, and no two have the same top. | That two rows aren't one real peak. That's tested for flat, notched and rippled tops, and for a lone peak however far any one step is pushed. Known exceptions are under "Limits" and in REVIEWS.md. |
 | A row's angle is its peak's. | The measured angle is checked on every call. Before rounding, it lies in the stretch around the top that's over half the smoothed height, or else the top's own angle is used. With background subtraction off, that stretch can be the whole range. | That it's the peak's centre of mass, even where the step changes, and the peak's width. |
 | The reference corrects the offset. | A correction is made just when it's on and a peak is in reach of the known angle. Of those in reach, the one with the greatest smoothed height lands exactly on that angle. Every row moves by the same amount, and no further than the search allows. | The known angles. Nothing checks that the peak really is the standard's. |
@@ -65,6 +65,7 @@ Smoothing flattens sharp peaks more than broad ones, which skews their relative 
 - **While stripping is on, it warns of holes.** A *hole* is three or more neighbouring readings in one range that the step leaves below minus three times the noise, none of which was so before it. The noise is the larger of σ and that at each reading. The warning gives the measured angle of the deepest reading in any hole (the lowest, on a tie).
 - **Savitzky–Golay is capped** at the highest reading in its window, so that it can't make a peak out of a trough's edge.
 - **A gap of over twenty usual steps, and over 0.25°, parts a scan into ranges.** Each is cleaned and measured by itself, with the whole scan's σ. The charts still draw a line across the gap.
+- **A peak leans on an end** if it needs its range's first or last five readings, for its top or for a dip of more than the threshold on either side. Smoothing does little there, so its prominence has to be seven times the raw noise, which is the larger of σ and that at its top.
 - **While background subtraction is on, a row is too near an end** if it was measured less than half the background window from its range's first or last reading. That's 1.5° at the usual settings. It keeps its figures, and a warning under the table and in the account names it.
 - **The first reading at an angle is kept.** Later ones are set aside and not averaged.
 - **A number with a unit isn't an angle,** so `40 kV, 30 mA` is chatter. A unit that most lines have is fine, as in `20.00 deg, 312`, and so is a space and a word after a count. `20.00° 312` and `20.00 deg 312` are read too, with any separator, if that unit follows the first number on over half of the lines that could be readings. `20.00 degrees 312` and `20.00 312 ; overflow` aren't read, and are listed.
@@ -77,7 +78,7 @@ Smoothing flattens sharp peaks more than broad ones, which skews their relative 
 ## Limits
 
 - **Spike removal cuts down a peak that's under about two readings wide,** which can lose nine tenths of its height at the usual settings. The warning is a guess: a spike on a peak can set it off, and a peak that's one reading wide can escape it.
-- **The warning about ends goes by distance alone.** A sharp peak that it names may well be right. A peak whose top is beyond the end has no row, and so no warning.
+- **The warning about ends goes by distance alone.** A sharp peak that it names may well be right. A peak whose top is beyond the end has no row, and so no warning. Nor has a real one that leans on an end and is under seven times the noise.
 - **A height that's taken before smoothing is one reading, which is noisier than a smoothed one.** Wide smoothing can also put the top beside a peak's highest reading, so that the height comes out too low. The CSV has no notes, so it doesn't say which kind of height a row has.
 - **With stripping on, a real peak under a neighbour's Kα₂ can be lost.** Its dips count only as far as they're in the raw counts less their background, where that Kα₂ fills them. For the same reason, stripping with background subtraction off can lose a weak peak on a high background.
 - **Both of stripping's warnings about the scan are guesses.** A real peak can look like Kα₂, and a twin that has merged with its peak isn't noticed. A hole doesn't tell whether the scan has no Kα₂, or the ratio or tube is wrong, and a small mistake may dig none.

@@ -163,9 +163,8 @@ fn of_peaks(analysis: Analysis, chosen: Settings) -> Finding {
 // Names the rows under which the background can't be known.
 pub fn end_warning(scan: Scan, analysis: Analysis, chosen: Settings) -> Text? {
   claim (result is not none)
-    == (chosen.background.is_on and any row in analysis.rows {
-      is_near_an_end(scan, row.peak, chosen.background.window)
-    })
+    == (chosen.background.is_on
+      and any row in analysis.rows { is_near_an_end(scan, row.peak, chosen.background.window) })
 
   if not chosen.background.is_on { return none }
   var names = List<Text>()

@@ -3,6 +3,7 @@
 import ./background { background_under }
 import ./bragg
 import ./cuts { Cut, is_cut, is_suspect, suspect_cuts, worst_cut_angle }
+import ./ends { is_within_raw_noise, leans_on_an_end }
 import ./holes { deepest_hole, is_in_hole }
 import ./noise { noise_in_range, noise_of }
 import ./peaks { Degrees, Peak, select_peaks, stands_for, to_float }
@@ -84,6 +85,7 @@ pub fn analyse(scan: Scan, settings: Settings) -> Analysis {
       cleaned,
       settings.peaks,
       result.threshold else 0.0,
+      result.noise,
       noise_share(settings.smoothing),
     ),
   )
@@ -114,6 +116,12 @@ pub fn analyse(scan: Scan, settings: Settings) -> Analysis {
   claim every row in result.rows { is_measured_from(row.peak, cleaned) }
   claim every row in result.rows {
     result.smoothed.get(row.peak.top) is some(count) and count > chosen
+  }
+
+  // No row leans on the readings at a range's end, unless it's well clear of their raw noise.
+  claim every row in result.rows {
+    not (leans_on_an_end(cleaned, row.peak.top, chosen)
+      and row.peak.prominence < 7.0 * max(result.noise, noise_in_range(scan, row.peak.top)))
   }
 
   // The table's height is the smoothed one. If the student asks, it's the signal that smoothing was
@@ -226,7 +234,7 @@ pub fn analyse(scan: Scan, settings: Settings) -> Analysis {
 
   signal = Signal { angles: scan.angles, ranges: scan.ranges, counts: smoothed, crest, floor }
   threshold = to_float(settings.peaks.threshold) * noise
-  peaks = peak_step(scan, signal, settings.peaks, threshold, noise_share(settings.smoothing))
+  peaks = peak_step(scan, signal, settings.peaks, threshold, noise, noise_share(settings.smoothing))
   reference = correction_step(peaks, settings)
   offset = reference?.offset() else 0
   rows = peaks.map(peak => {
@@ -328,6 +336,7 @@ fn peak_step(
   signal: Signal,
   settings: PeakSettings,
   threshold: F64,
+  sigma: F64,
   share: F64,
 ) -> List<Peak> {
   proved require signal.is_sound() and signal.counts.size == scan.counts.size
@@ -337,13 +346,15 @@ fn peak_step(
     every earlier in 0..later { result[earlier].top != result[later].top }
   }
 
-  // A summit that clears the threshold, and is too prominent to be a ripple, is never lost, except
-  // to a peak beside it that's as tall.
+  // A summit that clears the threshold, and is too prominent to be a ripple or the noise at an end,
+  // is never lost, except to a peak beside it that's as tall.
   claim every i, drop in prominences(signal) {
     if settings.is_on
         and signal.counts[i] > threshold
         and drop > threshold
-        and drop >= 7.0 * (share * noise_in_range(scan, i)) {
+        and drop >= 7.0 * (share * noise_in_range(scan, i))
+        and (drop >= 7.0 * max(sigma, noise_in_range(scan, i))
+          or not leans_on_an_end(signal, i, threshold)) {
       any summit: Peak {
         summit.top == i
           and is_measured_from(summit, signal)
@@ -354,7 +365,11 @@ fn peak_step(
 
   if not settings.is_on { return [] }
   candidates = find_candidates(signal, threshold, i => share * noise_in_range(scan, i))
-  select_peaks(candidates, threshold, in_degrees(settings.gap))
+  trusted = candidates.filter(peak => {
+    not (leans_on_an_end(signal, peak.top, threshold) and is_within_raw_noise(scan, peak, sigma))
+  })
+
+  select_peaks(trusted, threshold, in_degrees(settings.gap))
 }
 
 fn correction_step(peaks: [Peak], settings: Settings) -> Match? {

@@ -3,7 +3,7 @@ import ./peaks { Degrees, Peak, degrees }
 import ./scan { median }
 
 // From a crest to a trough, noise spans about this many times its σ.
-const ripple_sigmas = 7.0
+pub const ripple_sigmas = 7.0
 
 // Summits are measured on `counts`, and the dips between them from `crest` down to `floor`.
 // `ranges` numbers the range that each reading is in, and no summit is measured beyond its own.
