@@ -60,6 +60,7 @@ Smoothing flattens sharp peaks more than broad ones, which skews their relative 
 - **Spike removal warns of cuts that may be the tops of real peaks.** A *cut* is a run of neighbouring readings that the step lowered. It's *suspect* if the raw counts just before and after it are both more than three times the noise at that spot above the median of the raw counts within ten readings. Both are centred on the cut's highest raw reading (the first, on a tie) and keep within its range, and a cut at a range's end isn't suspect. The warning counts those cuts, gives the measured angle of the reading in them that lost most (the lowest, on a tie), and takes the place of the step's other warnings.
 - **Kα₂ stripping takes the ratio times its own result at each reading's source,** which is at 2 arcsin(sin θ × λ₁/λ₂), from the measured angle. For this, results below zero count as zero, and are then joined by straight lines, even where one end is the reading itself. A source before its range's first reading uses that reading's result.
 - **Stripping can't add to a prominence by lifting a top.** Savitzky–Golay builds a hump beside a dip that stripping dug, which would list a sharp peak twice. So a top counts toward its prominence only as far as it's in the raw counts less their background, or would be there without stripping. Its smoothed height is still the stripped, smoothed signal's.
+- **A peak that has a row without stripping keeps it, if it still stands clear.** Peaks are also found in the stripped signal taken alone, with the dips that stripping dug. The tallest of those within each unstripped row has its prominence measured from that row's height. The exception is a row that was a twin: one whose top lost more to stripping than the ratio times the sum of that peak's height and prominence.
 - **Stripping uses the tube's Kα₁ and Kα₂.** While it's on, "Cu Kα mean" stands for 1.5406 Å, in the spacings and the standards' known angles too. With a custom wavelength it asks for Kα₂. Unless that's longer than λ₁, by 1% at most, it takes nothing and says why.
 - **While stripping is off, it warns of rows that look like Kα₂.** Such a row was measured within 0.04° of where another's Kα₂ would fall, and has 25% to 75% of its smoothed height, ends included. The warning counts them and gives the lowest one's measured angle. It goes by the wavelengths that the step would use, and isn't given if the step would take nothing.
 - **While stripping is on, it warns of holes.** A *hole* is three or more neighbouring readings in one range that the step leaves below minus three times the noise, none of which was so before it. The noise is the larger of σ and that at each reading. The warning gives the measured angle of the deepest reading in any hole (the lowest, on a tie).
@@ -80,7 +81,7 @@ Smoothing flattens sharp peaks more than broad ones, which skews their relative 
 - **Spike removal cuts down a peak that's under about two readings wide,** which can lose nine tenths of its height at the usual settings. The warning is a guess: a spike on a peak can set it off, and a peak that's one reading wide can escape it.
 - **The warning about ends goes by distance alone.** A sharp peak that it names may well be right. A peak whose top is beyond the end has no row, and so no warning. Nor has a real one that leans on an end and is under seven times the noise.
 - **A height that's taken before smoothing is one reading, which is noisier than a smoothed one.** Wide smoothing can also put the top beside a peak's highest reading, so that the height comes out too low. The CSV has no notes, so it doesn't say which kind of height a row has.
-- **With stripping on, a real peak under a neighbour's Kα₂ can be lost.** Its dips count only as far as they're in the raw counts less their background, where that Kα₂ fills them. For the same reason, stripping with background subtraction off can lose a weak peak on a high background.
+- **With stripping on, a real peak under a neighbour's Kα₂ can be lost.** If it shared a row with that Kα₂, and was the smaller part of it, it's taken for what's left of the twin. Two peaks that share a row without stripping can still share one with it.
 - **Both of stripping's warnings about the scan are guesses.** A real peak can look like Kα₂, and a twin that has merged with its peak isn't noticed. A hole doesn't tell whether the scan has no Kα₂, or the ratio or tube is wrong, and a small mistake may dig none.
 - **A weak scan in counts per second can still get false peaks** if it doesn't show what a photon is written as, such as one with only four lone photons.
 - **If an export's usual line has three or more numbers, and spaces part them, thousands aren't joined.** That includes one whose counts are mostly 1000 or more, and grouped: `28,44 1 532` is then read as a count of 1, with 532 in a third column. A grouped count with a sign or a fraction, as in `28,44 1 532,5`, isn't joined either.

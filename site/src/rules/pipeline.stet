@@ -17,6 +17,7 @@ import ./smoothing { noise_left, smooth }
 import ./spikes { remove_spikes }
 import ./stripping { strip }
 import ./summits { Signal, find_candidates, is_measured_from, prominences }
+import ./survivors { Survivor, is_in_both, survivors }
 
 // `angle` is the peak's corrected 2θ, and `spacing` is in ångströms. `height` is only for the
 // table, and may be from before smoothing. Everything else goes by the peak's own, which is
@@ -32,7 +33,8 @@ pub data Analysis {
   levelled: List<F64>,
   stripped: List<F64>,
   smoothed: List<F64>,
-  // This is `smoothed`, without the humps that smoothing builds beside what stripping dug.
+  // This is `smoothed`, without the humps that smoothing builds beside what stripping dug, and with
+  // each real peak's top as high as it was before stripping.
   crest: List<F64>,
   // This is `smoothed`, with the dips that spike removal, stripping and smoothing dug filled in
   // again.
@@ -151,8 +153,25 @@ pub fn analyse(scan: Scan, settings: Settings) -> Analysis {
   }
 
   // Nor can stripping deepen a dip by lifting the top beside it. A top counts only as far as it's
-  // in the raw counts less their background, or would be there without stripping.
+  // in the raw counts less their background, or would be there without stripping. One that stands
+  // clear in the stripped signal may count as high as the row that it's part of without stripping.
   spec without_stripping = smoothing_step(scan, result.levelled, settings.smoothing)
+  spec peaks_before = peaks_in(
+    scan,
+    without_stripping,
+    at_least_raw(scan, result.despiked, result.levelled, without_stripping),
+    settings,
+    chosen,
+    result.noise,
+  )
+  spec peaks_after = peaks_in(
+    scan,
+    result.smoothed,
+    at_least_raw(scan, result.despiked, result.stripped, result.smoothed),
+    settings,
+    chosen,
+    result.noise,
+  )
   claim if not settings.stripping.is_on { identical(result.crest, result.smoothed) }
   claim if settings.stripping.is_on {
     result.crest.size == scan.counts.size and every i, level in result.crest {
@@ -162,7 +181,7 @@ pub fn analyse(scan: Scan, settings: Settings) -> Analysis {
           result.smoothed[i],
           max(without_stripping[i], result.levelled[i] + (result.raw[i] - result.despiked[i])),
         ),
-      )
+      ) or is_in_both(Survivor { top: i, height_before: level }, peaks_before, peaks_after)
     }
   }
 
@@ -223,17 +242,21 @@ pub fn analyse(scan: Scan, settings: Settings) -> Analysis {
   levelled = background_step(scan, despiked, settings.background)
   stripped = stripping_step(scan, levelled, settings)
   smoothed = smoothing_step(scan, stripped, settings.smoothing)
-  net = List.filled_by(levelled.size, i => levelled[i] + (scan.counts[i] - despiked[i]))
-  floor = List.filled_by(smoothed.size, i => max(smoothed[i], net[i]))
+  threshold = to_float(settings.peaks.threshold) * noise
+  floor = at_least_raw(scan, despiked, levelled, smoothed)
   crest = if settings.stripping.is_on {
     unstripped = smoothing_step(scan, levelled, settings.smoothing)
-    List.filled_by(smoothed.size, i => min(smoothed[i], max(unstripped[i], net[i])))
+    floor_before = at_least_raw(scan, despiked, levelled, unstripped)
+    floor_after = at_least_raw(scan, despiked, stripped, smoothed)
+    before = peaks_in(scan, unstripped, floor_before, settings, threshold, noise)
+    after = peaks_in(scan, smoothed, floor_after, settings, threshold, noise)
+    real = survivors(before, after, smoothed, to_float(settings.stripping.ratio))
+    crest_of(smoothed, floor_before, real)
   } else {
     smoothed
   }
 
   signal = Signal { angles: scan.angles, ranges: scan.ranges, counts: smoothed, crest, floor }
-  threshold = to_float(settings.peaks.threshold) * noise
   peaks = peak_step(scan, signal, settings.peaks, threshold, noise, noise_share(settings.smoothing))
   reference = correction_step(peaks, settings)
   offset = reference?.offset() else 0
@@ -322,6 +345,35 @@ fn stripping_step(scan: Scan, counts: [F64], settings: Settings) -> List<F64> {
 fn smoothing_step(scan: Scan, counts: [F64], settings: SmoothingSettings) -> List<F64> {
   if not settings.is_on { return counts }
   scan.by_range(counts, (_, range) => smooth(range, settings.smoother, settings.window / 2))
+}
+
+// `smoothed`, with the dips that spike removal and smoothing dug in `unsmoothed` filled in again.
+fn at_least_raw(scan: Scan, despiked: [F64], unsmoothed: [F64], smoothed: [F64]) -> List<F64> {
+  List.filled_by(
+    smoothed.size,
+    i => max(smoothed[i], unsmoothed[i] + (scan.counts[i] - despiked[i])),
+  )
+}
+
+// A stripped signal's dips are measured where its Kα₂ still fills them, so a real peak's top has to
+// be measured with its Kα₂ too.
+fn crest_of(smoothed: [F64], ceiling: [F64], real: [Survivor]) -> List<F64> {
+  var crest = List.filled_by(smoothed.size, i => min(smoothed[i], ceiling[i]))
+  for survivor in real { crest[survivor.top] = survivor.height_before }
+  crest
+}
+
+// The peaks of a signal whose tops all count in full.
+fn peaks_in(
+  scan: Scan,
+  counts: [F64],
+  floor: [F64],
+  settings: Settings,
+  threshold: F64,
+  sigma: F64,
+) -> List<Peak> {
+  signal = Signal { angles: scan.angles, ranges: scan.ranges, counts, crest: counts, floor }
+  peak_step(scan, signal, settings.peaks, threshold, sigma, noise_share(settings.smoothing))
 }
 
 // How much of the raw noise smoothing passes on with the signal.
