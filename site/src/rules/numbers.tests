@@ -19,6 +19,13 @@ test "every usual punctuation gives the same reading" {
     "28,44\t1532,0",
     `"28,44","1532"`,
     `"28,44",1532`,
+    `"28,44", "1532"`,
+    `"28,44" "1532"`,
+    `"28.44 1532"`,
+    `"28,44","1532" # shutter`,
+    `"28,44",1532,"a remark that goes on, 2`,
+    `28,44, 1532, "OK"`,
+    `28,44;1532;slit "A", 2`,
     "2.844E+01 1.532e3",
     "28.44 1532 # shutter",
     "28.44,1532 OVERFLOW",
