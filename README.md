@@ -69,6 +69,7 @@ Smoothing flattens sharp peaks more than broad ones, which skews their relative 
 - **A peak leans on an end** if it needs its range's first or last five readings, for its top or for a dip of more than the threshold on either side. Smoothing does little there, so its prominence has to be seven times the raw noise, which is the larger of σ and that at its top.
 - **While background subtraction is on, a row is too near an end** if it was measured less than half the background window from its range's first or last reading. That's 1.5° at the usual settings. It keeps its figures, and a warning under the table and in the account names it.
 - **The first reading at an angle is kept.** Later ones are set aside and not averaged.
+- **A line is CSV if a comma, semicolon or tab touches its first quoted cell.** That separator parts all its cells, quoted or not, except inside quotes. Each line is read by itself, so the rest of a cell that runs over several lines is a line of its own.
 - **A number with a unit isn't an angle,** so `40 kV, 30 mA` is chatter. A unit that most lines have is fine, as in `20.00 deg, 312`, and so is a space and a word after a count. `20.00° 312` and `20.00 deg 312` are read too, with any separator, if that unit follows the first number on over half of the lines that could be readings. `20.00 degrees 312` and `20.00 312 ; overflow` aren't read, and are listed.
 - **Spaces may group a count's thousands,** as in `28,44 1 532`, if the export's usual line is two numbers parted by spaces. After the angle come one to three digits, and then groups of exactly three, each after one space. The line still has to fit the sweep. It gives way to an ordinary reading at the same angle just before or after it, since it may be a header's three numbers.
 - **Bare numbers have to fit the sweep.** A line such as `40 30` is a stray if it's over twenty steps from the angles around it, or comes out of turn, or competes with a line that's punctuated more like the rest. If the rows are in no order, they're judged once they're sorted. In a sweep of steady steps, a line that's off the beat is a stray too, if it's punctuated unlike its neighbours, or if other lines part it from the sweep's start or end. That can cost a real first or last reading.

@@ -6,14 +6,21 @@ pub table DecimalMark | symbol: Str | thousands: Str {
 }
 
 const spaces = ascii_set(" ")
-const separators = ascii_set(" \t;,")
-const number_bytes = ascii_set("0123456789.,+-eE")
+const cell_separators = ascii_set("\t;,")
+
+// Either cell may be quoted, where a unit comes between two numbers.
+const separators = ascii_set(" \t;,\"")
+const number_bytes = ascii_set("0123456789.,+-eE\"")
+
 const degree_units: List<Text> = ["°", "deg"]
 
-// Splits a line at its semicolons or tabs, or else at its spaces, or else at its commas. Commas
-// come last because a French export uses them as decimal marks.
+// A line with a quoted cell is CSV. Any other is split at its semicolons or tabs, or else at its
+// spaces, or else at its commas. Commas come last because a French export uses them as decimal
+// marks.
 pub fn split_fields(line: Str) -> List<Text> {
-  plain = if line.has('"') { unquoted(line) } else { Text(line) }
+  if separator_beside_quotes(line) is some(separator) { return cells_between(line, separator) }
+
+  plain = if line.has('"') { line.replace(`"`, "") } else { Text(line) }
   if plain.has(';') { return fields_between(plain, ';') }
   if plain.trim().has('\t') { return fields_between(plain, '\t') }
 
@@ -40,7 +47,29 @@ pub fn split_fields(line: Str) -> List<Text> {
   fields_between(plain, ',')
 }
 
-fn unquoted(line: Str) -> Text { line.replace(`",`, ";").replace(`,"`, ";").replace(`"`, "") }
+// What comes just before a line's first quoted cell, or just after it if the line starts with it.
+fn separator_beside_quotes(line: Str) -> u8? {
+  (before, rest) = line.trim().cut('"')
+  (_, after) = (try rest).cut('"')
+  beside = try if before.is_empty() { (try after).bytes.first() } else { before.bytes.last() }
+  if cell_separators.has(beside) { beside } else { none }
+}
+
+// Unlike the CSV library, this takes a quote that's never closed, and a remark after a quoted cell.
+fn cells_between(line: Str, separator: u8) -> List<Text> {
+  text = line.trim()
+  var cells = List<Text>(), start = 0, is_quoted = false
+  for i, byte in text.bytes {
+    if byte == '"' { is_quoted = not is_quoted }
+    if byte == separator and not is_quoted {
+      cells.push(text[start..i])
+      start = i + 1
+    }
+  }
+
+  cells.push(text[start..])
+  cells.map(cell => Text(cell.replace(`"`, "").trim()))
+}
 
 // An empty cell keeps its place, so that the cells after it stay in their own columns.
 fn fields_between(line: Str, separator: u8) -> List<Text> {
