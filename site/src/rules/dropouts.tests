@@ -1,7 +1,9 @@
 // Zeros that the instrument wrote while it wasn't counting.
+import random
 import ../plain_scan { analysed, export_of, plain_readings, readings_with, rows_in, two_rows }
 import ./export { read_export }
 import ./scan { Reading }
+import ./shapes { bell }
 
 fn zeroed(readings: [Reading], from: F64, to: F64) -> List<Reading> {
   readings.map(it => if from <= it.angle <= to { Reading { ..it, counts: 0.0 } } else { it })
@@ -25,4 +27,63 @@ test "a scan with a count of 1 at every tenth reading keeps its zeros" {
   }
 
   expect read_export(export_of(readings)).kept.size == 1001
+}
+
+// The photons that arrive, if `mean` of them do on average.
+fn photons(edit rng: random.Rng, mean: F64) -> F64 {
+  if mean > 30.0 { return (mean + mean.sqrt() * rng.normal()).round() }
+  var count = 0.0, chance = rng.float()
+  while chance > (-mean).exp() { (count, chance) = (count + 1.0, chance * rng.float()) }
+  count
+}
+
+// 300 readings, with two peaks up to 0.6° wide. `measure` turns each mean into a count.
+fn drawn_readings(seed: u32, base: F64, narrowest: F64, measure: fn(F64) -> F64) -> List<Reading> {
+  var rng = random.new(seed), readings = List<Reading>()
+  (width, height) = (narrowest + (0.6 - narrowest) * rng.float(), 8000.0 * rng.float().powi(3))
+  for i in 0..300 {
+    angle = (25.0 + 0.02 * F64(i)).round_to(2)
+    mean = base + bell(angle, 26.5, width, height) + bell(angle, 29.0, width, height / 3.0)
+    readings.push(Reading { angle, counts: measure(mean) })
+  }
+
+  readings
+}
+
+test "just the zeros of a dropout are set aside, wherever it falls and however long it lasts" (
+  seed: u32,
+) {
+  var rng = random.new(Int(seed) + 1)
+  photon = each(1.0, 10.0, 0.25)
+  var readings =
+    drawn_readings(seed, each(50.0, 2000.0), 0.15, it => photon * photons(edit rng, it))
+  if rng.below(2) == 0 { readings.reverse() }
+
+  // The beam may come back for a reading or two, or never.
+  first = max(rng.below(320) - 20, 0)
+  end = min(first + 1 + rng.below([4, 30, 280][rng.below(3)]), 300)
+  flicker = [0, 3, 7][rng.below(3)]
+  var lost = List<Int>()
+  for i in first..end {
+    if flicker > 0 and (i - first + 1) % flicker == 0 { continue }
+    readings[i].counts = 0.0
+    lost.push(i + 1)
+  }
+
+  read = read_export(export_of(readings))
+  expect read.skipped.map(it => it.number) == lost
+  expect read.skipped.all(it => it.reason.label == "Beam dropout")
+}
+
+test "a weak scan keeps every zero, whatever a photon is written as" (seed: u32) {
+  var rng = random.new(Int(seed) + 1)
+  (base, photon) = (each(0.02, 0.5, 2.0, 6.0), each(1.0, 100.0))
+  readings = drawn_readings(seed, base, 0.1, mean => photon * photons(edit rng, mean))
+  expect read_export(export_of(readings)).skipped == []
+}
+
+test "so does a calculated pattern, whose peaks stand on nothing" (seed: u32) {
+  places = each(0, 2, 15)
+  readings = drawn_readings(seed, 0.0, 0.02, mean => mean.round_to(places))
+  expect read_export(export_of(readings)).skipped == []
 }
