@@ -68,6 +68,7 @@ Smoothing flattens sharp peaks more than broad ones, which skews their relative 
 - **A gap of over twenty usual steps, and over 0.25°, parts a scan into ranges.** Each is cleaned and measured by itself, with the whole scan's σ. The charts still draw a line across the gap.
 - **A peak leans on an end** if it needs its range's first or last five readings, for its top or for a dip of more than the threshold on either side. Smoothing does little there, so its prominence has to be seven times the raw noise, which is the larger of σ and that at its top.
 - **While background subtraction is on, a row is too near an end** if it was measured less than half the background window from its range's first or last reading. That's 1.5° at the usual settings. It keeps its figures, and a warning under the table and in the account names it.
+- **Zeros are a beam dropout if the counts fall to them at once, from well above zero.** Their lines are set aside, even a single one. Every other count within five readings of them in the export has to be at least 3σ, and at least 15 photons. Here a photon is the smallest change from one count to the next. On each side, the nearest count also has to be at least a tenth of those five's median. Zeros with under five readings between them stand or fall together, and such a broken run is never a dropout in a scan that's over half zeros.
 - **The first reading at an angle is kept.** Later ones are set aside and not averaged.
 - **A line is CSV if a comma, semicolon or tab touches its first quoted cell.** That separator parts all its cells, quoted or not, except inside quotes. Each line is read by itself, so the rest of a cell that runs over several lines is a line of its own.
 - **A number with a unit isn't an angle,** so `40 kV, 30 mA` is chatter. A unit that most lines have is fine, as in `20.00 deg, 312`, and so is a space and a word after a count. `20.00° 312` and `20.00 deg 312` are read too, with any separator, if that unit follows the first number on over half of the lines that could be readings. `20.00 degrees 312` and `20.00 312 ; overflow` aren't read, and are listed.
@@ -80,6 +81,7 @@ Smoothing flattens sharp peaks more than broad ones, which skews their relative 
 ## Limits
 
 - **Spike removal cuts down a peak that's under about two readings wide,** which can lose nine tenths of its height at the usual settings. The warning is a guess: a spike on a peak can set it off, and a peak that's one reading wide can escape it.
+- **A dropout isn't noticed** if it reads anything but zero, fades in or out, or is beside counts of under about 30 photons. A calculated pattern whose peaks start abruptly from zero can lose its zeros as one.
 - **The warning about ends goes by distance alone.** A sharp peak that it names may well be right. A peak whose top is beyond the end has no row, and so no warning. Nor has a real one that leans on an end and is under seven times the noise.
 - **A height that's taken before smoothing is one reading, which is noisier than a smoothed one.** Wide smoothing can also put the top beside a peak's highest reading, so that the height comes out too low. The CSV has no notes, so it doesn't say which kind of height a row has.
 - **With stripping on, a real peak under a neighbour's Kα₂ can be lost.** If it shared a row with that Kα₂, and was the smaller part of it, it's taken for what's left of the twin. Two peaks that share a row without stripping can still share one with it.

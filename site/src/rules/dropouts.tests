@@ -56,13 +56,13 @@ test "just the zeros of a dropout are set aside, wherever it falls and however l
   var rng = random.new(Int(seed) + 1)
   photon = each(1.0, 10.0, 0.25)
   var readings =
-    drawn_readings(seed, each(50.0, 2000.0), 0.15, it => photon * photons(edit rng, it))
+    drawn_readings(seed, each(100.0, 2000.0), 0.15, it => photon * photons(edit rng, it))
   if rng.below(2) == 0 { readings.reverse() }
 
-  // The beam may come back for a reading or two, or never.
+  // During a short one, the beam may come back for a reading at a time.
   first = max(rng.below(320) - 20, 0)
   end = min(first + 1 + rng.below([4, 30, 280][rng.below(3)]), 300)
-  flicker = [0, 3, 7][rng.below(3)]
+  flicker = if end - first < 40 { [0, 2, 7][rng.below(3)] } else { 0 }
   var lost = List<Int>()
   for i in first..end {
     if flicker > 0 and (i - first + 1) % flicker == 0 { continue }
@@ -86,4 +86,40 @@ test "so does a calculated pattern, whose peaks stand on nothing" (seed: u32) {
   places = each(0, 2, 15)
   readings = drawn_readings(seed, 0.0, 0.02, mean => mean.round_to(places))
   expect read_export(export_of(readings)).skipped == []
+}
+
+test "an angle that's measured again after a dropout keeps its real reading" {
+  whole = plain_readings()
+  again = whole.filter(it => 39.5 <= it.angle <= 40.5)
+  expect read_export(export_of(zeroed(whole, 39.98, 40.04) + again)).kept.map(it => it.reading)
+    == whole
+}
+
+test "the counts around a dropout are all 15 photons and 3σ, and fall to it at once" {
+  (side, is_dropout) = each<(List<F64>, Bool)>(
+    ([15.0, 15.0, 15.0, 15.0, 15.0, 14.0], true),
+    ([15.0, 15.0, 15.0, 15.0, 14.0], false),
+    ([20.0, 200.0, 200.0, 200.0, 200.0], true),
+    ([19.0, 200.0, 200.0, 200.0, 200.0], false),
+    ([14.0, 0.0, 20.0, 20.0, 20.0, 20.0, 20.0], false),
+    ([20.0, 40.0].repeat(20), false),
+  )
+  counts = List.filled(20, 100.0) + [101.0, 0.0] + side
+  expect dropouts(if each(false, true) { counts.reversed() } else { counts }).size
+    == if is_dropout { 1 } else { 0 }
+}
+
+test "a weak scan keeps its zeros even if each count was divided by its own time" {
+  for seed in 0..50 {
+    var rng = random.new(seed + 1000)
+    readings = drawn_readings(u32(seed), [0.2, 1.0, 3.0][seed % 3], 0.2, mean => {
+      photons(edit rng, mean) / (1.0 + 0.01 * rng.normal())
+    })
+
+    expect dropouts(readings.map(it => it.counts)) == []
+  }
+}
+
+test "an export of nothing but zeros has no dropout" {
+  expect dropouts(List.filled(each(1, 20), 0.0)) == []
 }

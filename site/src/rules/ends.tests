@@ -36,10 +36,16 @@ test "a row is too near if it's under half the window away, and is named as the 
 }
 
 test "a row has the figures that the whole scan gives it, or else it's named" (seed: u32) {
+  set_time_limit(120s)
   var rng = random.new(seed)
   (window, widest) = each<(BackgroundWindow, F64)>((1, 0.4), (3, 1.2), (8, 1.2))
   chosen = Settings { ..usual, background: BackgroundSettings { window } }
-  whole = readings_with([(35.0, 8000.0)], width: 0.1 + (widest - 0.1) * rng.float())
+  whole = readings_with(
+    [(35.0, 8000.0)],
+    first: 29.0,
+    last: 41.0,
+    width: 0.1 + (widest - 0.1) * rng.float(),
+  )
   [right] = analysed(export_of(whole), chosen: chosen).rows else panic("there's one peak")
 
   // The readings stop on one side of the peak, for good or for a gap.

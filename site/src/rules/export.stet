@@ -1,4 +1,5 @@
 // Picks the readings out of an instrument's export, and accounts for every other line.
+import ./dropouts { dropouts }
 import ./numbers { DecimalMark }
 import ./scan { Reading, Scan, fewest_readings, median, steps_between }
 import ./sweeps { Row, commonest, finest_step, strays }
@@ -11,6 +12,7 @@ pub table Reason | label: Str {
   other_shape    | "Wrong number of columns"
   out_of_range   | "Impossible angle or count"
   stray          | "Doesn’t fit the readings around it"
+  dropout        | "Beam dropout"
   repeat         | "Angle already measured"
 }
 
@@ -143,6 +145,12 @@ pub fn read_export(text: Str, chosen: Columns? = none) -> Export {
     reasons[position] = :stray
   }
 
+  // These go before the repeats, so that an angle that's measured again keeps its real reading.
+  swept = rows_of(lines, reasons, columns)
+  for at in dropouts(swept.map(row => row.reading.counts)) {
+    reasons[swept[at].position] = :dropout
+  }
+
   kept = first_at_each_angle(rows_of(lines, reasons, columns), edit reasons)
 
   Export {
@@ -168,7 +176,8 @@ spec fn is_read_from(reading: Reading, values: [F64], columns: Columns) -> Bool 
     and identical(reading.counts, values[columns.counts])
 }
 
-// Whether a line is a stray or a repeat depends on the other lines, and is only tested.
+// Whether a line is a stray or a repeat, or its zero is a dropout, depends on the other lines, and
+// is only tested.
 spec fn applies(
   reason: Reason,
   fields: [Text],
@@ -182,6 +191,7 @@ spec fn applies(
     :other_shape => values.size != column_count
     :out_of_range => (values.get(columns.angle) is some(angle) and not (0.0 <= angle <= 180.0))
       or (values.get(columns.counts) is some(counts) and not (counts.abs() <= most_counts))
+    :dropout => values.get(columns.counts) == some(0.0)
     :stray | :repeat => true
   }
 }

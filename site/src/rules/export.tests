@@ -10,6 +10,12 @@ fn sweep_counts() -> List<F64> { List.filled_by(12, i => F64(100 + i)) }
 
 fn reasons(read: Export) -> List<(Int, Reason)> { read.skipped.map(it => (it.number, it.reason)) }
 
+// A drawn count may be a zero among strong ones. dropouts.tests checks which those are.
+fn without_dropouts(counts: [F64]) -> List<F64> {
+  lost = dropouts(counts)
+  List.filled_by(counts.size, i => i).filter(i => not lost.has(i)).map(i => counts[i])
+}
+
 test "chatter is set aside, with its line number and a reason" {
   rows = sweep()
   lines = ["# Sample 4", "", "40 30", "20.00 0.02 20.22"]
@@ -236,7 +242,7 @@ test "counts come through chatter unaltered" (extra: List<(i32, Bool)>) {
     expected.push(F64(eighths) / 8.0)
   }
 
-  expect read_export(lines.join("\n")).scan?.counts == expected
+  expect read_export(lines.join("\n")).scan?.counts == without_dropouts(expected)
 }
 
 table Dialect | separator: Str | mark: Str {
@@ -377,8 +383,8 @@ test "grouping the thousands of the strong counts changes no reading" (
   chatter = each("40 30", "40 30 100")
   lines.insert(place % 82, chatter)
   read = read_export(lines.join("\n"))
-  expect read.scan?.counts == counts.map(it => F64(it))
-  expect read.skipped.map(it => it.text) == [chatter]
+  expect read.scan?.counts == without_dropouts(counts.map(it => F64(it)))
+  expect read.skipped.filter(it => it.reason != :dropout).map(it => it.text) == [chatter]
 }
 
 test "only one to three digits, and then groups of three after single spaces, are one count" {
@@ -445,7 +451,9 @@ test "giving most angles their unit changes no reading" (
   lines = grouped_lines(counts, mark.symbol, separator, " ")[..bare % 41]
     + grouped_lines(counts, mark.symbol, "{unit}{separator}", " ")[bare % 41..]
   read = read_export("40 kV 30 mA\n" + lines.join("\n"))
-  expect read.scan == read_export(coarse_export(counts)).scan and reasons(read) == [(1, :chatter)]
+  plain = read_export("40 kV 30 mA\n" + coarse_export(counts))
+  expect read.scan == read_export(coarse_export(counts)).scan and reasons(read) == reasons(plain)
+  expect reasons(read).filter(it => it.1 != :dropout) == [(1, :chatter)]
 }
 
 test "a line with a unit that no more than half of them have isn't a reading" {

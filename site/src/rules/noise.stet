@@ -44,6 +44,9 @@ fn at_least_a_photon(scan: Scan, noise: F64) -> F64 {
 
 // A weak scan is mostly zeros, and its median bump is zero too. But a single count isn't a peak, so
 // the noise is never put below the smallest change that the scan records, up to one count.
-fn resolution(counts: [F64]) -> F64 {
-  min(steps_between(counts).filter(step => step > 0.0).min() else 1.0, 1.0)
+fn resolution(counts: [F64]) -> F64 { min(smallest_change(counts) else 1.0, 1.0) }
+
+// From one count to the next. It's none if they're all the same.
+pub fn smallest_change(counts: [F64]) -> F64? {
+  steps_between(counts).filter(step => step > 0.0).min()
 }
