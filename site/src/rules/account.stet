@@ -6,6 +6,7 @@ import ./peak_table
 import ./pipeline { Analysis }
 import ./scan { Scan }
 import ./settings { Settings, Step }
+import ./stretches { stretch_warning }
 import ./wording { counts_text, doublet_text, wavelength_note }
 
 pub data Paragraph { key heading: Text, text: Text }
@@ -26,7 +27,11 @@ pub fn describe(
     any paragraph in result { paragraph.text.ends_with(warning) }
   }
 
-  // Nor is the one about rows near an end.
+  // Nor are the two that go under the table.
+  claim if stretch_warning(imported) is some(warning) {
+    any paragraph in result { paragraph.text.ends_with(warning) }
+  }
+
   claim if imported.scan is some(found) and end_warning(found, analysis, chosen) is some(warning) {
     any paragraph in result { paragraph.text.ends_with(warning) }
   }
@@ -59,6 +64,7 @@ fn of_scan(name: Str, imported: Export, found: Scan, analysis: Analysis) -> Text
     + "and counts from column {imported.columns.counts + 1}, "
     + "with {imported.skipped.size.with_noun("other line", "other lines")} set aside. "
     + "The raw counts’ noise was σ = {counts_text(analysis.noise)} counts."
+    + caution(stretch_warning(imported))
 }
 
 fn of_step(step: Step, scan: Scan, chosen: Settings, analysis: Analysis) -> Text {

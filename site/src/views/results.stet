@@ -6,6 +6,7 @@ import ../rules/marking { Marking, mark }
 import ../rules/peak_table { Cells, Column, cells_of, heights_note }
 import ../rules/peaks { Degrees, to_float }
 import ../rules/settings { Tube }
+import ../rules/stretches { stretch_warning }
 import ../rules/wording { wavelength_note }
 import ./bragg_figure { BraggFigure }
 import ./stage { Warning }
@@ -98,6 +99,7 @@ view PeakTable() {
     }
   </data_table.Table>
   if @table.page_count > 1 { <data_table.Footer table={@table}/> }
+  <Warning text={stretch_warning(lab.imported)}/>
   <Warning text={end_warning(lab.scan, lab.analysis, lab.chosen)}/>
   <p class="lesson">
     "Heights are in counts. FWHM is the full width at half height, and is blank where the "

@@ -1,6 +1,6 @@
 import test_tabs { BrowserTab, css, open_tab }
 import ../doublet_scan { use_export }
-import ../plain_scan { export_of, plain_readings }
+import ../plain_scan { export_of, line_of, plain_readings }
 
 with test_tabs
 
@@ -72,4 +72,23 @@ test "a row near an end is named under the table and in the account, until the b
   expect tab.texts(css("article p"))[5].ends_with(" Caution: {warning}")
   tab.click("Use background subtraction")
   expect column(tab, 2).size == 2 and not tab.screen().contains("too near an end")
+}
+
+test "the page and the report warn of the stretches whose lines were set aside" {
+  set_time_limit(120s)
+  lines = plain_readings().map(it => {
+    if it.counts >= 1000.0 { return "{it.angle} OVERFLOW" }
+    if 26.0 <= it.angle <= 26.06 { "{it.angle} 0" } else { line_of(it) }
+  })
+
+  tab = open_tab("/")
+  use_export(tab, lines.join("\n"))
+  warning = "Lines were set aside in 2 stretches of the scan. The widest is from 28.22° to 28.78°. "
+    + "A peak there may be missing or too low, which would make the others look stronger than they are."
+  expect column(tab, 2) == ["40.000"] and tab.texts(css("#results .warning")) == [warning]
+  expect tab.texts(css("article p"))[0].ends_with(" Caution: {warning}")
+  tab.click("Download the report")
+  expect tab.downloads()[0].text().contains(" Caution: {warning}\n")
+  tab.click("31 lines set aside")
+  expect tab.count(css("#raw td", text: "Beam dropout")) == 4
 }
