@@ -15,6 +15,9 @@ const full_weight = 6
 // A run of this weight is a scan by itself.
 const sweep_weight = full_weight * fewest_readings
 
+// In degrees. Numbers that are this far apart are more likely a header's table than a survey.
+const table_step = 1.0
+
 // A line that could be a reading, with its position among the lines. Its count has gaps if spaces
 // group its thousands as well as parting its columns.
 pub data Row { position: Int, text: Text, reading: Reading, gaps_in_count: Int = 0 }
@@ -66,18 +69,44 @@ fn strays_by_weight(rows: [Row]) -> List<Int> {
   swept = as_written.swept_angles()
   is_in_order = 3 * swept.size >= 2 * styles.count(style => style == usual)
     and median(steps_between(swept)) < 1.5 * step
-  if is_in_order { as_written.strays() } else { Layout(by_angle, usual, far).strays() }
+  found = if is_in_order { as_written.strays() } else { Layout(by_angle, usual, far).strays() }
+
+  // If a close-up has more readings than its survey, the usual step is too fine to judge both.
+  surveyed = in_surveys(stops, usual, step)
+  found.filter(position => not surveyed.has(position))
+}
+
+// The positions of the rows in steady sweeps whose steps are over twice the usual one.
+fn in_surveys(stops: [Stop], usual: Punctuation, usual_step: F64) -> Set<Int> {
+  var positions = List<Int>(), first = 0
+  for end in 2..=stops.size {
+    if end < stops.size and repeated_step(stops, end) is not none { continue }
+    series = stops[first..end]
+    step = (series[1].angle - series[0].angle).abs()
+    if 2.0 * usual_step < step < table_step and series.sum(it => it.weight(usual)) >= sweep_weight {
+      positions += series.flat_map(stop => stop.positions)
+    }
+
+    first = end - 1
+  }
+
+  Set.of(positions)
 }
 
 // The usual step from one stop to the next, unless chatter or a shuffle has upset most of them.
 fn steady_step(stops: [Stop]) -> F64? {
   var steady = List<F64>()
   for i in 2..stops.size {
-    (last, next) = (stops[i - 1].angle - stops[i - 2].angle, stops[i].angle - stops[i - 1].angle)
-    if (next - last).abs() < last.abs() / 10.0 { steady.push(next.abs()) }
+    if repeated_step(stops, i) is some(step) { steady.push(step) }
   }
 
   if 2 * steady.size > stops.size { median(steady) } else { none }
+}
+
+// The step up to a stop, if it's much the same as the one before.
+fn repeated_step(stops: [Stop], i: Int) -> F64? {
+  (last, next) = (stops[i - 1].angle - stops[i - 2].angle, stops[i].angle - stops[i - 1].angle)
+  if (next - last).abs() < last.abs() / 10.0 { next.abs() } else { none }
 }
 
 fn stops_of(rows: [Row]) -> List<Stop> {

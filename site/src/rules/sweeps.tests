@@ -34,23 +34,28 @@ test "a survey is kept, though a much finer close-up follows it" {
   expect rows_in(analysed(text)) == ["28.500° 8000", "40.000° 361"]
 }
 
-test "no reading of any steady sweep is a stray, however its step differs from the others'" (
+test "a survey and a longer close-up are both kept whole, whatever their steps and order" (
   seed: u32,
 ) {
-  // Steps and angles are in thousandths. The sweeps may overlap, and each may run either way.
-  var rng = random.new(seed), angles = List<Int>()
-  for _ in 0..2 + rng.below(2) {
-    step = [1, 4, 5, 20, 50, 100, 250, 500][rng.below(8)]
-    start = 25_000 + 500 * rng.below(12)
-    sweep = List.filled_by(12 + rng.below(if step < 20 { 200 } else { 40 }), i => start + step * i)
-    angles += if rng.below(4) == 0 { sweep.reversed() } else { sweep }
-  }
+  // Steps and angles are in thousandths. Either sweep may come first, and may run either way.
+  var rng = random.new(seed)
+  (coarse, fine) = ([50, 100, 250, 500][rng.below(4)], [1, 4, 5, 20][rng.below(4)])
+  survey = List.filled_by(15 + rng.below(40), i => 25_000 + coarse * i)
+  start = survey[rng.below(survey.size)]
+  var sweeps: List<List<Int>> = [
+    survey,
+    List.filled_by(120 + rng.below(100), i => start + fine * i),
+  ]
+  rng.shuffle(edit sweeps)
+  angles = sweeps.flat_map(sweep => if rng.below(4) == 0 { sweep.reversed() } else { sweep })
 
-  header = each("", "40 30\n")
-  read = read_export(
-    header + export_of(angles.map(it => Reading { angle: F64(it) / 1000.0, counts: 7.0 }))
-  )
-  expect read.scan?.angles == Set.of(angles).keys().sorted().map(it => F64(it) / 1000.0)
+  // A spreadsheet may have trimmed the angles' zeros.
+  is_trimmed = each(false, true)
+  lines = angles
+    .map(it => F64(it) / 1000.0)
+    .map(it => if is_trimmed { "{it} 7" } else { "{it.to_fixed(3)} 7" })
+  expect read_export(each("", "90 30\n") + lines.join("\n")).scan?.angles
+    == Set.of(angles).keys().sorted().map(it => F64(it) / 1000.0)
 }
 
 test "a header's table of round numbers isn't a survey" {
