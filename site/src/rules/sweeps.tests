@@ -1,5 +1,5 @@
 import random
-import ../plain_scan { analysed, export_of, readings_with, rows_in, two_peaks }
+import ../plain_scan { analysed, export_of, plain_readings, readings_with, rows_in, two_peaks }
 import ./export { read_export }
 
 type Stride = still | short | long | backward
@@ -64,4 +64,10 @@ test "a header's table of round numbers isn't a survey" {
   readings = readings_with([], last: 27.0)
   read = read_export(table_lines.join("\n") + "\n" + export_of(readings))
   expect read.kept.map(it => it.reading) == readings
+}
+
+test "a header's two wavelengths are set aside" {
+  read = read_export("1.540598 1.0\n1.544426 0.5\n" + export_of(plain_readings()))
+  expect read.skipped.map(it => (it.number, it.reason)) == [(1, :stray), (2, :stray)]
+  expect read.kept.map(it => it.reading) == plain_readings()
 }
