@@ -1,6 +1,8 @@
 import random
 import ../plain_scan { analysed, export_of, plain_readings, readings_with, rows_in, two_peaks }
 import ./export { read_export }
+import ./peaks { to_float }
+import ./settings { Tube }
 
 type Stride = still | short | long | backward
 
@@ -70,4 +72,33 @@ test "a header's two wavelengths are set aside" {
   read = read_export("1.540598 1.0\n1.544426 0.5\n" + export_of(plain_readings()))
   expect read.skipped.map(it => (it.number, it.reason)) == [(1, :stray), (2, :stray)]
   expect read.kept.map(it => it.reading) == plain_readings()
+}
+
+test "no tube's wavelengths are readings, however they and the scan are written" (
+  tube: Tube,
+  seed: u32,
+) {
+  var rng = random.new(seed)
+  (first, second) = (tube.wavelength else return, tube.alpha2 else return)
+  weights = [["1.0", "0.5"], ["100", "50"]][rng.below(2)]
+  header = "{to_float(first)} {weights[0]}\n{to_float(second)} {weights[1]}"
+
+  // Copper's two lines are 0.004 apart, and a scan with a close-up has no one step.
+  step = [0.004, 0.02, 0.05][rng.below(3)]
+  start = 5.0 + F64(rng.below(30))
+  var readings = readings_with([], first: start, last: start + 40.0 * step, step: step)
+  if rng.below(2) == 0 {
+    readings += readings_with([], first: 50.0, last: 52.0, step: 0.1)
+  }
+
+  text = export_of(readings)
+  read =
+    read_export(each("{header}\n{text}", "{header}\n2theta counts\n{text}", "{text}\n{header}"))
+  expect read.kept.map(it => it.reading) == readings
+}
+
+test "a scan may itself be at angles as low as a wavelength" {
+  readings = readings_with([], first: 1.0, last: each(1.18, 4.0))
+    + readings_with([], first: 20.0, last: each(20.02, 22.0))
+  expect read_export(export_of(readings)).kept.map(it => it.reading) == readings
 }
