@@ -75,6 +75,7 @@ Smoothing flattens sharp peaks more than broad ones, which skews their relative 
 - **A number with a unit isn't an angle,** so `40 kV, 30 mA` is chatter. A unit that most lines have is fine, as in `20.00 deg, 312`, and so is a space and a word after a count. `20.00° 312` and `20.00 deg 312` are read too, with any separator, if that unit follows the first number on over half of the lines that could be readings. `20.00 degrees 312` and `20.00 312 ; overflow` aren't read, and are listed.
 - **Spaces may group a count's thousands,** as in `28,44 1 532`, if the export's usual line is two numbers parted by spaces. After the angle come one to three digits, and then groups of exactly three, each after one space. The line still has to fit the sweep. It gives way to an ordinary reading at the same angle just before or after it, since it may be a header's three numbers.
 - **Bare numbers have to fit the sweep.** A line such as `40 30` is a stray if it's over twenty steps from the angles around it, or comes out of turn, or competes with a line that's punctuated more like the rest. If the rows are in no order, they're judged once they're sorted. In a sweep of steady steps, a line that's off the beat is a stray too, if it's punctuated unlike its neighbours, or if other lines part it from the sweep's start or end. That can cost a real first or last reading.
+- **Lines that start with a number of 3 or less are a header's wavelengths,** and so strays, if they're too few to be a sweep and the export has one elsewhere. That can cost a real range of under ten readings below 3°.
 - **A survey's lines are never strays.** A survey is a steady series, in steps of under 1° that are over twice the usual one. It takes ten lines that are punctuated like the rest, or more that aren't.
 - **Some chatter can't be told from a reading.** Bare numbers that come in turn are added as one if they're punctuated like the readings beside them, or are exactly one step beyond an end, or the steps aren't steady. A line that's punctuated like a reading, and comes just before the real one at its angle, takes its place, and the real one is listed as a repeat. Eight or more different lines of bare numbers in a row can cut off a lone reading beyond them, which is listed too.
 - **A new or edited scan starts with the correction off,** since it may not contain the last scan's standard. Its other settings carry over.

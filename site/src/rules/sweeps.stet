@@ -18,6 +18,9 @@ const sweep_weight = full_weight * fewest_readings
 // In degrees. Numbers that are this far apart are more likely a header's table than a survey.
 const table_step = 1.0
 
+// In ångströms. No X-ray tube's is longer.
+const longest_wavelength = 3.0
+
 // A line that could be a reading, with its position among the lines. Its count has gaps if spaces
 // group its thousands as well as parting its columns.
 pub data Row { position: Int, text: Text, reading: Reading, gaps_in_count: Int = 0 }
@@ -234,7 +237,12 @@ fn Layout.strays(self) -> List<Int> {
 
     // A short run, such as a log of temperatures, mustn't compete with a sweep for its angles.
     intrudes = not @is_in_a_sweep(i) and @is_covered(stop.angle, swept)
-    if is_alone or intrudes or @is_passed_over(i) { positions.extend(stop.positions) }
+
+    // A header's Kα₁ and Kα₂ are close enough to each other to pass for a short range.
+    is_wavelength = stop.angle <= longest_wavelength and not (@is_in_a_sweep(i) or swept.is_empty())
+    if is_alone or intrudes or is_wavelength or @is_passed_over(i) {
+      positions.extend(stop.positions)
+    }
   }
 
   positions
