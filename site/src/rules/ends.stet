@@ -15,18 +15,29 @@ pub fn is_near_an_end(scan: Scan, peak: Peak, window: BackgroundWindow) -> Bool 
   2 * room.units < 100 * window.units
 }
 
+// Whether the raw noise at an end of its range could account for a summit.
+pub fn is_end_noise(
+  scan: Scan,
+  signal: Signal,
+  top: Int,
+  prominence: F64,
+  threshold: F64,
+  sigma: F64,
+) -> Bool {
+  // No summit that's seven times the raw noise is ever taken for it.
+  claim if prominence >= 7.0 * max(sigma, noise_in_range(scan, top)) { not result }
+
+  leans_on_an_end(signal, top, threshold)
+    and prominence < ripple_sigmas * max(sigma, noise_in_range(scan, top))
+}
+
 // Whether a summit needs its range's outer readings, for its top or for one of its two dips. The
 // background is pinned to the very last of them, so a low one can lift a hump further in.
-pub fn leans_on_an_end(signal: Signal, top: Int, threshold: F64) -> Bool {
+fn leans_on_an_end(signal: Signal, top: Int, threshold: F64) -> Bool {
   (start, end) = range_around(signal.ranges, top)
   (first, last) = (start + outer_readings, end - 1 - outer_readings)
   if not (first < top < last) { return true }
   crest = signal.crest[top]
   signal.floor[first..top].find_last_where(level => crest - level > threshold) is none
     or signal.floor[top + 1..last + 1].find_where(level => crest - level > threshold) is none
-}
-
-// Whether noise that no smoothing has lessened could account for a summit.
-pub fn is_within_raw_noise(scan: Scan, peak: Peak, sigma: F64) -> Bool {
-  peak.prominence < ripple_sigmas * max(sigma, noise_in_range(scan, peak.top))
 }

@@ -146,11 +146,7 @@ pub fn read_export(text: Str, chosen: Columns? = none) -> Export {
   }
 
   // These go before the repeats, so that an angle that's measured again keeps its real reading.
-  swept = rows_of(lines, reasons, columns)
-  for at in dropouts(swept.map(row => row.reading.counts)) {
-    reasons[swept[at].position] = :dropout
-  }
-
+  mark_dropouts(lines, columns, edit reasons)
   kept = first_at_each_angle(rows_of(lines, reasons, columns), edit reasons)
 
   Export {
@@ -284,6 +280,19 @@ fn rows_of(lines: [Line], reasons: [Reason?], columns: Columns) -> List<Row> {
   }
 
   rows
+}
+
+fn mark_dropouts(lines: [Line], columns: Columns, edit reasons: List<Reason?>) {
+  require reasons.size == lines.size
+
+  claim reasons.size == lines.size
+  claim every i, reason in old reasons {
+    reasons[i] == reason
+      or (reasons[i] == some(:dropout) and lines[i].values.get(columns.counts) == some(0.0))
+  }
+
+  rows = rows_of(lines, reasons, columns)
+  for at in dropouts(rows.map(row => row.reading.counts)) { reasons[rows[at].position] = :dropout }
 }
 
 // Marks the other rows as repeats.

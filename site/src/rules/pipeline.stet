@@ -3,7 +3,7 @@
 import ./background { background_under }
 import ./bragg
 import ./cuts { Cut, is_cut, is_suspect, suspect_cuts, worst_cut_angle }
-import ./ends { is_within_raw_noise, leans_on_an_end }
+import ./ends { is_end_noise }
 import ./holes { deepest_hole, is_in_hole }
 import ./noise { noise_in_range, noise_of }
 import ./peaks { Degrees, Peak, select_peaks, stands_for, to_float }
@@ -80,17 +80,17 @@ pub fn analyse(scan: Scan, settings: Settings) -> Analysis {
     floor: result.floor,
   }
 
-  claim identical(
-    result.rows.map(row => row.peak),
-    peak_step(
-      scan,
-      cleaned,
-      settings.peaks,
-      result.threshold else 0.0,
-      result.noise,
-      noise_share(settings.smoothing),
-    ),
-  )
+  spec chosen = to_float(settings.peaks.threshold) * noise_of(scan)
+  spec asked = Search {
+    threshold: chosen,
+    sigma: noise_of(scan),
+    share: noise_share(settings.smoothing),
+    gap: in_degrees(settings.peaks.gap),
+  }
+
+  claim if settings.peaks.is_on {
+    identical(result.rows.map(row => row.peak), peak_step(scan, cleaned, asked))
+  }
 
   // No suspect cut goes unnoticed, and there's an angle to name just when there's such a cut.
   claim every cut: Cut {
@@ -109,7 +109,6 @@ pub fn analyse(scan: Scan, settings: Settings) -> Analysis {
     })
 
   // Every reported peak clears the chosen multiple of the raw scan's noise.
-  spec chosen = to_float(settings.peaks.threshold) * noise_of(scan)
   claim identical(result.noise, noise_of(scan))
   claim if settings.peaks.is_on { identical(result.threshold, some(chosen)) }
   claim every row in result.rows { row.peak.height > chosen and row.peak.prominence > chosen }
@@ -122,8 +121,7 @@ pub fn analyse(scan: Scan, settings: Settings) -> Analysis {
 
   // No row leans on the readings at a range's end, unless it's well clear of their raw noise.
   claim every row in result.rows {
-    not (leans_on_an_end(cleaned, row.peak.top, chosen)
-      and row.peak.prominence < 7.0 * max(result.noise, noise_in_range(scan, row.peak.top)))
+    not is_end_noise(scan, cleaned, row.peak.top, row.peak.prominence, chosen, result.noise)
   }
 
   // The table's height is the smoothed one. If the student asks, it's the signal that smoothing was
@@ -156,22 +154,8 @@ pub fn analyse(scan: Scan, settings: Settings) -> Analysis {
   // in the raw counts less their background, or would be there without stripping. One that stands
   // clear in the stripped signal may count as high as the row that it's part of without stripping.
   spec without_stripping = smoothing_step(scan, result.levelled, settings.smoothing)
-  spec peaks_before = peaks_in(
-    scan,
-    without_stripping,
-    at_least_raw(scan, result.despiked, result.levelled, without_stripping),
-    settings,
-    chosen,
-    result.noise,
-  )
-  spec peaks_after = peaks_in(
-    scan,
-    result.smoothed,
-    at_least_raw(scan, result.despiked, result.stripped, result.smoothed),
-    settings,
-    chosen,
-    result.noise,
-  )
+  spec floor_without = at_least_raw(scan, result.despiked, result.levelled, without_stripping)
+  spec floor_alone = at_least_raw(scan, result.despiked, result.stripped, result.smoothed)
   claim if not settings.stripping.is_on { identical(result.crest, result.smoothed) }
   claim if settings.stripping.is_on {
     result.crest.size == scan.counts.size and every i, level in result.crest {
@@ -181,7 +165,13 @@ pub fn analyse(scan: Scan, settings: Settings) -> Analysis {
           result.smoothed[i],
           max(without_stripping[i], result.levelled[i] + (result.raw[i] - result.despiked[i])),
         ),
-      ) or is_in_both(Survivor { top: i, height_before: level }, peaks_before, peaks_after)
+      )
+        or (settings.peaks.is_on
+          and is_in_both(
+            Survivor { top: i, height_before: level },
+            peaks_in(scan, without_stripping, floor_without, asked),
+            peaks_in(scan, result.smoothed, floor_alone, asked),
+          ))
     }
   }
 
@@ -243,13 +233,20 @@ pub fn analyse(scan: Scan, settings: Settings) -> Analysis {
   stripped = stripping_step(scan, levelled, settings)
   smoothed = smoothing_step(scan, stripped, settings.smoothing)
   threshold = to_float(settings.peaks.threshold) * noise
+  (share, gap) = (noise_share(settings.smoothing), in_degrees(settings.peaks.gap))
+  search = if settings.peaks.is_on {
+    some(Search { threshold, sigma: noise, share, gap })
+  } else {
+    none
+  }
+
   floor = at_least_raw(scan, despiked, levelled, smoothed)
   crest = if settings.stripping.is_on {
     unstripped = smoothing_step(scan, levelled, settings.smoothing)
     floor_before = at_least_raw(scan, despiked, levelled, unstripped)
     floor_after = at_least_raw(scan, despiked, stripped, smoothed)
-    before = peaks_in(scan, unstripped, floor_before, settings, threshold, noise)
-    after = peaks_in(scan, smoothed, floor_after, settings, threshold, noise)
+    before = peaks_in(scan, unstripped, floor_before, search)
+    after = peaks_in(scan, smoothed, floor_after, search)
     real = survivors(before, after, smoothed, to_float(settings.stripping.ratio))
     crest_of(smoothed, floor_before, real)
   } else {
@@ -257,7 +254,7 @@ pub fn analyse(scan: Scan, settings: Settings) -> Analysis {
   }
 
   signal = Signal { angles: scan.angles, ranges: scan.ranges, counts: smoothed, crest, floor }
-  peaks = peak_step(scan, signal, settings.peaks, threshold, noise, noise_share(settings.smoothing))
+  peaks = peak_step(scan, signal, search)
   reference = correction_step(peaks, settings)
   offset = reference?.offset() else 0
   rows = peaks.map(peak => {
@@ -358,22 +355,28 @@ fn at_least_raw(scan: Scan, despiked: [F64], unsmoothed: [F64], smoothed: [F64])
 // A stripped signal's dips are measured where its Kα₂ still fills them, so a real peak's top has to
 // be measured with its Kα₂ too.
 fn crest_of(smoothed: [F64], ceiling: [F64], real: [Survivor]) -> List<F64> {
+  require ceiling.size == smoothed.size
+
+  claim result.size == smoothed.size and every i, level in result {
+    identical(level, min(smoothed[i], ceiling[i])) or any survivor in real {
+      survivor.top == i and identical(survivor.height_before, level)
+    }
+  }
+
   var crest = List.filled_by(smoothed.size, i => min(smoothed[i], ceiling[i]))
   for survivor in real { crest[survivor.top] = survivor.height_before }
   crest
 }
 
 // The peaks of a signal whose tops all count in full.
-fn peaks_in(
-  scan: Scan,
-  counts: [F64],
-  floor: [F64],
-  settings: Settings,
-  threshold: F64,
-  sigma: F64,
-) -> List<Peak> {
-  signal = Signal { angles: scan.angles, ranges: scan.ranges, counts, crest: counts, floor }
-  peak_step(scan, signal, settings.peaks, threshold, sigma, noise_share(settings.smoothing))
+fn peaks_in(scan: Scan, counts: [F64], floor: [F64], search: Search?) -> List<Peak> {
+  require counts.size == floor.size == scan.counts.size
+
+  peak_step(
+    scan,
+    Signal { angles: scan.angles, ranges: scan.ranges, counts, crest: counts, floor },
+    search,
+  )
 }
 
 // How much of the raw noise smoothing passes on with the signal.
@@ -383,14 +386,11 @@ fn noise_share(settings: SmoothingSettings) -> F64 {
   if settings.is_on { noise_left(settings.smoother, settings.window / 2) } else { 1.0 }
 }
 
-fn peak_step(
-  scan: Scan,
-  signal: Signal,
-  settings: PeakSettings,
-  threshold: F64,
-  sigma: F64,
-  share: F64,
-) -> List<Peak> {
+// What peak finding goes by. `sigma` is the raw noise, and smoothing leaves `share` of that.
+data Search { threshold: F64, sigma: F64, share: F64, gap: Degrees }
+
+// There's no search while peak finding is off.
+fn peak_step(scan: Scan, signal: Signal, wanted: Search?) -> List<Peak> {
   proved require signal.is_sound() and signal.counts.size == scan.counts.size
 
   claim every peak in result { is_measured_from(peak, signal) }
@@ -398,30 +398,35 @@ fn peak_step(
     every earlier in 0..later { result[earlier].top != result[later].top }
   }
 
+  claim every peak in result {
+    wanted is some(search)
+      and not is_end_noise(scan, signal, peak.top, peak.prominence, search.threshold, search.sigma)
+  }
+
   // A summit that clears the threshold, and is too prominent to be a ripple or the noise at an end,
   // is never lost, except to a peak beside it that's as tall.
   claim every i, drop in prominences(signal) {
-    if settings.is_on
-        and signal.counts[i] > threshold
-        and drop > threshold
-        and drop >= 7.0 * (share * noise_in_range(scan, i))
-        and (drop >= 7.0 * max(sigma, noise_in_range(scan, i))
-          or not leans_on_an_end(signal, i, threshold)) {
+    if wanted is some(search)
+        and signal.counts[i] > search.threshold
+        and drop > search.threshold
+        and drop >= 7.0 * (search.share * noise_in_range(scan, i))
+        and not is_end_noise(scan, signal, i, drop, search.threshold, search.sigma) {
       any summit: Peak {
         summit.top == i
           and is_measured_from(summit, signal)
-          and any peak in result { stands_for(peak, summit, in_degrees(settings.gap)) }
+          and any peak in result { stands_for(peak, summit, search.gap) }
       }
     }
   }
 
-  if not settings.is_on { return [] }
-  candidates = find_candidates(signal, threshold, i => share * noise_in_range(scan, i))
+  search = wanted else return []
+  candidates =
+    find_candidates(signal, search.threshold, i => search.share * noise_in_range(scan, i))
   trusted = candidates.filter(peak => {
-    not (leans_on_an_end(signal, peak.top, threshold) and is_within_raw_noise(scan, peak, sigma))
+    not is_end_noise(scan, signal, peak.top, peak.prominence, search.threshold, search.sigma)
   })
 
-  select_peaks(trusted, threshold, in_degrees(settings.gap))
+  select_peaks(trusted, search.threshold, search.gap)
 }
 
 fn correction_step(peaks: [Peak], settings: Settings) -> Match? {
