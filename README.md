@@ -11,21 +11,22 @@ A teaching page that turns a noisy X-ray powder scan into a table of peaks and c
 
 ## The rules that it keeps
 
-Here σ is the scan's noise, and the *threshold* is the chosen multiple of σ. A peak's *top* is the reading at which its smoothed signal is highest. Its *prominence* is the drop from there to the shallower of the dips on its two sides. A *range* is a stretch of the scan with no gap in it. Suspect cuts, holes, strays and leaning on an end are explained under "Choices that the brief left open".
+Here σ is the scan's noise, and the *threshold* is the chosen multiple of σ. A peak's *top* is the reading at which its smoothed signal is highest. Its *prominence* is the drop from there to the shallower of the dips on its two sides. A *range* is a stretch of the scan with no gap in it. Suspect cuts, holes, strays, dropouts and leaning on an end are explained under "Choices that the brief left open".
 
-**Turning an export's text into numbers is only tested.** That covers decoding the file, finding its lines and columns, and reading decimal marks, units and thousands. The proofs start from the numbers that this gives. So a line that's misread can still give a wrong count, or be set aside and cost a peak, and REVIEWS.md has such cases.
+**Turning an export's text into numbers is only tested.** That covers decoding the file, finding its lines and columns, and reading decimal marks, units and thousands. The proofs start from the numbers that this gives. So a line that's misread can still give a wrong count, or be set aside and cost a peak, and "Limits" has such cases.
 
 | Rule | Proved, for every scan and setting | Only tested |
 |-|-|-|
 | Raw counts are never altered. | Each reading is two of the numbers that were read from its own line, from different columns. The scan holds exactly those readings, and the analysis leaves them unchanged. | Guessing which columns hold the angles and the counts. |
-| No line is dropped in silence. | Each line that isn't blank is either one reading or is listed once as set aside, with its own number and text. Ten kept readings always make a scan. | That real readings are kept, and that chatter isn't. Deciding which lines are strays or repeats. |
+| No line is dropped in silence. | Each line that isn't blank is either one reading or is listed once as set aside, with its own number and text. One that's listed as a dropout has a count of zero. Ten kept readings always make a scan. | That real readings are kept, and that chatter isn't. Deciding which lines are strays, dropouts or repeats. |
 | Switching a step off restores the result without it. | A cleaning step that's off hands the next step exactly what it was given. With peak finding off there are no rows, and with the correction off the angles are as measured. The controls of a step that's off can't change the analysis. Switching back restores every setting. | What each filter does while it's on, that it follows its controls, and that it stops at a gap. |
 | Spike removal warns if it may have cut a real peak. | Every cut that's judged suspect is found. If there are any, the step warns of them, and so does the account. | Judging whether a cut is suspect, and the warning's words and angle. |
 | Kα₂ stripping never raises a reading, and takes only the Kα₂. | No reading is higher after the step than before it. A pair of wavelengths is accepted just when Kα₂ is longer than Kα₁, by 1% at most. | That it takes the right amount. The subtraction at one reading is proved, but not the figures that go into it. |
 | Stripping warns of holes, and of rows that look like Kα₂. | While it's on, it warns just when it dug a hole or can't use its wavelengths. While it's off, it warns just when it could use them and a row looks like Kα₂. The account has that warning too. | Where a row's Kα₂ would fall, and the warnings' words and figures. |
-| Every reported peak clears the chosen noise threshold. | Each row's smoothed height, its height in the table and its prominence are over the threshold. The smoothed height is the cleaned signal at the top. A dip counts toward a prominence only as far as it's in the raw counts, less their background. | That a row is a real peak. Background subtraction can make a false one beside readings of zero (REVIEWS.md). |
-| A clear peak isn't left out. | A peak is *clear* if its smoothed height and prominence are over the threshold, and its prominence is at least seven times the noise that smoothing leaves there, or the raw noise if it leans on an end. It's left out only for a row that's within the chosen gap and at least as tall. | Which less prominent peaks are dropped as ripples, and judging whether a peak leans on an end. That a real peak is still clear after cleaning, which one that's very sharp, or whose top is in a gap, may not be. |
-| Rows are ordered by angle, and no peak is listed twice. | Each row is more than the chosen gap above all those before it, after the correction too, and no two have the same top. | That two rows aren't one real peak. That's tested for flat, notched and rippled tops, and for a lone peak however far any one step is pushed. Known exceptions are under "Limits" and in REVIEWS.md. |
+| Every reported peak clears the chosen noise threshold. | Each row's smoothed height, its height in the table and its prominence are over the threshold. The smoothed height is the cleaned signal at the top. A dip counts toward a prominence only as far as it's in the raw counts, less their background. | That a row is a real peak, and not noise at an end or what's left of a twin. "Limits" has the known ways to get a false one. |
+| A clear peak isn't left out. | A peak is *clear* if its smoothed height and prominence are over the threshold, and its prominence is at least seven times the noise that smoothing leaves there, or the raw noise if it leans on an end. It's left out only for a row that's within the chosen gap and at least as tall. | Which less prominent peaks are dropped as ripples, and judging whether a peak leans on an end. That a real peak is still clear after cleaning, which one that's very sharp, or whose top is in a gap, may not be. That a peak keeps its row through stripping. |
+| Rows are ordered by angle, and no peak is listed twice. | Each row is more than the chosen gap above all those before it, after the correction too, and no two have the same top. | That two rows aren't one real peak. That's tested for flat, notched and rippled tops, and for a lone peak however far any one step is pushed. Known exceptions are under "Limits". |
+| The table warns of rows near an end, and of stretches that were set aside. | There's a warning about ends just when background subtraction is on and a row is judged too near one. The account has both warnings, whenever they're given. | Judging whether a row is too near, finding the stretches, and the warnings' words and figures. |
 | A row's angle is its peak's. | The measured angle is checked on every call. Before rounding, it lies in the stretch around the top that's over half the smoothed height, or else the top's own angle is used. With background subtraction off, that stretch can be the whole range. | That it's the peak's centre of mass, even where the step changes, and the peak's width. |
 | The reference corrects the offset. | A correction is made just when it's on and a peak is in reach of the known angle. Of those in reach, the one with the greatest smoothed height lands exactly on that angle. Every row moves by the same amount, and no further than the search allows. | The known angles. Nothing checks that the peak really is the standard's. |
 | Spacings follow Bragg's law. | Each row's spacing is λ / (2 sin θ), from its corrected angle and the chosen wavelength. Copper's Kα₁ replaces its mean while stripping is on. A spacing is missing just when the angle is 0° or less, or over 180°. | The accuracy of the arithmetic. |
@@ -46,7 +47,7 @@ The claims are in site/src/rules, mainly in export.stet, pipeline.stet, strippin
 Smoothing flattens sharp peaks more than broad ones, which skews their relative heights. So peak finding has a box, "Take heights before smoothing". It starts clear, is saved with the other settings, and is cleared by that step's Reset. While it's ticked:
 
 - **A row's height is the signal that smoothing was given, at the row's top reading.** That's the signal after spike removal, background subtraction and stripping, as far as those are on. The top reading is still the smoothed signal's.
-- **If that reading doesn't clear the threshold, the row keeps its smoothed height.** Every reported peak has to clear the threshold, and one reading of a weak peak can be under it, or even below zero. *The ticket didn't ask for this exception, so it's for the owner to confirm.*
+- **If that reading doesn't clear the threshold, the row keeps its smoothed height.** Every reported peak has to clear the threshold, and one reading of a weak peak can be under it, or even below zero.
 - **"Relative (%)" is a share of the largest height in the table.** The page, the CSV and the report all give these heights, under the usual headings.
 - **The note under the table and the account both say so,** unless peak finding is off, and name any rows that kept their smoothed heights.
 - **Everything else still goes by the smoothed signal:** which peaks are found, their angles and widths, the reference peak, the charts and rings, the steps' warnings, and the peak that Bragg's law is first worked out for.
@@ -88,13 +89,27 @@ Smoothing flattens sharp peaks more than broad ones, which skews their relative 
 - **A dropout isn't noticed** if it reads anything but zero, fades in or out, or is beside counts of under about 30 photons. A calculated pattern whose peaks start abruptly from zero can lose its zeros as one.
 - **The warning about ends goes by distance alone.** A sharp peak that it names may well be right. A peak whose top is beyond the end has no row, and so no warning. Nor has a real one that leans on an end and is under seven times the noise.
 - **A height that's taken before smoothing is one reading, which is noisier than a smoothed one.** Wide smoothing can also put the top beside a peak's highest reading, so that the height comes out too low. The CSV has no notes, so it doesn't say which kind of height a row has.
-- **With stripping on, a real peak under a neighbour's Kα₂ can be lost.** If it shared a row with that Kα₂, and was the smaller part of it, it's taken for what's left of the twin. Two peaks that share a row without stripping can still share one with it.
+- **With stripping on, a real peak under a neighbour's Kα₂ can be lost.** If the two shared a row, it may be taken for what's left of the twin. Two peaks that share a row without stripping can still share one with it.
 - **Both of stripping's warnings about the scan are guesses.** A real peak can look like Kα₂, and a twin that has merged with its peak isn't noticed. A hole doesn't tell whether the scan has no Kα₂, or the ratio or tube is wrong, and a small mistake may dig none.
-- **A weak scan in counts per second can still get false peaks** if it doesn't show what a photon is written as, such as one with only four lone photons.
+- **A weak scan in counts per second can still get false peaks** if it doesn't show what a photon is written as, such as one with only four lone photons, or with under half of its counts zero.
 - **If an export's usual line has three or more numbers, and spaces part them, thousands aren't joined.** That includes one whose counts are mostly 1000 or more, and grouped: `28,44 1 532` is then read as a count of 1, with 532 in a third column. A grouped count with a sign or a fraction, as in `28,44 1 532,5`, isn't joined either.
 - **One peak can get several rows in four known ways,** since peaks aren't fitted. A wide spike window followed by wide smoothing can build humps on a sharp peak's tails, and the page then warns of the damage. With little or no smoothing, noise on a weak, broad peak can clear the threshold more than once. Savitzky–Golay can also split a peak in an export of many sweeps whose angles almost coincide. A wide moving average can split the top of a sharp peak that was stripped of a twin it didn't have, and the page warns of that damage too.
-- **Stripping can leave some of a twin,** which then keeps its row. That happens if the ratio is too low, or if spike removal has cut down the peak that it belongs to.
-- **The page guesses an export's format, and doesn't ask for it.** A count of `500.000` beside a decimal comma, or `500 100` after a tab, is read as thousands. Chatter that looks just like a reading can be taken for one, as described above. No real instrument's export has been tried.
+- **Stripping can leave some of a twin,** which then keeps its row. That happens if the ratio is too low, or if spike removal has cut down the peak that it belongs to. Strong, sharp doublets at high angles can leave a row, or a hole, even at the right ratio.
+- **The page guesses an export's format, and doesn't ask for it.** A count of `500.000` beside a decimal comma, or `500 100` after a tab, is read as thousands. Chatter that looks just like a reading can be taken for one, or take a real one's place, as described above. No real instrument's export has been tried.
+- **Some lines aren't read, which can cost a peak.** They're listed, and a stretch of them within the scan gets its warning.
+  - A grouped count with a unit after it, as in `28,50;8 104 cps`.
+  - A line with a blank cell in a column that isn't used, or one that lacks such a blank where most have it.
+  - A padded CSV line whose count fills its cell, as in ` 176, 28.50,8104`, or whose last cell isn't padded.
+  - A line whose numbers are parted by spaces, with a tab before its remark.
+- **A status line with units before every reading can be taken for the scan,** as with `0.1 s, 40 kV`, or can get the export refused.
+- **Two scans in one export are merged** if their angles differ, which inflates σ and hides weak peaks.
+- **Two columns can't be swapped,** so an export with the counts first is misread.
+- **Choosing another column of the same export leaves the correction on,** though that powder may not have the standard.
+- **A step in the background is listed as a peak,** as when the counting time changes partway through.
+- **Noise gets rows where the background is far above the rest,** as at low angles, since σ is one figure.
+- **A scan that was already smoothed or interpolated fills the table with noise,** since its σ comes out far too low.
+- **A spike on a peak's steep flank can be missed,** and then adds to its height, or gets a row.
+- **The custom wavelength and angle often refuse a decimal comma,** and take at most six and three decimals. A notice says so, and the old value stays in use.
 - **There's one saved scan, and no undo.** Using another, even a practice scan's export, replaces it after a warning. Escape or Cancel drops any edits in that dialog. If the browser's storage is full, the page says so, and a reload brings back the earlier scan, possibly with the later one's settings.
 - **The tubes' wavelengths and the standards' spacings are fixed, and the page is only in English.** For other values, choose a custom wavelength or a custom peak.
 

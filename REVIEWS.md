@@ -1,5 +1,7 @@
 # Reviews
 
+Each review describes the page as it was then. Those of its findings that still hold are under "Limits" in README.md.
+
 ## 2027-01-08, at 8c13990
 
 I tried the built page in Chromium: about 100 exports with odd formats, chatter, gaps and dropouts; a French browser; two tabs; full storage; and 3.7 MB of readings, which took about 20 s to import and 3 to 7 s for each change. On 70 drawn scans with drawn settings (3,793 rows), the order, gap, threshold, spacings, relative heights, the heights' box and switching back all held. A lone peak in counting noise was never lost or listed twice, in 3,240 runs of the rules with the usual controls.
