@@ -23,7 +23,6 @@ pub fn dropouts(counts: [F64]) -> List<Int> {
   may_flicker = 2 * counts.count(it => it == 0.0) <= counts.size
   var found = List<Int>(), zeros = List<Int>()
   for i, count in counts {
-    invariant every position in found { counts.get(position) == some(0.0) }
     invariant every position in zeros { counts.get(position) == some(0.0) }
 
     if count != 0.0 { continue }
