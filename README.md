@@ -93,7 +93,7 @@ Smoothing flattens sharp peaks more than broad ones, which skews their relative 
 - **Both of stripping's warnings about the scan are guesses.** A real peak can look like Kα₂, and a twin that has merged with its peak isn't noticed. A hole doesn't tell whether the scan has no Kα₂, or the ratio or tube is wrong, and a small mistake may dig none.
 - **A weak scan in counts per second can still get false peaks** if it doesn't show what a photon is written as, such as one with only four lone photons, or with under half of its counts zero.
 - **If an export's usual line has three or more numbers, and spaces part them, thousands aren't joined.** That includes one whose counts are mostly 1000 or more, and grouped: `28,44 1 532` is then read as a count of 1, with 532 in a third column. A grouped count with a sign or a fraction, as in `28,44 1 532,5`, isn't joined either.
-- **One peak can get several rows in four known ways,** since peaks aren't fitted. A wide spike window followed by wide smoothing can build humps on a sharp peak's tails, and the page then warns of the damage. With little or no smoothing, noise on a weak, broad peak can clear the threshold more than once. Savitzky–Golay can also split a peak in an export of many sweeps whose angles almost coincide. A wide moving average can split the top of a sharp peak that was stripped of a twin it didn't have, and the page warns of that damage too.
+- **One peak can get several rows in five known ways,** since peaks aren't fitted. A wide spike window followed by wide smoothing can build humps on a sharp peak's tails, and the page then warns of the damage. With little or no smoothing, noise on a weak, broad peak can clear the threshold more than once. Savitzky–Golay can also split a peak in an export of many sweeps whose angles almost coincide. A wide moving average can split the top of a sharp peak that was stripped of a twin it didn't have, and the page warns of that damage too. A long stretch of missing readings within a broad peak can split it as well, and the page warns of that stretch if its lines were set aside.
 - **Stripping can leave some of a twin,** which then keeps its row. That happens if the ratio is too low, or if spike removal has cut down the peak that it belongs to. Strong, sharp doublets at high angles can leave a row, or a hole, even at the right ratio.
 - **The page guesses an export's format, and doesn't ask for it.** A count of `500.000` beside a decimal comma, or `500 100` after a tab, is read as thousands. Chatter that looks just like a reading can be taken for one, or take a real one's place, as described above. No real instrument's export has been tried.
 - **Some lines aren't read, which can cost a peak.** They're listed, and a stretch of them within the scan gets its warning.

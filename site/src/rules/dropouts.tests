@@ -1,7 +1,10 @@
 // Zeros that the instrument wrote while it wasn't counting.
 import random
-import ../plain_scan { analysed, export_of, plain_readings, readings_with, rows_in, two_rows }
+import ../plain_scan {
+  analysed, export_of, plain_readings, readings_with, rows_in, two_peaks, two_rows,
+}
 import ./export { read_export }
+import ./peaks { to_float }
 import ./scan { Reading }
 import ./shapes { bell }
 
@@ -73,6 +76,17 @@ test "just the zeros of a dropout are set aside, wherever it falls and however l
   read = read_export(export_of(readings))
   expect read.skipped.map(it => it.number) == lost
   expect read.skipped.all(it => it.reason.label == "Beam dropout")
+}
+
+test "no dropout lists one of the plain scan's peaks twice, or makes one up" (
+  place: u16,
+  length: u8,
+) {
+  from = each(28.0, 39.0, 25.0 + 0.02 * F64(place % 1000)) + 0.02 * F64(place % 50)
+  text = export_of(zeroed(plain_readings(), from - 0.01, from + 0.02 * F64(length % 60) + 0.01))
+  angles = analysed(text).rows.map(row => to_float(row.angle))
+  near = two_peaks.map(((centre, _)) => angles.count(angle => angle.is_near(centre, 0.5)))
+  expect near.all(count => count <= 1) and near.sum() == angles.size
 }
 
 test "a weak scan keeps every zero, whatever a photon is written as" (seed: u32) {
