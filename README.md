@@ -37,7 +37,7 @@ Several rules share these gaps:
 
 - **Measuring the noise is only tested,** both σ and the noise at one spot, and so is finding what one photon is written as. It's proved that neither figure is below a photon that was found.
 - **The tubes' wavelengths are only tested,** and so is that the page hands the rules the right export and settings.
-- **Nothing that the page draws is proved.** Page tests read back the charts, the table, the account and the downloads, and compare them with a scan that was worked out by hand (site/src/worked_scan.tests).
+- **Nothing that the page draws is proved.** Page tests read back the charts, the table, the account and the downloads, and compare them with a scan that was worked out by hand (site/src/testing/scans.tests).
 - **It isn't proved that nothing panics.** The claims cover calls that return. An index or a sum that isn't proved safe is checked at run time.
 
 The claims are in site/src/rules, mainly in export.stet, pipeline.stet, stripping.stet, summits.stet, peaks.stet and peak_table.stet.

@@ -1,13 +1,13 @@
 // Scans and sessions that are far from the usual.
 import test_tabs { BrowserTab, css, open_tab }
-import ./rules/shapes { bell, with_noise }
+import ./testing/page { use_export }
+import ./testing/shapes { bell, with_noise }
 
 with test_tabs
 
 fn use_scan(tab: BrowserTab, counts: [F64], start: F64, step: F64) {
   lines = List.filled_by(counts.size, i => "{(start + step * F64(i)).to_fixed(6)} {counts[i]}")
-  tab.paste("Lompoul sand", lines.join("\n"))
-  tab.click("Use this scan")
+  use_export(tab, lines.join("\n"))
 }
 
 test "a scan of 20,000 readings gives each of its peaks once" {

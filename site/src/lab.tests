@@ -1,8 +1,7 @@
 import json
 import test_tabs { css, open_tab }
-import ./doublet_scan { export_with, pair_export, use_export }
-import ./mixed_scan { mixed_export }
-import ./worked_scan { table_row, use_worked_scan }
+import ./testing/page { table_row, use_export, use_worked_scan }
+import ./testing/scans { high_export_with, mixed_export, pair_export }
 
 with test_tabs
 
@@ -70,7 +69,7 @@ test "a scan that was saved before stripping came opens as it was, and then keep
   tab.type("Ratio of Kα₂ to Kα₁", "0.45")
   tab.reload()
   expect tab.is_checked("Use Kα₂ stripping") and tab.value("Ratio of Kα₂ to Kα₁") == "0.45"
-  use_export(tab, export_with([]))
+  use_export(tab, high_export_with([]))
   expect tab.texts(css(".tally")) == ["→ 0 peaks"]
   expect tab.is_checked("Use Kα₂ stripping") and tab.value("Ratio of Kα₂ to Kα₁") == "0.45"
 }

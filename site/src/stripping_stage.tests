@@ -1,26 +1,12 @@
 // Kα₂ stripping, as a student meets it.
 import test_tabs { BrowserTab, css, open_tab }
-import ./doublet_scan { export_with, pair_export, use_export }
-import ./worked_scan { table_row }
+import ./testing/page { rows_shown, tab_with, table_row }
+import ./testing/scans { high_export_with, pair_export }
 
 with test_tabs
 
 const switch = "Use Kα₂ stripping"
 const ratio = "Ratio of Kα₂ to Kα₁"
-
-fn tab_with(text: Str) -> BrowserTab {
-  tab = open_tab("/")
-  use_export(tab, text)
-  tab
-}
-
-// Each row's angle and height.
-fn rows(tab: BrowserTab) -> List<Text> {
-  List.filled_by(tab.count(css("#results tbody tr")), i => {
-    cells = table_row(tab, i + 1)
-    "{cells[1]}° {cells[3]}"
-  })
-}
 
 fn hole_at(angle: F64) -> Text {
   "Stripping dug a hole below zero, whose deepest reading was measured at {angle}°. "
@@ -35,10 +21,10 @@ fn warns(tab: BrowserTab, warning: Str) -> Bool {
 
 test "stripping makes one row of the pair's two" {
   tab = tab_with(pair_export())
-  expect not tab.is_checked(switch) and rows(tab) == ["69.129° 1644", "69.328° 820"]
+  expect not tab.is_checked(switch) and rows_shown(tab) == ["69.129° 1644", "69.328° 820"]
   expect warns(tab, "1 row looks like Kα₂. It was measured at 69.328°. Try switching this step on.")
   tab.click(switch)
-  expect rows(tab) == ["69.130° 1648"] and table_row(tab, 1)[2] == "1.3577"
+  expect rows_shown(tab) == ["69.130° 1648"] and table_row(tab, 1)[2] == "1.3577"
   expect tab.texts(css("#stripping .what-if")) == ["1 peak with this step, 2 without"]
   expect tab.count(css("#stripping .warning")) == 0
   expect tab.texts(css("article p"))[3]
@@ -51,13 +37,15 @@ test "too low a ratio leaves some of the twin, and switching off brings it all b
   tab = tab_with(pair_export())
   tab.click(switch)
   tab.type(ratio, "0.3")
-  expect rows(tab).size == 2 and table_row(tab, 1)[1] == "69.130" and rows(tab)[1] == "69.330° 325"
+  expect rows_shown(tab).size == 2
+    and table_row(tab, 1)[1] == "69.130"
+    and rows_shown(tab)[1] == "69.330° 325"
   expect warns(tab, hole_at(69.52))
   tab.type(ratio, "0.7")
-  expect rows(tab).size == 1 and table_row(tab, 1)[1] == "69.130"
+  expect rows_shown(tab).size == 1 and table_row(tab, 1)[1] == "69.130"
   expect tab.has_text(css("article"), "with a ratio of 0.70") and warns(tab, hole_at(69.32))
   tab.click(switch)
-  expect rows(tab) == ["69.129° 1644", "69.328° 820"]
+  expect rows_shown(tab) == ["69.129° 1644", "69.328° 820"]
   tab.click("Reset Kα₂ stripping")
   expect tab.value(ratio) == "0.5" and not tab.is_checked(switch)
 }
@@ -71,12 +59,12 @@ test "the charts follow the twin's top through stripping, and smoothing starts f
 }
 
 test "stripping a peak that has no twin digs a hole, and the report warns of it" {
-  tab = tab_with(export_with([(69.13, 2000.0)]))
+  tab = tab_with(high_export_with([(69.13, 2000.0)]))
   expect tab.count(css("#stripping .warning")) == 0
   tab.click(switch)
   tab.type("Follow a reading", "166")
   expect tab.texts(css("#stripping .key"))[1] == "After -974" and warns(tab, hole_at(69.32))
-  expect rows(tab).size == 1 and table_row(tab, 1)[1] == "69.130"
+  expect rows_shown(tab).size == 1 and table_row(tab, 1)[1] == "69.130"
   tab.click("Download the report")
   expect tab.downloads()[0].text().contains("Caution: {hole_at(69.32)}")
 }
@@ -89,7 +77,7 @@ test "copper's mean gives way to its Kα₁ while stripping is on, and the page 
   tab.click(switch)
   why = "Stripping leaves only Kα₁, so its 1.5406 Å is used in place of the mean, "
     + "for the spacings and the standards’ known angles."
-  expect rows(tab) == ["69.130° 1648"] and table_row(tab, 1)[2] == "1.3577"
+  expect rows_shown(tab) == ["69.130° 1648"] and table_row(tab, 1)[2] == "1.3577"
   expect tab.is_visible("belongs at 28.442°") and tab.value("X-ray tube") == "copper_mean"
   expect tab.texts(css(".sum")) == ["d = 1.5406 Å ÷ (2 sin 34.565°) = 1.3577 Å"]
   expect tab.texts(css(".doublet")) == ["Your tube has Kα₁ = 1.5406 Å and Kα₂ = 1.5444 Å."]
@@ -109,12 +97,12 @@ test "a custom wavelength asks for Kα₂, and nothing is taken unless it's just
   tab.click(switch)
   expect not tab.is_visible(field)
   tab.type("X-ray tube", "Custom wavelength")
-  expect tab.value(field).to_float() == 1.5444 and rows(tab) == ["69.130° 1648"]
+  expect tab.value(field).to_float() == 1.5444 and rows_shown(tab) == ["69.130° 1648"]
 
   for second in ["1.54", "1.5406", "1.56"] {
     tab.type(field, second)
     tab.press("enter")
-    expect rows(tab) == ["69.129° 1644", "69.328° 820"]
+    expect rows_shown(tab) == ["69.129° 1644", "69.328° 820"]
     expect warns(
       tab,
       "Kα₂ has to be longer than Kα₁, by 1% at most, but Kα₁ = 1.5406 Å and Kα₂ = {second} Å.",

@@ -1,5 +1,5 @@
 import test_tabs { BrowserTab, css, open_tab }
-import ./worked_scan { use_worked_scan }
+import ./testing/page { use_worked_scan }
 
 with test_tabs
 

@@ -1,4 +1,4 @@
-import ./shapes { are_near, bell, with_noise }
+import ../testing/shapes { are_near, bell, with_noise }
 
 fn slope() -> List<F64> { List.filled_by(1000, i => 600.0 - 0.3 * F64(i)) }
 

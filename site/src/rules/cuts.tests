@@ -1,17 +1,14 @@
 import random
-import ../coarse_scan { coarse_counts, coarse_export, sharp_peak }
+import ../testing/answers { analysed }
+import ../testing/scans { coarse_counts, coarse_export, sharp_peak }
+import ../testing/shapes { tailed }
 import ./account
 import ./export { read_export }
 import ./findings { finding }
 import ./noise { noise_level }
-import ./pipeline { Analysis, analyse }
+import ./pipeline { analyse }
 import ./scan { Scan, median }
 import ./settings { CorrectionSettings, Settings, SpikeSettings }
-import ./shapes { tailed }
-
-fn analysed(text: Str, chosen: Settings = Settings {}) -> Analysis {
-  analyse(read_export(text).scan else panic("there are enough readings"), chosen)
-}
 
 fn warning_for(text: Str, chosen: Settings = Settings {}) -> Text {
   finding(:spikes, analysed(text, chosen: chosen), chosen).warning else ""
@@ -23,7 +20,8 @@ fn tells_of(warning: Str, cuts: Int, angle: F64) -> Bool {
 
 test "a lone spike is replaced with no warning" {
   text = coarse_export(coarse_counts([(30, [2100])]))
-  expect analysed(text).despiked[40] == 104.0 and analysed(text).rows.is_empty()
+  analysis = analysed(text, chosen: Settings {})
+  expect analysis.despiked[40] == 104.0 and analysis.rows.is_empty()
   expect warning_for(text) == ""
 }
 

@@ -1,12 +1,11 @@
 // Zeros that the instrument wrote while it wasn't counting.
 import random
-import ../plain_scan {
-  analysed, export_of, plain_readings, readings_with, rows_in, two_peaks, two_rows,
-}
+import ../testing/answers { analysed, rows_in }
+import ../testing/scans { export_of, plain_peaks, plain_readings, plain_rows, readings_with }
+import ../testing/shapes { bell }
 import ./export { read_export }
 import ./peaks { to_float }
 import ./scan { Reading }
-import ./shapes { bell }
 
 fn zeroed(readings: [Reading], from: F64, to: F64) -> List<Reading> {
   readings.map(it => if from <= it.angle <= to { Reading { ..it, counts: 0.0 } } else { it })
@@ -15,8 +14,8 @@ fn zeroed(readings: [Reading], from: F64, to: F64) -> List<Reading> {
 test "a dropout's lines are listed as one, and make no row" {
   (from, to, lines, rows) = each<(F64, F64, Int, List<Text>)>(
     (39.98, 40.04, 4, ["28.500° 7962", "40.000° 539"]),
-    (35.0, 35.06, 4, two_rows),
-    (43.0, 45.0, 101, two_rows),
+    (35.0, 35.06, 4, plain_rows),
+    (43.0, 45.0, 101, plain_rows),
   )
   text = export_of(zeroed(plain_readings(), from, to))
   expect rows_in(analysed(text)) == rows
@@ -85,7 +84,7 @@ test "no dropout lists one of the plain scan's peaks twice, or makes one up" (
   from = each(28.0, 39.0, 25.0 + 0.02 * F64(place % 1000)) + 0.02 * F64(place % 50)
   text = export_of(zeroed(plain_readings(), from - 0.01, from + 0.02 * F64(length % 60) + 0.01))
   angles = analysed(text).rows.map(row => to_float(row.angle))
-  near = two_peaks.map(((centre, _)) => angles.count(angle => angle.is_near(centre, 0.5)))
+  near = plain_peaks.map(((centre, _)) => angles.count(angle => angle.is_near(centre, 0.5)))
   expect near.all(count => count <= 1) and near.sum() == angles.size
 }
 

@@ -1,12 +1,11 @@
 // Rows near the ends of a scan's ranges.
 import random
-import ../plain_scan {
-  analysed, export_of, plain_readings, readings_with, report_on, rows_in, two_rows, usual,
-}
+import ../testing/answers { analysed, report_on, rows_in, usual }
+import ../testing/scans { export_of, plain_readings, plain_rows, readings_with }
+import ../testing/shapes { scan_of, with_noise }
 import ./peaks { to_float }
 import ./pipeline { analyse }
-import ./settings { BackgroundSettings, BackgroundWindow, Settings, Step }
-import ./shapes { scan_of, with_noise }
+import ./settings { BackgroundSettings, BackgroundWindow, Settings }
 
 test "the account names a row that's too near an end" {
   whole = plain_readings()
@@ -63,7 +62,7 @@ test "a row has the figures that the whole scan gives it, or else it's named" (s
 test "one high reading near an end makes no row, just as it doesn't in the middle" {
   var readings = plain_readings()
   readings[each(501, 1, 999)].counts += 24.0
-  expect rows_in(analysed(export_of(readings))) == two_rows
+  expect rows_in(analysed(export_of(readings))) == plain_rows
 }
 
 test "noise in the outer five readings of a range changes no table" (seed: u32) {

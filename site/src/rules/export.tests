@@ -1,5 +1,5 @@
 import random
-import ../coarse_scan { coarse_export, sharp_peak }
+import ../testing/scans { coarse_export, sharp_peak }
 
 // Twelve readings from 20.00° to 20.22°, whose counts run from 100 to 111.
 fn sweep() -> List<Text> {

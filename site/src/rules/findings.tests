@@ -1,4 +1,5 @@
-import ../doublet_scan { export_with }
+import ../testing/answers { analysed }
+import ../testing/scans { high_export_with }
 import ./account
 import ./export { read_export }
 import ./pipeline { analyse }
@@ -9,8 +10,7 @@ import ./settings {
 }
 
 fn warnings(sample: Sample, chosen: Settings) -> Text {
-  scan = read_export(sample.export_text()).scan else panic("every sample is a scan")
-  analysis = analyse(scan, chosen)
+  analysis = analysed(sample.export_text(), chosen: chosen)
   Step.all.filter_map(step => finding(step, analysis, chosen).warning).join(" ")
 }
 
@@ -59,9 +59,8 @@ test "whichever steps are on, the account tells of a search just when one found 
 }
 
 fn twin_warning_for(chosen: Settings) -> Text? {
-  text = export_with([(67.13, 2000.0), (67.318, 1000.0), (69.13, 2000.0), (69.325, 1000.0)])
-  scan = read_export(text).scan else panic("there are enough readings")
-  finding(:stripping, analyse(scan, chosen), chosen).warning
+  text = high_export_with([(67.13, 2000.0), (67.318, 1000.0), (69.13, 2000.0), (69.325, 1000.0)])
+  finding(:stripping, analysed(text, chosen: chosen), chosen).warning
 }
 
 test "rows look like Kα₂ by their measured angles, and the wavelengths that stripping would use" {

@@ -1,10 +1,10 @@
 // Taking the table's heights before smoothing.
+import ../testing/shapes { bell, scan_of, with_noise }
 import ./findings { finding }
 import ./peak_table { cells_of, heights_note }
 import ./pipeline { analyse }
 import ./scan { Scan }
 import ./settings { CorrectionSettings, PeakSettings, Settings, Sigmas, SmoothingSettings, Step }
-import ./shapes { bell, scan_of, with_noise }
 
 fn with_box(chosen: Settings, is_ticked: Bool) -> Settings {
   Settings {

@@ -1,7 +1,7 @@
 import random
+import ../testing/shapes { scan_of }
 import ./noise { noise_level }
 import ./scan { Reading }
-import ./shapes { scan_of }
 
 // The raw counts are flat, so the noise is one count.
 fn deepest_in(after: [F64], before: F64 = 0.0, sigma: F64 = 1.0) -> Int? {

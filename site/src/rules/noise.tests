@@ -1,7 +1,7 @@
 import random
+import ../testing/shapes { bell, scan_of, with_noise }
 import ./pipeline { analyse }
 import ./settings { Settings }
-import ./shapes { bell, scan_of, with_noise }
 
 test "the noise is measured through a slope, a peak and a spike" {
   clean = List.filled_by(4000, i => 900.0 - 0.2 * F64(i) + bell(F64(i), 500.0, 9.0, 8000.0))

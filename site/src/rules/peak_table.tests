@@ -1,7 +1,7 @@
+import ../testing/shapes { bell }
 import ./pipeline { analyse }
 import ./scan { Reading, Scan }
 import ./settings { CorrectionSettings, Settings, Tube }
-import ./shapes { bell }
 
 // Peaks are measured at 30.2°, 60.2° and 90.2°, and the second is known to belong at 60°.
 fn cells_for(tube: Tube, scale: F64 = 1.0) -> List<Cells> {

@@ -1,10 +1,10 @@
+import ../testing/shapes { are_near, bell, scan_of, tailed, with_noise }
 import ./findings { finding }
 import ./scan { Reading }
 import ./settings { Step, StrippingSettings }
-import ./shapes { are_near, bell, scan_of, tailed, with_noise }
 
 // Silicon's line and one at 40°, both measured 0.1° too high, with a spike at 35°.
-fn two_peaks() -> Scan {
+fn offset_scan() -> Scan {
   var counts = List.filled_by(1000, i => {
     angle = 25.0 + 0.02 * F64(i)
     500.0 - 5.0 * angle + bell(angle, 28.542, 0.3, 2000.0) + bell(angle, 40.1, 0.3, 1000.0)
@@ -15,19 +15,19 @@ fn two_peaks() -> Scan {
 }
 
 test "the steps together recover the true angles and spacings" {
-  rows = analyse(two_peaks(), Settings {}).rows
+  rows = analyse(offset_scan(), Settings {}).rows
   expect rows.map(row => row.angle) == [28.442, 40.0]
   expect rows.map(row => row.spacing?.to_fixed(4) else "") == ["3.1356", "2.2522"]
   expect 1950.0 < rows[0].peak.height < 2005.0 and 975.0 < rows[1].peak.height < 1005.0
 }
 
 test "without spike removal, the spike is reported as a peak" {
-  rows = analyse(two_peaks(), Settings {}.switched(:spikes, false)).rows
+  rows = analyse(offset_scan(), Settings {}.switched(:spikes, false)).rows
   expect rows.map(row => row.peak.angle) == [28.542, 35.0, 40.1]
 }
 
 test "without background subtraction, the peaks stand on it" {
-  rows = analyse(two_peaks(), Settings {}.switched(:background, false)).rows
+  rows = analyse(offset_scan(), Settings {}.switched(:background, false)).rows
   expect rows.size == 2 and 1275.0 < rows[1].peak.height < 1305.0
 }
 
@@ -81,7 +81,7 @@ test "any scan can be analysed with any settings" (extra: List<i16>, settings: S
 }
 
 test "a step that's off leaves no trace, however its controls were left" (other: Settings) {
-  scan = scan_of(two_peaks().counts[140..220], start: 27.8)
+  scan = scan_of(offset_scan().counts[140..220], start: 27.8)
   step = each(Step.all)
   fiddled = match step {
     :spikes => Settings { spikes: other.spikes }

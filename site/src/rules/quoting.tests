@@ -1,7 +1,8 @@
 // Exports that a spreadsheet has written as CSV.
 import csv
 import random
-import ../plain_scan { plain_readings, rows_in, two_rows, usual }
+import ../testing/answers { rows_in, usual }
+import ../testing/scans { plain_readings, plain_rows }
 import ./export { Columns, read_export }
 import ./numbers { DecimalMark, split_fields }
 import ./pipeline { analyse }
@@ -28,7 +29,7 @@ test "a scan with some quoted cells is read whole, with its counts as they were 
   read = read_export(text, chosen: chosen)
   expect read.skipped.size == 0 and read.kept.map(it => it.reading) == readings
   scan = try read.scan
-  expect scan.counts[175] == 8104.0 and rows_in(analyse(scan, usual)) == two_rows
+  expect scan.counts[175] == 8104.0 and rows_in(analyse(scan, usual)) == plain_rows
 }
 
 // A cell has to be quoted if it holds a separator or a quote, and any other may be.

@@ -1,4 +1,4 @@
-import ./shapes { are_near }
+import ../testing/shapes { are_near }
 
 test "the weights are those in Savitzky and Golay's tables" {
   var impulse = List.filled(13, 0.0)

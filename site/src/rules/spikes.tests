@@ -1,4 +1,4 @@
-import ./shapes { bell }
+import ../testing/shapes { bell }
 
 test "a spike or a dropout is replaced, wherever it falls" {
   flat = List.filled(12, 100.0)

@@ -1,4 +1,4 @@
-import ./shapes { are_near, bell }
+import ../testing/shapes { are_near, bell }
 
 const copper = Doublet { first: 1.5406, second: 1.5444 }
 

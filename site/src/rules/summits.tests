@@ -1,4 +1,4 @@
-import ./shapes { bell }
+import ../testing/shapes { bell }
 
 fn angles(size: Int) -> List<F64> { List.filled_by(size, i => 20.0 + 0.02 * F64(i)) }
 

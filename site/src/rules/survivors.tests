@@ -1,11 +1,12 @@
 // Which rows come through stripping.
 import random
-import ../plain_scan { analysed, export_of, readings_with, rows_in, two_peaks, usual }
+import ../testing/answers { analysed, rows_in, usual }
+import ../testing/scans { base_count, export_of, plain_peaks, readings_with }
+import ../testing/shapes { bell, scan_of, tailed, with_noise }
 import ./bragg
 import ./peaks { to_float }
 import ./pipeline { Analysis, analyse }
 import ./settings { Ratio, Settings, StrippingSettings }
-import ./shapes { bell, scan_of, tailed, with_noise }
 
 test "a peak beside a strong one keeps its row when both are stripped" {
   (pair, rows) = each<(List<(F64, F64)>, List<Text>)>(
@@ -13,7 +14,7 @@ test "a peak beside a strong one keeps its row when both are stripped" {
     ([(28.0, 1000.0), (28.07, 500.0)], ["28.003° 999", "28.500° 7967", "40.000° 596"]),
     ([(28.95, 3000.0), (29.023, 1500.0)], ["28.501° 7971", "28.947° 2995", "40.000° 596"]),
   )
-  text = export_of(readings_with(two_peaks + [(28.572, 4000.0), (40.103, 300.0)] + pair))
+  text = export_of(readings_with(plain_peaks + [(28.572, 4000.0), (40.103, 300.0)] + pair))
   expect rows_in(analysed(text, chosen: usual.switched(:stripping, true))) == rows
 }
 
@@ -23,12 +24,12 @@ fn twin_of(angle: F64) -> F64 {
 }
 
 // 501 counts from `start`, in which each peak has a copper twin of `share` times its height.
-fn doublets(start: F64, peaks: [(F64, F64)], width: F64, share: F64, base: F64) -> List<F64> {
+fn doublets(start: F64, peaks: [(F64, F64)], width: F64, share: F64, base: Int) -> List<F64> {
   lines =
     peaks.flat_map(((centre, height)) => [(centre, height), (twin_of(centre), share * height)])
   List.filled_by(501, i => {
     signal = lines.sum(((centre, height)) => bell(start + 0.02 * F64(i), centre, width, height))
-    (base + F64(4 * (i % 2)) + signal).round()
+    (F64(base_count(i, level: base)) + signal).round()
   })
 }
 
@@ -43,7 +44,7 @@ test "stripping gives the table of a scan with no twins, if both peaks had rows 
   (start, width) = (20.0 + 30.0 * rng.float(), 0.25 + 0.2 * rng.float())
   (strong, weak) = (start + 5.0, start + 5.0 + each(-1.0, 1.0) * width * (1.0 + 2.0 * rng.float()))
   peaks = [(strong, 8000.0), (weak, 100.0 + 7000.0 * rng.float().powi(2))]
-  (chosen, base) = each((usual, 100.0), (usual.switched(:background, false), 2000.0))
+  (chosen, base) = each((usual, 100), (usual.switched(:background, false), 2000))
   twinned = scan_of(doublets(start, peaks, width, 0.5, base), start: start)
   if analyse(twinned, chosen).rows.size < 2 { return }
 
@@ -59,7 +60,7 @@ test "what's left of a twin gets no row, while it's under the dip that parted it
   var rng = random.new(seed)
   centre = 60.0 + 60.0 * rng.float()
   (start, twin) = (centre - 5.0, twin_of(centre))
-  (other, base) = each((usual, 100.0), (usual.switched(:background, false), 5000.0))
+  (other, base) = each((usual, 100), (usual.switched(:background, false), 5000))
   counts =
     doublets(start, [(centre, 8000.0)], (twin - centre) * (0.5 + 0.3 * rng.float()), 0.5, base)
   stripping = StrippingSettings { is_on: true, ratio: each<Ratio>(0.3, 0.4, 0.5, 0.7) }

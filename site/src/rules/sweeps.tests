@@ -1,5 +1,6 @@
 import random
-import ../plain_scan { analysed, export_of, plain_readings, readings_with, rows_in, two_peaks }
+import ../testing/answers { analysed, rows_in }
+import ../testing/scans { export_of, plain_peaks, plain_readings, readings_with }
 import ./export { read_export }
 import ./peaks { to_float }
 import ./settings { Tube }
@@ -28,8 +29,8 @@ test "skipping the weighing of an unbroken sweep changes nothing" (
 
 test "a survey is kept, though a much finer close-up follows it" {
   text = export_of(
-    readings_with(two_peaks, step: 0.1)
-      + readings_with(two_peaks, first: 28.0, last: 29.0, step: 0.004)
+    readings_with(plain_peaks, step: 0.1)
+      + readings_with(plain_peaks, first: 28.0, last: 29.0, step: 0.004)
   )
   read = read_export(text)
   expect read.kept.size == 441 and read.skipped.map(it => it.reason) == List.filled(11, :repeat)

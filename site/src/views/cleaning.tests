@@ -1,18 +1,11 @@
-import test_tabs { BrowserTab, css, open_tab }
-import ../coarse_scan { coarse_counts, coarse_export, sharp_peak }
-import ../worked_scan { table_row }
+import test_tabs { css }
+import ../testing/page { tab_with, table_row }
+import ../testing/scans { coarse_export, sharp_peak }
 
 with test_tabs
 
-fn tab_with(counts: [Int]) -> BrowserTab {
-  tab = open_tab("/")
-  tab.paste("Lompoul sand", coarse_export(counts))
-  tab.click("Use this scan")
-  tab
-}
-
 test "the step, the account and the report warn that a peak's top was cut, until it's switched off" {
-  tab = tab_with(sharp_peak())
+  tab = tab_with(coarse_export(sharp_peak()))
   warning = "1 cut may be the top of a real peak. The reading that lost most was measured at 30°. "
     + "Try switching this step off, or scanning in finer steps."
   expect tab.texts(css("#spikes .warning")) == [warning]

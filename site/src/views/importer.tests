@@ -1,6 +1,6 @@
 import test_tabs { css, open_tab }
-import ../coarse_scan { coarse_export, sharp_peak }
-import ../worked_scan { table_row, use_worked_scan, worked_export }
+import ../testing/page { table_row, use_worked_scan }
+import ../testing/scans { coarse_export, sharp_peak, worked_export }
 
 with test_tabs
 

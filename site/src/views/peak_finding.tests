@@ -1,28 +1,17 @@
 // Taking heights before smoothing, as a student meets it.
 import csv
 import test_tabs { BrowserTab, css, open_tab }
-import ../doublet_scan { use_export }
-import ../mixed_scan { merged_export, mixed_export }
-import ../worked_scan { table_row }
+import ../testing/page { tab_with, table_column, table_row }
+import ../testing/scans { merged_export, mixed_export }
 
 with test_tabs
 
 const box = "Take heights before smoothing"
 const note = "Heights were taken before smoothing, and angles and widths after it."
 
-fn tab_with(text: Str) -> BrowserTab {
-  tab = open_tab("/")
-  use_export(tab, text)
-  tab
-}
+fn angles(tab: BrowserTab) -> List<Text> { table_column(tab, 2) }
 
-fn column(tab: BrowserTab, position: Int) -> List<Text> {
-  tab.texts(css("#results tbody tr > :nth-child({position})"))
-}
-
-fn angles(tab: BrowserTab) -> List<Text> { column(tab, 2) }
-
-fn heights(tab: BrowserTab) -> List<Text> { column(tab, 4) }
+fn heights(tab: BrowserTab) -> List<Text> { table_column(tab, 4) }
 
 // The note under the table, and the account's paragraph on peak finding.
 fn words(tab: BrowserTab) -> List<Text> {

@@ -1,17 +1,13 @@
-import test_tabs { BrowserTab, css, open_tab }
-import ../doublet_scan { use_export }
-import ../plain_scan { export_of, line_of, plain_readings }
+import test_tabs { css, open_tab }
+import ../testing/page { tab_with, table_column }
+import ../testing/scans { export_of, line_of, plain_readings }
 
 with test_tabs
 
-fn column(tab: BrowserTab, position: Int) -> List<Text> {
-  tab.texts(css("#results tbody tr > :nth-child({position})"))
-}
-
 test "the salt's table names each true peak in order of angle" {
   tab = open_tab("/")
-  expect column(tab, 2)[..3] == ["27.361", "28.442", "31.701"]
-  expect column(tab, 8)[..3] == ["Halite (111)", "Silicon (111)", "Halite (200)"]
+  expect table_column(tab, 2)[..3] == ["27.361", "28.442", "31.701"]
+  expect table_column(tab, 8)[..3] == ["Halite (111)", "Silicon (111)", "Halite (200)"]
   expect tab.texts(css(".score")) == [
     "You found 10 of the 12 true peaks, and 0 false ones. Still missing: Silicon (400), Halite (311).",
   ]
@@ -22,7 +18,7 @@ test "spikes that are left in are marked as false peaks" {
   tab.click("Use spike removal")
 
   // The seventh spike is on the flank of halite's tallest peak, and is taken for part of it.
-  expect column(tab, 8).count(name => name == "No true peak") == 6
+  expect table_column(tab, 8).count(name => name == "No true peak") == 6
 }
 
 test "spacings follow the wavelength, and one that's impossible is turned down" {
@@ -34,10 +30,10 @@ test "spacings follow the wavelength, and one that's impossible is turned down" 
   tab.press("enter")
 
   // 1 / (2 sin 14.282°) is 2.0268.
-  expect column(tab, 2)[1] == "28.564" and column(tab, 3)[1] == "2.0268"
+  expect table_column(tab, 2)[1] == "28.564" and table_column(tab, 3)[1] == "2.0268"
   tab.type("Wavelength, in Å", each("0", "154", "", "copper"))
   tab.press("enter")
-  expect column(tab, 3)[1] == "2.0268"
+  expect table_column(tab, 3)[1] == "2.0268"
 }
 
 test "an empty table says why" {
@@ -64,14 +60,13 @@ test "Bragg's law is worked out for the tallest peak, or the one that's picked" 
 
 test "a row near an end is named under the table and in the account, until the background is off" {
   set_time_limit(120s)
-  tab = open_tab("/")
-  use_export(tab, export_of(plain_readings().filter(it => it.angle >= 28.4)))
+  tab = tab_with(export_of(plain_readings().filter(it => it.angle >= 28.4)))
   warning = "Peak 1 (28.524°) is too near an end of the scan, or a gap in it, to be trusted. "
     + "The background can’t be known there, so heights, angles and widths may be wrong."
   expect tab.texts(css("#results .warning")) == [warning]
   expect tab.texts(css("article p"))[5].ends_with(" Caution: {warning}")
   tab.click("Use background subtraction")
-  expect column(tab, 2).size == 2 and not tab.screen().contains("too near an end")
+  expect table_column(tab, 2).size == 2 and not tab.screen().contains("too near an end")
 }
 
 test "the page and the report warn of the stretches whose lines were set aside" {
@@ -81,11 +76,10 @@ test "the page and the report warn of the stretches whose lines were set aside" 
     if 26.0 <= it.angle <= 26.06 { "{it.angle} 0" } else { line_of(it) }
   })
 
-  tab = open_tab("/")
-  use_export(tab, lines.join("\n"))
+  tab = tab_with(lines.join("\n"))
   warning = "Lines were set aside in 2 stretches of the scan. The widest is from 28.22° to 28.78°. "
     + "A peak there may be missing or too low, which would make the others look stronger than they are."
-  expect column(tab, 2) == ["40.000"] and tab.texts(css("#results .warning")) == [warning]
+  expect table_column(tab, 2) == ["40.000"] and tab.texts(css("#results .warning")) == [warning]
   expect tab.texts(css("article p"))[0].ends_with(" Caution: {warning}")
   tab.click("Download the report")
   expect tab.downloads()[0].text().contains(" Caution: {warning}\n")

@@ -1,6 +1,6 @@
 import csv
 import test_tabs { css, open_tab }
-import ../worked_scan { use_worked_scan }
+import ../testing/page { use_worked_scan }
 
 with test_tabs
 

@@ -1,6 +1,6 @@
-// Signals for the other tests to work on.
+// Curves and noise, for tests that build a signal of their own.
 import random
-import ./scan { Reading, Scan }
+import ../rules/scan { Reading, Scan }
 
 // A Gaussian, whose `width` is its full width at half its height.
 pub fn bell(x: F64, centre: F64, width: F64, height: F64) -> F64 {
