@@ -1,7 +1,7 @@
 // Kα₂ stripping, as a student meets it.
 import test_tabs { BrowserTab, css, open_tab }
-import ./testing/page { rows_shown, tab_with, table_row }
-import ./testing/scans { high_export_with, pair_export }
+import ./testing/page { rows_shown, tab_with, table_column, table_row }
+import ./testing/scans { export_of, high_export_with, pair_export, plain_peaks, readings_with }
 
 with test_tabs
 
@@ -119,5 +119,19 @@ test "the fourth practice scan is marked right once it's stripped" {
   expect tab.has_text(css("#stripping .warning"), "Try switching this step on.")
   tab.click(switch)
   expect tab.texts(css(".score")) == ["You found 15 of the 15 true peaks, and 0 false ones."]
+  expect tab.count(css(".warning")) == 0
+}
+
+test "stripping, copper's mean, the correction and the heights' box work together" {
+  set_time_limit(120s)
+  added = [(28.572, 4000.0), (40.103, 300.0), (28.0, 1000.0), (28.07, 500.0)]
+  tab = tab_with(export_of(readings_with(plain_peaks + added)))
+  tab.type("X-ray tube", "Cu Kα mean, 1.5418 Å")
+  tab.click(switch)
+  tab.click("Use angle correction")
+  tab.click("Take heights before smoothing")
+  expect rows_shown(tab) == ["27.945° 1003", "28.442° 8007", "39.942° 596"]
+  expect table_column(tab, 3) == ["3.1902", "3.1356", "2.2553"]
+  expect table_column(tab, 5) == ["12.5", "100.0", "7.4"]
   expect tab.count(css(".warning")) == 0
 }

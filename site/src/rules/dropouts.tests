@@ -1,15 +1,14 @@
 // Zeros that the instrument wrote while it wasn't counting.
 import random
-import ../testing/answers { analysed, rows_in }
-import ../testing/scans { export_of, plain_peaks, plain_readings, plain_rows, readings_with }
+import ../testing/answers { analysed, report_on, rows_in, usual }
+import ../testing/scans {
+  export_of, plain_peaks, plain_readings, plain_rows, readings_with, zeroed,
+}
 import ../testing/shapes { bell }
 import ./export { read_export }
+import ./findings { finding }
 import ./peaks { to_float }
 import ./scan { Reading }
-
-fn zeroed(readings: [Reading], from: F64, to: F64) -> List<Reading> {
-  readings.map(it => if from <= it.angle <= to { Reading { ..it, counts: 0.0 } } else { it })
-}
 
 test "a dropout's lines are listed as one, and make no row" {
   (from, to, lines, rows) = each<(F64, F64, Int, List<Text>)>(
@@ -20,6 +19,19 @@ test "a dropout's lines are listed as one, and make no row" {
   text = export_of(zeroed(plain_readings(), from, to))
   expect rows_in(analysed(text)) == rows
   expect read_export(text).skipped.map(it => it.reason.label) == List.filled(lines, "Beam dropout")
+}
+
+test "a lone zero is a dropout, but a lone count of 1 is left for spike removal" {
+  (count, set_aside, summary) = each<(F64, List<(Int, Str)>, Str)>(
+    (0.0, [(501, "Beam dropout")], "Found no spikes."),
+    (1.0, [], "Replaced 1 of 1001 readings. The largest change was 103 counts."),
+  )
+  var readings = plain_readings()
+  readings[500].counts = count
+  text = export_of(readings)
+  expect read_export(text).skipped.map(it => (it.number, it.reason.label)) == set_aside
+  expect finding(:spikes, analysed(text), usual).summary == summary
+  expect rows_in(analysed(text)) == plain_rows and not report_on(text).contains("Caution")
 }
 
 test "a scan with a count of 1 at every tenth reading keeps its zeros" {

@@ -31,6 +31,11 @@ pub fn plain_readings() -> List<Reading> { readings_with(plain_peaks) }
 pub const plain_peaks: List<(F64, F64)> = [(28.5, 8000.0), (40.0, 600.0)]
 pub const plain_rows: List<Text> = ["28.500° 7962", "40.000° 597"]
 
+// As an instrument writes them while its beam is off.
+pub fn zeroed(readings: [Reading], from: F64, to: F64) -> List<Reading> {
+  readings.map(it => if from <= it.angle <= to { Reading { ..it, counts: 0.0 } } else { it })
+}
+
 // The high scan has 301 readings from 66° to 72°, where a peak's Kα₂ is 0.2° away from it.
 fn high_export(signal: fn(F64) -> F64) -> Text {
   lines = List.filled_by(301, i => {

@@ -1,6 +1,6 @@
 import test_tabs { css, open_tab }
-import ../testing/page { table_row, use_worked_scan }
-import ../testing/scans { coarse_export, sharp_peak, worked_export }
+import ../testing/page { rows_shown, tab_with, table_row, use_worked_scan }
+import ../testing/scans { coarse_export, plain_readings, sharp_peak, worked_export, zeroed }
 
 with test_tabs
 
@@ -134,4 +134,20 @@ test "a scan with units or grouped thousands gives the same table as a plain one
   tab.click("Use this scan")
   expect tab.is_visible("1 line set aside") and tab.texts(css(".tally")) == ["→ 1 peak"]
   expect table_row(tab, 1)[1] == "30.000" and table_row(tab, 1)[3] == "287"
+}
+
+test "a downward French CSV lists its dropout's lines, and warns by their measured angles" {
+  set_time_limit(120s)
+  lines = zeroed(plain_readings(), 39.98, 40.04)
+    .reversed()
+    .map(it => "\"{it.angle.to_fixed(2).replace(".", ",")}\",{it.counts}")
+  tab = tab_with(`"2θ","counts"` + "\n" + lines.join("\n"))
+  tab.click("Use angle correction")
+  tab.click("5 lines set aside")
+  expect tab.texts(css("#raw tbody tr > :first-child")) == ["1", "250", "251", "252", "253"]
+  expect tab.texts(css("#raw tbody tr > :nth-child(2)"))
+    == [Text("Not a reading")] + List.filled(4, Text("Beam dropout"))
+  expect rows_shown(tab) == ["28.442° 7962", "39.942° 539"]
+  expect tab.count(css(".warning")) == 1
+  expect tab.has_text(css("#results .warning"), "in 1 stretch of the scan, from 39.96° to 40.06°.")
 }

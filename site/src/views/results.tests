@@ -1,6 +1,6 @@
 import test_tabs { css, open_tab }
-import ../testing/page { tab_with, table_column }
-import ../testing/scans { export_of, line_of, plain_readings }
+import ../testing/page { rows_shown, tab_with, table_column }
+import ../testing/scans { export_of, line_of, plain_peaks, plain_readings, readings_with, zeroed }
 
 with test_tabs
 
@@ -58,11 +58,15 @@ test "Bragg's law is worked out for the tallest peak, or the one that's picked" 
   expect tab.count(css(".sum")) == 0
 }
 
+fn too_near(name: Str) -> Text {
+  "{name} is too near an end of the scan, or a gap in it, to be trusted. "
+    + "The background can’t be known there, so heights, angles and widths may be wrong."
+}
+
 test "a row near an end is named under the table and in the account, until the background is off" {
   set_time_limit(120s)
   tab = tab_with(export_of(plain_readings().filter(it => it.angle >= 28.4)))
-  warning = "Peak 1 (28.524°) is too near an end of the scan, or a gap in it, to be trusted. "
-    + "The background can’t be known there, so heights, angles and widths may be wrong."
+  warning = too_near("Peak 1 (28.524°)")
   expect tab.texts(css("#results .warning")) == [warning]
   expect tab.texts(css("article p"))[5].ends_with(" Caution: {warning}")
   tab.click("Use background subtraction")
@@ -85,4 +89,30 @@ test "the page and the report warn of the stretches whose lines were set aside" 
   expect tab.downloads()[0].text().contains(" Caution: {warning}\n")
   tab.click("31 lines set aside")
   expect tab.count(css("#raw td", text: "Beam dropout")) == 4
+}
+
+test "peak finding's paragraph ends with the note on heights, its own caution, and the table's" {
+  set_time_limit(120s)
+  tab = tab_with(export_of(readings_with(plain_peaks, first: 28.4)))
+  tab.type("Noise threshold", "1.5")
+  tab.click("Take heights before smoothing")
+  expect rows_shown(tab) == ["28.524° 3192", "40.000° 598"]
+  expect tab.texts(css("article p"))[5].ends_with(
+    " Found 2 peaks above the threshold of 7.26 counts. "
+      + "Heights were taken before smoothing, and angles and widths after it. "
+      + "Caution: The threshold is under 2σ, so some of these may be noise. "
+      + "Caution: {too_near("Peak 1 (28.524°)")}"
+  )
+}
+
+test "a stretch's warning comes before an end's, and stays when the background is off" {
+  set_time_limit(120s)
+  tab = tab_with(export_of(zeroed(plain_readings(), 28.62, 29.08)))
+  stretch = "Lines were set aside in 1 stretch of the scan, from 28.6° to 29.1°. "
+    + "A peak there may be missing or too low, which would make the others look stronger than they are."
+  expect rows_shown(tab) == ["28.476° 3157", "40.000° 597"]
+  expect tab.texts(css("#results .warning")) == [stretch, too_near("Peak 1 (28.476°)")]
+  tab.click("Use background subtraction")
+  expect rows_shown(tab) == ["28.501° 8064", "40.000° 699"]
+  expect tab.texts(css("#results .warning")) == [stretch]
 }
