@@ -1,5 +1,4 @@
 // The written account of an analysis, with enough in it for someone else to repeat the work.
-import ./bench { Source }
 import ./export { Export }
 import ./findings { end_warning, finding }
 import ./peak_table

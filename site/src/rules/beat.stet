@@ -1,6 +1,7 @@
 // Finds chatter that happens to come in turn. A steady sweep has a beat, and a line that's off it
 // is only taken for a reading if it's written just as the readings beside it are.
-import ./scan { median, most_steps_apart, steps_between }
+import ./maths { median, steps_between }
+import ./scan { most_steps_apart }
 import ./sweeps { Row, are_alike }
 
 // More odd steps than this come from the instrument or its rounding, and not from chatter.

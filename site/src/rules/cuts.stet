@@ -1,7 +1,8 @@
 // Guesses where spike removal has cut the top off a real peak. A spike rises straight from the
 // background, but a peak's top stands on its flanks.
+import ./maths { median }
 import ./noise { noise_in_range }
-import ./scan { Scan, median }
+import ./scan { Scan }
 
 // The background at a cut is the median of the raw counts within this many readings of its top.
 const level_reach = 10

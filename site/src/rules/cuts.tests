@@ -5,9 +5,10 @@ import ../testing/shapes { tailed }
 import ./account
 import ./export { read_export }
 import ./findings { finding }
+import ./maths { median }
 import ./noise { noise_level }
 import ./pipeline { analyse }
-import ./scan { Scan, median }
+import ./scan { Scan }
 import ./settings { CorrectionSettings, Settings, SpikeSettings }
 
 fn warning_for(text: Str, chosen: Settings = Settings {}) -> Text {

@@ -1,6 +1,6 @@
 // Tells the zeros that an instrument writes while its beam is off from those of a weak scan.
+import ./maths { median }
 import ./noise { noise_level, smallest_change }
-import ./scan { median }
 
 // Zeros are judged by this many readings on each side. Any with fewer between them go together.
 const side_size = 5

@@ -7,7 +7,7 @@ import ../testing/scans {
 import ../testing/shapes { bell }
 import ./export { read_export }
 import ./findings { finding }
-import ./peaks { to_float }
+import ./maths { to_float }
 import ./scan { Reading }
 
 test "a dropout's lines are listed as one, and make no row" {

@@ -3,7 +3,7 @@ import random
 import ../testing/answers { analysed, report_on, rows_in, usual }
 import ../testing/scans { export_of, plain_readings, plain_rows, readings_with }
 import ../testing/shapes { scan_of, with_noise }
-import ./peaks { to_float }
+import ./maths { to_float }
 import ./pipeline { analyse }
 import ./settings { BackgroundSettings, BackgroundWindow, Settings }
 

@@ -1,8 +1,9 @@
 // Picks the readings out of an instrument's export, and accounts for every other line.
 import ./dropouts { dropouts }
+import ./maths { commonest, median, steps_between }
 import ./numbers { DecimalMark }
-import ./scan { Reading, Scan, fewest_readings, median, steps_between }
-import ./sweeps { Row, commonest, finest_step, strays }
+import ./scan { Reading, Scan, fewest_readings }
+import ./sweeps { Row, finest_step, strays }
 
 // No detector counts this high, and sums of larger numbers could overflow.
 const most_counts = 1e15

@@ -1,7 +1,7 @@
 // Says what each step did to this scan, and warns when it seems to have done harm.
 import ./ends { is_near_an_end }
-import ./peaks { to_float }
-import ./pipeline { Analysis, difference }
+import ./maths { difference, to_float }
+import ./pipeline { Analysis }
 import ./scan { Scan, near }
 import ./settings { Settings, Step }
 import ./twins { likely_twins }

@@ -1,5 +1,6 @@
 // Compares the peaks that were found in a practice scan with those that were put in it.
-import ./peaks { Degrees, to_float }
+import ./maths { to_float }
+import ./peaks { Degrees }
 import ./samples { Reflection, Sample }
 
 // `names` has the true name of each reported peak, or none for a false one.

@@ -1,5 +1,6 @@
 // Measures how much a scan's counts scatter by chance.
-import ./scan { Scan, median, steps_between }
+import ./maths { median, steps_between }
+import ./scan { Scan }
 
 // For normal noise, the standard deviation is this many times the median absolute deviation.
 pub const sigma_per_deviation = 1.4826

@@ -21,8 +21,6 @@ pub fn degrees(angle: F64) -> Degrees {
   Degrees.from_float(angle, :half_even) else panic("an angle is a small, finite number")
 }
 
-pub fn to_float<D: Decimal>(number: D) -> F64 { F64.from_decimal(number.units, -D.places) }
-
 // Keeps the candidates that clear the threshold. Of any that are within `gap` of each other, the
 // tallest stands for the rest.
 pub fn select_peaks(candidates: [Peak], threshold: F64, gap: Degrees) -> List<Peak> {

@@ -5,13 +5,13 @@ import ./bragg
 import ./cuts { Cut, is_cut, is_suspect, suspect_cuts, worst_cut_angle }
 import ./ends { is_end_noise }
 import ./holes { deepest_hole, is_in_hole }
+import ./maths { difference, to_float }
 import ./noise { noise_in_range, noise_of }
-import ./peaks { Degrees, Peak, select_peaks, stands_for, to_float }
+import ./peaks { Degrees, Peak, select_peaks, stands_for }
 import ./reference { Match, match_reference }
 import ./scan { Scan }
 import ./settings {
-  BackgroundSettings, Hundredths, PeakSettings, Settings, SmoothingSettings, SpikeSettings, Step,
-  Tube,
+  BackgroundSettings, Hundredths, PeakSettings, Settings, SmoothingSettings, SpikeSettings, Tube,
 }
 import ./smoothing { noise_left, smooth }
 import ./spikes { remove_spikes }
@@ -450,11 +450,6 @@ fn in_degrees(angle: Hundredths) -> Degrees {
   claim result.units == 10 * angle.units
 
   Degrees.units(10 * angle.units)
-}
-
-// What a step took away, given the signal before it and after it.
-pub fn difference(before: [F64], after: [F64]) -> List<F64> {
-  List.filled_by(before.size, i => before[i] - after[i])
 }
 
 // The smoothed signal where it belongs to a reported peak, and zero everywhere else.

@@ -1,5 +1,6 @@
 import ../testing/shapes { are_near, bell, scan_of, tailed, with_noise }
 import ./findings { finding }
+import ./maths { to_float }
 import ./scan { Reading }
 import ./settings { Step, StrippingSettings }
 

@@ -1,5 +1,5 @@
 // The geometry of a chart. A drawing is `size` units each way, and the page stretches it to fit.
-import ./scan { median }
+import ./maths { median }
 
 pub const size = 1000.0
 

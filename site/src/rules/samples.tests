@@ -1,8 +1,8 @@
 import ./export { read_export }
 import ./findings { finding }
 import ./marking { mark }
+import ./maths { to_float }
 import ./peak_table
-import ./peaks { to_float }
 import ./pipeline { analyse }
 import ./settings { BackgroundWindow, Settings }
 

@@ -1,5 +1,5 @@
 // A scan as the instrument measured it.
-import sorted
+import ./maths { median, steps_between }
 
 // With fewer readings there's no telling a peak from noise.
 pub const fewest_readings = 10
@@ -123,14 +123,4 @@ pub fn Scan.by_range(self, counts: [F64], filter: fn([F64], [F64]) -> List<F64>)
   }
 
   filtered
-}
-
-// How far each value is from the next.
-pub fn steps_between(values: [F64]) -> List<F64> {
-  List.filled_by(max(values.size - 1, 0), i => (values[i + 1] - values[i]).abs())
-}
-
-// The median of no values is taken to be zero.
-pub fn median(values: [F64]) -> F64 {
-  if sorted.quantiles(values, [0.5]) is some([middle]) { middle } else { 0.0 }
 }

@@ -1,7 +1,8 @@
 // Everything that a student can adjust. A step that's switched off keeps its other settings.
 import json { Json }
 import ./bragg
-import ./peaks { Degrees, degrees, to_float }
+import ./maths { to_float }
+import ./peaks { Degrees, degrees }
 import ./smoothing { Smoother }
 import ./stripping { Doublet }
 

@@ -1,6 +1,6 @@
 // Removes the one or two stray readings that a cosmic ray or an electrical glitch leaves.
+import ./maths { median }
 import ./noise { sigma_per_deviation }
-import ./scan { median }
 
 // The top of a real peak stands up to about three times its neighbours' scatter above their median.
 const least_scatters = 4.0

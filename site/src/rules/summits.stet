@@ -1,6 +1,6 @@
 // Finds the summits of a signal, and measures each one as a candidate for the peak table.
+import ./maths { median }
 import ./peaks { Degrees, Peak, degrees }
-import ./scan { median }
 
 // From a crest to a trough, noise spans about this many times its σ.
 pub const ripple_sigmas = 7.0

@@ -4,7 +4,7 @@ import ../testing/answers { analysed, rows_in, usual }
 import ../testing/scans { base_count, export_of, plain_peaks, readings_with }
 import ../testing/shapes { bell, scan_of, tailed, with_noise }
 import ./bragg
-import ./peaks { to_float }
+import ./maths { to_float }
 import ./pipeline { Analysis, analyse }
 import ./settings { Ratio, Settings, StrippingSettings }
 

@@ -1,7 +1,8 @@
 // Tells the readings from chatter that looks like one, such as "40 30" for the tube's kV and mA.
 // An instrument sweeps steadily through its angles, and writes each reading in the same way.
 import ./beat
-import ./scan { Reading, fewest_readings, median, most_steps_apart, steps_between }
+import ./maths { commonest, median, steps_between }
+import ./scan { Reading, fewest_readings, most_steps_apart }
 
 // No goniometer tells apart two angles that are closer than this many degrees.
 pub const finest_step = 1e-6
@@ -129,13 +130,6 @@ fn stops_of(rows: [Row]) -> List<Stop> {
   }
 
   stops
-}
-
-// Of several that are equally common, it's the first.
-pub fn commonest<T: Key + Copy>(items: [T]) -> T? {
-  var tally = Map<T, Int>()
-  for same in items.chunks_by(item => item) { tally.get_or_insert(same[0], 0) += same.size }
-  tally.keys().max_by(item => tally.get(item) else 0)
 }
 
 // What a line has besides its digits. A stretch of blanks is one gap.

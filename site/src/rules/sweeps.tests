@@ -2,7 +2,7 @@ import random
 import ../testing/answers { analysed, rows_in }
 import ../testing/scans { export_of, plain_peaks, plain_readings, readings_with }
 import ./export { read_export }
-import ./peaks { to_float }
+import ./maths { to_float }
 import ./settings { Tube }
 
 type Stride = still | short | long | backward

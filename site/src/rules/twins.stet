@@ -1,6 +1,7 @@
 // Guesses which peaks are only the Kα₂ of another.
 import ./bragg
-import ./peaks { Peak, to_float }
+import ./maths { to_float }
+import ./peaks { Peak }
 import ./stripping { Doublet }
 
 // In degrees.

@@ -1,5 +1,6 @@
 // How figures are written, so that the page and the account agree.
-import ./peaks { Degrees, to_float }
+import ./maths { to_float }
+import ./peaks { Degrees }
 import ./settings { Settings, Tube }
 
 // At least three significant figures, since some instruments scale their counts to a maximum of 1.

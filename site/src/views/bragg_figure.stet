@@ -1,7 +1,8 @@
 // Two rays reflecting from neighbouring planes, drawn at a peak's real angle, and with the
 // wavelength to the same scale as the spacing.
 import math { tau }
-import ../rules/peaks { Degrees, to_float }
+import ../rules/maths { to_float }
+import ../rules/peaks { Degrees }
 
 const middle = 150.0
 const top_plane = 112.0

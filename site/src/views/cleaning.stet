@@ -1,6 +1,6 @@
 // The four steps that clean the signal before its peaks are looked for.
 import ../lab
-import ../rules/pipeline { difference }
+import ../rules/maths { difference }
 import ../rules/smoothing { Smoother }
 import ../rules/wording { doublet_text, wavelength_note }
 import ./chart { Chart, TakenAway, Trace }

@@ -1,7 +1,7 @@
 // The step that corrects the instrument's angle offset from a known peak.
 import ../lab
 import ../rules/bragg
-import ../rules/peaks { to_float }
+import ../rules/maths { to_float }
 import ../rules/plot { Span }
 import ../rules/settings { Standard }
 import ./chart { Chart, TakenAway, Trace }

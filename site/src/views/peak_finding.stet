@@ -1,7 +1,6 @@
 // The step that picks the peaks out of the cleaned signal.
 import ../lab
-import ../rules/peaks { to_float }
-import ../rules/pipeline { difference }
+import ../rules/maths { difference, to_float }
 import ../rules/plot { Span }
 import ../viewport
 import ./chart { Chart, TakenAway, Trace }

@@ -3,8 +3,9 @@ import extra/data_table
 import ../lab
 import ../rules/findings { end_warning }
 import ../rules/marking { Marking, mark }
+import ../rules/maths { to_float }
 import ../rules/peak_table { Cells, Column, cells_of, heights_note }
-import ../rules/peaks { Degrees, to_float }
+import ../rules/peaks { Degrees }
 import ../rules/settings { Tube }
 import ../rules/stretches { stretch_warning }
 import ../rules/wording { wavelength_note }

@@ -1,6 +1,6 @@
 // The reported peaks as the rings that a powder throws on a film. Stronger peaks are brighter.
 import ../lab
-import ../rules/peaks { to_float }
+import ../rules/maths { to_float }
 
 pub view Rings() {
   tallest = lab.analysis.tallest()?.peak.height else 1.0
