@@ -69,7 +69,7 @@ Smoothing flattens sharp peaks more than broad ones, which skews their relative 
 - **A gap of over twenty usual steps, and over 0.25°, parts a scan into ranges.** Each is cleaned and measured by itself, with the whole scan's σ. The charts still draw a line across the gap.
 - **A peak leans on an end** if it needs its range's first or last five readings, for its top or for a dip of more than the threshold on either side. Smoothing does little there, so its prominence has to be seven times the raw noise, which is the larger of σ and that at its top.
 - **While background subtraction is on, a row is too near an end** if it was measured less than half the background window from its range's first or last reading. That's 1.5° at the usual settings. It keeps its figures, and a warning under the table and in the account names it.
-- **Zeros are a beam dropout if the counts fall to them at once, from well above zero.** Their lines are set aside, even a single one. Every other count within five readings of them in the export has to be at least 3σ, and at least 15 photons. Here a photon is the smallest change from one count to the next. On each side, the nearest count also has to be at least a tenth of those five's median. Zeros with under five readings between them stand or fall together, and such a broken run is never a dropout in a scan that's over half zeros.
+- **Zeros are a beam dropout if the counts fall to them at once, from well above zero.** Their lines are set aside, even a single one. Every other count within five readings of them in the export has to be at least 3σ, and at least 15 grains. A *grain* is the smallest change from one count to the next. On each side, the nearest count also has to be at least a tenth of those five's median. Zeros with under five readings between them stand or fall together, and such a broken run is never a dropout in a scan that's over half zeros.
 - **A stretch of lines that were set aside gets a warning,** under the table and in the account. That's where lines were set aside between two readings that follow one another in the export, are neighbours in the scan, and are over three usual steps apart. The warning counts the stretches, and gives the measured angles on both sides of the widest (the lowest, on a tie).
 - **The first reading at an angle is kept.** Later ones are set aside and not averaged.
 - **A line is CSV if a comma, semicolon or tab touches its first quoted cell.** That separator parts all its cells, quoted or not, except inside quotes. Each line is read by itself, so the rest of a cell that runs over several lines is a line of its own.

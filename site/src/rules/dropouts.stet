@@ -5,10 +5,12 @@ import ./noise { noise_level, smallest_change }
 // Zeros are judged by this many readings on each side. Any with fewer between them go together.
 const side_size = 5
 
-// Chance gives a zero about once in three million readings, where this many photons are due.
-const fewest_photons = 15.0
+// A scan's grain is the smallest change from one count to the next, which is at least what a photon
+// adds. Where this many photons are due, chance gives a zero about once in three million readings.
+// `Scan.photon` is no use here, since only a scan that's mostly zeros has one.
+const fewest_grains = 15.0
 
-// A scan whose counts were rescaled one by one doesn't show a photon, but it does show its noise.
+// A scan whose counts were rescaled one by one has next to no grain, but it does show its noise.
 const least_sigmas = 3.0
 
 // The positions of the zeros that aren't readings. `counts` are in the order they were written.
@@ -16,8 +18,8 @@ pub fn dropouts(counts: [F64]) -> List<Int> {
   claim every position in result { counts.get(position) == some(0.0) }
 
   if not counts.has(0.0) { return [] }
-  photon = smallest_change(counts) else return []
-  least = max(fewest_photons * photon, least_sigmas * noise_level(counts))
+  grain = smallest_change(counts) else return []
+  least = max(fewest_grains * grain, least_sigmas * noise_level(counts))
 
   // If most counts are zero, those that come between zeros are lone photons, and not the beam.
   may_flicker = 2 * counts.count(it => it == 0.0) <= counts.size

@@ -120,7 +120,7 @@ test "an angle that's measured again after a dropout keeps its real reading" {
     == whole
 }
 
-test "the counts around a dropout are all 15 photons and 3σ, and fall to it at once" {
+test "the counts around a dropout are all 15 grains and 3σ, and fall to it at once" {
   (side, is_dropout) = each<(List<F64>, Bool)>(
     ([15.0, 15.0, 15.0, 15.0, 15.0, 14.0], true),
     ([15.0, 15.0, 15.0, 15.0, 14.0], false),

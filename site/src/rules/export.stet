@@ -3,7 +3,7 @@ import ./dropouts { dropouts }
 import ./maths { commonest, median, steps_between }
 import ./numbers { DecimalMark }
 import ./scan { Reading, Scan, fewest_readings }
-import ./sweeps { Row, finest_step, strays }
+import ./sweeps { Entry, finest_step, strays }
 
 // No detector counts this high, and sums of larger numbers could overflow.
 const most_counts = 1e15
@@ -140,7 +140,7 @@ pub fn read_export(text: Str, chosen: Columns? = none) -> Export {
 
   var reasons = lines.map(line => fault(line, column_count, columns, unit))
   spec faults = reasons
-  for position in strays(rows_of(lines, reasons, columns)) {
+  for position in strays(entries_of(lines, reasons, columns)) {
     invariant every i, reason in reasons { reason == faults[i] or reason == some(:stray) }
 
     reasons[position] = :stray
@@ -148,7 +148,7 @@ pub fn read_export(text: Str, chosen: Columns? = none) -> Export {
 
   // These go before the repeats, so that an angle that's measured again keeps its real reading.
   mark_dropouts(lines, columns, edit reasons)
-  kept = first_at_each_angle(rows_of(lines, reasons, columns), edit reasons)
+  kept = first_at_each_angle(entries_of(lines, reasons, columns), edit reasons)
 
   Export {
     scan: Scan.from_readings(kept.map(line => line.reading)),
@@ -224,7 +224,7 @@ fn are_pairs_spaced(
   commonest(votes) else false
 }
 
-// The angle comes first, unless the first column only numbers the rows from 0 or 1.
+// The angle comes first, unless the first column only numbers the lines from 0 or 1.
 fn guess_columns(lines: [Line], column_count: Int) -> Columns {
   firsts =
     lines.filter_map(it => if it.values.size == column_count { it.values.first() } else { none })
@@ -261,26 +261,26 @@ fn fault(line: Line, column_count: Int, columns: Columns, unit: Str) -> Reason? 
 }
 
 // The lines that there's no reason yet to set aside.
-fn rows_of(lines: [Line], reasons: [Reason?], columns: Columns) -> List<Row> {
+fn entries_of(lines: [Line], reasons: [Reason?], columns: Columns) -> List<Entry> {
   require reasons.size == lines.size
 
   claim every i, reason in reasons {
-    result.count(row => row.position == i) == if reason is none { 1 } else { 0 }
+    result.count(entry => entry.position == i) == if reason is none { 1 } else { 0 }
   }
 
-  claim every row in result {
-    0 <= row.position < lines.size
-      and is_read_from(row.reading, lines[row.position].values, columns)
+  claim every entry in result {
+    0 <= entry.position < lines.size
+      and is_read_from(entry.reading, lines[entry.position].values, columns)
   }
 
-  var rows = List<Row>()
+  var entries = List<Entry>()
   for position, line in lines {
     if reasons[position] is not none { continue }
     reading = Reading { angle: line.values[columns.angle], counts: line.values[columns.counts] }
-    rows.push(Row { position, text: line.text, reading, gaps_in_count: line.gaps_in_count })
+    entries.push(Entry { position, text: line.text, reading, gaps_in_count: line.gaps_in_count })
   }
 
-  rows
+  entries
 }
 
 fn mark_dropouts(lines: [Line], columns: Columns, edit reasons: List<Reason?>) {
@@ -292,14 +292,16 @@ fn mark_dropouts(lines: [Line], columns: Columns, edit reasons: List<Reason?>) {
       or (reasons[i] == some(:dropout) and lines[i].values.get(columns.counts) == some(0.0))
   }
 
-  rows = rows_of(lines, reasons, columns)
-  for at in dropouts(rows.map(row => row.reading.counts)) { reasons[rows[at].position] = :dropout }
+  entries = entries_of(lines, reasons, columns)
+  for at in dropouts(entries.map(entry => entry.reading.counts)) {
+    reasons[entries[at].position] = :dropout
+  }
 }
 
-// Marks the other rows as repeats.
-fn first_at_each_angle(rows: [Row], edit reasons: List<Reason?>) -> List<KeptLine> {
+// Marks the other entries as repeats.
+fn first_at_each_angle(entries: [Entry], edit reasons: List<Reason?>) -> List<KeptLine> {
   proved require every i, reason in reasons {
-    rows.count(row => row.position == i) == if reason is none { 1 } else { 0 }
+    entries.count(entry => entry.position == i) == if reason is none { 1 } else { 0 }
   }
 
   claim reasons.size == (old reasons).size
@@ -310,27 +312,27 @@ fn first_at_each_angle(rows: [Row], edit reasons: List<Reason?>) -> List<KeptLin
   claim every i, reason in old reasons { reasons[i] == reason or reasons[i] == some(:repeat) }
 
   claim every line in result {
-    any row in rows {
-      line.number == row.position + 1 and identical(line.reading, row.reading)
+    any entry in entries {
+      line.number == entry.position + 1 and identical(line.reading, entry.reading)
     }
   }
 
   claim every i in 1..result.size { result[i - 1].reading.angle < result[i].reading.angle }
 
   // The sort is stable, so it's the first reading at each angle that's kept.
-  by_angle = rows.sorted_by(row => row.reading.angle)
+  by_angle = entries.sorted_by(entry => entry.reading.angle)
   var kept = List<KeptLine>()
-  for at, row in by_angle {
+  for at, entry in by_angle {
     invariant every i, reason in reasons {
       kept.count(line => line.number == i + 1) + by_angle[at..].count(it => it.position == i)
         == if reason is none { 1 } else { 0 }
     }
 
-    if kept.last() is some(last) and not (row.reading.angle - last.reading.angle >= finest_step) {
-      reasons[row.position] = :repeat
+    if kept.last() is some(last) and not (entry.reading.angle - last.reading.angle >= finest_step) {
+      reasons[entry.position] = :repeat
     } else {
-      proof if kept.last() is some(last) { a_step_rises(last.reading.angle, row.reading.angle) }
-      kept.push(KeptLine { number: row.position + 1, reading: row.reading })
+      proof if kept.last() is some(last) { a_step_rises(last.reading.angle, entry.reading.angle) }
+      kept.push(KeptLine { number: entry.position + 1, reading: entry.reading })
     }
   }
 

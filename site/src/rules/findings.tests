@@ -19,7 +19,7 @@ test "the usual settings raise no warning, once the lime is stripped" {
   expect warnings(sample, Settings {}.switched(:stripping, sample == :lime)) == ""
 }
 
-test "a dropout counts as a spike" {
+test "a low reading that was raised counts as a spike" {
   expect of_spikes([0.0, 120.0, 0.0, -340.0]).summary
     == "Replaced 2 of 4 readings. The largest change was 340 counts."
 }

@@ -168,7 +168,7 @@ pub fn analyse(scan: Scan, settings: Settings) -> Analysis {
       )
         or (settings.peaks.is_on
           and is_in_both(
-            Survivor { top: i, height_before: level },
+            Survivor { top: i, height_without_stripping: level },
             peaks_in(scan, without_stripping, floor_without, asked),
             peaks_in(scan, result.smoothed, floor_alone, asked),
           ))
@@ -359,12 +359,12 @@ fn crest_of(smoothed: [F64], ceiling: [F64], real: [Survivor]) -> List<F64> {
 
   claim result.size == smoothed.size and every i, level in result {
     identical(level, min(smoothed[i], ceiling[i])) or any survivor in real {
-      survivor.top == i and identical(survivor.height_before, level)
+      survivor.top == i and identical(survivor.height_without_stripping, level)
     }
   }
 
   var crest = List.filled_by(smoothed.size, i => min(smoothed[i], ceiling[i]))
-  for survivor in real { crest[survivor.top] = survivor.height_before }
+  for survivor in real { crest[survivor.top] = survivor.height_without_stripping }
   crest
 }
 

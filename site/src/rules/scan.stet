@@ -24,7 +24,7 @@ pub type Scan {
   // A scan may leave out some angles, and those gaps part it into ranges. This numbers the range
   // that each reading is in.
   pub readonly ranges: List<Int>,
-  // What one photon is written as, if the scan is weak enough to show that.
+  // What one photon is written as, if the scan is weak enough to show that as its smallest count.
   pub readonly photon: F64?,
 }
   claim @angles.size == @counts.size and @angles.size >= fewest_readings

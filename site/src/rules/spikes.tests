@@ -1,6 +1,6 @@
 import ../testing/shapes { bell }
 
-test "a spike or a dropout is replaced, wherever it falls" {
+test "a lone high or low reading is replaced, wherever it falls" {
   flat = List.filled(12, 100.0)
   var counts = copy flat
   counts[each(0..12)] = each(900.0, 0.0)

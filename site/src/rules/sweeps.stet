@@ -22,28 +22,32 @@ const table_step = 1.0
 // In ångströms. No X-ray tube's is longer.
 const longest_wavelength = 3.0
 
-// A line that could be a reading, with its position among the lines. Its count has gaps if spaces
-// group its thousands as well as parting its columns.
-pub data Row { position: Int, text: Text, reading: Reading, gaps_in_count: Int = 0 }
+// An entry is a line that could be a reading, with its position among the lines. Its count has gaps
+// if spaces group its thousands as well as parting its columns.
+pub data Entry { position: Int, text: Text, reading: Reading, gaps_in_count: Int = 0 }
 
-// Rows that come together, with the same angle and punctuation, stand or fall as one stop.
+// Entries that come together, with the same angle and punctuation, stand or fall as one stop.
 type Stop { angle: F64, punctuation: Punctuation, is_grouped: Bool, positions: List<Int> }
 
-// Returns the positions of the rows that aren't part of a sweep.
-pub fn strays(rows: [Row]) -> List<Int> {
-  var positions = out_of_turn(rows)
-  positions += beat.squeezed_in(without(rows, positions))
-  positions + beat.at_the_ends(without(rows, positions))
+// Returns the positions of the entries that aren't part of a sweep.
+pub fn strays(entries: [Entry]) -> List<Int> {
+  var positions = out_of_turn(entries)
+  positions += beat.squeezed_in(without(entries, positions))
+  positions + beat.at_the_ends(without(entries, positions))
 }
 
-fn without(rows: [Row], positions: [Int]) -> List<Row> {
+fn without(entries: [Entry], positions: [Int]) -> List<Entry> {
   unwanted = Set.of(positions)
-  rows.filter(row => not unwanted.has(row.position))
+  entries.filter(entry => not unwanted.has(entry.position))
 }
 
-fn out_of_turn(rows: [Row]) -> List<Int> {
+fn out_of_turn(entries: [Entry]) -> List<Int> {
   // Most exports are one unbroken sweep, and this saves weighing their runs.
-  if is_one_sweep(rows.map(row => row.reading.angle)) { [] } else { strays_by_weight(rows) }
+  if is_one_sweep(entries.map(entry => entry.reading.angle)) {
+    []
+  } else {
+    strays_by_weight(entries)
+  }
 }
 
 fn is_one_sweep(angles: [F64]) -> Bool {
@@ -53,8 +57,8 @@ fn is_one_sweep(angles: [F64]) -> Bool {
   steps.all(step => finest_step <= step <= far)
 }
 
-fn strays_by_weight(rows: [Row]) -> List<Int> {
-  stops = stops_of(rows)
+fn strays_by_weight(entries: [Entry]) -> List<Int> {
+  stops = stops_of(entries)
   by_angle = stops.sorted_by(stop => stop.angle)
   distinct = by_angle.chunks_by(stop => stop.angle)
   gaps = steps_between(distinct.map(same => same[0].angle)).filter(it => it >= finest_step)
@@ -67,7 +71,7 @@ fn strays_by_weight(rows: [Row]) -> List<Int> {
   styles = distinct.map(same => same[0].punctuation)
   usual = commonest(styles) else panic("a step needs two stops")
 
-  // The rows' order tells nothing unless sweeps take in most of them, a step at a time. A
+  // The entries' order tells nothing unless sweeps take in most of them, a step at a time. A
   // spreadsheet may have sorted them by their counts.
   as_written = Layout(stops, usual, far)
   swept = as_written.swept_angles()
@@ -80,7 +84,7 @@ fn strays_by_weight(rows: [Row]) -> List<Int> {
   found.filter(position => not surveyed.has(position))
 }
 
-// The positions of the rows in steady sweeps whose steps are over twice the usual one.
+// The positions of the entries in steady sweeps whose steps are over twice the usual one.
 fn in_surveys(stops: [Stop], usual: Punctuation, usual_step: F64) -> Set<Int> {
   var positions = List<Int>(), first = 0
   for end in 2..=stops.size {
@@ -113,19 +117,19 @@ fn repeated_step(stops: [Stop], i: Int) -> F64? {
   if (next - last).abs() < last.abs() / 10.0 { next.abs() } else { none }
 }
 
-fn stops_of(rows: [Row]) -> List<Stop> {
+fn stops_of(entries: [Entry]) -> List<Stop> {
   var stops = List<Stop>()
-  for row in rows {
-    (angle, is_grouped) = (row.reading.angle, row.gaps_in_count > 0)
-    var marks = punctuation(row.text)
-    marks.gaps -= row.gaps_in_count
+  for entry in entries {
+    (angle, is_grouped) = (entry.reading.angle, entry.gaps_in_count > 0)
+    var marks = punctuation(entry.text)
+    marks.gaps -= entry.gaps_in_count
     if edit stops.last() is some(last)
         and last.angle == angle
         and last.punctuation == marks
         and last.is_grouped == is_grouped {
-      last.positions.push(row.position)
+      last.positions.push(entry.position)
     } else {
-      stops.push(Stop { angle, punctuation: marks, is_grouped, positions: [row.position] })
+      stops.push(Stop { angle, punctuation: marks, is_grouped, positions: [entry.position] })
     }
   }
 
@@ -152,7 +156,7 @@ fn punctuation(line: Str) -> Punctuation {
   marks
 }
 
-pub fn are_alike(a: Row, b: Row) -> Bool { punctuation(a.text) == punctuation(b.text) }
+pub fn are_alike(a: Entry, b: Entry) -> Bool { punctuation(a.text) == punctuation(b.text) }
 
 // A line that only lacks some usual marks may be a reading whose "40.00" was trimmed to "40".
 fn Punctuation.weight(self, usual: Punctuation) -> Int {

@@ -11,7 +11,7 @@ test "skipping the weighing of an unbroken sweep changes nothing" (
   size: u8,
   oddities: List<(u8, Stride, Text)>,
 ) {
-  var rows = List<Row>(), angle = 40.0
+  var entries = List<Entry>(), angle = 40.0
   for position in 0..Int(size % 40) {
     (_, stride, text) = oddities.first_where(it => it.0 == position) else (0, :short, "")
     angle += match stride {
@@ -21,10 +21,10 @@ test "skipping the weighing of an unbroken sweep changes nothing" (
       :backward => -0.02
     }
 
-    rows.push(Row { position, text, reading: Reading { angle, counts: 1.0 } })
+    entries.push(Entry { position, text, reading: Reading { angle, counts: 1.0 } })
   }
 
-  expect out_of_turn(rows) == strays_by_weight(rows)
+  expect out_of_turn(entries) == strays_by_weight(entries)
 }
 
 test "a survey is kept, though a much finer close-up follows it" {

@@ -3,11 +3,11 @@ import fields
 import extra/data_table
 import ../rules/export { SkippedLine }
 
-data Row { number: Text, text: Text, reason: Text }
-Row is fields.Fields
+data ListedLine { number: Text, text: Text, reason: Text }
+ListedLine is fields.Fields
 
 pub view SkippedLines(lines: List<SkippedLine>) {
-  live rows = lines.map(it => Row {
+  live rows = lines.map(it => ListedLine {
     number: "{it.number}",
     text: it.text.first_bytes(200),
     reason: it.reason.label,
