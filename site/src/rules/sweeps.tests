@@ -1,30 +1,71 @@
+// Real sweeps, which are kept however they're laid out.
 import random
 import ../testing/answers { analysed, rows_in }
-import ../testing/scans { export_of, plain_peaks, plain_readings, readings_with }
+import ../testing/exports { short_counts, short_sweep }
+import ../testing/scans { export_of, plain_peaks, readings_with }
 import ./export { read_export }
-import ./maths { to_float }
-import ./settings { Tube }
 
-type Stride = still | short | long | backward
+test "both ranges of a scan with a gap are kept" {
+  read = read_export((short_sweep() + ["50.00 7", "50.02 8"]).join("\n"))
+  expect read.kept.size == 14 and read.skipped.is_empty()
+  expect (try read.scan).step().is_near(0.02, 1e-9)
+}
 
-test "skipping the weighing of an unbroken sweep changes nothing" (
-  size: u8,
-  oddities: List<(u8, Stride, Text)>,
-) {
-  var entries = List<Entry>(), angle = 40.0
-  for position in 0..Int(size % 40) {
-    (_, stride, text) = oddities.first_where(it => it.0 == position) else (0, :short, "")
-    angle += match stride {
-      :still => 0.0
-      :short => 0.02
-      :long => 0.5
-      :backward => -0.02
-    }
+test "two ranges that are written in alternate lines are both kept" {
+  lines = List.filled_by(12, i => "{short_sweep()[i]}\n50.{(2 * i).zero_pad(2)} 7") + ["20.24 112"]
+  expect read_export(lines.join("\n")).scan?.counts
+    == short_counts() + [112.0] + List.filled(12, 7.0)
+}
 
-    entries.push(Entry { position, text, reading: Reading { angle, counts: 1.0 } })
-  }
+test "of two sweeps the first is kept, and the second fills in beyond it" {
+  longer = List.filled_by(each(15, 40), i => "20.{(2 * i).zero_pad(2)} 7")
+  second = if each(false, true) { longer.reversed() } else { longer }
+  read = read_export((short_sweep() + second).join("\n"))
+  expect read.scan?.counts == short_counts() + List.filled(second.size - 12, 7.0)
+  expect read.skipped.all(it => it.reason == :repeat)
+}
 
-  expect out_of_turn(entries) == strays_by_weight(entries)
+test "an export without chatter keeps the first reading at each of its angles" {
+  // Each range has its first angle and its step, in hundredths, and its number of readings.
+  ranges = each<List<(Int, Int, Int)>>(
+    [(2000, 2, 50), (2098, 2, 80)],
+    [(2000, 2, 50), (2086, 2, 80)],
+    [(2000, 2, 50), (2084, 2, 80)],
+    [(2000, 1, 50), (2050, 10, 20)],
+    [(5000, 2, 50), (2000, 2, 20)],
+    [(2000, 2, 50), (3000, 2, 4), (4000, 2, 20)],
+    [(2000, 5, 50), (2100, 1, 30)],
+    [(2000, 2, 50), (2099, -2, 50)],
+    [(2000, 2, 50), (2099, -2, 20)],
+    [(2000, 2, 20), (2039, -2, 50)],
+  )
+  times = each(1, 2, 12)
+  angles = ranges.flat_map(((first, step, size)) => {
+    List.filled_by(size * times, i => first + step * (i / times))
+  })
+
+  text = List.filled_by(angles.size, i => "{(F64(angles[i]) / 100.0).to_fixed(2)} {i}").join("\n")
+  firsts = List.filled_by(6000, angle => angles.find(angle)).filter_map(it => F64(try it))
+  expect read_export(text).scan?.counts == firsts
+}
+
+test "sweeps whose angles differ by a hair don't make the rest of the scan look far apart" {
+  again = List.filled_by(60, i => "20.{(2 * (i % 12)).zero_pad(2)}0{1 + i / 12} 7")
+  read = read_export((List.filled_by(40, i => "20.{(2 * i).zero_pad(2)}00 5") + again).join("\n"))
+  expect read.kept.size == 100
+}
+
+test "a sweep that's half fine and half coarse is kept whole" {
+  angles = [40.02, 40.52, 40.54, 40.56, 40.58, 40.6, 40.62, 41.12, 41.62, 42.12, 42.62]
+  expect read_export(angles.map(angle => "{angle} 5").join("\n")).scan?.angles == angles.list()
+}
+
+test "rows that are in no order are all kept" (seed: u32) {
+  size = each(12, 40, 300)
+  var rows = List.filled_by(size, i => "{(20.0 + 0.02 * F64(i)).to_fixed(2)} {i}")
+  var rng = random.new(seed)
+  rng.shuffle(edit rows)
+  expect read_export("40 30\n" + rows.join("\n")).scan?.counts == List.filled_by(size, i => F64(i))
 }
 
 test "a survey is kept, though a much finer close-up follows it" {
@@ -61,45 +102,24 @@ test "a survey and a longer close-up are both kept whole, whatever their steps a
     == Set.of(angles).keys().sorted().map(it => F64(it) / 1000.0)
 }
 
-test "a header's table of round numbers isn't a survey" {
-  (step, value) = each((5.0, "45"), (1.0, "45"), (0.5, "4.5"))
-  table_lines = List.filled_by(12, i => "{(50.0 + step * F64(i)).to_fixed(1)} {value}")
-  readings = readings_with([], last: 27.0)
-  read = read_export(table_lines.join("\n") + "\n" + export_of(readings))
-  expect read.kept.map(it => it.reading) == readings
-}
+type Stride = still | short | long | backward
 
-test "a header's two wavelengths are set aside" {
-  read = read_export("1.540598 1.0\n1.544426 0.5\n" + export_of(plain_readings()))
-  expect read.skipped.map(it => (it.number, it.reason)) == [(1, :stray), (2, :stray)]
-  expect read.kept.map(it => it.reading) == plain_readings()
-}
-
-test "no tube's wavelengths are readings, however they and the scan are written" (
-  tube: Tube,
-  seed: u32,
+test "skipping the weighing of an unbroken sweep changes nothing" (
+  size: u8,
+  oddities: List<(u8, Stride, Text)>,
 ) {
-  var rng = random.new(seed)
-  (first, second) = (tube.wavelength else return, tube.alpha2 else return)
-  weights = [["1.0", "0.5"], ["100", "50"]][rng.below(2)]
-  header = "{to_float(first)} {weights[0]}\n{to_float(second)} {weights[1]}"
+  var entries = List<Entry>(), angle = 40.0
+  for position in 0..Int(size % 40) {
+    (_, stride, text) = oddities.first_where(it => it.0 == position) else (0, :short, "")
+    angle += match stride {
+      :still => 0.0
+      :short => 0.02
+      :long => 0.5
+      :backward => -0.02
+    }
 
-  // Copper's two lines are 0.004 apart, and a scan with a close-up has no one step.
-  step = [0.004, 0.02, 0.05][rng.below(3)]
-  start = 5.0 + F64(rng.below(30))
-  var readings = readings_with([], first: start, last: start + 40.0 * step, step: step)
-  if rng.below(2) == 0 {
-    readings += readings_with([], first: 50.0, last: 52.0, step: 0.1)
+    entries.push(Entry { position, text, reading: Reading { angle, counts: 1.0 } })
   }
 
-  text = export_of(readings)
-  read =
-    read_export(each("{header}\n{text}", "{header}\n2theta counts\n{text}", "{text}\n{header}"))
-  expect read.kept.map(it => it.reading) == readings
-}
-
-test "a scan may itself be at angles as low as a wavelength" {
-  readings = readings_with([], first: 1.0, last: each(1.18, 4.0))
-    + readings_with([], first: 20.0, last: each(20.02, 22.0))
-  expect read_export(export_of(readings)).kept.map(it => it.reading) == readings
+  expect out_of_turn(entries) == strays_by_weight(entries)
 }
