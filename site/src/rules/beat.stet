@@ -1,8 +1,8 @@
 // Finds chatter that happens to come in turn. A steady sweep has a beat, and a line that's off it
 // is only taken for a reading if it's written just as the readings beside it are.
+import ./entries { Entry, are_alike }
 import ./maths { median, steps_between }
 import ./scan { most_steps_apart }
-import ./sweeps { Entry, are_alike }
 
 // More odd steps than this come from the instrument or its rounding, and not from chatter.
 const most_odd_steps = 8

@@ -1,9 +1,10 @@
 // Picks the readings out of an instrument's export, and accounts for every other line.
 import ./dropouts { dropouts }
+import ./entries { Entry, finest_step }
 import ./maths { commonest, median, steps_between }
 import ./numbers { DecimalMark }
 import ./scan { Reading, Scan, fewest_readings }
-import ./sweeps { Entry, finest_step, strays }
+import ./strays { strays }
 
 // No detector counts this high, and sums of larger numbers could overflow.
 const most_counts = 1e15

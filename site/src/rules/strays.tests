@@ -5,6 +5,7 @@ import ../testing/exports { Dialect, around_forty, short_counts, short_sweep }
 import ../testing/scans { export_of, plain_readings, readings_with }
 import ./export { read_export }
 import ./maths { to_float }
+import ./scan { Reading }
 import ./settings { Tube }
 
 test "bare numbers neither replace a reading nor cut one off, wherever they fall" {
@@ -152,4 +153,26 @@ test "a scan may itself be at angles as low as a wavelength" {
   readings = readings_with([], first: 1.0, last: each(1.18, 4.0))
     + readings_with([], first: 20.0, last: each(20.02, 22.0))
   expect read_export(export_of(readings)).kept.map(it => it.reading) == readings
+}
+
+type Stride = still | short | long | backward
+
+test "skipping the weighing of an unbroken sweep changes nothing" (
+  size: u8,
+  oddities: List<(u8, Stride, Text)>,
+) {
+  var entries = List<Entry>(), angle = 40.0
+  for position in 0..Int(size % 40) {
+    (_, stride, text) = oddities.first_where(it => it.0 == position) else (0, :short, "")
+    angle += match stride {
+      :still => 0.0
+      :short => 0.02
+      :long => 0.5
+      :backward => -0.02
+    }
+
+    entries.push(Entry { position, text, reading: Reading { angle, counts: 1.0 } })
+  }
+
+  expect out_of_turn(entries) == strays_by_weight(entries)
 }

@@ -1,11 +1,8 @@
-// Tells the readings from chatter that looks like one, such as "40 30" for the tube's kV and mA.
-// An instrument sweeps steadily through its angles, and writes each reading in the same way.
-import ./beat
+// Traces the sweeps among an export's entries, and says how each entry stands to them. An
+// instrument sweeps steadily through its angles, and writes each reading in the same way.
+import ./entries { Entry, Punctuation, finest_step, punctuation }
 import ./maths { commonest, median, steps_between }
-import ./scan { Reading, fewest_readings, most_steps_apart }
-
-// No goniometer tells apart two angles that are closer than this many degrees.
-pub const finest_step = 1e-6
+import ./scan { fewest_readings, most_steps_apart }
 
 // A sweep's next reading is looked for within this many stops.
 const lookahead = 8
@@ -19,45 +16,31 @@ const sweep_weight = full_weight * fewest_readings
 // In degrees. Numbers that are this far apart are more likely a header's table than a survey.
 const table_step = 1.0
 
-// In ångströms. No X-ray tube's is longer.
-const longest_wavelength = 3.0
-
-// An entry is a line that could be a reading, with its position among the lines. Its count has gaps
-// if spaces group its thousands as well as parting its columns.
-pub data Entry { position: Int, text: Text, reading: Reading, gaps_in_count: Int = 0 }
-
 // Entries that come together, with the same angle and punctuation, stand or fall as one stop.
-type Stop { angle: F64, punctuation: Punctuation, is_grouped: Bool, positions: List<Int> }
+pub data Stop { angle: F64, punctuation: Punctuation, is_grouped: Bool, positions: List<Int> }
 
-// Returns the positions of the entries that aren't part of a sweep.
-pub fn strays(entries: [Entry]) -> List<Int> {
-  var positions = out_of_turn(entries)
-  positions += beat.squeezed_in(without(entries, positions))
-  positions + beat.at_the_ends(without(entries, positions))
-}
+// A stop has the first of these that's true of it.
+pub type Standing =
+  // A survey is a steady sweep whose steps are over twice the usual one. If a close-up has more
+  // readings, the usual step is too fine to judge the survey by.
+  | in_a_survey
+  // No stop near it is a step away.
+  | alone
+  // A heavier run leaves it out.
+  | passed_over
+  | in_a_sweep
+  // Its run is short, as a log of temperatures is, and competes with a sweep for its angles.
+  | intruding
+  // Its run is short, and lies outside the sweeps that the export has.
+  | in_a_short_range
+  // Its run is short, but the export has no sweep at all.
+  | in_a_short_scan
 
-fn without(entries: [Entry], positions: [Int]) -> List<Entry> {
-  unwanted = Set.of(positions)
-  entries.filter(entry => not unwanted.has(entry.position))
-}
+// `swept` has the sweeps' angles in rising order, and `surveyed` has the surveys' positions.
+pub type Sweeps { layout: Layout, swept: List<F64>, surveyed: Set<Int> }
 
-fn out_of_turn(entries: [Entry]) -> List<Int> {
-  // Most exports are one unbroken sweep, and this saves weighing their runs.
-  if is_one_sweep(entries.map(entry => entry.reading.angle)) {
-    []
-  } else {
-    strays_by_weight(entries)
-  }
-}
-
-fn is_one_sweep(angles: [F64]) -> Bool {
-  if angles.size < 2 or not angles.is_sorted() { return false }
-  steps = steps_between(angles)
-  far = most_steps_apart * median(steps)
-  steps.all(step => finest_step <= step <= far)
-}
-
-fn strays_by_weight(entries: [Entry]) -> List<Int> {
+// Returns none if there's only one angle.
+pub fn sweeps_among(entries: [Entry]) -> Sweeps? {
   stops = stops_of(entries)
   by_angle = stops.sorted_by(stop => stop.angle)
   distinct = by_angle.chunks_by(stop => stop.angle)
@@ -65,11 +48,12 @@ fn strays_by_weight(entries: [Entry]) -> List<Int> {
 
   // Sweeps that almost coincide leave gaps that are much smaller than their step.
   step = max(median(gaps), steady_step(stops) else 0.0)
-  if step == 0.0 { return [] }  // With only one angle, there's no sweep to stray from.
+  if step == 0.0 { return none }
 
   far = most_steps_apart * step
   styles = distinct.map(same => same[0].punctuation)
   usual = commonest(styles) else panic("a step needs two stops")
+  surveyed = in_surveys(stops, usual, step)
 
   // The entries' order tells nothing unless sweeps take in most of them, a step at a time. A
   // spreadsheet may have sorted them by their counts.
@@ -77,14 +61,33 @@ fn strays_by_weight(entries: [Entry]) -> List<Int> {
   swept = as_written.swept_angles()
   is_in_order = 3 * swept.size >= 2 * styles.count(style => style == usual)
     and median(steps_between(swept)) < 1.5 * step
-  found = if is_in_order { as_written.strays() } else { Layout(by_angle, usual, far).strays() }
+  if is_in_order {
+    return Sweeps { layout: as_written, swept: swept.sorted(), surveyed }
+  }
 
-  // If a close-up has more readings than its survey, the usual step is too fine to judge both.
-  surveyed = in_surveys(stops, usual, step)
-  found.filter(position => not surveyed.has(position))
+  as_sorted = Layout(by_angle, usual, far)
+  Sweeps { swept: as_sorted.swept_angles(), layout: as_sorted, surveyed }
 }
 
-// The positions of the entries in steady sweeps whose steps are over twice the usual one.
+pub fn Sweeps.stops(self) -> [Stop] { @layout.stops }
+
+pub fn Sweeps.standing(self, i: Int) -> Standing {
+  stop = @layout.stops[i]
+  if @surveyed.has(stop.positions[0]) { return :in_a_survey }
+  if @layout.is_alone(i) { return :alone }
+  if @layout.is_passed_over(i) { return :passed_over }
+  if @layout.is_in_a_sweep(i) { return :in_a_sweep }
+  if @covers(stop.angle) { return :intruding }
+  if @swept.is_empty() { :in_a_short_scan } else { :in_a_short_range }
+}
+
+fn Sweeps.covers(self, angle: F64) -> Bool {
+  below = @swept.get(@swept.partition_point(it => it <= angle) - 1) else return false
+  above = @swept.get(@swept.partition_point(it => it < angle)) else return false
+  above - below <= @layout.far
+}
+
+// The positions of the entries in surveys. `stops` are in the order they were written.
 fn in_surveys(stops: [Stop], usual: Punctuation, usual_step: F64) -> Set<Int> {
   var positions = List<Int>(), first = 0
   for end in 2..=stops.size {
@@ -136,40 +139,20 @@ fn stops_of(entries: [Entry]) -> List<Stop> {
   stops
 }
 
-// What a line has besides its digits. A stretch of blanks is one gap.
-type Punctuation { gaps: Int = 0, points: Int = 0, commas: Int = 0, others: Int = 0 }
-
-fn punctuation(line: Str) -> Punctuation {
-  var marks = Punctuation {}, is_in_gap = false
-  for byte in line.trim().bytes {
-    match byte {
-      '0'..='9' => {}
-      '.' => marks.points += 1
-      ',' => marks.commas += 1
-      ' ' | '\t' => if not is_in_gap { marks.gaps += 1 }
-      else => marks.others += 1
-    }
-
-    is_in_gap = byte is ' ' | '\t'
-  }
-
-  marks
-}
-
-pub fn are_alike(a: Entry, b: Entry) -> Bool { punctuation(a.text) == punctuation(b.text) }
-
 // A line that only lacks some usual marks may be a reading whose "40.00" was trimmed to "40".
-fn Punctuation.weight(self, usual: Punctuation) -> Int {
-  if self == usual { return full_weight }
-  has_extra =
-    @gaps > usual.gaps or @points > usual.points or @commas > usual.commas or @others > usual.others
+fn weight_of(marks: Punctuation, usual: Punctuation) -> Int {
+  if marks == usual { return full_weight }
+  has_extra = marks.gaps > usual.gaps
+    or marks.points > usual.points
+    or marks.commas > usual.commas
+    or marks.others > usual.others
   if has_extra { full_weight - 4 } else { full_weight - 2 }
 }
 
 // "20.00 40 100" may be a header's three numbers, so it gives way to "20.00 312". It still
 // outweighs "20 30".
 fn Stop.weight(self, usual: Punctuation) -> Int {
-  @punctuation.weight(usual) - if @is_grouped { 1 } else { 0 }
+  weight_of(@punctuation, usual) - if @is_grouped { 1 } else { 0 }
 }
 
 // A series of stops whose angles move one way in small steps. It weighs as much as its stops
@@ -205,10 +188,10 @@ fn runs_ending(angles: [F64], weights: [Int], far: F64) -> List<Run> {
   runs
 }
 
-// `runs` has the run that each stop fits best.
-type Layout { stops: [Stop], far: F64, runs: List<Run> }
+// Stops in some order, with the run that each fits best. A run's steps are no longer than `far`.
+type Layout { stops: List<Stop>, far: F64, runs: List<Run> }
 
-fn Layout.new(stops: [Stop], usual: Punctuation, far: F64) -> Layout {
+fn Layout.new(take stops: List<Stop>, usual: Punctuation, far: F64) -> Layout {
   weights = stops.map(stop => stop.weight(usual))
   rising = rising_runs(stops.map(stop => stop.angle), weights, far)
   falling = rising_runs(stops.map(stop => -stop.angle), weights, far)
@@ -227,25 +210,6 @@ fn fit(runs: [Run], i: Int) -> (Bool, Int) {
   (is_shared and weight >= sweep_weight, weight)
 }
 
-fn Layout.strays(self) -> List<Int> {
-  swept = @swept_angles().sorted()
-  var positions = List<Int>()
-  for i, stop in @stops {
-    is_alone = @runs[i].first == @runs[i].last
-
-    // A short run, such as a log of temperatures, mustn't compete with a sweep for its angles.
-    intrudes = not @is_in_a_sweep(i) and @is_covered(stop.angle, swept)
-
-    // A header's Kα₁ and Kα₂ are close enough to each other to pass for a short range.
-    is_wavelength = stop.angle <= longest_wavelength and not (@is_in_a_sweep(i) or swept.is_empty())
-    if is_alone or intrudes or is_wavelength or @is_passed_over(i) {
-      positions.extend(stop.positions)
-    }
-  }
-
-  positions
-}
-
 fn Layout.swept_angles(self) -> List<F64> {
   var angles = List<F64>()
   for i, stop in @stops {
@@ -255,14 +219,9 @@ fn Layout.swept_angles(self) -> List<F64> {
   angles
 }
 
-fn Layout.is_in_a_sweep(self, i: Int) -> Bool { @runs[i].weight >= sweep_weight }
+fn Layout.is_alone(self, i: Int) -> Bool { @runs[i].first == @runs[i].last }
 
-// `swept` has to be sorted.
-fn Layout.is_covered(self, angle: F64, swept: [F64]) -> Bool {
-  below = swept.get(swept.partition_point(it => it <= angle) - 1) else return false
-  above = swept.get(swept.partition_point(it => it < angle)) else return false
-  above - below <= @far
-}
+fn Layout.is_in_a_sweep(self, i: Int) -> Bool { @runs[i].weight >= sweep_weight }
 
 // Whether a heavier run leaves a stop out, though it steps across that stop or comes near its
 // angle.

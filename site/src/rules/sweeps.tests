@@ -101,25 +101,3 @@ test "a survey and a longer close-up are both kept whole, whatever their steps a
   expect read_export(each("", "90 30\n") + lines.join("\n")).scan?.angles
     == Set.of(angles).keys().sorted().map(it => F64(it) / 1000.0)
 }
-
-type Stride = still | short | long | backward
-
-test "skipping the weighing of an unbroken sweep changes nothing" (
-  size: u8,
-  oddities: List<(u8, Stride, Text)>,
-) {
-  var entries = List<Entry>(), angle = 40.0
-  for position in 0..Int(size % 40) {
-    (_, stride, text) = oddities.first_where(it => it.0 == position) else (0, :short, "")
-    angle += match stride {
-      :still => 0.0
-      :short => 0.02
-      :long => 0.5
-      :backward => -0.02
-    }
-
-    entries.push(Entry { position, text, reading: Reading { angle, counts: 1.0 } })
-  }
-
-  expect out_of_turn(entries) == strays_by_weight(entries)
-}
