@@ -2,8 +2,9 @@
 import ./dropouts { dropouts }
 import ./entries { Entry, finest_step }
 import ./maths { commonest, median, steps_between }
-import ./numbers { DecimalMark }
+import ./numbers
 import ./scan { Reading, Scan, fewest_readings }
+import ./sheet { Line, Notation, Sheet, lines_of, read_sheet }
 import ./strays { strays }
 
 // No detector counts this high, and sums of larger numbers could overflow.
@@ -35,12 +36,6 @@ pub data Export {
   columns: Columns,
   notation: Notation,
 }
-
-// What the whole export shows of how its numbers are written. `degrees` is the "°" or "deg" that
-// most of its angles have.
-pub data Notation { degrees: Text?, mark: DecimalMark, joins_thousands: Bool }
-
-type Line { text: Str, fields: [Text], values: List<F64>, gaps_in_count: Int }
 
 // Instruments' software writes UTF-8, Latin-1 or Windows' UTF-16. A wrong guess between the first
 // two can only garble the chatter, since the numbers are plain ASCII.
@@ -107,57 +102,16 @@ pub fn read_export(text: Str, chosen: Columns? = none) -> Export {
     result.columns == wanted
   }
 
-  texts = lines_of(text)
-  degrees = numbers.degree_unit(texts)
-  bare = texts.map(line => numbers.without_unit(line, degrees))
-  fields = bare.map(line => numbers.split_fields(line))
-  mark = numbers.decimal_mark(fields)
-  apart = fields.map(it => numbers.leading_numbers(it, mark))
-  column_count = usual_column_count(apart)
-  joins_thousands = column_count == 2 and are_pairs_spaced(bare, fields, apart, degrees)
-  lines = List.filled_by(texts.size, i => {
-    values = if joins_thousands {
-      numbers.with_thousands_joined(bare[i], fields[i], apart[i])
-    } else {
-      apart[i]
-    }
-
-    Line { text: texts[i], fields: fields[i], gaps_in_count: apart[i].size - values.size, values }
-  })
-
-  columns = if chosen is some(wanted)
-      and wanted.angle != wanted.counts
-      and max(wanted.angle, wanted.counts) < column_count {
-    wanted
-  } else {
-    guess_columns(lines, column_count)
-  }
-
-  unit = if degrees is some(name) and columns.angle == 0 {
-    name
-  } else {
-    usual_unit(lines, column_count, columns.angle)
-  }
-
-  var reasons = lines.map(line => fault(line, column_count, columns, unit))
-  spec faults = reasons
-  for position in strays(entries_of(lines, reasons, columns)) {
-    invariant every i, reason in reasons { reason == faults[i] or reason == some(:stray) }
-
-    reasons[position] = :stray
-  }
-
-  // These go before the repeats, so that an angle that's measured again keeps its real reading.
-  mark_dropouts(lines, columns, edit reasons)
-  kept = first_at_each_angle(entries_of(lines, reasons, columns), edit reasons)
-
+  sheet = read_sheet(text)
+  columns = columns_to_read(sheet, chosen)
+  (kept, skipped) = sift(sheet, columns)
   Export {
     scan: Scan.from_readings(kept.map(line => line.reading)),
     kept,
-    skipped: skipped_lines(texts, reasons),
-    column_count,
+    skipped,
+    column_count: sheet.column_count,
     columns,
-    notation: Notation { degrees, mark, joins_thousands },
+    notation: sheet.notation,
   }
 }
 
@@ -194,49 +148,46 @@ spec fn applies(
   }
 }
 
-fn lines_of(text: Str) -> List<Text> {
-  text
-    .replace("\u{feff}", "")
-    .replace("\r\n", "\n")
-    .replace("\r", "\n")
-    .lines()
-    .map(line => Text(line))
-}
-
-fn usual_column_count(lines: [List<F64>]) -> Int {
-  commonest(lines.map(values => values.size).filter(count => count >= 2)) else 2
-}
-
-// Whether the usual line of two numbers parts them by spaces. A status line such as "40 kV, 30 mA"
-// has no say, since there may be one for every reading.
-fn are_pairs_spaced(
-  texts: [Text],
-  fields: [List<Text>],
-  values: [List<F64>],
-  degrees: Text?,
-) -> Bool {
-  var votes = List<Bool>()
-  for i, text in texts {
-    if values[i].size != 2 { continue }
-    remark = numbers.remark(fields[i][0])
-    if remark == "" or degrees == remark { votes.push(numbers.is_spaced(text, fields[i])) }
+fn columns_to_read(sheet: Sheet, chosen: Columns?) -> Columns {
+  if chosen is some(wanted)
+      and wanted.angle != wanted.counts
+      and max(wanted.angle, wanted.counts) < sheet.column_count {
+    wanted
+  } else {
+    guess_columns(sheet)
   }
-
-  commonest(votes) else false
 }
 
 // The angle comes first, unless the first column only numbers the lines from 0 or 1.
-fn guess_columns(lines: [Line], column_count: Int) -> Columns {
-  firsts =
-    lines.filter_map(it => if it.values.size == column_count { it.values.first() } else { none })
-  is_numbered = column_count > 2 and firsts.has(1.0) and median(steps_between(firsts)) == 1.0
+fn guess_columns(sheet: Sheet) -> Columns {
+  firsts = sheet.lines.filter_map(line => {
+    if line.values.size == sheet.column_count { line.values.first() } else { none }
+  })
+
+  is_numbered = sheet.column_count > 2 and firsts.has(1.0) and median(steps_between(firsts)) == 1.0
   if is_numbered { Columns { angle: 1, counts: 2 } } else { Columns { angle: 0, counts: 1 } }
 }
 
+// Each line is first judged by itself. Strays, dropouts and repeats are then found in turn, each
+// among the lines that are left.
+fn sift(sheet: Sheet, columns: Columns) -> (List<KeptLine>, List<SkippedLine>) {
+  lines = sheet.lines
+  unit = usual_unit(sheet, columns.angle)
+  var reasons = lines.map(line => fault(line, sheet.column_count, columns, unit))
+  mark_strays(lines, columns, edit reasons)
+
+  // These go before the repeats, so that an angle that's measured again keeps its real reading.
+  mark_dropouts(lines, columns, edit reasons)
+  kept = first_at_each_angle(entries_of(lines, reasons, columns), edit reasons)
+  (kept, skipped_lines(lines, reasons))
+}
+
 // What most lines have after their angle, which is nothing unless it's a word such as "deg".
-fn usual_unit(lines: [Line], column_count: Int, column: Size) -> Text {
-  units = lines.filter_map(line => {
-    if line.values.size == column_count { Text(numbers.remark(line.fields[column])) } else { none }
+fn usual_unit(sheet: Sheet, column: Size) -> Text {
+  if sheet.notation.degrees is some(name) and column == 0 { return name }
+  units = sheet.lines.filter_map(line => {
+    if line.values.size != sheet.column_count { return none }
+    Text(numbers.remark(line.fields[column]))
   })
 
   commonest(units) else ""
@@ -282,6 +233,15 @@ fn entries_of(lines: [Line], reasons: [Reason?], columns: Columns) -> List<Entry
   }
 
   entries
+}
+
+fn mark_strays(lines: [Line], columns: Columns, edit reasons: List<Reason?>) {
+  require reasons.size == lines.size
+
+  claim reasons.size == lines.size
+  claim every i, reason in old reasons { reasons[i] == reason or reasons[i] == some(:stray) }
+
+  for position in strays(entries_of(lines, reasons, columns)) { reasons[position] = :stray }
 }
 
 fn mark_dropouts(lines: [Line], columns: Columns, edit reasons: List<Reason?>) {
@@ -344,24 +304,24 @@ proof fn a_step_rises(from: F64, to: F64) {
   claim if to - from >= finest_step { from < to }
 }
 
-fn skipped_lines(texts: [Text], reasons: [Reason?]) -> List<SkippedLine> {
-  require reasons.size == texts.size
+fn skipped_lines(lines: [Line], reasons: [Reason?]) -> List<SkippedLine> {
+  require reasons.size == lines.size
 
-  claim every i, text in texts {
-    result.count(line => line.number == i + 1)
-      == if reasons[i] is none or text.is_blank() { 0 } else { 1 }
+  claim every i, line in lines {
+    result.count(it => it.number == i + 1)
+      == if reasons[i] is none or line.text.is_blank() { 0 } else { 1 }
   }
 
   claim every line in result {
-    texts.get(line.number - 1) == line.text
+    lines.get(line.number - 1)?.text == line.text
       and not line.text.is_blank()
       and reasons[line.number - 1] == some(line.reason)
   }
 
   var skipped = List<SkippedLine>()
-  for position, text in texts {
-    if reasons[position] is some(reason) and not text.is_blank() {
-      skipped.push(SkippedLine { number: position + 1, text, reason })
+  for position, line in lines {
+    if reasons[position] is some(reason) and not line.text.is_blank() {
+      skipped.push(SkippedLine { number: position + 1, text: line.text, reason })
     }
   }
 

@@ -140,12 +140,11 @@ fn is_one_number(word: Str) -> Bool {
 
 // Each line votes with its first mark. The whole file has to decide, since "1,234" alone could be
 // either a thousand counts or one.
-pub fn decimal_mark(lines: [List<Text>]) -> DecimalMark {
-  votes = lines.filter_map(fields => first_mark(fields))
+pub fn decimal_mark(votes: [DecimalMark]) -> DecimalMark {
   if votes.count(vote => vote == :comma) * 2 > votes.size { :comma } else { :point }
 }
 
-fn first_mark(fields: [Text]) -> DecimalMark? {
+pub fn first_mark(fields: [Text]) -> DecimalMark? {
   for field in fields {
     number = without_remark(field)
     if not starts_like_number(number) { return none }

@@ -1,6 +1,6 @@
 fn numbers_in(text: Str) -> List<List<F64>> {
   lines = text.lines().map(line => split_fields(line))
-  mark = decimal_mark(lines)
+  mark = decimal_mark(lines.filter_map(fields => first_mark(fields)))
   lines.map(fields => leading_numbers(fields, mark))
 }
 
