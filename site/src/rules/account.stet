@@ -1,11 +1,11 @@
 // The written account of an analysis, with enough in it for someone else to repeat the work.
 import ./export { Export }
-import ./findings { end_warning, finding }
+import ./findings { finding }
 import ./peak_table
 import ./pipeline { Analysis }
+import ./remarks { Remarks, end_warning, stretch_warning }
 import ./scan { Scan }
 import ./settings { Settings, Step }
-import ./stretches { stretch_warning }
 import ./wording { counts_text, doublet_text, wavelength_note }
 
 pub data Paragraph { key heading: Text, text: Text }
@@ -63,20 +63,23 @@ fn of_scan(name: Str, imported: Export, found: Scan, analysis: Analysis) -> Text
     + "and counts from column {imported.columns.counts + 1}, "
     + "with {imported.skipped.size.with_noun("other line", "other lines")} set aside. "
     + "The raw counts’ noise was σ = {counts_text(analysis.noise)} counts."
-    + caution(stretch_warning(imported))
+    + said(remarks.on_scan(imported))
 }
 
 fn of_step(step: Step, scan: Scan, chosen: Settings, analysis: Analysis) -> Text {
   found = finding(step, analysis, chosen)
   used = if chosen.is_on(step) { "{method(step, chosen)} " } else { "" }
-  note = if step is :peaks { peak_table.heights_note(analysis, chosen.peaks) } else { none }
-  heights = if note is some(words) { " {words}" } else { "" }
-  near_ends = if step is :peaks { end_warning(scan, analysis, chosen) } else { none }
-  "{used}{found.summary}{heights}{caution(found.warning)}{caution(near_ends)}"
+  var more = remarks.on_step(step, scan, analysis, chosen)
+  if found.warning is some(warning) { more.warnings.insert(0, warning) }
+  "{used}{found.summary}{said(more)}"
 }
 
-fn caution(warning: Text?) -> Text {
-  if warning is some(words) { " Caution: {words}" } else { "" }
+// The sentences that end a paragraph.
+fn said(more: Remarks) -> Text {
+  var text = ""
+  for note in more.notes { text += " {note}" }
+  for warning in more.warnings { text += " Caution: {warning}" }
+  text
 }
 
 fn method(step: Step, chosen: Settings) -> Text {

@@ -1,8 +1,9 @@
-// Says what each step did to this scan, and warns when it seems to have done harm.
-import ./ends { is_near_an_end }
+// Says what each step did to this scan, and warns when it seems to have done harm. The page shows
+// that beside the step, and the account in its paragraph. What's said under the table is in
+// remarks.stet.
 import ./maths { difference, to_float }
 import ./pipeline { Analysis }
-import ./scan { Scan, near }
+import ./scan { near }
 import ./settings { Settings, Step }
 import ./twins { likely_twins }
 import ./wording { counts_text, doublet_text, percent_text, signed }
@@ -33,10 +34,7 @@ pub fn finding(step: Step, analysis: Analysis, chosen: Settings) -> Finding {
   }
 
   match step {
-    :spikes => {
-      found = of_spikes(difference(analysis.raw, analysis.despiked))
-      Finding { summary: found.summary, warning: cut_warning(analysis) else found.warning }
-    }
+    :spikes => of_spikes(analysis)
     :background => of_background(analysis, chosen)
     :stripping => of_stripping(analysis, chosen)
     :smoothing => of_smoothing(analysis, chosen)
@@ -55,27 +53,19 @@ fn warn_if(is_due: Bool, warning: Str) -> Text? {
   if is_due { Text(warning) } else { none }
 }
 
-fn of_spikes(removed: [F64]) -> Finding {
-  sizes = removed.filter(it => it != 0.0).map(it => it.abs())
-  largest = sizes.max() else return Finding { summary: "Found no spikes." }
-  summary = "Replaced {sizes.size} of {removed.size} readings. "
-    + "The largest change was {counts_text(largest)} counts."
-
-  has_run = any i in 2..removed.size { removed[i - 2..i + 1].all(it => it > 0.0) }
-  warning = if has_run {
-    some(
-      Text(
-        "Three or more neighbouring readings were cut down, which may be the top of a real peak."
-      )
-    )
-  } else {
-    warn_if(
-      sizes.size > max(removed.size / 100, 5),
-      "Real spikes are rarer than this, so ordinary noise is being replaced too.",
-    )
+fn of_spikes(analysis: Analysis) -> Finding {
+  removed = difference(analysis.raw, analysis.despiked)
+  Finding {
+    summary: spike_summary(removed),
+    warning: cut_warning(analysis) else excess_warning(removed),
   }
+}
 
-  Finding { summary, warning }
+fn spike_summary(removed: [F64]) -> Text {
+  sizes = removed.filter(it => it != 0.0).map(it => it.abs())
+  largest = sizes.max() else return "Found no spikes."
+  "Replaced {sizes.size} of {removed.size} readings. "
+    + "The largest change was {counts_text(largest)} counts."
 }
 
 fn cut_warning(analysis: Analysis) -> Text? {
@@ -85,6 +75,20 @@ fn cut_warning(analysis: Analysis) -> Text? {
   "{count.with_noun("cut", "cuts")} may be {tops}. "
     + "The reading that lost most was measured at {angle}°. "
     + "Try switching this step off, or scanning in finer steps."
+}
+
+// Warns if the readings that were replaced are too close together, or too many, to be spikes.
+fn excess_warning(removed: [F64]) -> Text? {
+  replaced = removed.count(it => it != 0.0)
+  has_run = replaced >= 3 and any i in 2..removed.size { removed[i - 2..i + 1].all(it => it > 0.0) }
+  if has_run {
+    return "Three or more neighbouring readings were cut down, which may be the top of a real peak."
+  }
+
+  warn_if(
+    replaced > max(removed.size / 100, 5),
+    "Real spikes are rarer than this, so ordinary noise is being replaced too.",
+  )
 }
 
 fn of_background(analysis: Analysis, chosen: Settings) -> Finding {
@@ -158,26 +162,6 @@ fn of_peaks(analysis: Analysis, chosen: Settings) -> Finding {
       "The threshold is under 2σ, so some of these may be noise.",
     ),
   }
-}
-
-// Names the rows under which the background can't be known.
-pub fn end_warning(scan: Scan, analysis: Analysis, chosen: Settings) -> Text? {
-  claim (result is not none)
-    == (chosen.background.is_on
-      and any row in analysis.rows { is_near_an_end(scan, row.peak, chosen.background.window) })
-
-  if not chosen.background.is_on { return none }
-  var names = List<Text>()
-  for i, row in analysis.rows {
-    if is_near_an_end(scan, row.peak, chosen.background.window) {
-      names.push("{i + 1} ({row.angle}°)")
-    }
-  }
-
-  if names.is_empty() { return none }
-  which = if names.size == 1 { "Peak {names[0]} is" } else { "Peaks {names.join(", ")} are" }
-  "{which} too near an end of the scan, or a gap in it, to be trusted. "
-    + "The background can’t be known there, so heights, angles and widths may be wrong."
 }
 
 fn of_correction(analysis: Analysis, chosen: Settings) -> Finding {

@@ -20,14 +20,14 @@ test "the usual settings raise no warning, once the lime is stripped" {
 }
 
 test "a low reading that was raised counts as a spike" {
-  expect of_spikes([0.0, 120.0, 0.0, -340.0]).summary
+  expect spike_summary([0.0, 120.0, 0.0, -340.0])
     == "Replaced 2 of 4 readings. The largest change was 340 counts."
 }
 
 test "each step warns when it's pushed too far" {
   expect warnings(:salt, Settings { spikes: SpikeSettings { cutoff: 1 } })
     .contains("ordinary noise")
-  expect of_spikes([0.0, 50.0, 90.0, 40.0]).warning?.contains("top of a real peak") == true
+  expect excess_warning([0.0, 50.0, 90.0, 40.0])?.contains("top of a real peak") == true
   expect warnings(:gold, Settings { background: BackgroundSettings { window: 1 } })
     .contains("taken for background")
   expect warnings(:salt, Settings { smoothing: SmoothingSettings { window: 31 } })

@@ -1,8 +1,9 @@
 // Taking the table's heights before smoothing.
 import ../testing/shapes { bell, scan_of, with_noise }
 import ./findings { finding }
-import ./peak_table { cells_of, heights_note }
+import ./peak_table { cells_of }
 import ./pipeline { analyse }
+import ./remarks { heights_note }
 import ./scan { Scan }
 import ./settings { CorrectionSettings, PeakSettings, Settings, Sigmas, SmoothingSettings, Step }
 

@@ -3,7 +3,6 @@ import csv
 import fields
 import ./numbers { DecimalMark }
 import ./pipeline { Analysis }
-import ./settings { PeakSettings }
 import ./wording { counts_text }
 
 pub data Cells {
@@ -65,27 +64,6 @@ pub fn cells_of(analysis: Analysis) -> List<Cells> {
       width: row.peak.width?.to_fixed(2) else "",
       measured: "{row.peak.angle}",
     }
-  })
-}
-
-// Says that the heights were taken before smoothing, if they were, and names any that weren't.
-pub fn heights_note(analysis: Analysis, chosen: PeakSettings) -> Text? {
-  if not (chosen.is_on and chosen.takes_heights_before_smoothing) { return none }
-  note = "Heights were taken before smoothing, and angles and widths after it."
-  match still_smoothed(analysis) {
-    [] => note
-    [number] => "{note} Peak {number} keeps its smoothed height, "
-      + "since its top reading alone doesn’t clear the threshold."
-    numbers => "{note} Peaks {numbers.map(it => "{it}").join(", ")} keep their smoothed heights, "
-      + "since their top readings alone don’t clear the threshold."
-  }
-}
-
-// The numbers of the rows whose heights aren't the readings that smoothing was given.
-fn still_smoothed(analysis: Analysis) -> List<Int> {
-  List.filled_by(analysis.rows.size, i => i + 1).filter(number => {
-    row = analysis.rows[number - 1]
-    row.height != analysis.stripped[row.peak.top]
   })
 }
 

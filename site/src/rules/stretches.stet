@@ -8,20 +8,11 @@ const most_steps = 3.0
 const places = 9
 
 // The measured angles of the readings on its two sides.
-type Stretch { from: F64, to: F64 }
+pub data Stretch { from: F64, to: F64 }
 
-fn Stretch.width(self) -> F64 { (@to - @from).round_to(places) }
+pub fn Stretch.width(self) -> F64 { (@to - @from).round_to(places) }
 
-pub fn stretch_warning(imported: Export) -> Text? {
-  stretches = lost_stretches(imported)
-  widest = try stretches.min_by(it => (-it.width(), it.from))
-  which = if stretches.size == 1 { "," } else { ". The widest is" }
-  "Lines were set aside in {stretches.size.with_noun("stretch", "stretches")} of the scan{which} "
-    + "from {widest.from}° to {widest.to}°. A peak there may be missing or too low, "
-    + "which would make the others look stronger than they are."
-}
-
-fn lost_stretches(imported: Export) -> List<Stretch> {
+pub fn lost_stretches(imported: Export) -> List<Stretch> {
   if imported.skipped.is_empty() { return [] }
   scan = imported.scan else return []
   widest_allowed = (most_steps * scan.step()).round_to(places)

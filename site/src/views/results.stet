@@ -1,13 +1,12 @@
 // The peak table, beside Bragg's law worked out for one of its rows.
 import extra/data_table
 import ../lab
-import ../rules/findings { end_warning }
 import ../rules/marking { Marking, mark }
 import ../rules/maths { to_float }
-import ../rules/peak_table { Cells, Column, cells_of, heights_note }
+import ../rules/peak_table { Cells, Column, cells_of }
 import ../rules/peaks { Degrees }
-import ../rules/settings { Tube }
-import ../rules/stretches { stretch_warning }
+import ../rules/remarks
+import ../rules/settings { Step, Tube }
 import ../rules/wording { wavelength_note }
 import ./bragg_figure { BraggFigure }
 import ./stage { Warning }
@@ -100,12 +99,20 @@ view PeakTable() {
     }
   </data_table.Table>
   if @table.page_count > 1 { <data_table.Footer table={@table}/> }
-  <Warning text={stretch_warning(lab.imported)}/>
-  <Warning text={end_warning(lab.scan, lab.analysis, lab.chosen)}/>
+  <UnderTable/>
+}
+
+view UnderTable() {
+  // This is kept apart, so that moving a slider doesn't work it out again.
+  live on_scan = remarks.on_scan(lab.imported)
+  live all =
+    [@on_scan] + Step.all.map(step => remarks.on_step(step, lab.scan, lab.analysis, lab.chosen))
+
+  for i, warning in @all.flat_map(it => it.warnings) key i { <Warning text={warning}/> }
   <p class="lesson">
     "Heights are in counts. FWHM is the full width at half height, and is blank where the "
     "signal doesn’t fall that far on both sides."
-    if heights_note(lab.analysis, lab.chosen.peaks) is some(note) { " {note}" }
+    for i, note in @all.flat_map(it => it.notes) key i { " {note}" }
   </p>
 }
 
