@@ -1,22 +1,18 @@
 // Runs the steps in order. Each run starts again from the raw counts, so the result depends on the
 // settings as they are now, and on nothing that was tried before.
-import ./background { background_under }
 import ./bragg
+import ./cleaning { Cleaned, background_step, clean, smoothing_step, spike_step, stripping_step }
 import ./cuts { Cut, is_cut, is_suspect, suspect_cuts, worst_cut_angle }
 import ./ends { is_end_noise }
 import ./holes { deepest_hole, is_in_hole }
-import ./maths { difference, to_float }
-import ./noise { noise_in_range, noise_of }
-import ./peaks { Degrees, Peak, select_peaks, stands_for }
+import ./maths { to_float }
+import ./noise { noise_of }
+import ./peaks { Degrees, Peak }
 import ./reference { Match, match_reference }
 import ./scan { Scan }
-import ./settings {
-  BackgroundSettings, Hundredths, PeakSettings, Settings, SmoothingSettings, SpikeSettings, Tube,
-}
-import ./smoothing { noise_left, smooth }
-import ./spikes { remove_spikes }
-import ./stripping { strip }
-import ./summits { Signal, find_candidates, is_measured_from, prominences }
+import ./search { Search, noise_share, peak_step, search_for }
+import ./settings { PeakSettings, Settings, Tube, in_degrees }
+import ./summits { Signal, is_measured_from }
 import ./survivors { Survivor, is_in_both, survivors }
 
 // `angle` is the peak's corrected 2θ, and `spacing` is in ångströms. `height` is only for the
@@ -72,7 +68,7 @@ pub fn analyse(scan: Scan, settings: Settings) -> Analysis {
   claim identical(result.levelled, background_step(scan, result.despiked, settings.background))
   claim identical(result.stripped, stripping_step(scan, result.levelled, settings))
   claim identical(result.smoothed, smoothing_step(scan, result.stripped, settings.smoothing))
-  spec cleaned = Signal {
+  spec measured = Signal {
     angles: scan.angles,
     ranges: scan.ranges,
     counts: result.smoothed,
@@ -80,16 +76,16 @@ pub fn analyse(scan: Scan, settings: Settings) -> Analysis {
     floor: result.floor,
   }
 
-  spec chosen = to_float(settings.peaks.threshold) * noise_of(scan)
+  spec threshold = to_float(settings.peaks.threshold) * noise_of(scan)
   spec asked = Search {
-    threshold: chosen,
+    threshold,
     sigma: noise_of(scan),
     share: noise_share(settings.smoothing),
     gap: in_degrees(settings.peaks.gap),
   }
 
   claim if settings.peaks.is_on {
-    identical(result.rows.map(row => row.peak), peak_step(scan, cleaned, asked))
+    identical(result.rows.map(row => row.peak), peak_step(scan, measured, asked))
   }
 
   // No suspect cut goes unnoticed, and there's an angle to name just when there's such a cut.
@@ -110,25 +106,24 @@ pub fn analyse(scan: Scan, settings: Settings) -> Analysis {
 
   // Every reported peak clears the chosen multiple of the raw scan's noise.
   claim identical(result.noise, noise_of(scan))
-  claim if settings.peaks.is_on { identical(result.threshold, some(chosen)) }
-  claim every row in result.rows { row.peak.height > chosen and row.peak.prominence > chosen }
+  claim if settings.peaks.is_on { identical(result.threshold, some(threshold)) }
+  claim every row in result.rows {
+    row.peak.height > threshold and row.peak.prominence > threshold
+  }
 
   // That height and prominence, and the measured angle, are those of the cleaned signal.
-  claim every row in result.rows { is_measured_from(row.peak, cleaned) }
-  claim every row in result.rows {
-    result.smoothed.get(row.peak.top) is some(count) and count > chosen
-  }
+  claim every row in result.rows { is_measured_from(row.peak, measured) }
 
   // No row leans on the readings at a range's end, unless it's well clear of their raw noise.
   claim every row in result.rows {
-    not is_end_noise(scan, cleaned, row.peak.top, row.peak.prominence, chosen, result.noise)
+    not is_end_noise(scan, measured, row.peak.top, row.peak.prominence, threshold, result.noise)
   }
 
   // The table's height is the smoothed one. If the student asks, it's the signal that smoothing was
   // given at the same reading, so long as that clears the threshold.
   claim every row in result.rows {
     result.stripped.get(row.peak.top) is some(reading)
-      and if settings.peaks.takes_heights_before_smoothing and reading > chosen {
+      and if settings.peaks.takes_heights_before_smoothing and reading > threshold {
         identical(row.height, reading)
       } else {
         identical(row.height, row.peak.height)
@@ -136,7 +131,7 @@ pub fn analyse(scan: Scan, settings: Settings) -> Analysis {
   }
 
   // No height is ever listed under the threshold, and with smoothing off the box changes none.
-  claim every row in result.rows { row.height > chosen }
+  claim every row in result.rows { row.height > threshold }
   claim if not settings.smoothing.is_on {
     every row in result.rows { identical(row.height, row.peak.height) }
   }
@@ -227,41 +222,40 @@ pub fn analyse(scan: Scan, settings: Settings) -> Analysis {
   }
 
   noise = noise_of(scan)
-  despiked = spike_step(scan, settings.spikes, noise)
-  suspects = suspect_cuts(scan, despiked)
-  levelled = background_step(scan, despiked, settings.background)
-  stripped = stripping_step(scan, levelled, settings)
-  smoothed = smoothing_step(scan, stripped, settings.smoothing)
-  threshold = to_float(settings.peaks.threshold) * noise
-  (share, gap) = (noise_share(settings.smoothing), in_degrees(settings.peaks.gap))
-  search = if settings.peaks.is_on {
-    some(Search { threshold, sigma: noise, share, gap })
-  } else {
-    none
-  }
-
-  floor = at_least_raw(scan, despiked, levelled, smoothed)
+  cleaned = clean(scan, settings, noise)
+  search = search_for(settings, noise)
+  floor = at_least_raw(scan, cleaned.despiked, cleaned.levelled, cleaned.smoothed)
   crest = if settings.stripping.is_on {
-    unstripped = smoothing_step(scan, levelled, settings.smoothing)
-    floor_before = at_least_raw(scan, despiked, levelled, unstripped)
-    floor_after = at_least_raw(scan, despiked, stripped, smoothed)
+    unstripped = smoothing_step(scan, cleaned.levelled, settings.smoothing)
+    floor_before = at_least_raw(scan, cleaned.despiked, cleaned.levelled, unstripped)
+    floor_after = at_least_raw(scan, cleaned.despiked, cleaned.stripped, cleaned.smoothed)
     before = peaks_in(scan, unstripped, floor_before, search)
-    after = peaks_in(scan, smoothed, floor_after, search)
-    real = survivors(before, after, smoothed, to_float(settings.stripping.ratio))
-    crest_of(smoothed, floor_before, real)
+    after = peaks_in(scan, cleaned.smoothed, floor_after, search)
+    real = survivors(before, after, cleaned.smoothed, to_float(settings.stripping.ratio))
+    crest_of(cleaned.smoothed, floor_before, real)
   } else {
-    smoothed
+    cleaned.smoothed
   }
 
-  signal = Signal { angles: scan.angles, ranges: scan.ranges, counts: smoothed, crest, floor }
+  signal = Signal {
+    angles: scan.angles,
+    ranges: scan.ranges,
+    counts: cleaned.smoothed,
+    crest,
+    floor,
+  }
+
   peaks = peak_step(scan, signal, search)
   reference = correction_step(peaks, settings)
   offset = reference?.offset() else 0
   rows = peaks.map(peak => {
-    height = table_height(peak, stripped, settings.peaks, threshold)
+    height = table_height(peak, cleaned.stripped, settings.peaks, search)
     row_for(peak, offset, settings.wavelength(), height)
   })
 
+  // The rest is for the steps' warnings.
+  Cleaned { despiked, levelled, stripped, smoothed } = take cleaned
+  suspects = suspect_cuts(scan, despiked)
   worst_suspect_angle = worst_cut_angle(scan, despiked, suspects)
   hole = if settings.stripping.is_on { deepest_hole(scan, levelled, stripped, noise) } else { none }
   Analysis {
@@ -277,7 +271,7 @@ pub fn analyse(scan: Scan, settings: Settings) -> Analysis {
     worst_suspect_angle,
     hole_angle: hole.map(position => scan.angles[position]),
     noise,
-    threshold: if settings.peaks.is_on { threshold } else { none },
+    threshold: search?.threshold,
     reference,
     offset,
     rows,
@@ -316,34 +310,6 @@ pub proof fn heights_move_no_row(scan: Scan, a: Settings, b: Settings) {
   }
 }
 
-fn spike_step(scan: Scan, settings: SpikeSettings, noise: F64) -> List<F64> {
-  if not settings.is_on { return scan.counts }
-  scan.by_range(scan.counts, (_, range) => {
-    remove_spikes(range, settings.window / 2, to_float(settings.cutoff), noise)
-  })
-}
-
-fn background_step(scan: Scan, counts: [F64], settings: BackgroundSettings) -> List<F64> {
-  if not settings.is_on { return counts }
-  scan.by_range(counts, (angles, range) => {
-    difference(range, background_under(angles, range, to_float(settings.window)))
-  })
-}
-
-fn stripping_step(scan: Scan, counts: [F64], settings: Settings) -> List<F64> {
-  claim result.size == counts.size and every i, count in counts { not (result[i] > count) }
-
-  if not settings.stripping.is_on { return counts }
-  doublet = settings.doublet() else return counts
-  ratio = to_float(settings.stripping.ratio)
-  scan.by_range(counts, (angles, range) => strip(angles, range, doublet, ratio))
-}
-
-fn smoothing_step(scan: Scan, counts: [F64], settings: SmoothingSettings) -> List<F64> {
-  if not settings.is_on { return counts }
-  scan.by_range(counts, (_, range) => smooth(range, settings.smoother, settings.window / 2))
-}
-
 // `smoothed`, with the dips that spike removal and smoothing dug in `unsmoothed` filled in again.
 fn at_least_raw(scan: Scan, despiked: [F64], unsmoothed: [F64], smoothed: [F64]) -> List<F64> {
   List.filled_by(
@@ -379,77 +345,21 @@ fn peaks_in(scan: Scan, counts: [F64], floor: [F64], search: Search?) -> List<Pe
   )
 }
 
-// How much of the raw noise smoothing passes on with the signal.
-fn noise_share(settings: SmoothingSettings) -> F64 {
-  claim if not settings.is_on { result == 1.0 }
-
-  if settings.is_on { noise_left(settings.smoother, settings.window / 2) } else { 1.0 }
-}
-
-// What peak finding goes by. `sigma` is the raw noise, and smoothing leaves `share` of that.
-data Search { threshold: F64, sigma: F64, share: F64, gap: Degrees }
-
-// There's no search while peak finding is off.
-fn peak_step(scan: Scan, signal: Signal, wanted: Search?) -> List<Peak> {
-  proved require signal.is_sound() and signal.counts.size == scan.counts.size
-
-  claim every peak in result { is_measured_from(peak, signal) }
-  claim every later in 0..result.size {
-    every earlier in 0..later { result[earlier].top != result[later].top }
-  }
-
-  claim every peak in result {
-    wanted is some(search)
-      and not is_end_noise(scan, signal, peak.top, peak.prominence, search.threshold, search.sigma)
-  }
-
-  // A summit that clears the threshold, and is too prominent to be a ripple or the noise at an end,
-  // is never lost, except to a peak beside it that's as tall.
-  claim every i, drop in prominences(signal) {
-    if wanted is some(search)
-        and signal.counts[i] > search.threshold
-        and drop > search.threshold
-        and drop >= 7.0 * (search.share * noise_in_range(scan, i))
-        and not is_end_noise(scan, signal, i, drop, search.threshold, search.sigma) {
-      any summit: Peak {
-        summit.top == i
-          and is_measured_from(summit, signal)
-          and any peak in result { stands_for(peak, summit, search.gap) }
-      }
-    }
-  }
-
-  search = wanted else return []
-  candidates =
-    find_candidates(signal, search.threshold, i => search.share * noise_in_range(scan, i))
-  trusted = candidates.filter(peak => {
-    not is_end_noise(scan, signal, peak.top, peak.prominence, search.threshold, search.sigma)
-  })
-
-  select_peaks(trusted, search.threshold, search.gap)
-}
-
 fn correction_step(peaks: [Peak], settings: Settings) -> Match? {
   if not settings.correction.is_on { return none }
   match_reference(peaks, settings.known_angle(), in_degrees(settings.correction.tolerance))
 }
 
 // One reading of a weak peak can be under the threshold, which every row has to clear.
-fn table_height(peak: Peak, unsmoothed: [F64], settings: PeakSettings, threshold: F64) -> F64 {
+fn table_height(peak: Peak, unsmoothed: [F64], settings: PeakSettings, search: Search?) -> F64 {
   if not settings.takes_heights_before_smoothing { return peak.height }
   reading = unsmoothed[peak.top]
-  if reading > threshold { reading } else { peak.height }
+  if search?.threshold is some(threshold) and reading > threshold { reading } else { peak.height }
 }
 
 fn row_for(peak: Peak, offset: Degrees, wavelength: F64, height: F64) -> Row {
   angle = peak.angle - offset
   Row { peak, angle, spacing: bragg.spacing_at(to_float(angle), wavelength), height }
-}
-
-fn in_degrees(angle: Hundredths) -> Degrees {
-  claim result.units == 10 * angle.units
-
-  Degrees.units(10 * angle.units)
 }
 
 // The smoothed signal where it belongs to a reported peak, and zero everywhere else.

@@ -2,7 +2,7 @@ import ../testing/shapes { are_near, bell, scan_of, tailed, with_noise }
 import ./findings { finding }
 import ./maths { to_float }
 import ./scan { Reading }
-import ./settings { Step, StrippingSettings }
+import ./settings { BackgroundSettings, SmoothingSettings, SpikeSettings, Step, StrippingSettings }
 
 // Silicon's line and one at 40°, both measured 0.1° too high, with a spike at 35°.
 fn offset_scan() -> Scan {

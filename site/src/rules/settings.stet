@@ -35,6 +35,12 @@ pub type Closeness = Hundredths where 0.02 <= it <= 1.5
 pub type Wavelength = Angstroms where 0.1 <= it <= 3, "Enter a wavelength from 0.1 to 3 Å."
 pub type KnownAngle = Degrees where 1 <= it <= 179, "Enter an angle from 1° to 179°."
 
+pub fn in_degrees(angle: Hundredths) -> Degrees {
+  claim result.units == 10 * angle.units
+
+  Degrees.units(10 * angle.units)
+}
+
 pub table Tube | label: Str          | wavelength: Wavelength? | alpha2: Angstroms? {
   copper       | "Cu Kα₁"            | 1.5406                  | 1.5444
   copper_mean  | "Cu Kα mean"        | 1.5418                  | 1.5444
