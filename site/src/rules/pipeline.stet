@@ -2,6 +2,7 @@
 // settings as they are now, and on nothing that was tried before.
 import ./bragg
 import ./cleaning { Cleaned, background_step, clean, smoothing_step, spike_step, stripping_step }
+import ./crest_and_floor { crest_of, floor_of }
 import ./cuts { Cut, is_cut, is_suspect, suspect_cuts, worst_cut_angle }
 import ./ends { is_end_noise }
 import ./holes { deepest_hole, is_in_hole }
@@ -13,7 +14,6 @@ import ./scan { Scan }
 import ./search { Search, noise_share, peak_step, search_for }
 import ./settings { PeakSettings, Settings, Tube, in_degrees }
 import ./summits { Signal, is_measured_from }
-import ./survivors { Survivor, is_in_both, survivors }
 
 // `angle` is the peak's corrected 2θ, and `spacing` is in ångströms. `height` is only for the
 // table, and may be from before smoothing. Everything else goes by the peak's own, which is
@@ -29,11 +29,8 @@ pub data Analysis {
   levelled: List<F64>,
   stripped: List<F64>,
   smoothed: List<F64>,
-  // This is `smoothed`, without the humps that smoothing builds beside what stripping dug, and with
-  // each real peak's top as high as it was before stripping.
+  // Prominences are measured from one down to the other, as crest_and_floor.stet explains.
   crest: List<F64>,
-  // This is `smoothed`, with the dips that spike removal, stripping and smoothing dug filled in
-  // again.
   floor: List<F64>,
   // Where spike removal may have cut down real peaks, and the measured angle that lost most there.
   suspects: List<Cut>,
@@ -136,39 +133,25 @@ pub fn analyse(scan: Scan, settings: Settings) -> Analysis {
     every row in result.rows { identical(row.height, row.peak.height) }
   }
 
-  // A dip counts toward a prominence only as far as it's also in the raw counts, less their
-  // background. So cleaning can't split a peak by digging into it.
-  claim result.floor.size == scan.counts.size and every i, level in result.floor {
-    identical(
-      level,
-      max(result.smoothed[i], result.levelled[i] + (result.raw[i] - result.despiked[i])),
-    )
+  // Cleaning can't split a peak by digging a dip or lifting a top. These two functions claim how.
+  spec after_each_step = Cleaned {
+    despiked: result.despiked,
+    levelled: result.levelled,
+    stripped: result.stripped,
+    smoothed: result.smoothed,
   }
 
-  // Nor can stripping deepen a dip by lifting the top beside it. A top counts only as far as it's
-  // in the raw counts less their background, or would be there without stripping. One that stands
-  // clear in the stripped signal may count as high as the row that it's part of without stripping.
-  spec without_stripping = smoothing_step(scan, result.levelled, settings.smoothing)
-  spec floor_without = at_least_raw(scan, result.despiked, result.levelled, without_stripping)
-  spec floor_alone = at_least_raw(scan, result.despiked, result.stripped, result.smoothed)
-  claim if not settings.stripping.is_on { identical(result.crest, result.smoothed) }
-  claim if settings.stripping.is_on {
-    result.crest.size == scan.counts.size and every i, level in result.crest {
-      identical(
-        level,
-        min(
-          result.smoothed[i],
-          max(without_stripping[i], result.levelled[i] + (result.raw[i] - result.despiked[i])),
-        ),
-      )
-        or (settings.peaks.is_on
-          and is_in_both(
-            Survivor { top: i, height_without_stripping: level },
-            peaks_in(scan, without_stripping, floor_without, asked),
-            peaks_in(scan, result.smoothed, floor_alone, asked),
-          ))
-    }
-  }
+  claim result.floor.size == scan.counts.size
+    and identical(result.floor, floor_of(scan, after_each_step))
+  claim identical(
+    result.crest,
+    crest_of(
+      scan,
+      after_each_step,
+      settings,
+      if settings.peaks.is_on { some(asked) } else { none },
+    ),
+  )
 
   // No reading is the top of two rows.
   claim every later in 0..result.rows.size {
@@ -224,19 +207,7 @@ pub fn analyse(scan: Scan, settings: Settings) -> Analysis {
   noise = noise_of(scan)
   cleaned = clean(scan, settings, noise)
   search = search_for(settings, noise)
-  floor = at_least_raw(scan, cleaned.despiked, cleaned.levelled, cleaned.smoothed)
-  crest = if settings.stripping.is_on {
-    unstripped = smoothing_step(scan, cleaned.levelled, settings.smoothing)
-    floor_before = at_least_raw(scan, cleaned.despiked, cleaned.levelled, unstripped)
-    floor_after = at_least_raw(scan, cleaned.despiked, cleaned.stripped, cleaned.smoothed)
-    before = peaks_in(scan, unstripped, floor_before, search)
-    after = peaks_in(scan, cleaned.smoothed, floor_after, search)
-    real = survivors(before, after, cleaned.smoothed, to_float(settings.stripping.ratio))
-    crest_of(cleaned.smoothed, floor_before, real)
-  } else {
-    cleaned.smoothed
-  }
-
+  (crest, floor) = (crest_of(scan, cleaned, settings, search), floor_of(scan, cleaned))
   signal = Signal {
     angles: scan.angles,
     ranges: scan.ranges,
@@ -308,41 +279,6 @@ pub proof fn heights_move_no_row(scan: Scan, a: Settings, b: Settings) {
         }
     }
   }
-}
-
-// `smoothed`, with the dips that spike removal and smoothing dug in `unsmoothed` filled in again.
-fn at_least_raw(scan: Scan, despiked: [F64], unsmoothed: [F64], smoothed: [F64]) -> List<F64> {
-  List.filled_by(
-    smoothed.size,
-    i => max(smoothed[i], unsmoothed[i] + (scan.counts[i] - despiked[i])),
-  )
-}
-
-// A stripped signal's dips are measured where its Kα₂ still fills them, so a real peak's top has to
-// be measured with its Kα₂ too.
-fn crest_of(smoothed: [F64], ceiling: [F64], real: [Survivor]) -> List<F64> {
-  require ceiling.size == smoothed.size
-
-  claim result.size == smoothed.size and every i, level in result {
-    identical(level, min(smoothed[i], ceiling[i])) or any survivor in real {
-      survivor.top == i and identical(survivor.height_without_stripping, level)
-    }
-  }
-
-  var crest = List.filled_by(smoothed.size, i => min(smoothed[i], ceiling[i]))
-  for survivor in real { crest[survivor.top] = survivor.height_without_stripping }
-  crest
-}
-
-// The peaks of a signal whose tops all count in full.
-fn peaks_in(scan: Scan, counts: [F64], floor: [F64], search: Search?) -> List<Peak> {
-  require counts.size == floor.size == scan.counts.size
-
-  peak_step(
-    scan,
-    Signal { angles: scan.angles, ranges: scan.ranges, counts, crest: counts, floor },
-    search,
-  )
 }
 
 fn correction_step(peaks: [Peak], settings: Settings) -> Match? {
