@@ -4,7 +4,7 @@ import ./entries { Entry, finest_step }
 import ./maths { commonest, median, steps_between }
 import ./numbers
 import ./scan { Reading, Scan, fewest_readings }
-import ./sheet { Line, Notation, Sheet, lines_of, read_sheet }
+import ./sheet { Line, Notation, Sheet, lines_of, numbers_on, read_sheet }
 import ./strays { strays }
 
 // No detector counts this high, and sums of larger numbers could overflow.
@@ -115,13 +115,6 @@ pub fn read_export(text: Str, chosen: Columns? = none) -> Export {
   }
 }
 
-spec fn numbers_on(line: Str, notation: Notation) -> [F64] {
-  bare = numbers.without_unit(line, notation.degrees)
-  fields = numbers.split_fields(bare)
-  apart = numbers.leading_numbers(fields, notation.mark)
-  if notation.joins_thousands { numbers.with_thousands_joined(bare, fields, apart) } else { apart }
-}
-
 spec fn is_read_from(reading: Reading, values: [F64], columns: Columns) -> Bool {
   max(columns.angle, columns.counts) < values.size
     and identical(reading.angle, values[columns.angle])
@@ -171,6 +164,23 @@ fn guess_columns(sheet: Sheet) -> Columns {
 // Each line is first judged by itself. Strays, dropouts and repeats are then found in turn, each
 // among the lines that are left.
 fn sift(sheet: Sheet, columns: Columns) -> (List<KeptLine>, List<SkippedLine>) {
+  claim every i, line in sheet.lines {
+    result.0.count(it => it.number == i + 1) + result.1.count(it => it.number == i + 1)
+      == if line.text.is_blank() { 0 } else { 1 }
+  }
+
+  claim every it in result.1 {
+    sheet.lines.get(it.number - 1) is some(line)
+      and line.text == it.text
+      and applies(it.reason, line.fields, line.values, sheet.column_count, columns)
+  }
+
+  claim every it in result.0 {
+    sheet.lines.get(it.number - 1) is some(line) and is_read_from(it.reading, line.values, columns)
+  }
+
+  claim every i in 1..result.0.size { result.0[i - 1].reading.angle < result.0[i].reading.angle }
+
   lines = sheet.lines
   unit = usual_unit(sheet, columns.angle)
   var reasons = lines.map(line => fault(line, sheet.column_count, columns, unit))

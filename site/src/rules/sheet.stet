@@ -23,21 +23,32 @@ pub data Line {
 
 // Each guess needs the lines to have been read as far as the guess before it allows.
 pub fn read_sheet(text: Str) -> Sheet {
+  claim result.lines.size == lines_of(text).size
+  claim every i, line in result.lines {
+    line.text == lines_of(text)[i]
+      and line.fields
+        == numbers.split_fields(numbers.without_unit(line.text, result.notation.degrees))
+      and identical(line.values[..], numbers_on(line.text, result.notation))
+  }
+
   texts = lines_of(text)
   degrees = numbers.degree_unit(texts)
-  var lines = List<Line>()
-  for written in take texts { lines.push(Line.split(written, degrees)) }
+  var lines = texts.map(written => Line.split(written, degrees))
 
   mark = numbers.decimal_mark(lines.filter_map(line => numbers.first_mark(line.fields)))
   for edit line in lines { line.values = numbers.leading_numbers(line.fields, mark) }
 
   column_count = usual_column_count(lines)
   joins_thousands = column_count == 2 and are_pairs_spaced(lines, degrees)
-  if joins_thousands {
-    for edit line in lines { line.join_thousands() }
-  }
-
+  if joins_thousands { join_thousands(edit lines) }
   Sheet { lines, notation: Notation { degrees, mark, joins_thousands }, column_count }
+}
+
+pub spec fn numbers_on(line: Str, notation: Notation) -> [F64] {
+  bare = numbers.without_unit(line, notation.degrees)
+  fields = numbers.split_fields(bare)
+  apart = numbers.leading_numbers(fields, notation.mark)
+  if notation.joins_thousands { numbers.with_thousands_joined(bare, fields, apart) } else { apart }
 }
 
 pub fn lines_of(text: Str) -> List<Text> {
@@ -55,10 +66,22 @@ fn Line.split(take text: Text, degrees: Text?) -> Line {
   Line { text, bare, fields }
 }
 
-fn Line.join_thousands(edit self) {
-  joined = numbers.with_thousands_joined(@bare, @fields, @values)
-  @gaps_in_count = @values.size - joined.size
-  @values = joined
+fn join_thousands(edit lines: List<Line>) {
+  claim lines.size == (old lines).size
+  claim every i, line in old lines {
+    lines[i].text == line.text
+      and lines[i].fields == line.fields
+      and identical(
+        lines[i].values,
+        numbers.with_thousands_joined(line.bare, line.fields, line.values),
+      )
+  }
+
+  for edit line in lines {
+    joined = numbers.with_thousands_joined(line.bare, line.fields, line.values)
+    line.gaps_in_count = line.values.size - joined.size
+    line.values = joined
+  }
 }
 
 fn usual_column_count(lines: [Line]) -> Int {
