@@ -89,13 +89,13 @@ fn stripped_crest(
   ratio: F64,
   search: Search?,
 ) -> List<F64> {
-  (despiked, smoothed) = (cleaned.despiked[..], cleaned.smoothed[..])
-
   // The first finds the rows that the table would have if stripping were off.
-  without_stripping = Trial(scan, despiked, cleaned.levelled, smoothed_without_stripping, search)
+  without_stripping =
+    Trial(scan, cleaned.despiked, cleaned.levelled, smoothed_without_stripping, search)
 
   // The second finds what still stands clear, if the dips that stripping dug count in full.
-  stripped_alone = Trial(scan, despiked, cleaned.stripped, smoothed, search)
+  smoothed = cleaned.smoothed
+  stripped_alone = Trial(scan, cleaned.despiked, cleaned.stripped, smoothed, search)
 
   var crest =
     List.filled_by(smoothed.size, i => min(smoothed[i], without_stripping.at_least_raw[i]))
