@@ -97,12 +97,24 @@ fn stripped_crest(
   smoothed = cleaned.smoothed
   stripped_alone = Trial(scan, cleaned.despiked, cleaned.stripped, smoothed, search)
 
-  var crest =
-    List.filled_by(smoothed.size, i => min(smoothed[i], without_stripping.at_least_raw[i]))
-  for survivor in survivors(without_stripping.peaks, stripped_alone.peaks, smoothed, ratio) {
-    crest[survivor.top] = survivor.height_without_stripping
+  surviving = survivors(without_stripping.peaks, stripped_alone.peaks, smoothed, ratio)
+  cap_and_restore(smoothed, without_stripping, surviving)
+}
+
+// Takes the humps off the smoothed signal, and gives the survivors their heights back.
+fn cap_and_restore(smoothed: [F64], without_stripping: Trial, surviving: [Survivor]) -> List<F64> {
+  require without_stripping.at_least_raw.size == smoothed.size
+
+  claim result.size == smoothed.size and every i, level in result {
+    identical(level, min(smoothed[i], without_stripping.at_least_raw[i]))
+      or any survivor in surviving {
+        survivor.top == i and identical(survivor.height_without_stripping, level)
+      }
   }
 
+  var crest =
+    List.filled_by(smoothed.size, i => min(smoothed[i], without_stripping.at_least_raw[i]))
+  for survivor in surviving { crest[survivor.top] = survivor.height_without_stripping }
   crest
 }
 
